@@ -1,0 +1,131 @@
+// What one line of the log says. This is the only module that can make a Fix.
+import time { Date }
+import ./fields { SecondOfDay }
+import ./frame { Damage }
+import ./geo { Position }
+
+pub type LineNumber = Int
+
+// A position that a receiver called valid, with the line that gave it.
+pub type Fix {
+  pub readonly line: LineNumber,
+  pub readonly position: Position,
+  pub readonly knots: F64?,
+  pub readonly course: F64?,
+}
+
+pub type Content =
+  | fix(SecondOfDay, Date?, Fix)  // RMC, GGA or GLL
+  | no_fix(SecondOfDay?)          // the same, from a receiver that has lost its fix
+  | unused                        // any other sentence
+
+pub data Sentence { talker: [u8], source: [u8]?, content: Content }
+
+// Field 0 is the address, such as GPRMC. A field that's left off the end reads as empty.
+pub fn field(body: [u8], index: Size) -> [u8] { body.split(',').get(index) else "" }
+
+// The modes that measure a position. The others are estimated, manual, simulated and not valid.
+// Receivers from before NMEA 2.3 give no mode.
+pub spec fn is_measured(mode: [u8]) -> Bool {
+  mode.size == 0 or (mode.size == 1 and mode[0] is 'A' | 'D' | 'F' | 'P' | 'R')
+}
+
+// What NMEA 0183 calls a valid fix.
+pub spec fn says_valid(body: [u8]) -> Bool {
+  address = field(body, 0)
+  if address.size != 5 { return false }
+  kind = address[2..]
+  if kind == "RMC".bytes {
+    field(body, 2) == "A".bytes and is_measured(field(body, 12)) and field(body, 13) != "U".bytes
+  } else if kind == "GLL".bytes {
+    field(body, 6) == "A".bytes and is_measured(field(body, 7))
+  } else {
+    kind == "GGA".bytes and field(body, 6).size == 1 and '1' <= field(body, 6)[0] <= '5'
+  }
+}
+
+// Fails with a Damage if the line can't be trusted.
+pub fn read(line: [u8], number: LineNumber) -> Sentence {
+  // A position only comes from a line that has the right checksum and calls its fix valid.
+  claim if succeeds and result.content is :fix(_, _, fix) {
+    fix.line == number
+      and frame.read(line) returns intact
+      and frame.carries(line, intact.body)
+      and says_valid(intact.body)
+  }
+
+  // AIS messages begin with a !, and addresses that begin with a P are a manufacturer's own.
+  if line.starts_with("!") {
+    return Sentence { talker: "", source: none, content: :unused }
+  }
+
+  frame.Frame { source, body } = frame.read(line)
+  address = field(body, 0)
+  if address.size != 5 or address[0] == 'P' {
+    return Sentence { talker: "", source, content: :unused }
+  }
+
+  Sentence { talker: address[..2], source, content: read_content(address[2..], body, number) }
+}
+
+fn read_content(kind: [u8], body: [u8], line: LineNumber) -> Content {
+  match kind {
+    "RMC" => read_rmc(body, line)
+    "GGA" => read_gga(body, line)
+    "GLL" => read_gll(body, line)
+    else => :unused
+  }
+}
+
+fn is_active(status: [u8], mode: [u8]) -> Bool {
+  status is "A" and mode is "" | "A" | "D" | "F" | "P" | "R"
+}
+
+// A receiver with no fix often gives a default date, so only the time of day is kept.
+fn no_fix(time: [u8]) -> Content { :no_fix(fields.second_of_day(time)) }
+
+fn read_rmc(body: [u8], line: LineNumber) -> Content {
+  time = field(body, 1)
+  is_unsafe = field(body, 13) is "U"
+  if not is_active(field(body, 2), field(body, 12)) or is_unsafe { return no_fix(time) }
+  position = read_position(body, 3) else return no_fix(time)
+  knots = optional(field(body, 7), fields.number)
+  course = optional(field(body, 8), fields.bearing)
+  date = optional(field(body, 9), fields.short_date)
+  :fix(required(time, fields.second_of_day), date, Fix { line, position, knots, course })
+}
+
+fn read_gga(body: [u8], line: LineNumber) -> Content {
+  time = field(body, 1)
+  if field(body, 6) is not ['1'..='5'] { return no_fix(time) }
+  position = read_position(body, 2) else return no_fix(time)
+  bare_fix(time, position, line)
+}
+
+fn read_gll(body: [u8], line: LineNumber) -> Content {
+  time = field(body, 5)
+  if not is_active(field(body, 6), field(body, 7)) { return no_fix(time) }
+  position = read_position(body, 1) else return no_fix(time)
+  bare_fix(time, position, line)
+}
+
+fn bare_fix(time: [u8], position: Position, line: LineNumber) -> Content {
+  fix = Fix { line, position, knots: none, course: none }
+  :fix(required(time, fields.second_of_day), none, fix)
+}
+
+// Returns none for exactly 0 N 0 E, which is what a receiver writes when it has nothing to say.
+fn read_position(body: [u8], first: u8) -> Position? {
+  at = Int(first)
+  latitude = fields.latitude(field(body, at), field(body, at + 1)) else fail Damage.malformed
+  longitude = fields.longitude(field(body, at + 2), field(body, at + 3)) else fail Damage.malformed
+  if latitude == 0.0 and longitude == 0.0 { none } else { Position { latitude, longitude } }
+}
+
+fn required<T: Plain>(text: [u8], parse: fn([u8]) -> T?) -> T {
+  parse(text) else fail Damage.malformed
+}
+
+fn optional<T: Plain>(text: [u8], parse: fn([u8]) -> T?) -> T? {
+  if text.is_empty() { none } else { some(required(text, parse)) }
+}

@@ -1,0 +1,56 @@
+import ./helpers { nmea }
+
+fn content(body: Str) -> Content { read(nmea(body), 7).content }
+
+const position = Position { latitude: 50.25, longitude: -5.5 }
+const bare = Fix { line: 7, position, knots: none, course: none }
+
+test "RMC, GGA and GLL give a fix" {
+  expect content("GPRMC,000102.00,A,5015.0,N,00530.0,W,22.4,084.5,070127,,,A")
+    == :fix(62, Date.of(2027, 1, 7), Fix { ..bare, knots: 22.4, course: 84.5 })
+  expect content("GPRMC,000102,A,5015.0,N,00530.0,W,,,") == :fix(62, none, bare)
+  expect content("GPGGA,000102,5015.0,N,00530.0,W,1,08,0.9,5.4,M,,M,,") == :fix(62, none, bare)
+  expect content("GPGLL,5015.0,N,00530.0,W,000102,A,D") == :fix(62, none, bare)
+}
+
+test "a fix that isn't valid gives no position, though it has one" {
+  place = "5015.0,N,00530.0,W"
+  mode = each("E", "M", "S", "N", "AA")
+  expect content("GPRMC,000102,{each("V", "", "a")},{place},1,2,070127,,,A") == :no_fix(62)
+  expect content("GPRMC,000102,A,{place},1,2,070127,,,{mode}") == :no_fix(62)
+  expect content("GPRMC,000102,A,{place},1,2,070127,,,A,U") == :no_fix(62)
+  expect content("GPGLL,{place},000102,V,A") == :no_fix(62)
+  expect content("GPGLL,{place},000102,A,{mode}") == :no_fix(62)
+  expect content("GPGLL,{place}") == :no_fix(none)
+  expect content("GPRMC,,V,,,,,,,,,,N") == :no_fix(none)
+  expect content("GPRMC,000102,A,0000.0,N,00000.0,E,,,070127") == :no_fix(62)
+}
+
+test "only qualities 1 to 5 of GGA are measured" {
+  quality = each(0..12)
+  expect (content("GPGGA,000102,5015.0,N,00530.0,W,{quality},08") is :fix(_, _, _))
+    == (1 <= quality <= 5)
+}
+
+test "a valid fix with a field that can't be read is refused" {
+  expect content(
+    each(
+      "GPRMC,,A,5015.0,N,00530.0,W,1,2,070127",
+      "GPRMC,000102,A,,,,,1,2,070127",
+      "GPRMC,000102,A,9115.0,N,00530.0,W,1,2,070127",
+      "GPRMC,000102,A,5015.0,N,00530.0,W,-1,2,070127",
+      "GPRMC,000102,A,5015.0,N,00530.0,W,1,2,320127",
+      "GPGGA,250102,5015.0,N,00530.0,W,1",
+    )
+  ) fails :malformed
+}
+
+test "a bad checksum gives no position" {
+  line = nmea("GPGLL,5015.0,N,00530.0,W,000102,A")
+  expect read(line.replace("5015", "5016"), 1) fails :bad_checksum
+}
+
+test "other sentences are passed over" {
+  expect content(each("GPGSV,1,1,00", "PGRMC,000102,A,5015.0,N,00530.0,W", "", "GP")) == :unused
+  expect read("!AIVDM,1,1,,A,13aEOK?P00PD2wVMdLDRhgvL289?,0*26", 1).content == :unused
+}
