@@ -39,6 +39,15 @@ pub fn short_date(text: [u8]) -> Date? {
   Date.of(if year < 80 { 2000 + year } else { 1900 + year }, month, day)
 }
 
+// dd, mm and yyyy, as three fields.
+pub fn long_date(day: [u8], month: [u8], year: [u8]) -> Date? {
+  if year.size != 4 { return none }
+  Date.of(try year.parse_digits(10), try month.parse_digits(10), try day.parse_digits(10))
+}
+
+// Degrees to add to a compass heading, and E or W.
+pub fn correction(text: [u8], side: [u8]) -> F64? { signed(try bearing(text), side, 'E', 'W') }
+
 // ddmm.mmm, and N or S.
 pub fn latitude(text: [u8], side: [u8]) -> Latitude? {
   Latitude.of(try signed(try angle(text, 2), side, 'N', 'S'))

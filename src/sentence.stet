@@ -14,10 +14,15 @@ pub type Fix {
   pub readonly course: F64?,
 }
 
+pub data Heading { degrees: F64, is_true: Bool }
+
 pub type Content =
   | fix(SecondOfDay, Date?, Fix)  // RMC, GGA or GLL
   | no_fix(SecondOfDay?)          // the same, from a receiver that has lost its fix
-  | unused                        // any other sentence
+  | date(SecondOfDay, Date)       // ZDA
+  | heading(Heading)              // HDT, HDG or HDM
+  | depth(F64)                    // DPT or DBT, in metres below the transducer
+  | unused                        // any other sentence, or an instrument with no reading
 
 pub data Sentence { talker: [u8], source: [u8]?, content: Content }
 
@@ -73,6 +78,12 @@ fn read_content(kind: [u8], body: [u8], line: LineNumber) -> Content {
     "RMC" => read_rmc(body, line)
     "GGA" => read_gga(body, line)
     "GLL" => read_gll(body, line)
+    "ZDA" => read_zda(body)
+    "HDT" => read_heading(body, is_true: true)
+    "HDM" => read_heading(body, is_true: false)
+    "HDG" => read_hdg(body)
+    "DPT" => read_depth(field(body, 1), 1.0)
+    "DBT" => read_dbt(body)
     else => :unused
   }
 }
@@ -120,6 +131,39 @@ fn read_position(body: [u8], first: u8) -> Position? {
   latitude = fields.latitude(field(body, at), field(body, at + 1)) else fail Damage.malformed
   longitude = fields.longitude(field(body, at + 2), field(body, at + 3)) else fail Damage.malformed
   if latitude == 0.0 and longitude == 0.0 { none } else { Position { latitude, longitude } }
+}
+
+// The time and date are in UTC, whatever the local zone that follows them.
+fn read_zda(body: [u8]) -> Content {
+  if field(body, 1).is_empty() or field(body, 4).is_empty() { return :unused }
+  date = fields.long_date(field(body, 2), field(body, 3), field(body, 4)) else fail Damage.malformed
+  :date(required(field(body, 1), fields.second_of_day), date)
+}
+
+fn read_heading(body: [u8], is_true: Bool) -> Content {
+  degrees = optional(field(body, 1), fields.bearing) else return :unused
+  :heading(Heading { degrees, is_true })
+}
+
+// The deviation turns the sensor's reading into a magnetic heading, and the variation makes it
+// true.
+fn read_hdg(body: [u8]) -> Content {
+  sensor = optional(field(body, 1), fields.bearing) else return :unused
+  deviation = optional(field(body, 2), text => fields.correction(text, field(body, 3)))
+  variation = optional(field(body, 4), text => fields.correction(text, field(body, 5)))
+  turned = sensor + (deviation else 0.0) + (variation else 0.0)
+  degrees = turned - 360.0 * (turned / 360.0).floor()
+  :heading(Heading { degrees, is_true: variation is not none })
+}
+
+fn read_dbt(body: [u8]) -> Content {
+  (feet, metres) = (field(body, 1), field(body, 3))
+  if metres.is_empty() { read_depth(feet, 0.3048) } else { read_depth(metres, 1.0) }
+}
+
+fn read_depth(text: [u8], metres_per_unit: F64) -> Content {
+  depth = optional(text, fields.number) else return :unused
+  :depth(depth * metres_per_unit)
 }
 
 fn required<T: Plain>(text: [u8], parse: fn([u8]) -> T?) -> T {

@@ -54,3 +54,26 @@ test "other sentences are passed over" {
   expect content(each("GPGSV,1,1,00", "PGRMC,000102,A,5015.0,N,00530.0,W", "", "GP")) == :unused
   expect read("!AIVDM,1,1,,A,13aEOK?P00PD2wVMdLDRhgvL289?,0*26", 1).content == :unused
 }
+
+test "ZDA gives a date" {
+  expect content("GPZDA,000102.00,07,01,2027,-01,00")
+    is :date(62, Date { year: 2027, month: 1, day: 7 })
+  expect content("GPZDA,,,,,00,00") == :unused
+  expect content(each("GPZDA,000102,30,02,2027", "GPZDA,000102,07,01,27")) fails :malformed
+}
+
+test "a heading says whether it's true or magnetic" {
+  expect content("HEHDT,274.5,T") == :heading(Heading { degrees: 274.5, is_true: true })
+  expect content("HCHDM,274.5,M") == :heading(Heading { degrees: 274.5, is_true: false })
+  expect content("HCHDG,359.0,2.0,E,,") == :heading(Heading { degrees: 1.0, is_true: false })
+  expect content("HCHDG,1.0,,,3.5,W") == :heading(Heading { degrees: 357.5, is_true: true })
+  expect content(each("HEHDT,,T", "HCHDG,,,,3.5,W")) == :unused
+  expect content(each("HEHDT,361,T", "HCHDG,1.0,,,3.5,")) fails :malformed
+}
+
+test "a depth is in metres below the transducer" {
+  expect content(each("SDDPT,12.5,0.8", "SDDBT,41.0,f,12.5,M,6.8,F")) == :depth(12.5)
+  expect content("SDDBT,1,f,,M,,F") == :depth(0.3048)
+  expect content(each("SDDPT,,0.8", "SDDBT,,f,,M,,F")) == :unused
+  expect content("SDDPT,deep,0.8") fails :malformed
+}
