@@ -1,4 +1,6 @@
 // Writes the lines of a log, for the other modules' tests.
+import ./recording { Recording }
+import ./station { Station }
 
 // `body`, a star and its checksum.
 pub fn sealed(body: Str) -> Text {
@@ -8,3 +10,38 @@ pub fn sealed(body: Str) -> Text {
 }
 
 pub fn nmea(body: Str) -> Text { "${sealed(body)}" }
+
+// The boat only sails due north, so a place is a number of metres north of the slip, at 50 N 5 W.
+// Home reaches 100 m from the slip, the harbour 500 m, and the reef is from 900 m to 1,100 m.
+pub const station_file = `
+  {"name": "Test", "main": ["GP"], "backup": ["GN"], "areas": [
+    {"name": "Slip", "home": true, "circle": {"centre": [50, -5], "radius_metres": 100}},
+    {"name": "Harbour", "circle": {"centre": [50, -5], "radius_metres": 500}},
+    {"name": "Reef", "circle": {"centre": [50.009, -5], "radius_metres": 100}}]}
+  `
+
+pub fn test_station() -> Station { station.read(station_file) }
+
+fn place(metres: Int) -> Text {
+  "50{(F64(metres) / 1853.2513).to_fixed(6).pad_start(9, '0')},N,00500.000,W"
+}
+
+pub fn rmc(talker: Str, time: Str, date: Str = "070127", metres: Int = 0, knots: Int = 10) -> Text {
+  nmea("{talker}RMC,{time},A,{place(metres)},{knots},0.0,{date},,,A")
+}
+
+pub fn gga(talker: Str, time: Str, metres: Int = 0) -> Text {
+  nmea("{talker}GGA,{time},{place(metres)},1,08,0.9,5.4,M,,M,,")
+}
+
+// As on many receivers, it has a position and a date that mustn't be used.
+pub fn no_fix(talker: Str, time: Str) -> Text {
+  nmea("{talker}RMC,{time},V,{place(50_000)},0.0,0.0,060180,,,N")
+}
+
+pub fn recording_of(lines: [Text]) -> Recording {
+  station = test_station()
+  var recording = Recording.new()
+  for line in lines { recording.add(station, line) }
+  recording
+}

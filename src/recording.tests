@@ -1,0 +1,25 @@
+import ./helpers { gga, nmea, no_fix, recording_of, rmc, sealed }
+
+test "each line is kept, passed over or set aside, under its own number" {
+  recording = recording_of([
+    rmc("GP", "120000"),
+    "",
+    "  {no_fix("GN", "120000")} ",
+    gga("GP", "120001").replace("120001", "120002"),
+    nmea("GPGSV,1,1,00"),
+    nmea("SDDPT,4.2,0.0"),
+    gga("II", "120001"),
+    "\\{sealed("s:plotter")}\\{gga("II", "120002")}",
+    "recorder restarted",
+    gga("II", "120003"),
+  ])
+
+  expect recording.line_count == 10
+  expect recording.readings.map(reading => (reading.line, reading.receiver))
+    == [(1, some(Receiver.main)), (3, some(Receiver.backup)), (6, none)]
+  expect recording.set_aside.size == 4
+  expect recording.set_aside.get(:damaged(:bad_checksum)) == [4]
+  expect recording.set_aside.get(:unknown_receiver("II")) == [7, 10]
+  expect recording.set_aside.get(:unknown_receiver("plotter")) == [8]
+  expect recording.set_aside.get(:damaged(:not_a_sentence)) == [9]
+}
