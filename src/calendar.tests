@@ -1,0 +1,92 @@
+import ./helpers { gga, nmea, no_fix, recording_of, rmc }
+
+fn dated(lines: [Text], first_date: Date? = none) -> Dated {
+  date_fixes(recording_of(lines).readings, 10, first_date)
+}
+
+// Each reading's day of the month, time and source, such as "07 23:59:59 line 2".
+fn times(lines: [Text], first_date: Date? = none) -> List<Text> {
+  dated(lines, first_date).timings.map(timing => {
+    Timing { at, date_source } = timing else return "-"
+    source = match date_source {
+      :line(line) => "line {line}"
+      :given => "given"
+      :assumed => "assumed"
+    }
+
+    "{time.format(at)[8..10]} {time.format(at)[11..19]} {source}"
+  })
+}
+
+test "a date is carried forward and back across midnight" {
+  expect times([rmc("GP", "235959"), gga("GP", "000001")])
+    == ["07 23:59:59 line 1", "08 00:00:01 line 1"]
+  expect times([gga("GP", "235959"), rmc("GP", "000001", "010127")])
+    == ["31 23:59:59 line 2", "01 00:00:01 line 2"]
+  expect times([nmea("GPZDA,235959,28,02,2028,,"), gga("GP", "000000")])
+    == ["28 23:59:59 line 1", "29 00:00:00 line 1"]
+}
+
+test "a backup that lags over midnight doesn't add a day" {
+  expect times([rmc("GP", "000000"), gga("GN", "235959"), gga("GP", "000001")])
+    == ["07 00:00:00 line 1", "06 23:59:59 line 1", "07 00:00:01 line 1"]
+}
+
+test "after a break, the next date counts for the sentences before it" {
+  time = each("120000", "120001", "120005", "110000", "230000")
+  found = times([rmc("GP", "120000"), gga("GP", time), rmc("GP", time, "140127")])
+  expect found[0] == "07 12:00:00 line 1"
+  expect found[1] == found[2] and found[2].starts_with("14") and found[2].ends_with("line 3")
+}
+
+test "a stretch with no date says that its date is assumed" {
+  expect times([gga("GP", "230000"), rmc("GP", "050000"), gga("GP", "043000"), gga("GP", "020000")])
+    == ["06 23:00:00 assumed", "07 05:00:00 line 2", "07 04:30:00 assumed", "08 02:00:00 assumed"]
+}
+
+test "a receiver with no fix doesn't set the date" {
+  lines = [no_fix("GP", "120000"), nmea("GPZDA,120000,06,01,1980,,"), rmc("GN", "120000")]
+  expect times(lines) == ["-", "-", "07 12:00:00 line 3"]
+}
+
+test "a backup whose date has rolled over is never believed" {
+  lines = [rmc("GN", "120000", "240507"), rmc("GP", "120000"), rmc("GN", "130000", "240507")]
+  expect times(lines) == ["07 12:00:00 line 2", "07 12:00:00 line 2", "07 13:00:00 assumed"]
+  expect dated(lines).disputed_date == 1
+}
+
+test "a given date fills in for a missing one, and can't overrule the log" {
+  undated = [gga("GP", "235959"), gga("GP", "000000")]
+  expect dated(undated) fails :no_date
+  expect times(undated, Date.of(2027, 1, 7)) == ["07 23:59:59 given", "08 00:00:00 given"]
+  expect dated(undated, Date.of(9999, 12, 31)) fails :out_of_range
+  expect times([rmc("GP", "120000")], Date.of(2027, 1, 7)) == ["07 12:00:00 line 1"]
+  expect dated([rmc("GP", "120000")], Date.of(2027, 1, 8)) fails :not_as_given(1)
+}
+
+test "a log with no fix can't be dated" {
+  expect dated([]) fails :no_fix
+  expect dated([nmea("GPZDA,120000,07,01,2027,,"), no_fix("GP", "120000")]) fails :no_fix
+}
+
+type Pause = Int where 0 <= it < 23 * 3600
+
+test "one date anywhere is enough, if no pause is 23 hours long" (
+  start: SecondOfDay,
+  pauses: List<Pause>,
+  pick: u8,
+) {
+  var truth = [Moment.from_seconds(20_800 * day + start)].map(at => at)
+  for pause in pauses { truth.push(truth[truth.size - 1] + pause * 1s) }
+  var lines = List<Text>()
+  for index, at in truth {
+    text = time.format(at)
+    clock = text[11..19].replace(":", "")
+    date = "{text[8..10]}{text[5..7]}{text[2..4]}"
+    lines.push(
+      if index == Int(pick) % truth.size { rmc("GP", clock, date) } else { gga("GP", clock) }
+    )
+  }
+
+  expect dated(lines).timings.filter_map(timing => timing?.at) == truth
+}
