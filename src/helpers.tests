@@ -1,4 +1,6 @@
 // Writes the lines of a log, for the other modules' tests.
+import ./calendar
+import ./moments { Grouped }
 import ./recording { Recording }
 import ./station { Station }
 
@@ -44,4 +46,9 @@ pub fn recording_of(lines: [Text]) -> Recording {
   var recording = Recording.new()
   for line in lines { recording.add(station, line) }
   recording
+}
+
+pub fn grouped(lines: [Text]) -> Grouped {
+  readings = recording_of(lines).readings
+  moments.group(readings, calendar.date_fixes(readings, 10, none).timings, 10)
 }

@@ -1,0 +1,132 @@
+// Groups the readings into moments, one for each second of UTC in which something was recorded.
+import ./calendar { DateSource, Timing }
+import ./recording { Reading }
+import ./sentence { Fix, Heading, LineNumber }
+import ./station { GapSeconds, Receiver }
+
+// What a receiver said in one second.
+pub type Word = silent | fix(Fix) | no_fix(LineNumber)
+
+// One moment. (`Moment` is the language's name for a point in time.)
+pub data Snapshot {
+  at: Moment,
+  date_source: DateSource,
+  main: Word = :silent,
+  backup: Word = :silent,
+  heading: (LineNumber, Heading)? = none,
+  depth: (LineNumber, F64)? = none,
+}
+
+// `snapshots` is in order of time, and `untimed` has the lines that no time could be given to.
+pub data Grouped { snapshots: List<Snapshot>, untimed: List<LineNumber> }
+
+pub fn Snapshot.word(self, receiver: Receiver) -> Word {
+  match receiver {
+    :main => @main
+    :backup => @backup
+  }
+}
+
+// `timings` has the time of each fix, and none for most other readings.
+pub fn group(readings: [Reading], take timings: List<Timing?>, gap: GapSeconds) -> Grouped {
+  time_lost_fixes(readings, edit timings, gap)
+  var moments = Map<Moment, Snapshot>(), untimed = List<LineNumber>()
+  for index, reading in readings {
+    if timings[index] is some(timing) and reading.content is not :date(_, _) {
+      add(edit moments, timing, reading, has_own_time: true)
+    }
+  }
+
+  for index, timing in borrowed_timings(timings, gap) {
+    reading = readings[index]
+    if timings[index] is not none or reading.content is :date(_, _) { continue }
+    match timing {
+      some(borrowed) =>
+        add(edit moments, after_last_fix(moments, borrowed, reading), reading, false)
+      none => untimed.push(reading.line)
+    }
+  }
+
+  var snapshots = moments.values()
+  snapshots.sort_by(snapshot => snapshot.at)
+  Grouped { snapshots, untimed }
+}
+
+// A receiver with no fix may be counting from when it was switched on. So its time is believed only
+// where it runs on from a fix, or leads up to one.
+fn time_lost_fixes(readings: [Reading], edit timings: List<Timing?>, gap: GapSeconds) {
+  var clock: Timing? = none
+  for index, reading in readings { follow(edit clock, edit timings[index], reading, gap) }
+  clock = none
+  for index, reading in reverse readings { follow(edit clock, edit timings[index], reading, gap) }
+}
+
+fn follow(edit clock: Timing?, edit timing: Timing?, reading: Reading, gap: GapSeconds) {
+  if timing is none and reading.content is :no_fix(some(second)) and clock is some(near) {
+    step = calendar.seconds_between(near.at.seconds().floor_mod(86_400), second)
+    if step.abs() <= gap {
+      timing = Timing { ..near, at: calendar.moment_at(near.at.seconds() + step) }
+    }
+  }
+
+  if timing is not none { clock = timing }
+}
+
+// A reading with no time takes the latest time before it. If the next time is more than a gap
+// away, the reading could be from anywhere in between, and gets none.
+fn borrowed_timings(timings: [Timing?], gap: GapSeconds) -> List<Timing?> {
+  var borrowed = List<Timing?>(), clock: Timing? = none, first_unconfirmed = 0
+  for timing in timings {
+    if timing is some(now) {
+      if clock is some(before) and (now.at - before.at).abs() <= gap * 1s {
+        if now.at > before.at { clock = now }  // Otherwise, one receiver is lagging.
+      } else {
+        for edit unconfirmed in borrowed[first_unconfirmed..] { unconfirmed = none }
+        clock = now
+      }
+
+      first_unconfirmed = borrowed.size
+    }
+
+    borrowed.push(clock)
+  }
+
+  borrowed
+}
+
+// A loss of fix with no time came after that receiver's last fix, so it's in the next second.
+fn after_last_fix(moments: Map<Moment, Snapshot>, timing: Timing, reading: Reading) -> Timing {
+  receiver = reading.receiver else return timing
+  if moments.get(timing.at)?.word(receiver) is not some(:fix(_)) { return timing }
+  Timing { ..timing, at: calendar.moment_at(timing.at.seconds() + 1) }
+}
+
+// Of several readings in one second, the first is kept, unless a later one says more.
+fn add(edit moments: Map<Moment, Snapshot>, timing: Timing, reading: Reading, has_own_time: Bool) {
+  Timing { at, date_source } = timing
+  edit snapshot = moments.get_or_insert(at, Snapshot { at, date_source })
+  match reading.content {
+    :fix(_, _, fix) => snapshot.hear(reading.receiver, :fix(fix))
+    :no_fix(_) => snapshot.hear(reading.receiver, :no_fix(reading.line), has_own_time)
+    :heading(heading) => {
+      if snapshot.heading is not some((_, kept)) or (heading.is_true and not kept.is_true) {
+        snapshot.heading = (reading.line, heading)
+      }
+    }
+    :depth(metres) => if snapshot.depth is none { snapshot.depth = (reading.line, metres) }
+    :date(_, _) | :unused => {}
+  }
+}
+
+fn Snapshot.hear(edit self, receiver: Receiver?, said: Word, has_own_time: Bool = true) {
+  from = receiver else panic("every fix comes from a receiver")
+  edit word = if from is :main { @main } else { @backup }
+  if word is :silent or (has_own_time and said.overrules(word)) { word = said }
+}
+
+// A receiver that calls a second both valid and invalid isn't trusted for it.
+table Word.overrules(self, earlier: Word) -> Bool {
+  :no_fix(_) | :fix(_)    => true
+  :fix(new)  | :fix(kept) => new.knots is not none and kept.knots is none
+  _          | _          => false
+}

@@ -1,0 +1,79 @@
+import time
+import ./helpers { gga, grouped, nmea, no_fix, rmc }
+
+fn Word.summary(self) -> Text {
+  match self {
+    :silent => "-"
+    :fix(fix) => "fix@{fix.line}"
+    :no_fix(line) => "lost@{line}"
+  }
+}
+
+// Each moment's time, and what the main and the backup said in it, on which line.
+fn words(lines: [Text]) -> List<Text> {
+  grouped(lines).snapshots.map(snapshot => {
+    "{time.format(snapshot.at)[11..19]} {snapshot.main.summary()} {snapshot.backup.summary()}"
+  })
+}
+
+fn depth(metres: Int) -> Text { nmea("SDDPT,{metres},0.0") }
+
+test "the sentences of one second make one moment, and RMC's fix is preferred" {
+  expect words([
+    gga("GP", "120000.00"),
+    gga("GN", "120000.50"),
+    rmc("GP", "120000.00"),
+    gga("GP", "120001"),
+  ]) == ["12:00:00 fix@3 fix@2", "12:00:01 fix@4 -"]
+}
+
+test "late and repeated lines join the moments that they belong to" {
+  lines = [rmc("GP", "120000"), rmc("GP", "120001"), rmc("GN", "120000")]
+  expect words(lines[..] + lines) == ["12:00:00 fix@1 fix@3", "12:00:01 fix@2 -"]
+}
+
+test "a receiver that disowns a second has no fix in it" {
+  expect words([rmc("GP", "120000"), no_fix("GP", "120000")]) == ["12:00:00 lost@2 -"]
+  expect words([no_fix("GP", "120000"), rmc("GP", "120000")]) == ["12:00:00 lost@1 -"]
+}
+
+test "a lost fix keeps its time if that runs on from a fix, or up to one" {
+  expect words([
+    no_fix("GP", "235945"),
+    no_fix("GP", "235955"),
+    rmc("GP", "000000"),
+    no_fix("GP", "000010"),
+  ]) == ["23:59:45 lost@1 -", "23:59:55 lost@2 -", "00:00:00 fix@3 -", "00:00:10 lost@4 -"]
+}
+
+test "a lost fix with a wrong time or none is placed by its neighbours" {
+  lost = no_fix("GP", each("", "000007"))
+  expect words([rmc("GN", "120000"), lost, rmc("GN", "120001")])
+    == ["12:00:00 lost@2 fix@1", "12:00:01 - fix@3"]
+  expect words([rmc("GP", "120000"), lost, rmc("GP", "120003")])
+    == ["12:00:00 fix@1 -", "12:00:01 lost@2 -", "12:00:03 fix@3 -"]
+  expect words([rmc("GP", "120000"), lost, rmc("GP", "120001")])
+    == ["12:00:00 fix@1 -", "12:00:01 fix@3 -"]
+}
+
+test "a moment takes the first depth after it, and a true heading before a magnetic one" {
+  snapshots = grouped([
+    rmc("GP", "120001"),
+    rmc("GN", "120000"),
+    nmea("HCHDM,10,M"),
+    depth(4),
+    nmea("HEHDT,8,T"),
+    nmea("HEHDT,9,T"),
+    depth(5),
+  ]).snapshots
+
+  expect snapshots[0].depth is none and snapshots[0].heading is none
+  expect snapshots[1].depth == (4, 4.0)
+  expect snapshots[1].heading == (5, Heading { degrees: 8.0, is_true: true })
+}
+
+test "a depth from before the first time, or from inside a break, is in no moment" {
+  found = grouped([depth(1), rmc("GP", "120000"), depth(2), depth(3), rmc("GP", "120011")])
+  expect found.untimed == [1, 3, 4]
+  expect found.snapshots.all(snapshot => snapshot.depth is none)
+}
