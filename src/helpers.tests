@@ -1,4 +1,5 @@
 // Writes the lines of a log, for the other modules' tests.
+import time
 import ./calendar
 import ./moments { Grouped }
 import ./recording { Recording }
@@ -51,4 +52,25 @@ pub fn recording_of(lines: [Text]) -> Recording {
 pub fn grouped(lines: [Text]) -> Grouped {
   readings = recording_of(lines).readings
   moments.group(readings, calendar.date_fixes(readings, 10, none).timings, 10)
+}
+
+// The time of day that's this many seconds after noon, as hhmmss.
+pub fn noon_plus(seconds: Int) -> Text {
+  time.format(Moment.from_seconds(43_200 + seconds))[11..19].replace(":", "")
+}
+
+// A log with a character for each second from noon: F is a fix, x is no fix and a space is silence.
+pub fn two_receivers(main: Str, backup: Str) -> List<Text> {
+  var lines = List<Text>()
+  for second in 0..max(main.size, backup.size) {
+    for (talker, said) in [("GP", main.get(second)), ("GN", backup.get(second))] {
+      if said == 'F' {
+        lines.push(rmc(talker, noon_plus(second), metres: second * 5))
+      }
+
+      if said == 'x' { lines.push(no_fix(talker, noon_plus(second))) }
+    }
+  }
+
+  lines
 }
