@@ -2,8 +2,10 @@
 import time
 import ./calendar
 import ./moments { Grouped }
+import ./receivers
 import ./recording { Recording }
 import ./station { Station }
+import ./track { Row }
 
 // `body`, a star and its checksum.
 pub fn sealed(body: Str) -> Text {
@@ -73,4 +75,9 @@ pub fn two_receivers(main: Str, backup: Str) -> List<Text> {
   }
 
   lines
+}
+
+pub fn rows_of(lines: [Text]) -> List<Row> {
+  snapshots = grouped(lines).snapshots
+  track.plot(snapshots, receivers.choose(snapshots, 10), 10)
 }
