@@ -1,0 +1,91 @@
+// Writes the track as CSV, with a row for each moment. A cell is empty if nothing was recorded.
+import csv
+import time
+import ./calendar { DateSource }
+import ./geo
+import ./moments { Snapshot }
+import ./station { Station }
+import ./track { Millimetres, Point, Row }
+import ./voyage { Voyage }
+
+table Column {
+  time_utc
+  status
+  receiver
+  latitude
+  longitude
+  area
+  speed_knots
+  course_deg
+  heading_deg
+  heading_ref
+  depth_m
+  leg_m
+  total_nm
+  gap_before
+  fix_line
+  heading_line
+  depth_line
+  date_from
+}
+
+pub fn write<E>(voyage: Voyage, station: Station, add: fn([u8]) fails E) {
+  // No text from the log reaches a cell, so it can't plant a formula in a spreadsheet.
+  var writer = csv.Writer.for_programs(',', line_ending: :lf)
+  for column in Column.all { writer.write_cell(column.name) }
+  add(writer.take_text())
+  for index, row in voyage.rows {
+    for column in Column.all {
+      writer.write_cell(cell(column, voyage.snapshots[index], row, station) else "")
+    }
+
+    add(writer.take_text())
+  }
+}
+
+pub fn nautical_miles(distance: Millimetres) -> F64 { F64(distance) / 1000.0 / geo.metres_per_mile }
+
+fn cell(column: Column, snapshot: Snapshot, row: Row, station: Station) -> Text? {
+  point = if row is :located(located) { some(located) } else { none }
+  match column {
+    :time_utc => "{time.format(snapshot.at)[..19]}Z"
+    :status => status(row)
+    :receiver => (try point).receiver.name
+    :latitude => (try point).fix.position.latitude.to_fixed(6)
+    :longitude => (try point).fix.position.longitude.to_fixed(6)
+    :area => try station.place((try point).fix.position)
+    :speed_knots => (try (try point).fix.knots).to_fixed(1)
+    :course_deg => (try (try point).fix.course).to_fixed(1)
+    :heading_deg => (try snapshot.heading).1.degrees.to_fixed(1)
+    :heading_ref => if (try snapshot.heading).1.is_true { "true north" } else { "magnetic" }
+    :depth_m => (try snapshot.depth).1.to_fixed(1)
+    :leg_m => if (try point).leg is :sailed(leg) { (F64(leg) / 1000.0).to_fixed(1) } else { none }
+    :total_nm => nautical_miles((try point).total).to_fixed(3)
+    :gap_before => if (try point).leg is :gap(why) { why.name } else { none }
+    :fix_line => "{try (point?.fix.line else no_fix_line(snapshot))}"
+    :heading_line => "{(try snapshot.heading).0}"
+    :depth_line => "{(try snapshot.depth).0}"
+    :date_from => date_from(snapshot.date_source)
+  }
+}
+
+table status(row: Row) -> Str {
+  :located(_)    => "fix"
+  :between_fixes => "between_fixes"
+  :no_fix        => "no_fix"
+}
+
+fn no_fix_line(snapshot: Snapshot) -> Int? {
+  match (snapshot.main, snapshot.backup) {
+    (:no_fix(line), _) | (_, :no_fix(line)) => line
+    else => none
+  }
+}
+
+fn date_from(source: DateSource) -> Text {
+  match source {
+    :line(line) => "line {line}"
+    :given => "given"
+    :assumed => "assumed"
+  }
+}
