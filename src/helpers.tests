@@ -81,3 +81,35 @@ pub fn rows_of(lines: [Text]) -> List<Row> {
   snapshots = grouped(lines).snapshots
   track.plot(snapshots, receivers.choose(snapshots, 10), 10)
 }
+
+// What the boat or its receiver does next, for a number of seconds.
+pub type Step =
+  | sail(seconds: Int, metres_a_second: Int)
+  | unseen(seconds: Int, metres_a_second: Int)  // The recorder is off.
+
+// A log with a line for each second from noon, when the boat is `from` metres north of the slip.
+pub fn log_of(steps: [Step], from: Int = 0, has_speed: Bool = true) -> List<Text> {
+  var lines = List<Text>(), second = 0, metres = from
+  for step in steps {
+    (seconds, speed) = match step {
+      :sail(s, v) | :unseen(s, v) => (s, v)
+    }
+
+    for _ in 0..seconds {
+      if step is :sail(_, _) {
+        lines.push(
+          if has_speed or second == 0 {
+            rmc("GP", noon_plus(second), metres: metres, knots: speed.abs() * 2)
+          } else {
+            gga("GP", noon_plus(second), metres)
+          }
+        )
+      }
+
+      second += 1
+      metres += speed
+    }
+  }
+
+  lines
+}

@@ -1,0 +1,57 @@
+// Finds where the boat lay still. A stop never reaches across a gap, where it may have moved.
+import ./changes
+import ./geo
+import ./station { Station }
+import ./track { Point }
+
+// With no speed from the receiver, it's measured over this long each way, to even out the scatter.
+const speed_window = 3s
+
+// The indexes of its first and last points.
+pub data Stop { first: Size, last: Size }
+
+pub fn find(points: [Point], station: Station) -> List<Stop> {
+  var stops = List<Stop>(), from = 0
+  for to in 1..=points.size {
+    if to < points.size and points[to].leg is :sailed(_) { continue }
+    for stop in find_in_unbroken(points[from..to], station) {
+      stops.push(Stop { first: from + stop.first, last: from + stop.last })
+    }
+
+    from = to
+  }
+
+  stops
+}
+
+fn find_in_unbroken(points: [Point], station: Station) -> List<Stop> {
+  if points.size < 2 { return [] }
+  is_slow = List.filled_by(points.size, index => knots_at(points, index) < station.stop_knots)
+  var stops = List<Stop>(), first = 0
+  for next in changes.find(points, is_slow) + [points.size] {
+    lasted = points[next - 1].at - points[first].at
+    if is_slow[first] and lasted >= Duration.from_seconds(station.stop_seconds) {
+      stops.push(Stop { first, last: next - 1 })
+    }
+
+    first = next
+  }
+
+  stops
+}
+
+fn knots_at(points: [Point], index: Size) -> F64 {
+  require points.size >= 2
+
+  now = points[index]
+  if now.fix.knots is some(knots) { return knots }
+  var from = index, to = index
+  while from > 0 and now.at - points[from - 1].at <= speed_window { from -= 1 }
+  while to + 1 < points.size and points[to + 1].at - now.at <= speed_window { to += 1 }
+  if from == to {
+    if to + 1 < points.size { to += 1 } else { from -= 1 }
+  }
+
+  miles = points[from].fix.position.metres_to(points[to].fix.position) / geo.metres_per_mile
+  miles / ((points[to].at - points[from].at).float_seconds() / 3600.0)
+}
