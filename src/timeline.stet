@@ -1,0 +1,145 @@
+// Drafts the timeline from the track.
+import ./changes
+import ./entry { Crossing, Entry, Event, Trip }
+import ./sentence { LineNumber }
+import ./station { Station }
+import ./stops
+import ./track { Point }
+import ./voyage { Voyage }
+
+// Returns the entries in order of time.
+pub fn draft(voyage: Voyage, station: Station) -> List<Entry> {
+  points = track.points(voyage.rows)
+  [first, ..] = points else return []
+  var entries: List<Entry> = [
+    Entry(first, :record_starts),
+    Entry(points[points.size - 1], :record_ends),
+  ]
+  entries.append(switches(voyage))
+  entries.append(trips(points, station))
+  entries.append(area_crossings(points, station))
+  entries.append(stops_away(points, station))
+  entries.append(gaps(points))
+  entries.sort_by(entry => (entry.point.at, rank(entry.event)))
+  entries
+}
+
+// The order in which things that share a second are best read.
+table rank(event: Event) -> Int {
+  :record_starts            => 0
+  :on_backup(_) or :on_main => 1
+  :under_way                => 2
+  :launched(_)              => 3
+  :left(_)                  => 4
+  :entered(_)               => 5
+  :returned(_)              => 6
+  :stopped(_, _, _)         => 7
+  :trip(_)                  => 8
+  :gap(_, _)                => 9
+  :record_ends              => 10
+}
+
+// A gap is entered at the last position before it.
+fn gaps(points: [Point]) -> List<Entry> {
+  var entries = List<Entry>()
+  for index in 1..points.size {
+    after = points[index]
+    if after.leg is :gap(why) {
+      entries.push(Entry.spanning(points[index - 1], :gap(why, after), [after]))
+    }
+  }
+
+  entries
+}
+
+fn switches(voyage: Voyage) -> List<Entry> {
+  var entries = List<Entry>(), last: Point? = none, main_lost: LineNumber? = none
+  for index, row in voyage.rows {
+    if main_lost is none and voyage.snapshots[index].main is :no_fix(line) { main_lost = line }
+    :located(point) = row else continue
+    match (last?.receiver else :main, point.receiver) {
+      (:main, :backup) =>
+        entries.push(Entry(point, :on_backup(main_lost is not none), main_lost else last?.fix.line))
+      (:backup, :main) => entries.push(Entry(point, :on_main))
+      else => {}
+    }
+
+    last = point
+    main_lost = none
+  }
+
+  entries
+}
+
+// The boat is seen on the other side of the area's edge at `points[index]`.
+fn crossing(points: [Point], index: Size, area: Str, event: fn(Crossing) -> Event) -> Entry {
+  (before, after) = (points[index - 1], points[index])
+  unseen_since = if after.leg is :gap(_) { some(before.at) } else { none }
+  Entry(after, event(Crossing { area, unseen_since }), before.fix.line)
+}
+
+fn area_crossings(points: [Point], station: Station) -> List<Entry> {
+  var entries = List<Entry>()
+  for area in station.areas {
+    if area.home { continue }
+    is_inside = points.map(point => area.contains(point.fix.position))
+    for index in changes.find(points, is_inside) {
+      entries.push(crossing(points, index, area.name, edge => {
+        if is_inside[index] { :entered(edge) } else { :left(edge) }
+      }))
+    }
+  }
+
+  entries
+}
+
+// The home areas count as one, so moving from the boathouse to the slip isn't a launch.
+fn trips(points: [Point], station: Station) -> List<Entry> {
+  is_home = points.map(point => station.is_home(point.fix.position))
+  var entries = List<Entry>(), away_since: Size? = if is_home[0] { none } else { 0 }
+  for index in changes.find(points, is_home) {
+    at_home = points[if is_home[index] { index } else { index - 1 }]
+    home = station.place(at_home.fix.position) else panic("home is an area")
+    if away_since.take() is some(launch) {
+      entries.push(crossing(points, index, home, edge => :returned(edge)))
+      entries.push(trip(points[launch..index + 1], has_returned: true))
+    } else {
+      entries.push(crossing(points, index, home, edge => :launched(edge)))
+      away_since = index
+    }
+  }
+
+  if away_since is some(launch) { entries.push(trip(points[launch..], has_returned: false)) }
+  entries
+}
+
+// `run` goes from the first position away from home to the first one back, or the last on record.
+fn trip(run: [Point], has_returned: Bool) -> Entry {
+  (first, last) = (run[0], run[run.size - 1])
+  summary = Trip {
+    duration: last.at - first.at,
+    distance: last.total - first.total,
+    gaps: run.count(point => point.leg is :gap(_)),
+    is_whole: first.leg is :sailed(_) and has_returned and last.leg is :sailed(_),
+  }
+
+  Entry.spanning(last, :trip(summary), run)
+}
+
+// Lying at home isn't news.
+fn stops_away(points: [Point], station: Station) -> List<Entry> {
+  var entries = List<Entry>()
+  for stop in stops.find(points, station) {
+    (first, last) = (points[stop.first], points[stop.last])
+    if station.is_home(first.fix.position) and station.is_home(last.fix.position) { continue }
+    next = points.get(stop.last + 1)
+    into_gap = next?.leg is not some(:sailed(_))
+    event = Event.stopped(last.at - first.at, first.leg is not :sailed(_), into_gap)
+    entries.push(Entry.spanning(first, event, points[stop.first..stop.last + 1]))
+    if not into_gap and next is some(moving) {
+      entries.push(Entry(moving, :under_way, last.fix.line))
+    }
+  }
+
+  entries
+}
