@@ -7,6 +7,7 @@ import system
 import time { Date }
 import ./calendar { DateError }
 import ./recording { Recording }
+import ./report
 import ./station { Station }
 import ./track_table
 import ./voyage { Voyage }
@@ -23,7 +24,7 @@ Options is cli.Cli {
   log as "LOG", station as "--station FILE", track as "--track FILE", date as "--date DATE"
 }
 
-type Failure = no_record(DateError) | bad_input(Text) | write_failed(Text)
+type Failure = no_record(Text) | bad_input(Text) | write_failed(Text)
 
 fn read_station(path: Path) -> Station {
   text = io.read(path)
@@ -54,13 +55,23 @@ fn run(log: Path, station_file: Path, track: Path, date: Date?) {
 
   station = read_station(station_file)
   recording = read_log(log, station)
-  voyage = voyage.assemble(recording, station, date) catch e { fail Failure.no_record(e) }
+  voyage = voyage.assemble(recording, station, date) catch e {
+    fail Failure.no_record(explain(e, recording))
+  }
+
   save_track(track, voyage, station) catch e { fail Failure.write_failed("{e}") }
+  io.write_stdout(report.write(recording, voyage, station)) catch e {
+    fail Failure.write_failed("the timeline is incomplete: {e}")
+  }
 }
 
-fn explain(error: DateError) -> Text {
+fn explain(error: DateError, recording: Recording) -> Text {
   match error {
-    :no_fix => "the log has no valid fix from the station's receivers"
+    :no_fix => {
+      // The usual cause is a receiver that the station's file has under the wrong name.
+      clues = report.set_aside(recording).map(clue => "; {clue}").join("")
+      "the log has no valid fix from the station's receivers{clues}"
+    }
     :no_date => "the log has no date, so give the UTC date of its first fix with --date"
     :not_as_given(line) => "--date disagrees with the date on line {line} of the log"
     :out_of_range => "the log runs outside the years 0 to 9999"
@@ -75,7 +86,7 @@ fn main() -> u8 {
   options = cli.read<Options>("lifeboat-log") catch e { return cli.report(e) }
   run(options.log.path(), options.station.path(), options.track.path(), options.date) catch e {
     return match e {
-      Failure(:no_record(error)) => report_error(1, explain(error))
+      Failure(:no_record(message)) => report_error(1, message)
       Failure(:bad_input(message)) => report_error(2, message)
       io.Error(unreadable) => report_error(2, "{unreadable}")
       Failure(:write_failed(message)) => report_error(3, message)

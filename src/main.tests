@@ -87,3 +87,36 @@ test "whatever fails, the table is the old one or the new one" with scenarios {
     check_all_or_nothing(arguments)
   })
 }
+
+test "the timeline is printed" with scenarios {
+  with_log(short_log(), () => {
+    expect run_command(arguments) == CommandResult {
+      stdout: """
+        Draft timeline for Test
+        Times are UTC. The numbers in brackets are lines of the log.
+
+        2027-01-07
+          23:59:58  First position, in Slip at 50°00.049'N 005°00.000'W. [line 1]
+          23:59:59  Using the backup receiver: the main has no fix. [lines 4, 5]
+          23:59:59  Launched from Slip. [lines 1, 5]
+          23:59:59  GAP of 2 s, until 00:00:01 on 2027-01-08: no receiver had a fix. [lines 5-9]
+
+        2027-01-08
+          00:00:01  Using the main receiver. [line 9]
+          00:00:01  Left Harbour at some time in the gap since 23:59:59 on 2027-01-07. [lines 5, 9]
+          00:00:01  Trip, as far as it was recorded: 2 s, 0.00 nm, plus an unknown distance in 1 gap. [lines 5-9]
+          00:00:01  Last position, at 50°00.324'N 005°00.000'W. The return is not on record. [line 9]
+
+        Not used
+          1 line: bad checksum [line 6]
+
+        """,
+    }
+  })
+}
+
+test "a receiver under the wrong name is pointed out" with scenarios {
+  with_log([rmc("II", "120000")], () => {
+    expect run_command(arguments).stderr.contains(`; 1 line: from "II", which isn't in the`)
+  })
+}
