@@ -1,0 +1,153 @@
+// Tests the whole chain, from lines to timeline, against a model written from the README.
+import time
+import ./helpers { gga, nmea, no_fix, recording_of, rmc, test_station }
+import ./report
+import ./timeline
+import ./track_table
+
+type Said = dated_fix | bare_fix | void | corrupt | nothing
+
+table Wait | seconds: Int {
+  one      | 1
+  two      | 2
+  five     | 5
+  ten      | 10
+  eleven   | 11
+}
+
+data Cycle { wait: Wait, main: Said, backup: Said, backup_goes_first: Bool, is_moving: Bool }
+
+// What really happened in one second: the line of each receiver's good fix, and who had none.
+data Truth { second: Int, metres: Int, fix_line: [Int?; 2], is_void: [Bool; 2] }
+
+// Fifteen seconds before the new year.
+const start = 1_798_761_585
+
+fn log_and_truth(cycles: [Cycle]) -> (List<Text>, List<Truth>) {
+  var lines: List<Text> = [rmc("GP", "235945", "311226")], second = 0, metres = 0
+  var truths: List<Truth> = [Truth { second, metres, fix_line: [1, none], is_void: [false; 2] }]
+  for cycle in cycles {
+    second += cycle.wait.seconds
+    if cycle.is_moving { metres += 15 * cycle.wait.seconds }
+    stamp = time.format(Moment.from_seconds(start + second))
+    (clock, date) = (stamp[11..19].replace(":", ""), "{stamp[8..10]}{stamp[5..7]}{stamp[2..4]}")
+    var truth = Truth { second, metres, fix_line: [none; 2], is_void: [false; 2] }
+    for who in if cycle.backup_goes_first { [1, 0] } else { [0, 1] } {
+      (talker, said) = if who == 0 { ("GP", cycle.main) } else { ("GN", cycle.backup) }
+      lines.push(match said {
+        :dated_fix => rmc(talker, clock, date, metres)
+        :bare_fix => gga(talker, clock, metres)
+        :void => no_fix(talker, clock)
+        :corrupt => rmc(talker, clock, date, metres).replace("00500.000", "00500.001")
+        :nothing => ""
+      })
+
+      if said is :dated_fix | :bare_fix { truth.fix_line[who] = lines.size }
+      truth.is_void[who] = said is :void
+    }
+
+    truths.push(truth)
+  }
+
+  (lines, truths)
+}
+
+// The receiver has a fix on each side of `now`, at most 10 s apart, and says nothing in between.
+fn is_pausing(truths: [Truth], who: Size, now: Int) -> Bool {
+  spoken = truths.filter(truth => truth.fix_line[who] is not none or truth.is_void[who])
+  before = spoken.last_where(truth => truth.second <= now) else return false
+  after = spoken.first_where(truth => truth.second >= now) else return false
+  not before.is_void[who] and not after.is_void[who] and after.second - before.second <= 10
+}
+
+// Each position's second, its line, and the metres on record so far.
+fn model(truths: [Truth]) -> List<(Int, Int, Int)> {
+  var expected = List<(Int, Int, Int)>(), last = truths[0], total = 0, is_lost = false
+  for truth in truths {
+    if truth.fix_line[0] is none and is_pausing(truths, 0, truth.second) { continue }
+    line = (truth.fix_line[0] else truth.fix_line[1]) else {
+      if truth.is_void.has(true) and not is_pausing(truths, 1, truth.second) { is_lost = true }
+      continue
+    }
+
+    if not is_lost and truth.second - last.second <= 10 { total += truth.metres - last.metres }
+    expected.push((truth.second, line, total))
+    last = truth
+    is_lost = false
+  }
+
+  expected
+}
+
+test "the track agrees with the model" (cycles: List<Cycle>) {
+  (lines, truths) = log_and_truth(cycles)
+  points = track.points(assemble(recording_of(lines), test_station()).rows)
+  expect points.map(
+    point => (point.at.seconds() - start, point.fix.line, (point.total + 500) / 1000)
+  ) == model(truths)
+}
+
+test "every gap is in the timeline, and every entry cites sound lines from its time" (
+  cycles: List<Cycle>,
+) {
+  (lines, truths) = log_and_truth(cycles)
+  voyage = assemble(recording_of(lines), test_station())
+  entries = timeline.draft(voyage, test_station())
+  expect entries.map(entry => entry.point.at).is_sorted()
+  expect entries.filter_map(entry => if entry.event is :gap(_, until) { until.at } else { none })
+    == track.points(voyage.rows).filter(point => point.leg is :gap(_)).map(point => point.at)
+
+  for entry in entries {
+    ends = entry.lines.flat_map(span => [span.first, span.last][..].map(line => line))
+    now = truths.first_where(truth => start + truth.second == entry.point.at.seconds())
+      else panic("an entry at a time when nothing happened")
+    expect ends.any(line => now.fix_line.has(line))
+    expect ends.all(line => {
+      truths.any(truth => truth.fix_line.has(line))
+        or (entry.event is :on_backup(true) and lines[line - 1].contains(",V,"))
+    })
+  }
+}
+
+fn write_up(lines: [Text]) -> Int {
+  (recording, station) = (recording_of(lines), test_station())
+  voyage = assemble(recording, station) catch _ { return 0 }
+  track_table.write(voyage, station, _ => {})
+  report.write(recording, voyage, station).size
+}
+
+table Odd  | text: Str {
+  empty    | ""
+  zero     | "0"
+  minus    | "-1"
+  letter   | "V"
+  midnight | "000000"
+  last     | "235960"
+  pole     | "9000.0"
+  far      | "18000.0"
+  year_0   | "0000"
+  year_max | "9999"
+  huge     | "99999999999999999999999999"
+}
+
+// Damage that's made at random stops at the checksum, so these are given a good one.
+test "odd fields never crash it" (edits: List<(u8, u8, Odd)>) {
+  var bodies = [
+    "GPZDA,235959,31,12,2026,00,00",
+    "GPGGA,235959,5000.0,N,00500.0,W,1,08",
+    "HCHDG,10.0,1.0,E,2.0,W",
+    "GPRMC,,V,,,,,,,,,,N",
+    "GNGLL,5000.0,N,00500.0,W,000000,A,A",
+    "SDDBT,41.0,f,12.5,M,6.8,F",
+    "GPRMC,000001,A,5000.1,N,00500.0,W,22.4,084.5,010127,,,A",
+    "GPGGA,120000,5000.0,N,00500.0,W,1,08",
+  ].map(body => body.split(',').map(field => "{field}"))
+
+  for (which, at, odd) in edits {
+    edit body = bodies[Int(which) % bodies.size]
+    body[Int(at) % body.size] = odd.text
+  }
+
+  lines = bodies.map(body => nmea(body.join(",")))
+  expect write_up(lines) >= 0
+}
