@@ -46,3 +46,7 @@ expect_text err 'no such file or folder'
 
 expect_exit 0 "$PROGRAM" --help
 expect_text out usage
+
+example=$(dirname "$0")/../example
+expect_exit 0 "$PROGRAM" "$example/callout.nmea" --station "$example/station.json" --track track.csv
+diff "$example/timeline.txt" out
