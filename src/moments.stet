@@ -55,21 +55,26 @@ pub fn group(readings: [Reading], take timings: List<Timing?>, gap: GapSeconds) 
 // A receiver with no fix may be counting from when it was switched on. So its time is believed only
 // where it runs on from a fix, or leads up to one.
 fn time_lost_fixes(readings: [Reading], edit timings: List<Timing?>, gap: GapSeconds) {
-  var clock: Timing? = none
-  for index, reading in readings { follow(edit clock, edit timings[index], reading, gap) }
-  clock = none
-  for index, reading in reverse readings { follow(edit clock, edit timings[index], reading, gap) }
+  var clocks: [Timing?; 2] = [none; 2]
+  for index, reading in readings { follow(edit clocks, edit timings[index], reading, gap) }
+  clocks = [none; 2]
+  for index, reading in reverse readings { follow(edit clocks, edit timings[index], reading, gap) }
 }
 
-fn follow(edit clock: Timing?, edit timing: Timing?, reading: Reading, gap: GapSeconds) {
-  if timing is none and reading.content is :no_fix(some(second)) and clock is some(near) {
+// `clocks` has the time that each receiver should be near. Once a receiver has strayed, it isn't
+// believed again until there's a time to check it against, since it may be on another day.
+fn follow(edit clocks: [Timing?; 2], edit timing: Timing?, reading: Reading, gap: GapSeconds) {
+  if timing is not none {
+    clocks = [timing; 2]
+  } else if reading.content is :no_fix(some(second)) and reading.receiver is some(receiver) {
+    near = clocks[Int(receiver)] else return
     step = calendar.seconds_between(near.at.seconds().floor_mod(86_400), second)
     if step.abs() <= gap {
       timing = Timing { ..near, at: calendar.moment_at(near.at.seconds() + step) }
     }
-  }
 
-  if timing is not none { clock = timing }
+    clocks[Int(receiver)] = timing
+  }
 }
 
 // A reading with no time takes the latest time before it. If the next time is more than a gap

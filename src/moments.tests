@@ -77,3 +77,20 @@ test "a depth from before the first time, or from inside a break, is in no momen
   expect found.untimed == [1, 3, 4]
   expect found.snapshots.all(snapshot => snapshot.depth is none)
 }
+
+test "a lost fix on a later day can't cancel a fix by passing through the same time" {
+  later =
+    List.filled_by(5, n => no_fix("GP", ["115940", "115950", "120000", "120010", "120020"][n]))
+  expect words([rmc("GP", "120000")][..] + later + [rmc("GP", "130000", "140127")])
+    == ["12:00:00 fix@1 -", "13:00:00 fix@7 -"]
+}
+
+test "one receiver's wrong time doesn't spoil the other's" {
+  lines = [
+    rmc("GP", "120000"),
+    no_fix("GN", "000007"),
+    no_fix("GP", "120010"),
+    no_fix("GP", "120020"),
+  ]
+  expect words(lines) == ["12:00:00 fix@1 lost@2", "12:00:10 lost@3 -", "12:00:20 lost@4 -"]
+}
