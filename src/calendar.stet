@@ -8,8 +8,9 @@ import ./station { GapSeconds, Receiver }
 
 const day = 86_400
 
-// After a break, a time that's less than this far back is a repeated or late line, not tomorrow's.
-const max_step_back = 3600
+// A time that's at most this far back is from a late line or a slow clock, and not from tomorrow.
+// It's small because two trips that were put on one day would be merged, and nobody would notice.
+const max_step_back = 60
 
 // `given` is from the command line, and `assumed` is a guess from the other side of a break.
 pub type DateSource = line(LineNumber) | given | assumed
@@ -176,7 +177,7 @@ fn assume_the_rest(ticks: [Tick], stretches: [Stretch], take starts: List<Start?
 
 fn length_of_break(from: SecondOfDay, to: SecondOfDay) -> Int {
   claim (from + result).floor_mod(86_400) == to
-  claim -3600 <= result < 23 * 3600
+  claim -60 <= result < 86_400 - 60
 
   (to - from + max_step_back).floor_mod(day) - max_step_back
 }

@@ -40,8 +40,8 @@ test "after a break, the next date counts for the sentences before it" {
 }
 
 test "a stretch with no date says that its date is assumed" {
-  expect times([gga("GP", "230000"), rmc("GP", "050000"), gga("GP", "043000"), gga("GP", "020000")])
-    == ["06 23:00:00 assumed", "07 05:00:00 line 2", "07 04:30:00 assumed", "08 02:00:00 assumed"]
+  expect times([gga("GP", "230000"), rmc("GP", "050000"), gga("GP", "045900"), gga("GP", "020000")])
+    == ["06 23:00:00 assumed", "07 05:00:00 line 2", "07 04:59:00 assumed", "08 02:00:00 assumed"]
 }
 
 test "a receiver with no fix doesn't set the date" {
@@ -69,9 +69,9 @@ test "a log with no fix can't be dated" {
   expect dated([nmea("GPZDA,120000,07,01,2027,,"), no_fix("GP", "120000")]) fails :no_fix
 }
 
-type Pause = Int where 0 <= it < 23 * 3600
+type Pause = Int where 0 <= it < 86_400 - 60
 
-test "one date anywhere is enough, if no pause is 23 hours long" (
+test "one date anywhere is enough, if no pause is nearly a day long" (
   start: SecondOfDay,
   pauses: List<Pause>,
   pick: u8,
@@ -89,4 +89,9 @@ test "one date anywhere is enough, if no pause is 23 hours long" (
   }
 
   expect dated(lines).timings.filter_map(timing => timing?.at) == truth
+}
+
+test "an undated trip that starts a little earlier in the day isn't merged with the last one" {
+  expect times([gga("GP", "200000"), gga("GP", "193000")], Date.of(2027, 1, 7))
+    == ["07 20:00:00 given", "08 19:30:00 assumed"]
 }
