@@ -8,6 +8,8 @@
   a moment in which no receiver has a fix, or a jump that no boat could make.
 - **What counts as launching, stopping and returning?** Leaving the station's home areas, a minute
   or more below 1.5 knots (a station can change both), and entering a home area again.
+- **What if the main receiver's date is wrong,** as on an old set after a GPS week rollover? It's
+  believed. The timeline notes that the backup disagrees, but `--date` can't overrule the log.
 - **Which clock do the volunteers write in?** Everything is in UTC, and says so.
 
 ## Rules that must always hold
@@ -17,3 +19,39 @@
 4. The main receiver's position is used whenever it has one. When it loses its fix, the backup's is.
 5. A trip that runs past midnight carries on into the next day, and a date that's a guess says so.
 6. The recorder's log and the station's file are never overwritten.
+
+## Other rules
+### Lines
+- A line is one sentence, with an optional tag block. One with no checksum, or with other text in
+  front of it, is set aside. So is a valid fix that has a field out of range.
+- Estimated (dead reckoning), manual and simulated fixes aren't valid, and nor is exactly 0 N 0 E.
+- A fix from a receiver that the station's file doesn't name is set aside. Headings and depths are
+  taken from any instrument.
+
+### Moments and dates
+- A moment is a whole second, and moments are put in order of time, so repeated lines add nothing.
+- A moment keeps each receiver's first fix, or its first with a speed, the first depth, and the first
+  heading, or the first true one. A receiver that also calls that second invalid has no fix in it.
+- A heading or a depth takes the latest time before it. It's set aside if there's none, or if the
+  next time is more than a gap away.
+- A receiver with no fix never sets the date, and its time is believed only where it runs on from a
+  fix or leads up to one. Otherwise its sentence is placed by the lines around it, if it can be.
+- A date covers the whole unbroken stretch that it's in. A stretch with no date is assumed to follow
+  the one before it within a day, unless its time is at most a minute earlier. At the start of the
+  log, it's assumed to come within a day before the next.
+- If the backup's date ever disagrees with the main's, none of the backup's dates is used.
+- Two-digit years are from 1980 to 2079. A leap second counts as the second before it.
+
+### The track
+- The backup isn't used while the main is only silent between two fixes at most a gap apart.
+- A jump is a leg longer than 100 m plus what 100 knots would cover.
+- Distance includes drift and the receiver's scatter while the boat lies still.
+
+### The timeline
+- A crossing has the time of the first position on the far side. If that follows a gap, the entry
+  says that it happened at some time in the gap.
+- A crossing or a change of speed that's undone in under 10 seconds is left out.
+- A stop never spans a gap, and stops at home are left out. Its speed is the receiver's, or else
+  comes from the positions.
+- Where areas overlap, each has its own entries. A position is named by a home area first, and then
+  by the first in the station's file.
