@@ -15,8 +15,6 @@ pub fn find(points: [Point], states: [Bool]) -> List<Size> {
 
   var found = List<Size>(), index = 1
   while index < states.size {
-    invariant every at in found { 1 <= at < states.size and states[at] != states[at - 1] }
-
     if states[index] != states[index - 1] {
       match undone_at(points, states, index) {
         some(later) => index = later

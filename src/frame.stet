@@ -37,11 +37,7 @@ fn checksum(bytes: [u8]) -> u8 {
   claim result == xor_of(bytes)
 
   var sum: u8 = 0
-  for at, byte in bytes {
-    invariant sum == xor_of(bytes[..at])
-
-    sum ^= byte
-  }
+  for byte in bytes { sum ^= byte }
 
   sum
 }

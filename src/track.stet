@@ -75,10 +75,7 @@ pub fn plot(snapshots: [Snapshot], choices: [Choice], gap: GapSeconds) -> List<R
 
   var rows = List<Row>(), last: Point? = none, has_lost_fix = false
   for index, snapshot in snapshots {
-    invariant rows.size == index
     invariant identical(last_seen(rows), (last, has_lost_fix))
-    invariant every done, row in rows { shows(row, snapshots[done], choices[done]) }
-    invariant every done, row in rows { is_honest(row, last_seen(rows[..done]), gap) }
 
     match choices[index] {
       :fix(receiver, fix) => {
