@@ -22,5 +22,6 @@ test "the notch of an L-shaped polygon is outside it" {
 test "a polygon may straddle the 180th meridian" {
   corners = [at(-17.0, 179.0), at(-16.0, 179.0), at(-16.0, -179.0), at(-17.0, -179.0)]
   expect at(-16.5, each(179.5, -179.5)).is_inside(corners)
+  expect at(-16.5, each(179.5, -179.5)).is_inside(corners.reversed())
   expect not at(-16.5, each(0.0, 178.0, -178.0)).is_inside(corners)
 }

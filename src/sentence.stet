@@ -27,7 +27,16 @@ pub type Content =
 pub data Sentence { talker: [u8], source: [u8]?, content: Content }
 
 // Field 0 is the address, such as GPRMC. A field that's left off the end reads as empty.
-pub fn field(body: [u8], index: Size) -> [u8] { body.split(',').get(index) else "" }
+pub fn field(body: [u8], index: Size) -> [u8] {
+  // `says_valid` relies on this function too.
+  claim if index < body.parts(',').size {
+    result == body.parts(',')[index]
+  } else {
+    result.is_empty()
+  }
+
+  body.split(',').get(index) else ""
+}
 
 // The modes that measure a position. The others are estimated, manual, simulated and not valid.
 // Receivers from before NMEA 2.3 give no mode.

@@ -24,6 +24,8 @@ test "a fix that isn't valid gives no position, though it has one" {
   expect content("GPGLL,{place}") == :no_fix(none)
   expect content("GPRMC,,V,,,,,,,,,,N") == :no_fix(none)
   expect content("GPRMC,000102,A,0000.0,N,00000.0,E,,,070127") == :no_fix(62)
+  expect content("GPGGA,000102,0000.0,N,00000.0,E,1,08") == :no_fix(62)
+  expect content("GPGLL,0000.0,N,00000.0,E,000102,A") == :no_fix(62)
 }
 
 test "only qualities 1 to 5 of GGA are measured" {
