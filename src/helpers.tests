@@ -27,6 +27,11 @@ pub const station_file = `
 
 pub fn test_station() -> Station { station.read(station_file) }
 
+// `settings` is one or more members of a JSON object.
+pub fn station_file_with(settings: Str) -> Text {
+  station_file.replace(`"areas"`, "{settings}, \"areas\"")
+}
+
 fn place(metres: Int) -> Text {
   "50{(F64(metres) / 1853.2513).to_fixed(6).pad_start(9, '0')},N,00500.000,W"
 }

@@ -1,6 +1,6 @@
 // These tests run the real main on a simulated machine.
 import server/scenarios { CommandResult, check_all_or_nothing, read_file, run_command, write_file }
-import ./helpers { gga, nmea, no_fix, rmc, station_file }
+import ./helpers { gga, log_of, nmea, no_fix, noon_plus, rmc, station_file, station_file_with }
 
 const arguments = "log --station station.json --track track.csv"
 
@@ -118,5 +118,60 @@ test "the timeline is printed" with scenarios {
 test "a receiver under the wrong name is pointed out" with scenarios {
   with_log([rmc("II", "120000")], () => {
     expect run_command(arguments).stderr.contains(`; 1 line: from "II", which isn't in the`)
+  })
+}
+
+fn timeline_with(setting: Str, value: Str) -> Text {
+  write_file("station.json", station_file_with("\"{setting}\": {value}"))
+  run_command(arguments).stdout
+}
+
+test "gap_seconds reaches the dates, the moments, the receivers and the track" with scenarios {
+  gap = each(2, 30, 3600)
+  lines = [
+    rmc("GP", noon_plus(0)),
+    nmea("SDDPT,4.2,0.5"),          // The next time is just near enough to keep it.
+    gga("GN", noon_plus(gap), 10),  // Line 1 dates it.
+    gga("GP", noon_plus(gap + 1), 20),
+    gga("GN", noon_plus(gap + 2), 30),  // The main is only pausing.
+    gga("GP", noon_plus(2 * gap + 1), 40),
+    nmea("SDDPT,5.2,0.5"),  // The next time is just too far away.
+    gga("GP", noon_plus(3 * gap + 2), 50),
+    no_fix("GP", noon_plus(4 * gap + 2)),
+  ]
+
+  with_log(lines, () => {
+    expect timeline_with("gap_seconds", "{gap}").contains("1 line: the time isn't known [line 7]")
+    rows = (read_file("track.csv") else "").lines().map(row => {
+      cells = row.split(',').list()
+      [1, 10, 11, 13, 14, 17].map(column => cells[column]).join(",")
+    })
+
+    expect rows == [
+      "status,depth_m,leg_m,gap_before,fix_line,date_from",
+      "fix,4.2,,,1,line 1",
+      "fix,,10.0,,3,line 1",
+      "fix,,10.0,,4,line 1",
+      "between_fixes,,,,,line 1",
+      "fix,,20.0,,6,line 1",
+      "fix,,,silence,8,assumed",
+      "no_fix,,,,9,assumed",
+    ]
+  })
+}
+
+test "stop_seconds decides how long a stop has to last" with scenarios {
+  lasted = each(20, 120)
+  with_log(log_of([:sail(20, 5), :sail(lasted + 1, 0), :sail(20, 5)], from: 200), () => {
+    expect timeline_with("stop_seconds", "{lasted}").contains("12:00:20  Stopped for ")
+    expect not timeline_with("stop_seconds", "{lasted + 1}").contains("Stopped")
+  })
+}
+
+test "stop_knots decides how slow a stop has to be" with scenarios {
+  // The receiver gives 2 knots for the slow part.
+  with_log(log_of([:sail(20, 5), :sail(61, 1), :sail(20, 5)], from: 200), () => {
+    expect timeline_with("stop_knots", "2.1").contains("12:00:20  Stopped for 1 min,")
+    expect not timeline_with("stop_knots", "2").contains("Stopped")
   })
 }
