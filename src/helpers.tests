@@ -32,8 +32,11 @@ pub fn station_file_with(settings: Str) -> Text {
   station_file.replace(`"areas"`, "{settings}, \"areas\"")
 }
 
+pub fn minutes_north(metres: Int) -> F64 { F64(metres) / 1853.251337 }
+
+// It has enough places for each leg to come out right to the millimetre.
 fn place(metres: Int) -> Text {
-  "50{(F64(metres) / 1853.2513).to_fixed(6).pad_start(9, '0')},N,00500.000,W"
+  "50{minutes_north(metres).to_fixed(9).pad_start(12, '0')},N,00500.000,W"
 }
 
 pub fn rmc(talker: Str, time: Str, date: Str = "070127", metres: Int = 0, knots: Int = 10) -> Text {
@@ -49,8 +52,9 @@ pub fn no_fix(talker: Str, time: Str) -> Text {
   nmea("{talker}RMC,{time},V,{place(50_000)},0.0,0.0,060180,,,N")
 }
 
-pub fn recording_of(lines: [Text]) -> Recording {
-  station = test_station()
+pub fn recording_of(lines: [Text]) -> Recording { recording_for(test_station(), lines) }
+
+pub fn recording_for(station: Station, lines: [Text]) -> Recording {
   var recording = Recording.new()
   for line in lines { recording.add(station, line) }
   recording

@@ -1,0 +1,169 @@
+// A slow, plain version of the track, written from README.md and NOTES.md. It works from what
+// really happened in a drawn log, and calls none of the program's code.
+import ./drawn_log { Truth }
+import ./station { Receiver }
+
+// The second that a line belongs in, and the line that dates it, if the date isn't assumed.
+data Placed { second: Int, dated_by: Int? }
+
+// `gap` is why there's no leg, and is empty if there's a leg or this is the first position.
+pub data Position {
+  second: Int,
+  dated_by: Int?,
+  line: Int,
+  receiver: Receiver,
+  metres: Int,
+  knots: Int?,
+  leg: Int? = none,
+  gap: Text = "",
+  total: Int = 0,
+}
+
+// All that was recorded in one second. `said` has the fix or the void of each receiver.
+pub data Second {
+  second: Int,
+  dated_by: Int?,
+  said: [Truth?; 2] = [none; 2],
+  heading: Truth? = none,
+  depth: Truth? = none,
+  position: Position? = none,
+  is_lost: Bool = false,
+}
+
+fn is_fix(truth: Truth?) -> Bool { truth?.meaning is some(:fix(_, _, _)) }
+pub fn is_void(truth: Truth?) -> Bool { truth?.meaning is some(:void(_, _)) }
+
+// A date covers the unbroken stretch of fixes that it's in, and the main's comes first.
+fn place_fixes(truths: [Truth], gap: Int) -> Map<Int, Placed> {
+  var stretches = List<List<Truth>>(), last: Int? = none, placed = Map<Int, Placed>()
+  for fix in truths.filter(truth => is_fix(truth)) {
+    if last is not some(before) or fix.second - before > gap { stretches.push([]) }
+    stretches[stretches.size - 1].push(fix)
+    last = fix.second
+  }
+
+  for stretch in stretches {
+    dated_by = stretch.first_where(fix => fix.meaning is :fix(:main, _, some(_)))?.line
+      else stretch.first_where(fix => fix.meaning is :fix(:backup, _, some(_)))?.line
+    for fix in stretch { placed[fix.line] = Placed { second: fix.second, dated_by } }
+  }
+
+  placed
+}
+
+// A void's time is believed where it runs on from a fix, by steps of at most a gap. Given the
+// truths in reverse, this finds those that lead up to a believed time.
+fn place_voids(truths: [Truth], gap: Int, edit placed: Map<Int, Placed>) {
+  anchors = Set.of(placed.keys())
+  for index, truth in truths {
+    :void(receiver, true) = truth.meaning else continue
+    previous = truths[..index].last_where(other => {
+      anchors.has(other.line) or other.meaning == :void(receiver, true)
+    }) else continue
+
+    near = placed.get(previous.line) else continue
+    if not anchors.has(truth.line) and (truth.second - near.second).abs() <= gap {
+      placed[truth.line] = Placed { second: truth.second, dated_by: near.dated_by }
+    }
+  }
+}
+
+// Any other line takes the latest time before it, unless the next time is more than a gap away.
+fn borrow_time(truths: [Truth], index: Size, gap: Int, placed: Map<Int, Placed>) -> Int? {
+  before = (try truths[..index].last_where(other => placed.has(other.line))).second
+  next = truths[index..].first_where(other => placed.has(other.line)) else return before
+  if next.second - before <= gap { before } else { none }
+}
+
+// Returns the seconds in order, and the lines that are in none of them.
+pub fn group(truths: [Truth], gap: Int) -> (List<Second>, List<Int>) {
+  var placed = place_fixes(truths, gap), seconds = Map<Int, Second>(), untimed = List<Int>()
+  place_voids(truths, gap, edit placed)
+  place_voids(truths.reversed(), gap, edit placed)
+  for truth in truths {
+    Placed { second, dated_by } = placed.get(truth.line) else continue
+    :fix(receiver, _, _) | :void(receiver, _) = truth.meaning else continue
+    edit said = seconds.get_or_insert(second, Second { second, dated_by }).said[Int(receiver)]
+    if said is none or (is_fix(said) and is_void(truth)) { said = truth }
+  }
+
+  for index, truth in truths {
+    if placed.has(truth.line) { continue }
+    second = borrow_time(truths, index, gap, placed) else {
+      untimed.push(truth.line)
+      continue
+    }
+
+    dated_by = seconds[second].dated_by
+    follows_fix =
+      truth.meaning is :void(receiver, _) and is_fix(seconds[second].said[Int(receiver)])
+    at = if follows_fix { second + 1 } else { second }
+    seconds.get_or_insert(at, Second { second: at, dated_by }).fill_in(truth)
+  }
+
+  (seconds.values().sorted_by(now => now.second), untimed)
+}
+
+fn Second.fill_in(edit self, truth: Truth) {
+  match truth.meaning {
+    :fix(_, _, _) => panic("a fix has its own time")
+    :void(receiver, _) => @said[Int(receiver)] = @said[Int(receiver)] else truth
+    :depth(_) => @depth = @depth else truth
+    :heading(_, is_true) => if @heading is none
+        or (is_true and @heading?.meaning is some(:heading(_, false))) {
+      @heading = truth
+    }
+  }
+}
+
+// The receiver says nothing now, and has a fix on each side of now, at most a gap apart.
+fn is_pausing(seconds: [Second], index: Size, who: Size, gap: Int) -> Bool {
+  if seconds[index].said[who] is not none { return false }
+  before = seconds[..index].last_where(other => other.said[who] is not none) else return false
+  after = seconds[index..].first_where(other => other.said[who] is not none) else return false
+  is_fix(before.said[who]) and is_fix(after.said[who]) and after.second - before.second <= gap
+}
+
+// Gives each second its position, if it has one.
+pub fn plot(take seconds: List<Second>, gap: Int) -> List<Second> {
+  var last: Position? = none, has_lost_fix = false
+  for index in 0..seconds.size {
+    if is_pausing(seconds, index, 0, gap) { continue }
+    Second { second, dated_by, said, .. } = seconds[index]
+    chosen = if is_fix(said[0]) { said[0] } else { said[1] }
+    some(Truth { line, meaning: :fix(receiver, metres, knots), .. }) = chosen else {
+      seconds[index].is_lost = not is_pausing(seconds, index, 1, gap)
+      has_lost_fix = has_lost_fix or seconds[index].is_lost
+      continue
+    }
+
+    var position = Position { second, dated_by, line, receiver, metres, knots }
+    if last is some(before) { position.join(before, has_lost_fix, gap) }
+    seconds[index].position = position
+    (last, has_lost_fix) = (position, false)
+  }
+
+  seconds
+}
+
+fn Position.join(edit self, before: Position, has_lost_fix: Bool, gap: Int) {
+  (elapsed, moved) = (@second - before.second, (@metres - before.metres).abs())
+  if has_lost_fix {
+    @gap = "lost_fix"
+  } else if elapsed > gap {
+    @gap = "silence"
+  } else if (moved - 100) * 3600 > 100 * 1852 * elapsed {
+    @gap = "jump"
+  } else {
+    @leg = moved
+  }
+
+  @total = before.total + (@leg else 0)
+}
+
+// The names of the test station's areas that this place is in, in the order of its file.
+pub fn areas_at(metres: Int) -> List<Text> {
+  [("Slip", 0, 100), ("Harbour", 0, 500), ("Reef", 901, 1100)]
+    .filter(((_, from, to)) => from <= metres <= to)
+    .map(((name, _, _)) => "{name}")
+}

@@ -1,0 +1,59 @@
+// Compares every cell of the table with the model's, for drawn logs and settings.
+import ./drawn_log { Plan, moment_of }
+import ./helpers { minutes_north, recording_for }
+import ./track_model { Second, areas_at }
+
+fn expected_cell(column: Column, now: Second) -> Text? {
+  match column {
+    :time_utc => "{time.format(moment_of(now.second))[..19]}Z"
+    :status => if now.position is not none {
+      "fix"
+    } else if now.is_lost {
+      "no_fix"
+    } else {
+      "between_fixes"
+    }
+    :receiver => (try now.position).receiver.name
+    :latitude => (50.0 + minutes_north((try now.position).metres) / 60.0).to_fixed(6)
+    :longitude => now.position.map(_ => "-5.000000")
+    :area => areas_at((try now.position).metres).first()
+    :speed_knots => "{try (try now.position).knots}.0"
+    :course_deg => (try now.position).knots.map(_ => "0.0")
+    :heading_deg => if now.heading?.meaning is some(:heading(degrees, _)) {
+      "{degrees}.0"
+    } else {
+      none
+    }
+    :heading_ref => if (try now.heading).meaning is :heading(_, true) {
+      "true north"
+    } else {
+      "magnetic"
+    }
+    :depth_m => if now.depth?.meaning is some(:depth(metres)) { "{metres}.0" } else { none }
+    :leg_m => "{try (try now.position).leg}.0"
+    :total_nm => (F64((try now.position).total) / 1852.0).to_fixed(3)
+    :gap_before => (try now.position).gap
+    :fix_line => {
+      voids = now.said.filter(said => track_model.is_void(said)).filter_map(said => said?.line)
+      "{try (now.position?.line else voids.first())}"
+    }
+    :heading_line => "{(try now.heading).line}"
+    :depth_line => "{(try now.depth).line}"
+    :date_from => if now.dated_by is some(line) { "line {line}" } else { "assumed" }
+  }
+}
+
+test "the table agrees with the model" (plan: Plan) {
+  (log, station, gap) = (plan.log(), plan.settings.station(), plan.settings.gap.seconds)
+  (seconds, untimed) = track_model.group(log.truths, gap)
+  voyage = voyage.assemble(recording_for(station, log.lines), station)
+  expect voyage.untimed == untimed
+
+  var written = List<u8>()
+  write(voyage, station, bytes => written.extend(bytes))
+  rows = written.utf8_lossy().lines().map(row => "{row}")
+  expect rows.size == seconds.size + 1
+  for index, now in track_model.plot(seconds, gap) {
+    expect rows[index + 1] == Column.all.map(column => expected_cell(column, now) else "").join(",")
+  }
+}
