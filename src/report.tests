@@ -1,4 +1,7 @@
-import ./helpers { gga, log_of, nmea, no_fix, recording_of, rmc, test_station }
+import ./drawn_log { Plan }
+import ./helpers { gga, log_of, nmea, no_fix, recording_for, recording_of, rmc, test_station }
+import ./timeline_model
+import ./track_model
 
 fn report_of(lines: [Text]) -> Text {
   (recording, station) = (recording_of(lines), test_station())
@@ -82,4 +85,13 @@ test "a stop that the record cuts short is only a lower bound" {
 test "many bad lines are counted, and the first ten named" {
   expect set_aside(recording_of(List.filled(12, "noise")))
     == ["12 lines: not an NMEA sentence [lines 1, 2, 3, 4, 5, 6, 7, 8, 9, 10 and 2 more]"]
+}
+
+test "the timeline agrees with the model, entry for entry" (plan: Plan) {
+  (log, station, gap) = (plan.log(), plan.settings.station(), plan.settings.gap.seconds)
+  recording = recording_for(station, log.lines)
+  report = write(recording, voyage.assemble(recording, station), station)
+  seconds = track_model.plot(track_model.group(log.truths, gap).0, gap)
+  expect report.cut_text("\nNot used\n").0.lines()[2..].map(line => "{line}")
+    == timeline_model.printed(seconds, plan.settings)
 }

@@ -1,0 +1,225 @@
+// A slow, plain version of the printed timeline, written from README.md and NOTES.md. It works from
+// the model's track, and calls none of the program's code.
+import time
+import ./drawn_log { Settings, moment_of }
+import ./helpers { minutes_north }
+import ./track_model { Position, Second, areas_at, is_void }
+
+// Entries that share a second are read in this order.
+type Kind =
+  | first
+  | receiver
+  | under_way
+  | launched
+  | left
+  | entered
+  | returned
+  | stopped
+  | trip
+  | gap
+  | last
+
+data Line { at: Position, kind: Kind, words: Text, cites: Text }
+
+// The day headings and the entries, as they're printed.
+pub fn printed(seconds: [Second], settings: Settings) -> List<Text> {
+  track = seconds.filter_map(now => now.position)
+  lines = ends(track)
+    + switches(seconds)
+    + trips(track)
+    + crossings(track, "Harbour")
+    + crossings(track, "Reef")
+    + stops(track, settings)
+    + gaps(track)
+  var text = List<Text>(), day = ""
+  for line in lines.sorted_by(line => (line.at.second, Int(line.kind))) {
+    caveat = if line.at.dated_by is none {
+      " (date assumed: this part of the log has none)"
+    } else {
+      ""
+    }
+
+    heading = "{date(line.at)}{caveat}"
+    if heading != day { text.extend(["", heading]) }
+    day = heading
+    text.push("  {clock(line.at)}  {line.words}. [{line.cites}]")
+  }
+
+  text
+}
+
+fn ends(track: [Position]) -> List<Line> {
+  [
+    (track[0], Kind.first, "First", "launch"),
+    (track[track.size - 1], Kind.last, "Last", "return"),
+  ].map(((at, kind, title, missing)) => {
+    doubt = if is_home(at) { "" } else { ". The {missing} is not on record" }
+    Line { at, kind, words: "{title} position, {place(at)}{doubt}", cites: "line {at.line}" }
+  })
+}
+
+// A drawn log always starts with a fix from the main.
+fn switches(seconds: [Second]) -> List<Line> {
+  var lines = List<Line>()
+  for index, now in seconds {
+    at = now.position else continue
+    since = seconds[..index].find_last_where(other => other.position is not none) else continue
+    before = seconds[since].position else continue
+    if before.receiver == at.receiver { continue }
+    lost = seconds[since + 1..index + 1].first_where(other => is_void(other.said[0]))?.said[0]?.line
+    (words, cites) = match (at.receiver, lost) {
+      (:main, _) => ("main receiver", "line {at.line}")
+      (:backup, some(line)) => ("backup receiver: the main has no fix", pair(line, at.line))
+      (:backup, none) =>
+        ("backup receiver: nothing usable from the main", pair(before.line, at.line))
+    }
+
+    lines.push(Line { at, kind: :receiver, words: "Using the {words}", cites })
+  }
+
+  lines
+}
+
+// The positions at which the answer changes, and stays changed for the next 10 seconds.
+fn lasting(track: [Position], answers: [Bool]) -> List<Size> {
+  var found = List<Size>(), settled = answers[0]
+  for index, at in track {
+    if answers[index] == settled { continue }
+    soon = track[index..].count(other => other.second < at.second + 10)
+    if not answers[index..index + soon].has(settled) {
+      found.push(index)
+      settled = answers[index]
+    }
+  }
+
+  found
+}
+
+fn crossing(track: [Position], index: Size, kind: Kind, words: Str) -> Line {
+  (before, at) = (track[index - 1], track[index])
+  doubt = if at.leg is none { " at some time in the gap since {beside(before, at)}" } else { "" }
+  Line { at, kind, words: "{words}{doubt}", cites: pair(before.line, at.line) }
+}
+
+fn crossings(track: [Position], area: Str) -> List<Line> {
+  is_inside = track.map(at => areas_at(at.metres).has(area))
+  lasting(track, is_inside).map(index => if is_inside[index] {
+    crossing(track, index, :entered, "Entered {area}")
+  } else {
+    crossing(track, index, :left, "Left {area}")
+  })
+}
+
+fn trips(track: [Position]) -> List<Line> {
+  edges = lasting(track, track.map(is_home))
+  var lines = edges.map(index => if is_home(track[index]) {
+    crossing(track, index, :returned, "Returned to Slip")
+  } else {
+    crossing(track, index, :launched, "Launched from Slip")
+  })
+
+  for launch in [Size(0)][..] + edges {
+    if is_home(track[launch]) { continue }
+    back = edges.first_where(edge => edge > launch)
+    run = track[launch..(back else track.size - 1) + 1]
+    (first, at) = (run[0], run[run.size - 1])
+    is_whole = back is not none and first.leg is not none and at.leg is not none
+    title = if is_whole { "Trip" } else { "Trip, as far as it was recorded" }
+    miles = (F64(run[1..].sum(step => step.leg else 0)) / 1852.0).to_fixed(2)
+    doubt = match run.count(step => step.gap != "") {
+      0 => ""
+      1 => ", plus an unknown distance in 1 gap"
+      count => ", plus an unknown distance in {count} gaps"
+    }
+
+    words = "{title}: {length(first, at)}, {miles} nm{doubt}"
+    lines.push(Line { at, kind: :trip, words, cites: span(first, at) })
+  }
+
+  lines
+}
+
+// With no speed from the receiver, it's measured over 3 seconds each way, or else over one leg.
+fn knots(unbroken: [Position], index: Size) -> F64 {
+  now = unbroken[index]
+  if now.knots is some(given) { return F64(given) }
+  var around = unbroken.filter(other => (other.second - now.second).abs() <= 3)
+  if around.size == 1 { around = copy unbroken[min(index, unbroken.size - 2)..][..2] }
+  (from, to) = (around[0], around[around.size - 1])
+  F64((to.metres - from.metres).abs()) / F64(to.second - from.second) * 3600.0 / 1852.0
+}
+
+fn stops(track: [Position], settings: Settings) -> List<Line> {
+  var lines = List<Line>(), pieces = List<List<Position>>()
+  for at in track {
+    if at.leg is none { pieces.push([]) }
+    pieces[pieces.size - 1].push(at)
+  }
+
+  for unbroken in pieces.filter(piece => piece.size > 1) {
+    is_slow = List.filled_by(unbroken.size, index => knots(unbroken, index) < settings.slow.knots)
+    edges = lasting(unbroken, is_slow)
+    for from in [Size(0)][..] + edges {
+      moves = edges.first_where(edge => edge > from)
+      (at, last) = (unbroken[from], unbroken[(moves else unbroken.size) - 1])
+      if not is_slow[from] or last.second - at.second < settings.stop.seconds { continue }
+      if is_home(at) and is_home(last) { continue }
+      verb = if from == 0 { "Already stopped" } else { "Stopped" }
+      bound = if from == 0 or moves is none { "at least " } else { "" }
+      words = "{verb} for {bound}{length(at, last)}, {place(at)}"
+      lines.push(Line { at, kind: :stopped, words, cites: span(at, last) })
+      next = unbroken[moves else continue]
+      cites = pair(last.line, next.line)
+      lines.push(Line { at: next, kind: :under_way, words: "Under way again", cites })
+    }
+  }
+
+  lines
+}
+
+fn gaps(track: [Position]) -> List<Line> {
+  var lines = List<Line>()
+  for index, after in track {
+    cause = match after.gap {
+      "lost_fix" => "no receiver had a fix"
+      "silence" => "no usable position was recorded"
+      "jump" => "the position jumps further than a boat could go"
+      else => continue
+    }
+
+    at = track[index - 1]
+    words = "GAP of {length(at, after)}, until {beside(after, at)}: {cause}"
+    lines.push(Line { at, kind: :gap, words, cites: span(at, after) })
+  }
+
+  lines
+}
+
+fn is_home(at: Position) -> Bool { areas_at(at.metres).has("Slip") }
+
+fn place(at: Position) -> Text {
+  chart = "at 50°{minutes_north(at.metres).to_fixed(3).pad_start(6, '0')}'N 005°00.000'W"
+  if areas_at(at.metres).first() is some(area) { "in {area} {chart}" } else { chart }
+}
+
+fn pair(one: Int, other: Int) -> Text { "lines {min(one, other)}, {max(one, other)}" }
+
+fn span(first: Position, last: Position) -> Text {
+  if first.line == last.line { "line {first.line}" } else { "lines {first.line}-{last.line}" }
+}
+
+fn date(at: Position) -> Text { time.format(moment_of(at.second))[..10] }
+fn clock(at: Position) -> Text { time.format(moment_of(at.second))[11..19] }
+
+fn beside(other: Position, at: Position) -> Text {
+  if date(other) == date(at) { clock(other) } else { "{clock(other)} on {date(other)}" }
+}
+
+fn length(from: Position, to: Position) -> Text {
+  seconds = to.second - from.second
+  var parts = List<Text>()
+  if seconds >= 3600 { parts.push("{seconds / 3600} h") }
+  if seconds % 3600 >= 60 { parts.push("{seconds % 3600 / 60} min") }
+  if seconds % 60 > 0 or parts.is_empty() { parts.push("{seconds % 60} s") }
+  parts.join(" ")
+}
