@@ -23,8 +23,18 @@ fn digit_pairs(text: [u8]) -> (Int, Int, Int)? {
   (digits / 10_000, digits / 100 % 100, digits % 100)
 }
 
+// `text` begins with hhmmss for this second, or with the leap second that follows it.
+pub spec fn spells_time(text: [u8], second: Int) -> Bool {
+  text.cut('.').0.size == 6
+    and text.cut('.').0.parse_digits(10) is some(digits)
+    and (digits == second / 3600 * 10_000 + second / 60 % 60 * 100 + second % 60
+      or (digits == 235_960 and second == 86_399))
+}
+
 // hhmmss, with any fraction dropped. A leap second counts as the second before it.
 pub fn second_of_day(text: [u8]) -> SecondOfDay? {
+  claim if result is some(second) { spells_time(text, second) }
+
   (whole, fraction) = text.cut('.')
   if fraction is some(digits) and not digits.all(byte => byte.is_digit()) { return none }
   if whole is "235960" { return 86_399 }

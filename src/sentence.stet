@@ -58,6 +58,21 @@ pub spec fn says_valid(body: [u8]) -> Bool {
   }
 }
 
+// The time and the position are the ones in this sentence's own fields.
+pub spec fn states(body: [u8], second: Int, position: Position) -> Bool {
+  address = field(body, 0)
+  if address.size != 5 { return false }
+  kind = address[2..]
+  time = if kind == "GLL".bytes { 5 } else { 1 }
+  at = if kind == "RMC".bytes { 3 } else if kind == "GGA".bytes { 2 } else { 1 }
+  fields.spells_time(field(body, time), second)
+    and fields.latitude(field(body, at), field(body, at + 1)) is some(latitude)
+    and fields.longitude(field(body, at + 2), field(body, at + 3)) is some(longitude)
+    and identical(position.latitude, latitude)
+    and identical(position.longitude, longitude)
+    and not (latitude == 0.0 and longitude == 0.0)
+}
+
 // Fails with a Damage if the line can't be trusted.
 pub fn read(line: [u8], number: LineNumber) -> Sentence {
   // A position only comes from a line that has the right checksum and calls its fix valid.
@@ -66,6 +81,14 @@ pub fn read(line: [u8], number: LineNumber) -> Sentence {
       and frame.read(line) returns intact
       and frame.carries(line, intact.body)
       and says_valid(intact.body)
+  }
+
+  // Its time, its position and who sent it are all that line's own.
+  claim if succeeds and result.content is :fix(second, _, fix) {
+    frame.read(line) returns intact
+      and states(intact.body, second, fix.position)
+      and result.talker == field(intact.body, 0)[..2]
+      and result.source == intact.source
   }
 
   // AIS messages begin with a !, and addresses that begin with a P are a manufacturer's own.

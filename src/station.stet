@@ -37,8 +37,22 @@ pub data Station is Json {
 // A misspelt setting is refused, since its default would quietly change the timeline.
 pub fn read(text: [u8]) -> Station { json.decode_strict<Station>(text) }
 
+spec fn lists(names: [Name], wanted: [u8]?) -> Bool {
+  wanted is some(bytes) and any name in names { name.bytes == bytes }
+}
+
+// The receiver that the file lists the tag under, or else the talker.
+pub spec fn Station.sender(self, source: [u8]?, talker: [u8]) -> Receiver? {
+  if lists(@main, source) { return :main }
+  if lists(@backup, source) { return :backup }
+  if lists(@main, talker) { return :main }
+  if lists(@backup, talker) { :backup } else { none }
+}
+
 // A tag is the more exact, so it's tried first.
 pub fn Station.receiver(self, source: [u8]?, talker: [u8]) -> Receiver? {
+  claim result == @sender(source, talker)
+
   if source is some(tag) and @receiver_named(tag) is some(receiver) { return receiver }
   @receiver_named(talker)
 }
