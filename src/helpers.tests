@@ -55,8 +55,8 @@ pub fn no_fix(talker: Str, time: Str) -> Text {
 pub fn recording_of(lines: [Text]) -> Recording { recording_for(test_station(), lines) }
 
 pub fn recording_for(station: Station, lines: [Text]) -> Recording {
-  var recording = Recording.new()
-  for line in lines { recording.add(station, line) }
+  var recording = Recording.new(station)
+  for line in lines { recording.add(line) }
   recording
 }
 

@@ -32,8 +32,8 @@ fn read_station(path: Path) -> Station {
 }
 
 fn read_log(path: Path, station: Station) -> Recording {
-  var recording = Recording.new()
-  io.reader(path).each_line(line => recording.add(station, line))
+  var recording = Recording.new(station)
+  io.reader(path).each_line(line => recording.add(line))
   recording
 }
 
@@ -55,7 +55,7 @@ fn run(log: Path, station_file: Path, track: Path, date: Date?) {
 
   station = read_station(station_file)
   recording = read_log(log, station)
-  voyage = voyage.assemble(recording, station, date) catch e {
+  voyage = voyage.assemble(recording, date) catch e {
     fail Failure.no_record(explain(e, recording))
   }
 

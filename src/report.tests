@@ -5,7 +5,7 @@ import ./track_model
 
 fn report_of(lines: [Text]) -> Text {
   (recording, station) = (recording_of(lines), test_station())
-  write(recording, voyage.assemble(recording, station), station)
+  write(recording, voyage.assemble(recording), station)
 }
 
 test length {
@@ -90,7 +90,7 @@ test "many bad lines are counted, and the first ten named" {
 test "the timeline agrees with the model, entry for entry" (plan: Plan) {
   (log, station, gap) = (plan.log(), plan.settings.station(), plan.settings.gap.seconds)
   recording = recording_for(station, log.lines)
-  report = write(recording, voyage.assemble(recording, station), station)
+  report = write(recording, voyage.assemble(recording), station)
   seconds = track_model.plot(track_model.group(log.truths, gap).0, gap)
   expect report.cut_text("\nNot used\n").0.lines()[2..].map(line => "{line}")
     == timeline_model.printed(seconds, plan.settings)

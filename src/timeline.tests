@@ -7,7 +7,7 @@ fn Crossing.summary(self) -> Text {
 // Each entry's seconds after noon, what happened and its lines.
 fn outline(lines: [Text]) -> List<Text> {
   station = test_station()
-  draft(voyage.assemble(recording_of(lines), station), station).map(entry => {
+  draft(voyage.assemble(recording_of(lines)), station).map(entry => {
     what = match entry.event {
       :record_starts => "starts"
       :on_backup(has_no_fix) => if has_no_fix { "backup, main lost" } else { "backup, main quiet" }

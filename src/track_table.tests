@@ -46,7 +46,7 @@ fn expected_cell(column: Column, now: Second) -> Text? {
 test "the table agrees with the model" (plan: Plan) {
   (log, station, gap) = (plan.log(), plan.settings.station(), plan.settings.gap.seconds)
   (seconds, untimed) = track_model.group(log.truths, gap)
-  voyage = voyage.assemble(recording_for(station, log.lines), station)
+  voyage = voyage.assemble(recording_for(station, log.lines))
   expect voyage.untimed == untimed
 
   var written = List<u8>()

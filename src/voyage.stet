@@ -5,7 +5,6 @@ import ./moments { Grouped, Snapshot }
 import ./receivers
 import ./recording { Recording }
 import ./sentence { LineNumber }
-import ./station { Station }
 import ./track { Row }
 
 // There's a row for each snapshot.
@@ -17,8 +16,8 @@ pub data Voyage {
 }
 
 // Fails with a DateError if the log has no fix, or its fixes can't be dated.
-pub fn assemble(recording: Recording, station: Station, first_date: Date? = none) -> Voyage {
-  gap = station.gap_seconds
+pub fn assemble(recording: Recording, first_date: Date? = none) -> Voyage {
+  gap = recording.station.gap_seconds
   Dated { timings, disputed_date } = take calendar.date_fixes(recording.readings, gap, first_date)
   Grouped { snapshots, untimed } = take moments.group(recording.readings, timings, gap)
   rows = track.plot(snapshots, receivers.choose(snapshots, gap), gap)

@@ -81,7 +81,7 @@ fn model(truths: [Truth]) -> List<(Int, Int, Int)> {
 
 test "the track agrees with the model" (cycles: List<Cycle>) {
   (lines, truths) = log_and_truth(cycles)
-  points = track.points(assemble(recording_of(lines), test_station()).rows)
+  points = track.points(assemble(recording_of(lines)).rows)
   expect points.map(
     point => (point.at.seconds() - start, point.fix.line, (point.total + 500) / 1000)
   ) == model(truths)
@@ -91,7 +91,7 @@ test "every gap is in the timeline, and every entry cites sound lines from its t
   cycles: List<Cycle>,
 ) {
   (lines, truths) = log_and_truth(cycles)
-  voyage = assemble(recording_of(lines), test_station())
+  voyage = assemble(recording_of(lines))
   entries = timeline.draft(voyage, test_station())
   expect entries.map(entry => entry.point.at).is_sorted()
   expect entries.filter_map(entry => if entry.event is :gap(_, until) { until.at } else { none })
@@ -111,7 +111,7 @@ test "every gap is in the timeline, and every entry cites sound lines from its t
 
 fn write_up(lines: [Text]) -> Int {
   (recording, station) = (recording_of(lines), test_station())
-  voyage = assemble(recording, station) catch _ { return 0 }
+  voyage = assemble(recording) catch _ { return 0 }
   track_table.write(voyage, station, _ => {})
   report.write(recording, voyage, station).size
 }
