@@ -40,8 +40,49 @@ data Start { seconds: Int, source: DateSource }
 // A range of ticks. `stated` is what each receiver's dates say that its start was.
 data Stretch { from: Size, to: Size, stated: [Start?; 2] = [none; 2] }
 
+// If the reading is a fix from a receiver, it's been given a time, at its own time of day. If the
+// main receiver gave a date with it, it's on that date.
+pub spec fn is_timed(reading: Reading, timing: Timing?) -> Bool {
+  :fix(second, date, _) = reading.content else return true
+  receiver = reading.receiver else return true
+  timing is some(given)
+    and given.at.seconds().floor_mod(86_400) == second
+    and if receiver is :main and date is some(stated) {
+      given.at.seconds() == stated.day_number() * 86_400 + second
+    }
+}
+
+// The time of day of `ticks[index]`, counted on past each midnight since the first tick.
+spec fn clock(ticks: [Tick], index: Int) -> Int {
+  claim if 0 <= index < ticks.size { result.floor_mod(86_400) == ticks[index].second }
+
+  if not (0 <= index < ticks.size) { return 0 }
+  if index == 0 { return ticks[0].second }
+  clock(ticks, index - 1) + seconds_between(ticks[index - 1].second, ticks[index].second)
+}
+
+// If the main receiver dates `ticks[index]`, that's just where counting from `start` would put it.
+spec fn fits(ticks: [Tick], from: Int, start: Start?, index: Int) -> Bool {
+  if 0 <= index < ticks.size
+      and ticks[index].receiver is :main
+      and ticks[index].date is some(date) {
+    start is some(known)
+      and known.seconds + clock(ticks, index) - clock(ticks, from)
+        == date.day_number() * 86_400 + ticks[index].second
+  }
+}
+
+spec fn Stretch.is_sound(self, ticks: [Tick]) -> Bool {
+  @from <= @to <= ticks.size and every index in @from..@to { fits(ticks, @from, @stated[0], index) }
+}
+
 // `first_date` is the date of the first fix, for a log that doesn't say.
 pub fn date_fixes(readings: [Reading], gap: GapSeconds, first_date: Date?) -> Dated {
+  claim if succeeds {
+    result.timings.size == readings.size
+      and every index, reading in readings { is_timed(reading, result.timings[index]) }
+  }
+
   ticks = trusted_ticks(readings)
   stretches = cut(ticks, gap).filter(stretch => {
     ticks[stretch.from..stretch.to].any(tick => readings[tick.reading].content is :fix(_, _, _))
@@ -60,11 +101,42 @@ pub fn date_fixes(readings: [Reading], gap: GapSeconds, first_date: Date?) -> Da
     known[0] = as_given(known[0], ticks[stretches[0].from], date)
   }
 
+  prove every index, stretch in stretches {
+    stretch.stated[0] is none or known[index] == stretch.stated[0]
+  }
+
   var timings = List<Timing?>.filled(readings.size, none)
   for index, start in assume_the_rest(ticks, stretches, known) {
+    invariant timings.size == readings.size
+    invariant every done in stretches[..index] {
+      every at in done.from..done.to {
+        is_timed(readings[ticks[at].reading], timings[ticks[at].reading])
+      }
+    }
+
     stretch = stretches[index]
+    prove stretch.is_sound(ticks) and (stretch.stated[0] is none or stretch.stated[0] == start)
     var seconds = start.seconds
-    for tick in ticks[stretch.from..stretch.to] {
+    for count, tick in ticks[stretch.from..stretch.to] {
+      invariant timings.size == readings.size
+      invariant every done in stretches[..index] {
+        every at in done.from..done.to {
+          is_timed(readings[ticks[at].reading], timings[ticks[at].reading])
+        }
+      }
+
+      invariant every at in stretch.from..stretch.from + count {
+        is_timed(readings[ticks[at].reading], timings[ticks[at].reading])
+      }
+
+      invariant if stretch.from < ticks.size
+          and start.seconds.floor_mod(86_400) == ticks[stretch.from].second {
+        seconds
+          == start.seconds
+            + clock(ticks, stretch.from + max(count - 1, 0))
+            - clock(ticks, stretch.from)
+      }
+
       seconds += seconds_between(seconds.floor_mod(day), tick.second)
       timings[tick.reading] = Timing { at: moment_at(seconds), date_source: start.source }
     }
@@ -75,6 +147,21 @@ pub fn date_fixes(readings: [Reading], gap: GapSeconds, first_date: Date?) -> Da
 
 // A receiver with no fix may not know the time either, so its ZDA sentences don't count.
 fn trusted_ticks(readings: [Reading]) -> List<Tick> {
+  claim every tick in result {
+    tick.reading < readings.size
+      and if readings[tick.reading].content is :fix(second, date, _) {
+        tick.second == second
+          and tick.date == date
+          and readings[tick.reading].receiver == tick.receiver
+      }
+  }
+
+  claim every index, reading in readings {
+    if reading.content is :fix(_, _, _) and reading.receiver is not none {
+      any tick in result { tick.reading == index }
+    }
+  }
+
   var ticks = List<Tick>(), is_lost = [false; 2]
   for index, reading in readings {
     receiver = reading.receiver else continue
@@ -97,14 +184,38 @@ fn trusted_ticks(readings: [Reading]) -> List<Tick> {
 
 // Starts a stretch where the time of day jumps, or where a receiver's date does.
 fn cut(ticks: [Tick], gap: GapSeconds) -> List<Stretch> {
+  claim every stretch in result { stretch.is_sound(ticks) }
+  claim every index in 0..ticks.size {
+    any stretch in result { stretch.from <= index < stretch.to }
+  }
+
   var stretches = List<Stretch>(), current = Stretch { from: 0, to: 0 }, elapsed = 0
   for index, tick in ticks {
+    invariant current.to == index and current.is_sound(ticks)
+    invariant every stretch in stretches { stretch.is_sound(ticks) }
+    invariant every at in 0..current.from {
+      any stretch in stretches { stretch.from <= at < stretch.to }
+    }
+
+    invariant elapsed == clock(ticks, max(index - 1, 0)) - clock(ticks, current.from)
+    invariant current.stated.all(start => start is none)
+      or any at in current.from..index { ticks[at].date is not none }
+
     step = if index == 0 { 0 } else { seconds_between(ticks[index - 1].second, tick.second) }
     elapsed += step
     if step.abs() > gap or current.is_contradicted_by(tick, elapsed) {
       // The recorder may have come back at the same time on another day. The undated sentences
       // of this second belong with their date.
       while ticks[current.to - 1].date is none and ticks[current.to - 1].second == tick.second {
+        invariant current.to <= index and current.is_sound(ticks)
+        invariant (current.to == index and step != 0)
+          or any at in current.from..current.to { ticks[at].date is not none }
+        invariant every at in current.to..index {
+          ticks[at].date is none and ticks[at].second == tick.second
+        }
+
+        invariant clock(ticks, current.to) == clock(ticks, index)
+
         current.to -= 1
       }
 
@@ -154,18 +265,31 @@ fn as_given(stated: Start?, first: Tick, date: Date) -> Start {
 
 // Puts each undated stretch as close to its neighbour as its time of day allows.
 fn assume_the_rest(ticks: [Tick], stretches: [Stretch], take starts: List<Start?>) -> List<Start> {
+  claim if succeeds {
+    result.size == (old starts).size
+      and every index, start in old starts { start is none or start == result[index] }
+  }
+
   first_known = starts.find_where(start => start is not none) else fail DateError.no_date
   break_after = List.filled_by(stretches.size - 1, index => {
     length_of_break(ticks[stretches[index].to - 1].second, ticks[stretches[index + 1].from].second)
   })
 
   for index in reverse 0..first_known {
+    invariant starts.size == (old starts).size
+    invariant every at in index..first_known + 1 { starts[at] is not none }
+    invariant every at, start in old starts { start is none or start == starts[at] }
+
     later = starts[index + 1] else panic("the later stretches are dated first")
     seconds = later.seconds - break_after[index] - stretches[index].seconds(ticks)
     starts[index] = Start { seconds, source: :assumed }
   }
 
   for index in first_known + 1..starts.size {
+    invariant starts.size == (old starts).size
+    invariant every at in 0..index { starts[at] is not none }
+    invariant every at, start in old starts { start is none or start == starts[at] }
+
     if starts[index] is not none { continue }
     earlier = starts[index - 1] else panic("the earlier stretches are dated first")
     seconds = earlier.seconds + stretches[index - 1].seconds(ticks) + break_after[index - 1]
