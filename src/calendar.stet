@@ -1,5 +1,7 @@
 // Gives each fix a date. Most sentences only have a time of day, so the log is cut into stretches
 // in which the time runs on without a break, and a date anywhere in a stretch dates all of it.
+part proofs/calendar
+
 import time { Date }
 import ./fields { SecondOfDay }
 import ./recording { Reading }
@@ -40,48 +42,33 @@ data Start { seconds: Int, source: DateSource }
 // A range of ticks. `stated` is what each receiver's dates say that its start was.
 data Stretch { from: Size, to: Size, stated: [Start?; 2] = [none; 2] }
 
-// If the reading is a fix from a receiver, it's been given a time, at its own time of day. If the
-// main receiver gave a date with it, it's on that date.
-pub spec fn is_timed(reading: Reading, timing: Timing?) -> Bool {
-  :fix(second, date, _) = reading.content else return true
-  receiver = reading.receiver else return true
-  timing is some(given)
-    and given.at.seconds().floor_mod(86_400) == second
-    and if receiver is :main and date is some(stated) {
-      given.at.seconds() == stated.day_number() * 86_400 + second
-    }
-}
-
-// The time of day of `ticks[index]`, counted on past each midnight since the first tick.
-spec fn clock(ticks: [Tick], index: Int) -> Int {
-  claim if 0 <= index < ticks.size { result.floor_mod(86_400) == ticks[index].second }
-
-  if not (0 <= index < ticks.size) { return 0 }
-  if index == 0 { return ticks[0].second }
-  clock(ticks, index - 1) + seconds_between(ticks[index - 1].second, ticks[index].second)
-}
-
-// If the main receiver dates `ticks[index]`, that's just where counting from `start` would put it.
-spec fn fits(ticks: [Tick], from: Int, start: Start?, index: Int) -> Bool {
-  if 0 <= index < ticks.size
-      and ticks[index].receiver is :main
-      and ticks[index].date is some(date) {
-    start is some(known)
-      and known.seconds + clock(ticks, index) - clock(ticks, from)
-        == date.day_number() * 86_400 + ticks[index].second
+// `at` is the time of day that this fix or loss of fix gives. If the main receiver gave a date with
+// its fix, `at` is on that date.
+pub spec fn is_at(reading: Reading, at: Moment) -> Bool {
+  match reading.content {
+    :fix(second, date, _) => at.seconds().floor_mod(86_400) == second
+      and if reading.receiver == :main and date is some(stated) {
+        at.seconds() == stated.day_number() * 86_400 + second
+      }
+    :no_fix(second) => second == at.seconds().floor_mod(86_400)
+    else => false
   }
 }
 
-spec fn Stretch.is_sound(self, ticks: [Tick]) -> Bool {
-  @from <= @to <= ticks.size and every index in @from..@to { fits(ticks, @from, @stated[0], index) }
+// A receiver's fix has its own time, and a loss of fix has its own or none.
+spec fn is_timed(reading: Reading, timing: Timing?) -> Bool {
+  if reading.receiver is none or reading.content is not :fix(_, _, _) | :no_fix(_) { return true }
+  if timing is some(given) { is_at(reading, given.at) } else { reading.content is :no_fix(_) }
+}
+
+pub spec fn are_timed(readings: [Reading], timings: [Timing?]) -> Bool {
+  timings.size == readings.size
+    and every index, reading in readings { is_timed(reading, timings[index]) }
 }
 
 // `first_date` is the date of the first fix, for a log that doesn't say.
 pub fn date_fixes(readings: [Reading], gap: GapSeconds, first_date: Date?) -> Dated {
-  claim if succeeds {
-    result.timings.size == readings.size
-      and every index, reading in readings { is_timed(reading, result.timings[index]) }
-  }
+  claim if succeeds { are_timed(readings, result.timings) }
 
   ticks = trusted_ticks(readings)
   stretches = cut(ticks, gap).filter(stretch => {
@@ -107,28 +94,14 @@ pub fn date_fixes(readings: [Reading], gap: GapSeconds, first_date: Date?) -> Da
 
   var timings = List<Timing?>.filled(readings.size, none)
   for index, start in assume_the_rest(ticks, stretches, known) {
-    invariant timings.size == readings.size
-    invariant every done in stretches[..index] {
-      every at in done.from..done.to {
-        is_timed(readings[ticks[at].reading], timings[ticks[at].reading])
-      }
-    }
+    invariant is_done(readings, ticks, timings, stretches[..index])
 
     stretch = stretches[index]
     prove stretch.is_sound(ticks) and (stretch.stated[0] is none or stretch.stated[0] == start)
     var seconds = start.seconds
     for count, tick in ticks[stretch.from..stretch.to] {
-      invariant timings.size == readings.size
-      invariant every done in stretches[..index] {
-        every at in done.from..done.to {
-          is_timed(readings[ticks[at].reading], timings[ticks[at].reading])
-        }
-      }
-
-      invariant every at in stretch.from..stretch.from + count {
-        is_timed(readings[ticks[at].reading], timings[ticks[at].reading])
-      }
-
+      invariant is_done(readings, ticks, timings, stretches[..index])
+      invariant has_times(readings, ticks, timings, stretch.from, stretch.from + count)
       invariant if stretch.from < ticks.size
           and start.seconds.floor_mod(86_400) == ticks[stretch.from].second {
         seconds
@@ -149,6 +122,7 @@ pub fn date_fixes(readings: [Reading], gap: GapSeconds, first_date: Date?) -> Da
 fn trusted_ticks(readings: [Reading]) -> List<Tick> {
   claim every tick in result {
     tick.reading < readings.size
+      and readings[tick.reading].content is not :no_fix(_)
       and if readings[tick.reading].content is :fix(second, date, _) {
         tick.second == second
           and tick.date == date

@@ -1,5 +1,7 @@
 // Groups the readings into moments, one for each second of UTC in which something was recorded.
-import ./calendar { DateSource, Timing }
+part proofs/moments
+
+import ./calendar { DateSource, Timing, are_timed, is_at }
 import ./recording { Reading }
 import ./sentence { Fix, Heading, LineNumber }
 import ./station { GapSeconds, Receiver }
@@ -27,17 +29,79 @@ pub fn Snapshot.word(self, receiver: Receiver) -> Word {
   }
 }
 
+// If this is a fix, that receiver gave it, for that second.
+pub spec fn was_heard(word: Word, readings: [Reading], receiver: Receiver, at: Moment) -> Bool {
+  :fix(fix) = word else return true
+  any reading in readings {
+    reading.receiver == receiver
+      and reading.content is :fix(_, _, said)
+      and identical(fix, said)
+      and is_at(reading, at)
+  }
+}
+
+pub spec fn Snapshot.is_from(self, readings: [Reading]) -> Bool {
+  was_heard(@main, readings, :main, @at) and was_heard(@backup, readings, :backup, @at)
+}
+
+// The receiver says that it had no fix at this time of day.
+pub spec fn disowns(readings: [Reading], receiver: Receiver, at: Moment) -> Bool {
+  any reading in readings {
+    reading.receiver == receiver and reading.content is :no_fix(_) and is_at(reading, at)
+  }
+}
+
+// The receiver has a fix in this moment, or else it has taken that back.
+pub spec fn Snapshot.credits(self, readings: [Reading], receiver: Receiver) -> Bool {
+  @word(receiver) is :fix(_) or (@word(receiver) is :no_fix(_) and disowns(readings, receiver, @at))
+}
+
 // `timings` has the time of each fix, and none for most other readings.
 pub fn group(readings: [Reading], take timings: List<Timing?>, gap: GapSeconds) -> Grouped {
+  proved require are_timed(readings, timings)
+
+  // No second has two moments, and a moment only has fixes that were given for it.
+  claim if succeeds {
+    every index in 1..result.snapshots.size {
+      result.snapshots[index - 1].at < result.snapshots[index].at
+    }
+  }
+
+  claim if succeeds {
+    every snapshot in result.snapshots { snapshot.is_from(readings) }
+  }
+
+  // No fix is lost.
+  claim if succeeds {
+    every reading in readings {
+      if reading.content is :fix(_, _, _) and reading.receiver is some(receiver) {
+        any snapshot in result.snapshots {
+          is_at(reading, snapshot.at) and snapshot.credits(readings, receiver)
+        }
+      }
+    }
+  }
+
   time_lost_fixes(readings, edit timings, gap)
   var moments = Map<Moment, Snapshot>(), untimed = List<LineNumber>()
   for index, reading in readings {
+    invariant every at, snapshot in moments { snapshot.at == at and snapshot.is_from(readings) }
+    invariant every at, snapshot in moments {
+      (snapshot.main is not :no_fix(_) or disowns(readings, :main, at))
+        and (snapshot.backup is not :no_fix(_) or disowns(readings, :backup, at))
+    }
+
+    invariant have_all(moments, readings, timings, index)
+
     if timings[index] is some(timing) and reading.content is not :date(_, _) {
       add(edit moments, timing, reading, has_own_time: true)
     }
   }
 
   for index, timing in borrowed_timings(timings, gap) {
+    invariant every at, snapshot in moments { snapshot.at == at and snapshot.is_from(readings) }
+    invariant have_all(moments, readings, timings, readings.size)
+
     reading = readings[index]
     if timings[index] is not none or reading.content is :date(_, _) { continue }
     match timing {
@@ -55,6 +119,9 @@ pub fn group(readings: [Reading], take timings: List<Timing?>, gap: GapSeconds) 
 // A receiver with no fix may be counting from when it was switched on. So its time is believed only
 // where it runs on from a fix, or leads up to one.
 fn time_lost_fixes(readings: [Reading], edit timings: List<Timing?>, gap: GapSeconds) {
+  proved require are_timed(readings, timings)
+  claim are_timed(readings, timings)
+
   var clocks: [Timing?; 2] = [none; 2]
   for index, reading in readings { follow(edit clocks, edit timings[index], reading, gap) }
   clocks = [none; 2]

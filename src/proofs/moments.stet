@@ -1,0 +1,20 @@
+// Terms that only the proofs in moments.stet use.
+part of moments
+
+// Every fix among the first `count` readings is credited to its receiver, in its own second.
+spec fn have_all(
+  moments: Map<Moment, Snapshot>,
+  readings: [Reading],
+  timings: [Timing?],
+  count: Int,
+) -> Bool {
+  every index, reading in readings {
+    if index < count
+        and index < timings.size
+        and timings[index] is some(timing)
+        and reading.content is :fix(_, _, _)
+        and reading.receiver is some(receiver) {
+      moments.get(timing.at) is some(snapshot) and snapshot.credits(readings, receiver)
+    }
+  }
+}
