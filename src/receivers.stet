@@ -18,11 +18,43 @@ pub spec fn is_fair(choice: Choice, snapshot: Snapshot) -> Bool {
   }
 }
 
+// The receiver has a fix at each of these moments, at most a gap apart, and is silent in between.
+pub spec fn is_pause(
+  snapshots: [Snapshot],
+  receiver: Receiver,
+  gap: Int,
+  from: Int,
+  to: Int,
+) -> Bool {
+  0 <= from < to < snapshots.size
+    and snapshots[from].word(receiver) is :fix(_)
+    and snapshots[to].word(receiver) is :fix(_)
+    and snapshots[to].at - snapshots[from].at <= gap * 1s
+    and every between in from + 1..to { snapshots[between].word(receiver) is :silent }
+}
+
+pub spec fn is_pausing(snapshots: [Snapshot], receiver: Receiver, gap: Int, index: Int) -> Bool {
+  any from in 0..index {
+    any to in index + 1..snapshots.size { is_pause(snapshots, receiver, gap, from, to) }
+  }
+}
+
+// A moment is passed over just when the main is pausing, or when neither receiver has a fix and the
+// backup is. So a pause can't hide a lost fix, or keep the backup out for longer than a gap.
+pub spec fn is_passed_over(snapshots: [Snapshot], gap: Int, index: Int) -> Bool {
+  0 <= index < snapshots.size
+    and (is_pausing(snapshots, :main, gap, index)
+      or (snapshots[index].main is not :fix(_) and is_pausing(snapshots, :backup, gap, index)))
+}
+
 pub fn choose(snapshots: [Snapshot], gap: GapSeconds) -> List<Choice> {
   // A position is always that moment's own fix. It's the main receiver's if that has one, and the
   // backup's if the main says that it has none.
   claim result.size == snapshots.size
   claim every index, choice in result { is_fair(choice, snapshots[index]) }
+  claim every index, choice in result {
+    (choice is :between_fixes) == is_passed_over(snapshots, gap, index)
+  }
 
   main_pauses = pauses(snapshots, :main, gap)
   backup_pauses = pauses(snapshots, :backup, gap)
@@ -46,13 +78,30 @@ fn choose_one(snapshot: Snapshot, main_is_pausing: Bool, backup_is_pausing: Bool
 // Marks the moments in which a receiver is silent between two fixes that are at most a gap apart.
 fn pauses(snapshots: [Snapshot], receiver: Receiver, gap: GapSeconds) -> List<Bool> {
   claim result.size == snapshots.size
+  claim every index, marked in result { marked == is_pausing(snapshots, receiver, gap, index) }
 
-  var is_pausing = List.filled(snapshots.size, false), last_fix: Size? = none
+  var marks = List.filled(snapshots.size, false), last_fix: Size? = none
   for index, snapshot in snapshots {
+    invariant marks.size == snapshots.size
+    invariant every at, marked in marks {
+      marked == any from in 0..at {
+        any to in at + 1..index { is_pause(snapshots, receiver, gap, from, to) }
+      }
+    }
+
+    invariant every from in 0..index {
+      (last_fix == from)
+        == (snapshots[from].word(receiver) is :fix(_)
+          and every between in from + 1..index { snapshots[between].word(receiver) is :silent })
+    }
+
+    invariant if last_fix is some(last) { last < index }
+
     match snapshot.word(receiver) {
       :fix(_) => {
         if last_fix is some(last) and snapshot.at - snapshots[last].at <= gap * 1s {
-          for between in last + 1..index { is_pausing[between] = true }
+          prove is_pause(snapshots, receiver, gap, last, index)
+          for between in last + 1..index { marks[between] = true }
         }
 
         last_fix = index
@@ -62,5 +111,5 @@ fn pauses(snapshots: [Snapshot], receiver: Receiver, gap: GapSeconds) -> List<Bo
     }
   }
 
-  is_pausing
+  marks
 }
