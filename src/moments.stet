@@ -29,6 +29,12 @@ pub fn Snapshot.word(self, receiver: Receiver) -> Word {
   }
 }
 
+pub spec fn in_order(snapshots: [Snapshot]) -> Bool {
+  every later in 0..snapshots.size {
+    every earlier in 0..later { snapshots[earlier].at < snapshots[later].at }
+  }
+}
+
 // If this is a fix, that receiver gave it, for that second.
 pub spec fn was_heard(word: Word, readings: [Reading], receiver: Receiver, at: Moment) -> Bool {
   :fix(fix) = word else return true
@@ -61,12 +67,7 @@ pub fn group(readings: [Reading], take timings: List<Timing?>, gap: GapSeconds) 
   proved require are_timed(readings, timings)
 
   // No second has two moments, and a moment only has fixes that were given for it.
-  claim if succeeds {
-    every index in 1..result.snapshots.size {
-      result.snapshots[index - 1].at < result.snapshots[index].at
-    }
-  }
-
+  claim if succeeds { in_order(result.snapshots) }
   claim if succeeds {
     every snapshot in result.snapshots { snapshot.is_from(readings) }
   }

@@ -66,16 +66,68 @@ pub spec fn is_honest(row: Row, seen: (Point?, Bool), gap: GapSeconds) -> Bool {
   }
 }
 
+// The positions among the rows.
+pub spec fn located(rows: [Row]) -> [Point] {
+  last = rows.last() else return []
+  earlier = located(rows[..rows.size - 1])
+  if last is :located(point) { earlier + [point] } else { earlier }
+}
+
+// What a position adds to the distance on record, which is nothing after a gap.
+pub spec fn Point.sailed(self) -> Int {
+  if @leg is :sailed(distance) { distance } else { 0 }
+}
+
+pub spec fn in_order(points: [Point]) -> Bool {
+  every later in 0..points.size {
+    every earlier in 0..later { points[earlier].at < points[later].at }
+  }
+}
+
+// Only the first position is a start, and each total is the one before plus the leg.
+pub spec fn adds_up(points: [Point]) -> Bool {
+  every index, point in points {
+    (point.leg is :start) == (index == 0)
+      and point.sailed() >= 0
+      and point.total == point.sailed() + if index == 0 { 0 } else { points[index - 1].total }
+  }
+}
+
+// A leg is as long as the line between its two positions, to the nearest millimetre. It's a jump
+// instead just when that line is longer than 100 m plus what 100 knots would cover.
+pub spec fn is_measured(row: Row, last: Point?) -> Bool {
+  opaque
+  :located(point) = row else return true
+  before = last else return true
+  metres = before.fix.position.metres_to(point.fix.position)
+  is_too_far = metres > 100.0 + 100.0 * 1852.0 * (point.at - before.at).float_seconds() / 3600.0
+  match point.leg {
+    :sailed(distance) => not is_too_far and (metres * 1000.0).round().to_int(low: 0) == distance
+    :gap(:jump) => is_too_far
+    else => true
+  }
+}
+
 // Returns a row for each moment.
 pub fn plot(snapshots: [Snapshot], choices: [Choice], gap: GapSeconds) -> List<Row> {
   require choices.size == snapshots.size
   claim result.size == snapshots.size
   claim every index, row in result { shows(row, snapshots[index], choices[index]) }
   claim every index, row in result { is_honest(row, last_seen(result[..index]), gap) }
+  claim every index, row in result { is_measured(row, last_seen(result[..index]).0) }
+  claim adds_up(located(result))
+  claim if moments.in_order(snapshots) { in_order(located(result)) }
 
   var rows = List<Row>(), last: Point? = none, has_lost_fix = false
   for index, snapshot in snapshots {
     invariant identical(last_seen(rows), (last, has_lost_fix))
+    invariant identical(located(rows).last(), last)
+    invariant every at, row in rows { is_measured(row, last_seen(rows[..at]).0) }
+    invariant adds_up(located(rows))
+    invariant if moments.in_order(snapshots) {
+      in_order(located(rows))
+        and every point in located(rows) { index > 0 and point.at <= snapshots[index - 1].at }
+    }
 
     match choices[index] {
       :fix(receiver, fix) => {
@@ -103,6 +155,8 @@ fn next_point(
   fix: Fix,
   gap: GapSeconds,
 ) -> Point {
+  claim is_measured(:located(result), last)
+
   Snapshot { at, date_source, .. } = snapshot
   before = last else return Point { at, date_source, receiver, fix, leg: :start, total: 0 }
   leg = if has_lost_fix { Leg.gap(:lost_fix) } else { leg_to(before, at, fix, gap) }
@@ -120,5 +174,7 @@ fn leg_to(before: Point, at: Moment, fix: Fix, gap: GapSeconds) -> Leg {
 }
 
 pub fn points(rows: [Row]) -> List<Point> {
+  claim identical(result[..], located(rows))
+
   rows.filter_map(row => if row is :located(point) { point } else { none })
 }

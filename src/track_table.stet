@@ -46,6 +46,23 @@ pub fn write<E>(voyage: Voyage, station: Station, add: fn([u8]) fails E) {
 pub fn nautical_miles(distance: Millimetres) -> F64 { F64(distance) / 1000.0 / geo.metres_per_mile }
 
 fn cell(column: Column, snapshot: Snapshot, row: Row, station: Station) -> Text? {
+  // A row shows either a leg or the reason for a gap, and its total is the track's.
+  claim if column is :leg_m {
+    if row is :located(point) and point.leg is :sailed(leg) {
+      result == (F64(leg) / 1000.0).to_fixed(1)
+    } else {
+      result is none
+    }
+  }
+
+  claim if column is :gap_before {
+    (result is not none) == (row is :located(point) and point.leg is :gap(_))
+  }
+
+  claim if column is :total_nm and row is :located(point) {
+    result == (F64(point.total) / 1000.0 / 1852.0).to_fixed(3)
+  }
+
   point = if row is :located(located) { some(located) } else { none }
   match column {
     :time_utc => "{time.format(snapshot.at)[..19]}Z"

@@ -7,13 +7,14 @@ import ./recording { Reading, Recording, attests }
 import ./sentence { LineNumber }
 import ./track { Point, Row }
 
-// There's a row for each snapshot.
-pub data Voyage {
-  snapshots: List<Snapshot>,
-  rows: List<Row>,
-  untimed: List<LineNumber>,
-  disputed_date: LineNumber?,
+pub type Voyage {
+  pub readonly snapshots: List<Snapshot>,
+  pub readonly rows: List<Row>,
+  pub readonly untimed: List<LineNumber>,
+  pub readonly disputed_date: LineNumber?,
 }
+  claim @rows.size == @snapshots.size
+  claim track.in_order(track.located(@rows)) and track.adds_up(track.located(@rows))
 
 // The point's line is a valid fix from its receiver, for its second, and was read from this log.
 pub spec fn is_borne_out(point: Point, recording: Recording) -> Bool {
@@ -46,6 +47,7 @@ pub spec fn Voyage.heeds(self, reading: Reading, recording: Recording) -> Bool {
 
 // Fails with a DateError if the log has no fix, or its fixes can't be dated.
 pub fn assemble(recording: Recording, first_date: Date? = none) -> Voyage {
+  // Every position comes from the log, and no fix in the log is ignored.
   claim if succeeds {
     every row in result.rows {
       if row is :located(point) { is_borne_out(point, recording) }
@@ -60,13 +62,13 @@ pub fn assemble(recording: Recording, first_date: Date? = none) -> Voyage {
   claim if succeeds {
     every index, row in result.rows {
       track.is_honest(row, track.last_seen(result.rows[..index]), recording.station.gap_seconds)
+        and track.is_measured(row, track.last_seen(result.rows[..index]).0)
     }
   }
 
-  // A second in which the main has no fix and the backup can't vouch for the boat is a `no_fix`
-  // row.
+  // If the main has lost its fix and the backup can't vouch for the boat, the row says so.
   claim if succeeds {
-    result.rows.size == result.snapshots.size and every index, snapshot in result.snapshots {
+    every index, snapshot in result.snapshots {
       if snapshot.main is :no_fix(_) and snapshot.backup is not :fix(_) {
         result.rows[index] is :no_fix
           or receivers.is_pausing(result.snapshots, :backup, recording.station.gap_seconds, index)
