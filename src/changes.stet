@@ -4,17 +4,76 @@ import ./track { Point }
 // A change that's undone this soon is the receiver's scatter, and not something that the boat did.
 const flicker = 10s
 
+// The state at this point isn't undone in the next 10 seconds.
+pub spec fn lasts(points: [Point], states: [Bool], index: Int) -> Bool {
+  0 <= index < states.size
+    and states.size == points.size
+    and every later in index + 1..states.size {
+      states[later] == states[index] or points[later].at - points[index].at >= 10s
+    }
+}
+
+// This is the first point on the far side of a change, and the change lasts.
+pub spec fn is_edge(points: [Point], states: [Bool], index: Int) -> Bool {
+  index >= 1 and lasts(points, states, index) and states[index] != states[index - 1]
+}
+
+// The state at this point is the one that the record starts with, or one that lasts.
+pub spec fn is_settled(points: [Point], states: [Bool], index: Int) -> Bool {
+  (index == 0 and states.size > 0) or lasts(points, states, index)
+}
+
 // `states` has an answer for each point. Returns the first point of each lasting change.
 pub fn find(points: [Point], states: [Bool]) -> List<Size> {
   require states.size == points.size
+  proved require track.in_order(points)
 
   // The two points that an entry cites for a change really are on either side of it.
-  claim every index in result {
-    1 <= index < states.size and states[index] != states[index - 1]
+  claim every index in result { is_edge(points, states, index) }
+
+  // Each change comes after the one before it, and reverses it.
+  claim every count, index in result {
+    previous = if count == 0 { 0 } else { result[count - 1] }
+    previous < index and states[index] != states[previous]
+  }
+
+  // None is missed.
+  claim every to in 0..states.size {
+    every from in 0..to {
+      if is_settled(points, states, from)
+          and lasts(points, states, to)
+          and states[from] != states[to] {
+        any index in result { from < index <= to and states[index] == states[to] }
+      }
+    }
   }
 
   var found = List<Size>(), index = 1
   while index < states.size {
+    invariant 1 <= index and (states.is_empty() or index <= states.size)
+    invariant every edge in found { edge < index and is_edge(points, states, edge) }
+    invariant states.is_empty() or states[index - 1] == states[found.last() else 0]
+    invariant every count, edge in found {
+      previous = if count == 0 { 0 } else { found[count - 1] }
+      previous < edge and states[edge] != states[previous]
+    }
+
+    invariant every from in 0..min(index, states.size) {
+      if is_settled(points, states, from) and states[from] != states[index - 1] {
+        found.last() is some(edge) and from < edge
+      }
+    }
+
+    invariant every to in 0..min(index, states.size) {
+      every from in 0..to {
+        if is_settled(points, states, from)
+            and lasts(points, states, to)
+            and states[from] != states[to] {
+          any edge in found { from < edge <= to and states[edge] == states[to] }
+        }
+      }
+    }
+
     if states[index] != states[index - 1] {
       match undone_at(points, states, index) {
         some(later) => index = later
@@ -29,6 +88,15 @@ pub fn find(points: [Point], states: [Bool]) -> List<Size> {
 }
 
 fn undone_at(points: [Point], states: [Bool], change: Size) -> Size? {
+  require change < states.size and states.size == points.size
+  proved require track.in_order(points)
+  claim (result is none) == lasts(points, states, change)
+  claim if result is some(later) {
+    change < later < states.size
+      and states[later] != states[change]
+      and every between in change..later { not lasts(points, states, between) }
+  }
+
   for index in change + 1..points.size {
     if points[index].at - points[change].at >= flicker { break }
     if states[index] != states[change] { return index }

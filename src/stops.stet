@@ -10,11 +10,32 @@ const speed_window = 3s
 // The indexes of its first and last points.
 pub data Stop { first: Size, last: Size }
 
+pub spec fn Stop.is_unbroken(self, points: [Point]) -> Bool {
+  @last < points.size and every index in @first + 1..@last + 1 { points[index].leg is :sailed(_) }
+}
+
+// It lasts as long as the station's file asks. If the receiver gave a speed at its start, that's
+// below the station's limit.
+pub spec fn Stop.meets(self, points: [Point], station: Station) -> Bool {
+  @first < @last < points.size
+    and points[@last].at - points[@first].at >= Duration.from_seconds(station.stop_seconds)
+    and if points[@first].fix.knots is some(knots) { knots < station.stop_knots }
+}
+
 pub fn find(points: [Point], station: Station) -> List<Stop> {
+  proved require track.in_order(points)
+
+  claim every stop in result { stop.is_unbroken(points) and stop.meets(points, station) }
+
   var stops = List<Stop>(), from = 0
   for to in 1..=points.size {
+    invariant from < to and every index in from + 1..to { points[index].leg is :sailed(_) }
+    invariant every stop in stops { stop.is_unbroken(points) and stop.meets(points, station) }
+
     if to < points.size and points[to].leg is :sailed(_) { continue }
     for stop in find_in_unbroken(points[from..to], station) {
+      invariant every kept in stops { kept.is_unbroken(points) and kept.meets(points, station) }
+
       stops.push(Stop { first: from + stop.first, last: from + stop.last })
     }
 
@@ -25,6 +46,9 @@ pub fn find(points: [Point], station: Station) -> List<Stop> {
 }
 
 fn find_in_unbroken(points: [Point], station: Station) -> List<Stop> {
+  proved require track.in_order(points)
+  claim every stop in result { stop.meets(points, station) }
+
   if points.size < 2 { return [] }
   is_slow = List.filled_by(points.size, index => knots_at(points, index) < station.stop_knots)
   var stops = List<Stop>(), first = 0

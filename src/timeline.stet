@@ -79,6 +79,8 @@ fn crossing(points: [Point], index: Size, area: Str, event: fn(Crossing) -> Even
 }
 
 fn area_crossings(points: [Point], station: Station) -> List<Entry> {
+  proved require track.in_order(points)
+
   var entries = List<Entry>()
   for area in station.areas {
     if area.home { continue }
@@ -95,6 +97,8 @@ fn area_crossings(points: [Point], station: Station) -> List<Entry> {
 
 // The home areas count as one, so moving from the boathouse to the slip isn't a launch.
 fn trips(points: [Point], station: Station) -> List<Entry> {
+  proved require track.in_order(points)
+
   is_home = points.map(point => station.is_home(point.fix.position))
   var entries = List<Entry>(), away_since: Size? = if is_home[0] { none } else { 0 }
   for index in changes.find(points, is_home) {
@@ -128,6 +132,8 @@ fn trip(run: [Point], has_returned: Bool) -> Entry {
 
 // Lying at home isn't news.
 fn stops_away(points: [Point], station: Station) -> List<Entry> {
+  proved require track.in_order(points)
+
   var entries = List<Entry>()
   for stop in stops.find(points, station) {
     (first, last) = (points[stop.first], points[stop.last])
