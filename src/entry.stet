@@ -35,8 +35,30 @@ pub type Entry {
   // No entry can be made that doesn't cite the fix that it stands on.
   claim @lines.any(span => span.first <= @point.fix.line <= span.last)
 
+pub spec fn Entry.cites_itself(self) -> Bool {
+  @lines is [only] and only.first == @point.fix.line and only.last == @point.fix.line
+}
+
+// It cites its own fix and this line, and nothing between them.
+pub spec fn Entry.cites_with(self, other: LineNumber) -> Bool {
+  @lines is [earlier, later]
+    and earlier.first == earlier.last == min(@point.fix.line, other)
+    and later.first == later.last == max(@point.fix.line, other)
+}
+
+// It cites the shortest span of lines that has all these fixes.
+pub spec fn Entry.cites_run(self, run: [Point]) -> Bool {
+  @lines is [span]
+    and (every point in run { span.first <= point.fix.line <= span.last })
+    and (any point in run { point.fix.line == span.first })
+    and any point in run { point.fix.line == span.last }
+}
+
 // An entry that cites its own point, and one other line if there is one.
 pub fn Entry.new(point: Point, take event: Event, other: LineNumber? = none) -> Entry {
+  claim identical(result.point, point) and identical(result.event, old event)
+  claim if other is some(line) { result.cites_with(line) } else { result.cites_itself() }
+
   own = point.fix.line
   second = other else return Entry { point, event, lines: [single(own)] }
   Entry { point, event, lines: [single(min(own, second)), single(max(own, second))] }
@@ -44,9 +66,9 @@ pub fn Entry.new(point: Point, take event: Event, other: LineNumber? = none) -> 
 
 // An entry that rests on a run of points, and cites all the lines that they span.
 pub fn Entry.spanning(point: Point, take event: Event, run: [Point]) -> Entry {
-  claim every other in run {
-    result.lines[0].first <= other.fix.line <= result.lines[0].last
-  }
+  proved require any other in run { other.fix.line == point.fix.line }
+  claim identical(result.point, point) and identical(result.event, old event)
+  claim result.cites_run(run)
 
   var first = point.fix.line, last = point.fix.line
   for other in run {

@@ -1,14 +1,21 @@
 // Drafts the timeline from the track.
 import ./changes
 import ./entry { Crossing, Entry, Event, Trip }
+import ./evidence {
+  at_home, crosses, is_of_stop, is_of_trip, is_supported, is_switch, marks_gap, sums_up,
+}
 import ./sentence { LineNumber }
 import ./station { Station }
-import ./stops
-import ./track { Point }
+import ./stops { Stop }
+import ./track { Point, located }
 import ./voyage { Voyage }
 
 // Returns the entries in order of time.
 pub fn draft(voyage: Voyage, station: Station) -> List<Entry> {
+  claim every entry in result {
+    is_supported(entry, located(voyage.rows), voyage.snapshots, station)
+  }
+
   points = track.points(voyage.rows)
   [first, ..] = points else return []
   var entries: List<Entry> = [
@@ -41,11 +48,17 @@ table rank(event: Event) -> Int {
 
 // A gap is entered at the last position before it.
 fn gaps(points: [Point]) -> List<Entry> {
+  claim every entry in result {
+    any index in 1..points.size { marks_gap(entry, points, index) }
+  }
+
   var entries = List<Entry>()
   for index in 1..points.size {
     after = points[index]
     if after.leg is :gap(why) {
-      entries.push(Entry.spanning(points[index - 1], :gap(why, after), [after]))
+      entries.push(
+        Entry.spanning(points[index - 1], :gap(why, after), points[index - 1..index + 1])
+      )
     }
   }
 
@@ -53,8 +66,19 @@ fn gaps(points: [Point]) -> List<Entry> {
 }
 
 fn switches(voyage: Voyage) -> List<Entry> {
+  claim every entry in result { is_switch(entry, located(voyage.rows), voyage.snapshots) }
+
   var entries = List<Entry>(), last: Point? = none, main_lost: LineNumber? = none
   for index, row in voyage.rows {
+    invariant identical(last, located(voyage.rows[..index]).last())
+    invariant if main_lost is some(line) {
+      any snapshot in voyage.snapshots { snapshot.main == :no_fix(line) }
+    }
+
+    invariant every entry in entries { is_switch(entry, located(voyage.rows), voyage.snapshots) }
+
+    proof track.prefix_is_kept(voyage.rows, index)
+    proof track.prefix_is_kept(voyage.rows, index + 1)
     if main_lost is none and voyage.snapshots[index].main is :no_fix(line) { main_lost = line }
     :located(point) = row else continue
     match (last?.receiver else :main, point.receiver) {
@@ -80,6 +104,9 @@ fn crossing(points: [Point], index: Size, area: Str, event: fn(Crossing) -> Even
 
 fn area_crossings(points: [Point], station: Station) -> List<Entry> {
   proved require track.in_order(points)
+  claim every entry in result {
+    any area in station.areas { crosses(entry, points, area) }
+  }
 
   var entries = List<Entry>()
   for area in station.areas {
@@ -97,13 +124,22 @@ fn area_crossings(points: [Point], station: Station) -> List<Entry> {
 
 // The home areas count as one, so moving from the boathouse to the slip isn't a launch.
 fn trips(points: [Point], station: Station) -> List<Entry> {
-  proved require track.in_order(points)
+  proved require track.in_order(points) and track.adds_up(points)
+  claim every entry in result { is_of_trip(entry, points, at_home(points, station)) }
 
   is_home = points.map(point => station.is_home(point.fix.position))
   var entries = List<Entry>(), away_since: Size? = if is_home[0] { none } else { 0 }
-  for index in changes.find(points, is_home) {
-    at_home = points[if is_home[index] { index } else { index - 1 }]
-    home = station.place(at_home.fix.position) else panic("home is an area")
+  edges = changes.find(points, is_home)
+  for count, index in edges {
+    invariant {
+      settled = if count == 0 { 0 } else { edges[count - 1] }
+      if is_home[settled] { away_since is none } else { away_since == settled }
+    }
+
+    invariant every entry in entries { is_of_trip(entry, points, is_home) }
+
+    home_side = points[if is_home[index] { index } else { index - 1 }]
+    home = station.place(home_side.fix.position) else panic("home is an area")
     if away_since.take() is some(launch) {
       entries.push(crossing(points, index, home, edge => :returned(edge)))
       entries.push(trip(points[launch..index + 1], has_returned: true))
@@ -119,6 +155,15 @@ fn trips(points: [Point], station: Station) -> List<Entry> {
 
 // `run` goes from the first position away from home to the first one back, or the last on record.
 fn trip(run: [Point], has_returned: Bool) -> Entry {
+  proved require every index in 1..run.size {
+    run[index].total == run[index - 1].total + run[index].sailed()
+  }
+
+  claim identical(result.point, run[run.size - 1]) and result.cites_run(run)
+  claim result.event is :trip(summary)
+    and sums_up(summary, run)
+    and (has_returned or not summary.is_whole)
+
   (first, last) = (run[0], run[run.size - 1])
   summary = Trip {
     duration: last.at - first.at,
@@ -133,6 +178,9 @@ fn trip(run: [Point], has_returned: Bool) -> Entry {
 // Lying at home isn't news.
 fn stops_away(points: [Point], station: Station) -> List<Entry> {
   proved require track.in_order(points)
+  claim every entry in result {
+    any stop: Stop { is_of_stop(entry, points, station, stop) }
+  }
 
   var entries = List<Entry>()
   for stop in stops.find(points, station) {

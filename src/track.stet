@@ -73,6 +73,15 @@ pub spec fn located(rows: [Row]) -> [Point] {
   if last is :located(point) { earlier + [point] } else { earlier }
 }
 
+// Later rows only add positions at the end.
+pub proof fn prefix_is_kept(rows: [Row], count: Int) {
+  require 0 <= count <= rows.size
+  claim located(rows[..count]).size <= located(rows).size
+  claim every index, point in located(rows[..count]) { identical(point, located(rows)[index]) }
+
+  if count < rows.size { prefix_is_kept(rows[..rows.size - 1], count) }
+}
+
 // What a position adds to the distance on record, which is nothing after a gap.
 pub spec fn Point.sailed(self) -> Int {
   if @leg is :sailed(distance) { distance } else { 0 }

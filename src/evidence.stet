@@ -1,0 +1,156 @@
+// What the track has to show for each kind of timeline entry, and just which lines the entry cites.
+// These are only terms for the claims in timeline.stet, and none of them runs.
+import ./changes { is_edge, is_settled, lasts }
+import ./entry { Crossing, Entry, Trip }
+import ./moments { Snapshot }
+import ./station { Area, Station }
+import ./stops { Stop }
+import ./track { Point }
+
+pub spec fn is_supported(
+  entry: Entry,
+  points: [Point],
+  snapshots: [Snapshot],
+  station: Station,
+) -> Bool {
+  match entry.event {
+    :record_starts => is_at(entry, points, 0) and entry.cites_itself()
+    :record_ends => is_at(entry, points, points.size - 1) and entry.cites_itself()
+    :on_main | :on_backup(_) => is_switch(entry, points, snapshots)
+    :launched(_) | :returned(_) | :trip(_) => is_of_trip(entry, points, at_home(points, station))
+    :entered(_) | :left(_) => any area in station.areas { crosses(entry, points, area) }
+    :stopped(_, _, _) | :under_way => any stop: Stop { is_of_stop(entry, points, station, stop) }
+    :gap(_, _) => any index in 1..points.size { marks_gap(entry, points, index) }
+  }
+}
+
+pub spec fn is_at(entry: Entry, points: [Point], index: Int) -> Bool {
+  0 <= index < points.size and identical(entry.point, points[index])
+}
+
+pub spec fn at_home(points: [Point], station: Station) -> [Bool] {
+  points.map(point => station.is_home(point.fix.position))
+}
+
+pub spec fn inside(points: [Point], area: Area) -> [Bool] {
+  points.map(point => area.contains(point.fix.position))
+}
+
+// The entry is for the gap before `points[index]`, and cites from one side of it to the other.
+pub spec fn marks_gap(entry: Entry, points: [Point], index: Int) -> Bool {
+  is_at(entry, points, index - 1)
+    and index < points.size
+    and entry.event is :gap(why, until)
+    and identical(until, points[index])
+    and until.leg == :gap(why)
+    and entry.cites_run(points[index - 1..index + 1])
+}
+
+// The entry is at a lasting change, and cites the fix on each side. If there's a gap between the
+// two, it says when that began.
+pub spec fn marks_edge(entry: Entry, points: [Point], states: [Bool], index: Int) -> Bool {
+  is_edge(points, states, index)
+    and is_at(entry, points, index)
+    and entry.cites_with(points[index - 1].fix.line)
+    and match entry.event {
+      :returned(crossing) | :entered(crossing) =>
+        states[index] and is_dated(crossing, points[index - 1], points[index])
+      :launched(crossing) | :left(crossing) =>
+        not states[index] and is_dated(crossing, points[index - 1], points[index])
+      else => false
+    }
+}
+
+spec fn is_dated(crossing: Crossing, before: Point, after: Point) -> Bool {
+  if after.leg is :gap(_) {
+    crossing.unseen_since == before.at
+  } else {
+    crossing.unseen_since is none
+  }
+}
+
+pub spec fn crosses(entry: Entry, points: [Point], area: Area) -> Bool {
+  entry.event is :entered(crossing) | :left(crossing)
+    and crossing.area == area.name
+    and any index in 1..points.size { marks_edge(entry, points, inside(points, area), index) }
+}
+
+pub spec fn is_of_trip(entry: Entry, points: [Point], is_home: [Bool]) -> Bool {
+  match entry.event {
+    :launched(_) | :returned(_) => any index in 1..points.size {
+      marks_edge(entry, points, is_home, index)
+    }
+    :trip(_) => any to in 0..points.size {
+      any from in 0..to + 1 { marks_trip(entry, points, is_home, from, to) }
+    }
+    else => false
+  }
+}
+
+// A trip runs from a launch or the start of the record, to a return or the end of the record.
+pub spec fn marks_trip(entry: Entry, points: [Point], is_home: [Bool], from: Int, to: Int) -> Bool {
+  if not (0 <= from <= to < points.size and is_home.size == points.size) { return false }
+  has_returned = is_edge(points, is_home, to) and is_home[to]
+  is_at(entry, points, to)
+    and (from == 0 or is_edge(points, is_home, from))
+    and not is_home[from]
+    and (has_returned or to == points.size - 1)
+    and entry.event is :trip(trip)
+    and sums_up(trip, points[from..to + 1])
+    and (has_returned or not trip.is_whole)
+    and entry.cites_run(points[from..to + 1])
+}
+
+// The distance is that of the legs between these positions, and nothing for a gap. A gap just
+// before the first is counted too, since the launch may have been in it.
+pub spec fn sums_up(trip: Trip, run: [Point]) -> Bool {
+  run.size > 0
+    and trip.duration == run[run.size - 1].at - run[0].at
+    and trip.distance == run[1..].sum(point => point.sailed())
+    and trip.gaps == run.count(point => point.leg is :gap(_))
+    and if trip.is_whole {
+      run[0].leg is :sailed(_) and run[run.size - 1].leg is :sailed(_)
+    }
+}
+
+pub spec fn is_of_stop(entry: Entry, points: [Point], station: Station, stop: Stop) -> Bool {
+  if not (stop.is_unbroken(points) and stop.meets(points, station)) { return false }
+  (first, last) = (points[stop.first], points[stop.last])
+  moves_off = stop.last + 1 < points.size and points[stop.last + 1].leg is :sailed(_)
+  match entry.event {
+    :stopped(duration, from_gap, into_gap) => is_at(entry, points, stop.first)
+      and duration == last.at - first.at
+      and from_gap == (first.leg is not :sailed(_))
+      and into_gap == not moves_off
+      and entry.cites_run(points[stop.first..stop.last + 1])
+    :under_way =>
+      moves_off and is_at(entry, points, stop.last + 1) and entry.cites_with(last.fix.line)
+    else => false
+  }
+}
+
+// A change to the backup also cites a line on which the main has no fix, or else the main's last
+// fix.
+pub spec fn is_switch(entry: Entry, points: [Point], snapshots: [Snapshot]) -> Bool {
+  any index in 0..points.size { marks_switch(entry, points, snapshots, index) }
+}
+
+pub spec fn marks_switch(entry: Entry, points: [Point], snapshots: [Snapshot], index: Int) -> Bool {
+  is_at(entry, points, index) and has_switched(points, index) and match entry.event {
+    :on_main => entry.point.receiver is :main and entry.cites_itself()
+    :on_backup(true) => entry.point.receiver is :backup
+      and any snapshot in snapshots { snapshot.main is :no_fix(line) and entry.cites_with(line) }
+    :on_backup(false) => entry.point.receiver is :backup
+      and if index == 0 {
+        entry.cites_itself()
+      } else {
+        entry.cites_with(points[index - 1].fix.line)
+      }
+    else => false
+  }
+}
+
+pub spec fn has_switched(points: [Point], index: Int) -> Bool {
+  0 <= index < points.size
+    and points[index].receiver != if index == 0 { :main } else { points[index - 1].receiver }
+}
