@@ -23,6 +23,13 @@ pub spec fn is_settled(points: [Point], states: [Bool], index: Int) -> Bool {
   (index == 0 and states.size > 0) or lasts(points, states, index)
 }
 
+// Nothing but the state at `from` lasts, until `to`.
+pub spec fn holds(points: [Point], states: [Bool], from: Int, to: Int) -> Bool {
+  0 <= from and every index in from..to {
+    not lasts(points, states, index) or states[index] == states[from]
+  }
+}
+
 // `states` has an answer for each point. Returns the first point of each lasting change.
 pub fn find(points: [Point], states: [Bool]) -> List<Size> {
   require states.size == points.size
@@ -34,10 +41,13 @@ pub fn find(points: [Point], states: [Bool]) -> List<Size> {
   // Each change comes after the one before it, and reverses it.
   claim every count, index in result {
     previous = if count == 0 { 0 } else { result[count - 1] }
-    previous < index and states[index] != states[previous]
+    previous < index
+      and states[index] != states[previous]
+      and holds(points, states, previous, index)
   }
 
   // None is missed.
+  claim holds(points, states, result.last() else 0, states.size)
   claim every to in 0..states.size {
     every from in 0..to {
       if is_settled(points, states, from)
@@ -53,9 +63,10 @@ pub fn find(points: [Point], states: [Bool]) -> List<Size> {
     invariant 1 <= index and (states.is_empty() or index <= states.size)
     invariant every edge in found { edge < index and is_edge(points, states, edge) }
     invariant states.is_empty() or states[index - 1] == states[found.last() else 0]
+    invariant holds(points, states, found.last() else 0, index)
     invariant every count, edge in found {
       previous = if count == 0 { 0 } else { found[count - 1] }
-      previous < edge and states[edge] != states[previous]
+      previous < edge and states[edge] != states[previous] and holds(points, states, previous, edge)
     }
 
     invariant every from in 0..min(index, states.size) {

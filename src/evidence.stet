@@ -1,6 +1,6 @@
 // What the track has to show for each kind of timeline entry, and just which lines the entry cites.
 // These are only terms for the claims in timeline.stet, and none of them runs.
-import ./changes { is_edge, is_settled, lasts }
+import ./changes { holds, is_edge, is_settled, lasts }
 import ./entry { Crossing, Entry, Trip }
 import ./moments { Snapshot }
 import ./station { Area, Station }
@@ -70,8 +70,7 @@ spec fn is_dated(crossing: Crossing, before: Point, after: Point) -> Bool {
 }
 
 pub spec fn crosses(entry: Entry, points: [Point], area: Area) -> Bool {
-  entry.event is :entered(crossing) | :left(crossing)
-    and crossing.area == area.name
+  names(entry, area)
     and any index in 1..points.size { marks_edge(entry, points, inside(points, area), index) }
 }
 
@@ -87,7 +86,8 @@ pub spec fn is_of_trip(entry: Entry, points: [Point], is_home: [Bool]) -> Bool {
   }
 }
 
-// A trip runs from a launch or the start of the record, to a return or the end of the record.
+// A trip runs from a launch or the start of the record, to the next return or the end of the
+// record.
 pub spec fn marks_trip(entry: Entry, points: [Point], is_home: [Bool], from: Int, to: Int) -> Bool {
   if not (0 <= from <= to < points.size and is_home.size == points.size) { return false }
   has_returned = is_edge(points, is_home, to) and is_home[to]
@@ -95,6 +95,7 @@ pub spec fn marks_trip(entry: Entry, points: [Point], is_home: [Bool], from: Int
     and (from == 0 or is_edge(points, is_home, from))
     and not is_home[from]
     and (has_returned or to == points.size - 1)
+    and holds(points, is_home, from, to)
     and entry.event is :trip(trip)
     and sums_up(trip, points[from..to + 1])
     and (has_returned or not trip.is_whole)
@@ -153,4 +154,90 @@ pub spec fn marks_switch(entry: Entry, points: [Point], snapshots: [Snapshot], i
 pub spec fn has_switched(points: [Point], index: Int) -> Bool {
   0 <= index < points.size
     and points[index].receiver != if index == 0 { :main } else { points[index - 1].receiver }
+}
+
+// Every gap in the track has its entry.
+pub spec fn has_gaps(entries: [Entry], points: [Point]) -> Bool {
+  every index in 1..points.size {
+    if points[index].leg is :gap(_) {
+      any entry in entries { marks_gap(entry, points, index) }
+    }
+  }
+}
+
+// The boat was settled on one side of an edge at `from`, and is on the other side at `to`, to stay.
+pub spec fn has_crossed(points: [Point], states: [Bool], from: Int, to: Int) -> Bool {
+  0 <= from < to
+    and is_settled(points, states, from)
+    and lasts(points, states, to)
+    and states[from] != states[to]
+}
+
+// The entry is for a crossing in that direction, at some time between the two.
+pub spec fn accounts_for(
+  entry: Entry,
+  points: [Point],
+  states: [Bool],
+  from: Int,
+  to: Int,
+) -> Bool {
+  to < states.size and any index in from + 1..to + 1 {
+    marks_edge(entry, points, states, index) and states[index] == states[to]
+  }
+}
+
+// Every launch and every return has its entry.
+pub spec fn has_launches(entries: [Entry], points: [Point], is_home: [Bool]) -> Bool {
+  every to in 0..points.size {
+    every from in 0..to {
+      if has_crossed(points, is_home, from, to) {
+        any entry in entries {
+          entry.event is :launched(_) | :returned(_)
+            and accounts_for(entry, points, is_home, from, to)
+        }
+      }
+    }
+  }
+}
+
+// Every crossing of this area's edge has its entry.
+pub spec fn has_crossings(entries: [Entry], points: [Point], area: Area) -> Bool {
+  every to in 0..points.size {
+    every from in 0..to {
+      if has_crossed(points, inside(points, area), from, to) {
+        any entry in entries {
+          names(entry, area) and accounts_for(entry, points, inside(points, area), from, to)
+        }
+      }
+    }
+  }
+}
+
+pub spec fn names(entry: Entry, area: Area) -> Bool {
+  entry.event is :entered(crossing) | :left(crossing) and crossing.area == area.name
+}
+
+// It's enough to have an entry for each change that `changes.find` gives.
+pub proof fn edges_cover_launches(
+  entries: [Entry],
+  points: [Point],
+  is_home: [Bool],
+  edges: [Size],
+) {
+  require is_home.size == points.size
+  require every to in 0..points.size {
+    every from in 0..to {
+      if has_crossed(points, is_home, from, to) {
+        any edge in edges { from < edge <= to and is_home[edge] == is_home[to] }
+      }
+    }
+  }
+
+  require every edge in edges {
+    any entry in entries {
+      entry.event is :launched(_) | :returned(_) and marks_edge(entry, points, is_home, edge)
+    }
+  }
+
+  claim has_launches(entries, points, is_home)
 }

@@ -2,7 +2,8 @@
 import ./changes
 import ./entry { Crossing, Entry, Event, Trip }
 import ./evidence {
-  at_home, crosses, is_of_stop, is_of_trip, is_supported, is_switch, marks_gap, sums_up,
+  at_home, crosses, has_crossings, has_gaps, has_launches, inside, is_of_stop, is_of_trip,
+  is_supported, is_switch, marks_edge, marks_gap, names, sums_up,
 }
 import ./sentence { LineNumber }
 import ./station { Station }
@@ -12,8 +13,16 @@ import ./voyage { Voyage }
 
 // Returns the entries in order of time.
 pub fn draft(voyage: Voyage, station: Station) -> List<Entry> {
+  // Every entry is at the fix where it happened, and cites just the lines that show it.
   claim every entry in result {
     is_supported(entry, located(voyage.rows), voyage.snapshots, station)
+  }
+
+  // No gap, launch, return or crossing is left out.
+  claim has_gaps(result, located(voyage.rows))
+  claim has_launches(result, located(voyage.rows), at_home(located(voyage.rows), station))
+  claim every area in station.areas {
+    area.home or has_crossings(result, located(voyage.rows), area)
   }
 
   points = track.points(voyage.rows)
@@ -48,6 +57,7 @@ table rank(event: Event) -> Int {
 
 // A gap is entered at the last position before it.
 fn gaps(points: [Point]) -> List<Entry> {
+  claim has_gaps(result, points)
   claim every entry in result {
     any index in 1..points.size { marks_gap(entry, points, index) }
   }
@@ -104,15 +114,31 @@ fn crossing(points: [Point], index: Size, area: Str, event: fn(Crossing) -> Even
 
 fn area_crossings(points: [Point], station: Station) -> List<Entry> {
   proved require track.in_order(points)
+  claim every area in station.areas { area.home or has_crossings(result, points, area) }
   claim every entry in result {
     any area in station.areas { crosses(entry, points, area) }
   }
 
   var entries = List<Entry>()
-  for area in station.areas {
+  for done, area in station.areas {
+    invariant every other in station.areas[..done] {
+      other.home or has_crossings(entries, points, other)
+    }
+
     if area.home { continue }
     is_inside = points.map(point => area.contains(point.fix.position))
-    for index in changes.find(points, is_inside) {
+    edges = changes.find(points, is_inside)
+    for count, index in edges {
+      invariant every other in station.areas[..done] {
+        other.home or has_crossings(entries, points, other)
+      }
+
+      invariant every edge in edges[..count] {
+        any entry in entries {
+          names(entry, area) and marks_edge(entry, points, is_inside, edge)
+        }
+      }
+
       entries.push(crossing(points, index, area.name, edge => {
         if is_inside[index] { :entered(edge) } else { :left(edge) }
       }))
@@ -125,6 +151,7 @@ fn area_crossings(points: [Point], station: Station) -> List<Entry> {
 // The home areas count as one, so moving from the boathouse to the slip isn't a launch.
 fn trips(points: [Point], station: Station) -> List<Entry> {
   proved require track.in_order(points) and track.adds_up(points)
+  claim has_launches(result, points, at_home(points, station))
   claim every entry in result { is_of_trip(entry, points, at_home(points, station)) }
 
   is_home = points.map(point => station.is_home(point.fix.position))
@@ -137,6 +164,11 @@ fn trips(points: [Point], station: Station) -> List<Entry> {
     }
 
     invariant every entry in entries { is_of_trip(entry, points, is_home) }
+    invariant every edge in edges[..count] {
+      any entry in entries {
+        entry.event is :launched(_) | :returned(_) and marks_edge(entry, points, is_home, edge)
+      }
+    }
 
     home_side = points[if is_home[index] { index } else { index - 1 }]
     home = station.place(home_side.fix.position) else panic("home is an area")
@@ -150,6 +182,7 @@ fn trips(points: [Point], station: Station) -> List<Entry> {
   }
 
   if away_since is some(launch) { entries.push(trip(points[launch..], has_returned: false)) }
+  proof evidence.edges_cover_launches(entries, points, is_home, edges)
   entries
 }
 
