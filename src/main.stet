@@ -26,6 +26,9 @@ Options is cli.Cli {
 
 type Failure = no_record(Text) | bad_input(Text) | write_failed(Text)
 
+// `run` has the rule about what may be saved.
+claim never uses files except [run]
+
 fn read_station(path: Path) -> Station {
   text = io.read(path)
   station.read(text) catch e { fail Failure.bad_input("the station's file: {e}") }
@@ -43,11 +46,11 @@ fn save_track(path: Path, voyage: Voyage, station: Station) {
 
 fn run(log: Path, station_file: Path, track: Path, date: Date?) {
   // The track is never saved over the log or the station's file.
-  claim before save_track(path, _, _) {
+  claim before io.save_or_print(path, _) {
     io.is_same_file(path, log) returned false and io.is_same_file(path, station_file) returned false
   }
 
-  claim never uses files except [files.read, save_track]
+  claim never uses files except [files.read, io.save_or_print]
 
   if io.is_same_file(track, log) or io.is_same_file(track, station_file) {
     fail Failure.bad_input("--track names one of the inputs, which it would overwrite")
