@@ -1,6 +1,7 @@
 // Tests the whole chain, from lines to timeline, against a model written from the README.
 import time
-import ./helpers { gga, nmea, no_fix, recording_of, rmc, test_station }
+import ./drawn_log { Plan }
+import ./helpers { gga, nmea, no_fix, recording_for, recording_of, rmc, test_station }
 import ./report
 import ./timeline
 import ./track_table
@@ -107,6 +108,47 @@ test "every gap is in the timeline, and every entry cites sound lines from its t
         or (entry.event is :on_backup(true) and lines[line - 1].contains(",V,"))
     })
   }
+}
+
+// Some lines of the log are written again further on or further back, and may be lost from where
+// they were.
+data Mishap { from: u8, count: u8, to: u8, is_moved: Bool }
+
+// The models only know logs that are in order, so this just looks for harm.
+test "in a jumbled log, no position is invented and no distance crosses a real gap" (
+  plan: Plan,
+  mishaps: List<Mishap>,
+) {
+  (log, station) = (plan.log(), plan.settings.station())
+  var order = List.filled_by(log.lines.size, index => Int(index))
+  for mishap in mishaps {
+    from = Int(mishap.from) % order.size
+    piece = copy order[from..min(from + 1 + Int(mishap.count) % 8, order.size)]
+    if mishap.is_moved { order.remove_range(from, from + piece.size) }
+    to = Int(mishap.to) % (order.size + 1)
+    order = order[..to] + piece + order[to..]
+  }
+
+  recording = recording_for(station, order.map(index => log.lines[index]))
+  voyage = assemble(recording)
+  var last: (Int, Int)? = none
+  for point in track.points(voyage.rows) {
+    truth = log.truths.first_where(truth => truth.line == order[point.fix.line - 1] + 1)
+      else panic("a position from a damaged line")
+    :fix(receiver, metres, _) = truth.meaning else panic("a position from a line that has none")
+    error = point.at - drawn_log.moment_of(truth.second)
+    expect point.receiver == receiver and error.seconds() % 86_400 == 0
+    expect error == 0s or point.date_source is :assumed
+    if point.leg is :sailed(distance) and last is some((second, place)) {
+      expect (truth.second - second).abs() <= plan.settings.gap.seconds
+      expect distance == (metres - place).abs() * 1000
+    }
+
+    last = (truth.second, metres)
+  }
+
+  track_table.write(voyage, station, _ => {})
+  expect report.write(recording, voyage, station).contains("Last position")
 }
 
 fn write_up(lines: [Text]) -> Int {
