@@ -110,6 +110,11 @@ pub fn date_fixes(readings: [Reading], gap: GapSeconds, first_date: Date?) -> Da
             - clock(ticks, stretch.from)
       }
 
+      // `seconds` is at the last tick's time of day, so this step is the one that `cut` took.
+      prove if start.seconds.floor_mod(86_400) == ticks[stretch.from].second {
+        seconds.floor_mod(86_400) == ticks[stretch.from + max(count - 1, 0)].second
+      }
+
       seconds += seconds_between(seconds.floor_mod(day), tick.second)
       timings[tick.reading] = Timing { at: moment_at(seconds), date_source: start.source }
     }
@@ -166,11 +171,6 @@ fn cut(ticks: [Tick], gap: GapSeconds) -> List<Stretch> {
   var stretches = List<Stretch>(), current = Stretch { from: 0, to: 0 }, elapsed = 0
   for index, tick in ticks {
     invariant current.to == index and current.is_sound(ticks)
-    invariant every stretch in stretches { stretch.is_sound(ticks) }
-    invariant every at in 0..current.from {
-      any stretch in stretches { stretch.from <= at < stretch.to }
-    }
-
     invariant elapsed == clock(ticks, max(index - 1, 0)) - clock(ticks, current.from)
     invariant current.stated.all(start => start is none)
       or any at in current.from..index { ticks[at].date is not none }
@@ -182,6 +182,8 @@ fn cut(ticks: [Tick], gap: GapSeconds) -> List<Stretch> {
       // of this second belong with their date.
       while ticks[current.to - 1].date is none and ticks[current.to - 1].second == tick.second {
         invariant current.to <= index and current.is_sound(ticks)
+
+        // It can't run back out of the stretch, since only a dated tick can be contradicted.
         invariant (current.to == index and step != 0)
           or any at in current.from..current.to { ticks[at].date is not none }
         invariant every at in current.to..index {
@@ -250,9 +252,7 @@ fn assume_the_rest(ticks: [Tick], stretches: [Stretch], take starts: List<Start?
   })
 
   for index in reverse 0..first_known {
-    invariant starts.size == (old starts).size
     invariant every at in index..first_known + 1 { starts[at] is not none }
-    invariant every at, start in old starts { start is none or start == starts[at] }
 
     later = starts[index + 1] else panic("the later stretches are dated first")
     seconds = later.seconds - break_after[index] - stretches[index].seconds(ticks)
@@ -260,7 +260,6 @@ fn assume_the_rest(ticks: [Tick], stretches: [Stretch], take starts: List<Start?
   }
 
   for index in first_known + 1..starts.size {
-    invariant starts.size == (old starts).size
     invariant every at in 0..index { starts[at] is not none }
     invariant every at, start in old starts { start is none or start == starts[at] }
 

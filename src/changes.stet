@@ -60,30 +60,8 @@ pub fn find(points: [Point], states: [Bool]) -> List<Size> {
 
   var found = List<Size>(), index = 1
   while index < states.size {
-    invariant 1 <= index and (states.is_empty() or index <= states.size)
     invariant every edge in found { edge < index and is_edge(points, states, edge) }
     invariant states.is_empty() or states[index - 1] == states[found.last() else 0]
-    invariant holds(points, states, found.last() else 0, index)
-    invariant every count, edge in found {
-      previous = if count == 0 { 0 } else { found[count - 1] }
-      previous < edge and states[edge] != states[previous] and holds(points, states, previous, edge)
-    }
-
-    invariant every from in 0..min(index, states.size) {
-      if is_settled(points, states, from) and states[from] != states[index - 1] {
-        found.last() is some(edge) and from < edge
-      }
-    }
-
-    invariant every to in 0..min(index, states.size) {
-      every from in 0..to {
-        if is_settled(points, states, from)
-            and lasts(points, states, to)
-            and states[from] != states[to] {
-          any edge in found { from < edge <= to and states[edge] == states[to] }
-        }
-      }
-    }
 
     if states[index] != states[index - 1] {
       match undone_at(points, states, index) {

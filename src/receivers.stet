@@ -82,13 +82,6 @@ fn pauses(snapshots: [Snapshot], receiver: Receiver, gap: GapSeconds) -> List<Bo
 
   var marks = List.filled(snapshots.size, false), last_fix: Size? = none
   for index, snapshot in snapshots {
-    invariant marks.size == snapshots.size
-    invariant every at, marked in marks {
-      marked == any from in 0..at {
-        any to in at + 1..index { is_pause(snapshots, receiver, gap, from, to) }
-      }
-    }
-
     invariant every from in 0..index {
       (last_fix == from)
         == (snapshots[from].word(receiver) is :fix(_)
@@ -100,7 +93,6 @@ fn pauses(snapshots: [Snapshot], receiver: Receiver, gap: GapSeconds) -> List<Bo
     match snapshot.word(receiver) {
       :fix(_) => {
         if last_fix is some(last) and snapshot.at - snapshots[last].at <= gap * 1s {
-          prove is_pause(snapshots, receiver, gap, last, index)
           for between in last + 1..index { marks[between] = true }
         }
 

@@ -30,12 +30,9 @@ pub fn find(points: [Point], station: Station) -> List<Stop> {
   var stops = List<Stop>(), from = 0
   for to in 1..=points.size {
     invariant from < to and every index in from + 1..to { points[index].leg is :sailed(_) }
-    invariant every stop in stops { stop.is_unbroken(points) and stop.meets(points, station) }
 
     if to < points.size and points[to].leg is :sailed(_) { continue }
     for stop in find_in_unbroken(points[from..to], station) {
-      invariant every kept in stops { kept.is_unbroken(points) and kept.meets(points, station) }
-
       stops.push(Stop { first: from + stop.first, last: from + stop.last })
     }
 

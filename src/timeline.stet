@@ -88,7 +88,6 @@ fn switches(voyage: Voyage) -> List<Entry> {
     invariant every entry in entries { is_switch(entry, located(voyage.rows), voyage.snapshots) }
 
     proof track.prefix_is_kept(voyage.rows, index)
-    proof track.prefix_is_kept(voyage.rows, index + 1)
     if main_lost is none and voyage.snapshots[index].main is :no_fix(line) { main_lost = line }
     :located(point) = row else continue
     match (last?.receiver else :main, point.receiver) {

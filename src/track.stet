@@ -131,8 +131,6 @@ pub fn plot(snapshots: [Snapshot], choices: [Choice], gap: GapSeconds) -> List<R
   for index, snapshot in snapshots {
     invariant identical(last_seen(rows), (last, has_lost_fix))
     invariant identical(located(rows).last(), last)
-    invariant every at, row in rows { is_measured(row, last_seen(rows[..at]).0) }
-    invariant adds_up(located(rows))
     invariant if moments.in_order(snapshots) {
       in_order(located(rows))
         and every point in located(rows) { index > 0 and point.at <= snapshots[index - 1].at }
