@@ -51,7 +51,10 @@
 - A crossing has the time of the first position on the far side. If that follows a gap, the entry
   says that it happened at some time in the gap.
 - A crossing or a change of speed that's undone in under 10 seconds is left out.
-- A stop never spans a gap, and stops at home are left out. Its speed is the receiver's, or else
-  comes from the positions.
+- A stop never spans a gap, and one that both begins and ends at home is left out. Its speed is the
+  receiver's, or else comes from the positions over 3 seconds each way, or over one leg if no other
+  position is that near.
+- A trip is timed and measured from its first position away from home. If the launch fell in a gap,
+  that's counted among the trip's gaps.
 - Where areas overlap, each has its own entries. A position is named by a home area first, and then
   by the first in the station's file.

@@ -53,20 +53,53 @@ It has a row for each second in which something was recorded. A cell is empty if
 [NOTES.md](NOTES.md) has the finer rules.
 
 ## What's proved, and what's tested
-Proved, for every input:
-- A line only yields a position if its checksum is right and its status says that the fix is valid.
-  No other part of the program can make a fix. That good lines are accepted, and their numbers read
-  correctly, is only tested.
-- Once the sentences are grouped into moments, a moment's position is one of its own fixes. It's the
-  main receiver's if that has one, and the backup's if the main says that it has none and the backup
-  has one. The grouping, and what happens while the main is silent, are only tested.
-- If two positions are more than `gap_seconds` apart, or have a `no_fix` row between them, the track
-  marks a gap and its total doesn't grow. Measuring a leg, finding jumps, and carrying the gaps and
-  totals into the timeline and the CSV are only tested.
-- Every timeline entry cites the line of the fix that gives it its time and place. That it's the
-  right fix for the event, and that the other cited lines are right, is only tested.
-- The table is only saved after a check that its file is neither the log nor the station's file.
+The proofs hold for every log and station's file. They start at the lines as they were read, and end
+at the table's cells and the timeline's entries. They don't say that a record is written at all.
 
-Only tested: dates and midnight, areas, launches, stops, returns and the wording. Generated logs are
-compared with a plain model of the track, and a script runs a log of a million lines, which takes
-about half a second and 220 MB. All the test logs are made up: it hasn't met a real recorder yet.
+**Positions**
+- Proved: every position in the track comes from the line that it names. That line has the right
+  checksum, calls its fix valid, is from that receiver by the station's file, and has that position
+  and that time of day. If the main receiver gave a date with the fix, it's on that date.
+- Proved: if a line was read as a fix from the main, the track has the main's position at that time
+  of day, unless the main also calls that time of day invalid. A fix from the backup likewise means
+  that there's a position, unless the backup disowns it or the main is only silent between two fixes
+  at most `gap_seconds` apart.
+- Only tested: that good lines are accepted, reading their angles, dates and tags, and which day any
+  other fix is put on, as across midnight or a break, along with saying when that's a guess.
+
+**Distances and gaps**
+- Proved: if two positions are more than the station's `gap_seconds` apart, or have a `no_fix` row
+  between them, or are a jump apart, the track marks a gap and its total doesn't grow. There are no
+  other gaps. A moment in which the main says that it has no fix, and the backup has none, is a
+  `no_fix` row, unless the backup is only silent between two fixes at most a gap apart.
+- Proved: each leg is the distance between its two positions, and the total is the sum of the legs.
+  The `leg_m` and `total_nm` cells show those, and a row after a gap has a `gap_before` and no
+  `leg_m`.
+- Proved: a trip's distance is the sum of its own legs, and its count of gaps is that of the gaps in
+  it, including one that the launch fell in.
+- Only tested: the formula for a distance, and which moment a line that reports a lost fix goes in.
+
+**The timeline**
+- Proved: a launch, a return or a crossing is at the first position on the far side of the edge,
+  isn't undone within 10 seconds, and cites just the fix on each side. If there's a gap between the
+  two, the entry is marked so. A trip runs from a launch to the next return, or from or to an end of
+  the record.
+- Proved: a stop has no gap in it, and lasts at least `stop_seconds`. If the receiver gave a speed
+  at its start, that's below `stop_knots`. A stop, a trip or a gap cites the shortest span of lines
+  that has all its fixes, and every entry cites the fix that gives it its time and place.
+- Proved: every gap has an entry. So does every launch, return and crossing between two states that
+  each last 10 seconds.
+- Only tested: whether a position is in an area, which home area is named, where a stop begins and
+  ends, that no stop, trip or change of receiver is missing, that a change to the backup cites the
+  right loss of fix, and the order of the entries.
+
+**Files**
+- Proved: a file is only saved after a check that it's neither the log nor the station's file.
+- Only tested: splitting the log into lines, headings and depths, laying out the CSV, the timeline's
+  wording and printed figures, and that no input crashes it.
+
+Generated logs are compared with plain models of the whole table and of every printed entry. They
+have various settings, headings, depths, wild positions and breaks of up to three days, but their
+boat only sails north and south. The same logs are also jumbled, to look for invented positions and
+distances. A script runs a log of a million lines, which takes about a second and 220 MB. All the
+test logs are made up: it hasn't met a real recorder yet.
