@@ -81,8 +81,8 @@ at the table's cells and the timeline's entries. They don't say that a record is
 
 **The timeline**
 - Proved: a launch, a return or a crossing is at the first position on the far side of the edge,
-  isn't undone within 10 seconds, and cites just the fix on each side. If there's a gap between the
-  two, the entry is marked so. A trip runs from a launch to the next return, or from or to an end of
+  isn't undone in under 10 seconds, and cites just the fix on each side. If there's a gap between
+  them, the entry is marked so. A trip runs from a launch to the next return, or from or to an end of
   the record.
 - Proved: a stop has no gap in it, and lasts at least `stop_seconds`. If the receiver gave a speed
   at its start, that's below `stop_knots`. A stop, a trip or a gap cites the shortest span of lines
