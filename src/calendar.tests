@@ -49,6 +49,13 @@ test "a receiver with no fix doesn't set the date" {
   expect times(lines) == ["-", "-", "07 12:00:00 line 3"]
 }
 
+test "nor does it when its ZDA comes before it says that it has no fix" {
+  cold_start = [nmea("GPZDA,120001,06,01,1980,,"), no_fix("GP", "120001"), rmc("GN", "120001")]
+  expect times(cold_start) == ["-", "-", "07 12:00:01 line 3"]
+  expect times([rmc("GP", "120000")][..] + cold_start)
+    == ["07 12:00:00 line 1", "-", "-", "07 12:00:01 line 1"]
+}
+
 test "a backup whose date has rolled over is never believed" {
   lines = [rmc("GN", "120000", "240507"), rmc("GP", "120000"), rmc("GN", "130000", "240507")]
   expect times(lines) == ["07 12:00:00 line 2", "07 12:00:00 line 2", "07 13:00:00 assumed"]
