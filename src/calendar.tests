@@ -1,4 +1,6 @@
-import ./helpers { gga, nmea, no_fix, recording_of, rmc }
+import ./drawn_log { Plan }
+import ./helpers { gga, nmea, no_fix, recording_for, recording_of, rmc }
+import ./station { Station }
 
 fn dated(lines: [Text], first_date: Date? = none) -> Dated {
   date_fixes(recording_of(lines).readings, 10, first_date)
@@ -101,4 +103,38 @@ test "one date anywhere is enough, if no pause is nearly a day long" (
 test "an undated trip that starts a little earlier in the day isn't merged with the last one" {
   expect times([gga("GP", "200000"), gga("GP", "193000")], Date.of(2027, 1, 7))
     == ["07 20:00:00 given", "08 19:30:00 assumed"]
+}
+
+fn timed(lines: [Text], station: Station) -> Dated {
+  dates = date_fixes(recording_for(station, lines).readings, station.gap_seconds, none)
+  Dated { ..dates, timings: dates.timings.filter(timing => timing is not none) }
+}
+
+// When a receiver sends its ZDA, in a second in which it has no fix.
+type Order = before_the_loss | after_the_loss | both
+
+test "whatever date a receiver gives while it has no fix, no fix is moved" (
+  plan: Plan,
+  order: Order,
+  year: u8,
+) {
+  (log, station) = (plan.log(), plan.settings.station())
+  var plain = List<Text>(), with_dates = List<Text>()
+  for truth in log.truths {
+    line = log.lines[truth.line - 1]
+    var zda = ""
+    if truth.meaning is :void(receiver, _) and not log.truths.any(other => {
+      other.second == truth.second and other.meaning is :fix(from, _, _) and from == receiver
+    }) {
+      clock = time.format(drawn_log.moment_of(truth.second))[11..19].replace(":", "")
+      zda = nmea("{line[1..3]}ZDA,{clock},06,01,{1980 + Int(year)},,")
+    }
+
+    plain.extend(["", line, ""])
+    with_dates.push(if order is :after_the_loss { "" } else { zda })
+    with_dates.push(line)
+    with_dates.push(if order is :before_the_loss { "" } else { zda })
+  }
+
+  expect timed(with_dates, station) == timed(plain, station)
 }
