@@ -36,6 +36,8 @@
   next time is more than a gap away.
 - A receiver with no fix never sets the date, and its time is believed only where it runs on from a
   fix or leads up to one. Otherwise its sentence is placed by the lines around it, if it can be.
+- A ZDA counts only if it follows its receiver's fix for the same second, or if it leads up to one
+  within a gap and doesn't follow a loss of fix.
 - A date covers the whole unbroken stretch that it's in. A stretch with no date is assumed to follow
   the one before it within a day, unless its time is at most a minute earlier. At the start of the
   log, it's assumed to come within a day before the next.

@@ -5,7 +5,7 @@ part proofs/calendar
 import time { Date }
 import ./fields { SecondOfDay }
 import ./recording { Reading }
-import ./sentence { LineNumber }
+import ./sentence { Content, LineNumber }
 import ./station { GapSeconds, Receiver }
 
 const day = 86_400
@@ -70,7 +70,7 @@ pub spec fn are_timed(readings: [Reading], timings: [Timing?]) -> Bool {
 pub fn date_fixes(readings: [Reading], gap: GapSeconds, first_date: Date?) -> Dated {
   claim if succeeds { are_timed(readings, result.timings) }
 
-  ticks = trusted_ticks(readings)
+  ticks = trusted_ticks(readings, gap)
   stretches = cut(ticks, gap).filter(stretch => {
     ticks[stretch.from..stretch.to].any(tick => readings[tick.reading].content is :fix(_, _, _))
   })
@@ -123,8 +123,8 @@ pub fn date_fixes(readings: [Reading], gap: GapSeconds, first_date: Date?) -> Da
   Dated { timings, disputed_date }
 }
 
-// A receiver with no fix may not know the time either, so its ZDA sentences don't count.
-fn trusted_ticks(readings: [Reading]) -> List<Tick> {
+// The fixes, and the ZDA sentences that a fix vouches for.
+fn trusted_ticks(readings: [Reading], gap: GapSeconds) -> List<Tick> {
   claim every tick in result {
     tick.reading < readings.size
       and readings[tick.reading].content is not :no_fix(_)
@@ -141,24 +141,51 @@ fn trusted_ticks(readings: [Reading]) -> List<Tick> {
     }
   }
 
-  var ticks = List<Tick>(), is_lost = [false; 2]
+  is_vouched_for = vouched_dates(readings, gap)
+  var ticks = List<Tick>()
   for index, reading in readings {
     receiver = reading.receiver else continue
     line = reading.line
     match reading.content {
-      :fix(second, date, _) => {
-        is_lost[Int(receiver)] = false
+      :fix(second, date, _) => ticks.push(Tick { reading: index, line, receiver, second, date })
+      :date(second, date) => if is_vouched_for[index] {
         ticks.push(Tick { reading: index, line, receiver, second, date })
       }
-      :date(second, date) => if not is_lost[Int(receiver)] {
-        ticks.push(Tick { reading: index, line, receiver, second, date })
-      }
-      :no_fix(_) => is_lost[Int(receiver)] = true
-      :heading(_) | :depth(_) | :unused => {}
+      :no_fix(_) | :heading(_) | :depth(_) | :unused => {}
     }
   }
 
   ticks
+}
+
+// A receiver with no fix may not know the date either, and may send its ZDA before it says so. A
+// ZDA is marked if it follows its receiver's fix for the same second, or else if it leads up to one
+// within a gap and doesn't follow a loss of fix.
+fn vouched_dates(readings: [Reading], gap: GapSeconds) -> List<Bool> {
+  claim result.size == readings.size
+
+  var marks = List.filled(readings.size, false), next: [Content; 2] = [:unused; 2]
+  for index, reading in reverse readings {
+    who = Int(reading.receiver else continue)
+    if reading.content is :date(second, _) {
+      marks[index] = next[who] is :fix(then, _, _) and seconds_between(second, then).abs() <= gap
+    } else {
+      next[who] = reading.content
+    }
+  }
+
+  var last: [Content; 2] = [:unused; 2]
+  for index, reading in readings {
+    who = Int(reading.receiver else continue)
+    match (last[who], reading.content) {
+      (:fix(then, _, _), :date(second, _)) => if then == second { marks[index] = true }
+      (:no_fix(_), :date(_, _)) => marks[index] = false
+      (_, :date(_, _)) => {}
+      else => last[who] = reading.content
+    }
+  }
+
+  marks
 }
 
 // Starts a stretch where the time of day jumps, or where a receiver's date does.

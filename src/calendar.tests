@@ -138,3 +138,11 @@ test "whatever date a receiver gives while it has no fix, no fix is moved" (
 
   expect timed(with_dates, station) == timed(plain, station)
 }
+
+test "a ZDA counts beside its own receiver's fix, and not otherwise" {
+  zda = nmea("GPZDA,120000,07,01,2027,,")
+  expect times([gga("GP", "120000"), zda, no_fix("GP", "120001")])[0] == "07 12:00:00 line 2"
+  expect times([zda, gga("GP", "120010")])[1] == "07 12:00:10 line 1"
+  expect dated([zda, gga("GN", "120005"), gga("GP", "120011")]) fails :no_date
+  expect dated([zda, gga("GN", "120000")]) fails :no_date
+}
