@@ -46,6 +46,16 @@ test "a stretch with no date says that its date is assumed" {
     == ["06 23:00:00 assumed", "07 05:00:00 line 2", "07 04:59:00 assumed", "08 02:00:00 assumed"]
 }
 
+test "a callout's first patch of fixes isn't put on the day after the last callout" {
+  expect times([rmc("GP", "120000"), gga("GN", "090000"), rmc("GP", "090020", "140127")])
+    == ["07 12:00:00 line 1", "14 09:00:00 assumed", "14 09:00:20 line 3"]
+}
+
+test "a late line between two dated ones isn't put on the next day" {
+  expect times([rmc("GP", "120200"), gga("GN", "120000"), rmc("GP", "120201")])
+    == ["07 12:02:00 line 1", "07 12:00:00 assumed", "07 12:02:01 line 3"]
+}
+
 test "a receiver with no fix doesn't set the date" {
   lines = [no_fix("GP", "120000"), nmea("GPZDA,120000,06,01,1980,,"), rmc("GN", "120000")]
   expect times(lines) == ["-", "-", "07 12:00:00 line 3"]
