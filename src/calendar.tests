@@ -88,6 +88,13 @@ test "a log with no fix can't be dated" {
   expect dated([nmea("GPZDA,120000,07,01,2027,,"), no_fix("GP", "120000")]) fails :no_fix
 }
 
+fn fix_at(at: Moment, has_date: Bool) -> Text {
+  text = time.format(at)
+  clock = text[11..19].replace(":", "")
+  date = "{text[8..10]}{text[5..7]}{text[2..4]}"
+  if has_date { rmc("GP", clock, date) } else { gga("GP", clock) }
+}
+
 type Pause = Int where 0 <= it < 86_400 - 60
 
 test "one date anywhere is enough, if no pause is nearly a day long" (
@@ -99,12 +106,48 @@ test "one date anywhere is enough, if no pause is nearly a day long" (
   for pause in pauses { truth.push(truth[truth.size - 1] + pause * 1s) }
   var lines = List<Text>()
   for index, at in truth {
-    text = time.format(at)
-    clock = text[11..19].replace(":", "")
-    date = "{text[8..10]}{text[5..7]}{text[2..4]}"
-    lines.push(
-      if index == Int(pick) % truth.size { rmc("GP", clock, date) } else { gga("GP", clock) }
-    )
+    lines.push(fix_at(at, has_date: index == Int(pick) % truth.size))
+  }
+
+  expect dated(lines).timings.filter_map(timing => timing?.at) == truth
+}
+
+type ShortPause = Int where 0 <= it <= 3600
+
+// By the time of day alone, any other break between callouts could be a pause or a late line.
+type Hours = Int where 2 <= it <= 23
+
+// One of its fixes has a date. `late` is how old an undated line is, if one is written just after
+// that.
+data Callout {
+  days_after: u8,
+  hours_after: Hours,
+  pauses: List<ShortPause>,
+  pick: u8,
+  late: ShortPause?,
+}
+
+test "one date in each callout is enough, however many days there are between them" (
+  start: SecondOfDay,
+  callouts: List<Callout>,
+) {
+  var now = Moment.from_seconds(20_800 * day + start)
+  var truth: List<Moment> = [now], lines: List<Text> = [fix_at(now, has_date: true)]
+  for callout in callouts {
+    now += Int(callout.days_after) % 30 * 24h + callout.hours_after * 1h
+    for index, pause in [0][..] + callout.pauses {
+      now += pause * 1s
+      has_date = index == Int(callout.pick) % (callout.pauses.size + 1)
+      var written: List<(Moment, Bool)> = [(now, has_date)]
+      if has_date and callout.late is some(age) {
+        written.extend([(now - age * 1s, false), (now, true)])
+      }
+
+      for (at, is_dated) in written {
+        truth.push(at)
+        lines.push(fix_at(at, is_dated))
+      }
+    }
   }
 
   expect dated(lines).timings.filter_map(timing => timing?.at) == truth
