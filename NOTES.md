@@ -40,7 +40,8 @@
   within a gap and doesn't follow a loss of fix.
 - A date covers the whole unbroken stretch that it's in. A stretch with no date is assumed to follow
   the one before it within a day, unless its time is at most a minute earlier. At the start of the
-  log, it's assumed to come within a day before the next.
+  log, it's assumed to come within a day before the next. The same goes if it leads up to a date by
+  breaks of at most an hour, and there's been a longer break since the last date.
 - If the backup's date ever disagrees with the main's, none of the backup's dates is used.
 - Two-digit years are from 1980 to 2079. A leap second counts as the second before it.
 

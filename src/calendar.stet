@@ -14,6 +14,10 @@ const day = 86_400
 // It's small because two trips that were put on one day would be merged, and nobody would notice.
 const max_step_back = 60
 
+// Undated fixes that lead up to a date by breaks of at most this long are taken to be from the same
+// callout, and not from the day after the last one.
+const max_lead_up = 3600
+
 // `given` is from the command line, and `assumed` is a guess from the other side of a break.
 pub type DateSource = line(LineNumber) | given | assumed
 
@@ -266,7 +270,8 @@ fn as_given(stated: Start?, first: Tick, date: Date) -> Start {
   start
 }
 
-// Puts each undated stretch as close to its neighbour as its time of day allows.
+// Puts each undated stretch as close to a neighbour as its time of day allows. That's the next one
+// if it leads up to a date, and otherwise the one before.
 fn assume_the_rest(ticks: [Tick], stretches: [Stretch], take starts: List<Start?>) -> List<Start> {
   claim if succeeds {
     result.size == (old starts).size
@@ -278,10 +283,21 @@ fn assume_the_rest(ticks: [Tick], stretches: [Stretch], take starts: List<Start?
     length_of_break(ticks[stretches[index].to - 1].second, ticks[stretches[index + 1].from].second)
   })
 
-  for index in reverse 0..first_known {
-    invariant every at in index..first_known + 1 { starts[at] is not none }
+  // The longest break between the last date and each stretch.
+  var longest_before = List.filled(starts.size, 0)
+  for index in 1..starts.size {
+    if starts[index] is none {
+      longest_before[index] = max(longest_before[index - 1], break_after[index - 1])
+    }
+  }
 
-    later = starts[index + 1] else panic("the later stretches are dated first")
+  for index in reverse 0..starts.size - 1 {
+    invariant every at in index..first_known + 1 { starts[at] is not none }
+    invariant every at, start in old starts { start is none or start == starts[at] }
+
+    (none, some(later)) = (starts[index], starts[index + 1]) else continue
+    leads_up = break_after[index] <= max_lead_up and break_after[index] < longest_before[index]
+    if index > first_known and not leads_up { continue }
     seconds = later.seconds - break_after[index] - stretches[index].seconds(ticks)
     starts[index] = Start { seconds, source: :assumed }
   }
