@@ -1,4 +1,4 @@
-import ./helpers { noon_plus, rmc, rows_of, two_receivers }
+import ./helpers { nmea, noon_plus, rmc, rows_of, two_receivers }
 
 // Each position's leg, in whole metres, and then the total.
 fn legs(lines: [Text]) -> Text {
@@ -23,6 +23,12 @@ test "ten seconds between positions isn't a gap, and eleven is" {
 
 test "one moment with no fix is a gap" {
   expect legs(two_receivers("xFFxFF", "xFFxFF")) == "start 5 lost_fix 5 = 10"
+}
+
+test "an old-style GLL, which has no status, doesn't break the track" {
+  ending = each("", ",120000")
+  old_gll = nmea("GPGLL,5000.00,N,00500.00,W{ending}")
+  expect legs([rmc("GP", "120000"), old_gll, rmc("GP", "120002", metres: 10)]) == "start 10 = 10"
 }
 
 test "the same time on another day is a gap" {
