@@ -28,6 +28,22 @@ test "a fix that isn't valid gives no position, though it has one" {
   expect content("GPGLL,0000.0,N,00000.0,E,000102,A") == :no_fix(62)
 }
 
+test "leaving fields off the end of a good fix never turns it into a lost one" {
+  (body, with_position) = each(
+    ("GPRMC,000102,A,5015.0,N,00530.0,W,22.4,084.5,070127,3.1,W,A,S", 7),
+    ("GPGGA,000102,5015.0,N,00530.0,W,1,08,0.9,5.4,M,51.0,M,,", 6),
+    ("GPGLL,5015.0,N,00530.0,W,000102,A,A", 5),
+  )
+
+  parts = body.split(',').list()
+  for kept in with_position..=parts.size {
+    for blanks in 0..=parts.size - kept {
+      said = content(parts[..kept].join(",") + ",".repeat(blanks)) catch :malformed { continue }
+      expect said is :fix(_, _, _)
+    }
+  }
+}
+
 test "only qualities 1 to 5 of GGA are measured" {
   quality = each(0..12)
   expect (content("GPGGA,000102,5015.0,N,00530.0,W,{quality},08") is :fix(_, _, _))
