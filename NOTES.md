@@ -25,6 +25,7 @@
 - A line is one sentence, with an optional tag block. One with no checksum, or with other text in
   front of it, is set aside. So is a valid fix that has a field out of range.
 - Estimated (dead reckoning), manual and simulated fixes aren't valid, and nor is exactly 0 N 0 E.
+- A GLL or a GGA that has a position but no status is set aside, and isn't a lost fix.
 - A fix from a receiver that the station's file doesn't name is set aside. Headings and depths are
   taken from any instrument.
 

@@ -140,6 +140,7 @@ fn read_rmc(body: [u8], line: LineNumber) -> Content {
 
 fn read_gga(body: [u8], line: LineNumber) -> Content {
   time = field(body, 1)
+  refuse_without_status(field(body, 2), field(body, 6))
   if field(body, 6) is not ['1'..='5'] { return no_fix(time) }
   position = read_position(body, 2) else return no_fix(time)
   bare_fix(time, position, line)
@@ -147,9 +148,15 @@ fn read_gga(body: [u8], line: LineNumber) -> Content {
 
 fn read_gll(body: [u8], line: LineNumber) -> Content {
   time = field(body, 5)
+  refuse_without_status(field(body, 1), field(body, 6))
   if not is_active(field(body, 6), field(body, 7)) { return no_fix(time) }
   position = read_position(body, 1) else return no_fix(time)
   bare_fix(time, position, line)
+}
+
+// A position with no status after it, as in an old set's GLL, is neither a fix nor the loss of one.
+fn refuse_without_status(latitude: [u8], status: [u8]) {
+  if status.is_empty() and not latitude.is_empty() { fail Damage.malformed }
 }
 
 fn bare_fix(time: [u8], position: Position, line: LineNumber) -> Content {

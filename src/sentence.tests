@@ -21,7 +21,8 @@ test "a fix that isn't valid gives no position, though it has one" {
   expect content("GPRMC,000102,A,{place},1,2,070127,,,A,U") == :no_fix(62)
   expect content("GPGLL,{place},000102,V,A") == :no_fix(62)
   expect content("GPGLL,{place},000102,A,{mode}") == :no_fix(62)
-  expect content("GPGLL,{place}") == :no_fix(none)
+  expect content("GPGLL,{place}") fails :malformed
+  expect content(each("GPGLL,,,,", "GPGGA,,,,,,")) == :no_fix(none)
   expect content("GPRMC,,V,,,,,,,,,,N") == :no_fix(none)
   expect content("GPRMC,000102,A,0000.0,N,00000.0,E,,,070127") == :no_fix(62)
   expect content("GPGGA,000102,0000.0,N,00000.0,E,1,08") == :no_fix(62)
