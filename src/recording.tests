@@ -23,3 +23,11 @@ test "each line is kept, passed over or set aside, under its own number" {
   expect recording.set_aside.get(:unknown_receiver("plotter")) == [8]
   expect recording.set_aside.get(:damaged(:not_a_sentence)) == [9]
 }
+
+test "an AIS message is listed as damaged just when it is" {
+  ais = "!AIVDM,1,1,,A,13aEOK?P00PD2wVMdLDRhgvL289?,0*26"
+  expect recording_of(["\\{sealed("s:ais")}\\{ais}"]).set_aside.is_empty()
+
+  // This one was cut short, and took a fix with it.
+  expect recording_of(["{ais[..10]}{rmc("GP", "120000")}"]).set_aside.values() == [[1]]
+}
