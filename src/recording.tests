@@ -31,3 +31,23 @@ test "an AIS message is listed as damaged just when it is" {
   // This one was cut short, and took a fix with it.
   expect recording_of(["{ais[..10]}{rmc("GP", "120000")}"]).set_aside.values() == [[1]]
 }
+
+test "every kind of line is accepted with or without a tag, and is listed once it's damaged" {
+  tag = each("", "\\{sealed("s:mux")}\\")
+  line = each(
+    rmc("GP", "120000"),
+    no_fix("GN", "120000"),
+    nmea("GPZDA,120000,07,01,2027,,"),
+    nmea("HEHDT,1.5,T"),
+    nmea("GPGSV,1,1,00"),
+    nmea("PGRME,15.0,M,45.0,M,25.0,M"),
+    "!{sealed("AIVDO,1,1,,A,13aEOK?P00PD2wVMdLDRhgvL289?,0")}",
+  )
+
+  expect recording_of([tag + line]).set_aside.is_empty()
+  for at in 1..line.size {
+    for damaged in [line[..at] + "", line[..at] + "~" + line[at + 1..], line[..at] + line] {
+      expect recording_of([tag + damaged]).set_aside.values() == [[1]]
+    }
+  }
+}
