@@ -1,8 +1,9 @@
 // The envelope of an NMEA sentence: `$BODY*hh`, where hh is the checksum of BODY. A recorder may
 // put a tag block in front of it, such as `\s:gps2*hh\`, to say which input it came from.
 
-// `body` is what lies between the $ and the *, and `source` is the tag block's `s:` value.
-pub data Frame { source: [u8]?, body: [u8] }
+// `body` is what lies between the $ and the *, and `source` is the tag block's `s:` value. An
+// encoded message, as from AIS, has a ! in place of the $.
+pub data Frame { source: [u8]?, body: [u8], is_encoded: Bool }
 
 // Why a line can't be trusted.
 pub table Damage | description: Str {
@@ -54,13 +55,16 @@ fn unseal(text: [u8]) -> [u8] {
   if high * 16 + low != checksum(body) { fail Damage.bad_checksum }
 
   // The checksum can't see a zero byte, and misses one in 256 of the sentences that ran together.
-  if body.any(byte => byte is not ' '..='~' or byte is '$' | '*') { fail Damage.not_a_sentence }
+  if body.any(byte => byte is not ' '..='~' or byte is '$' | '!' | '*') {
+    fail Damage.not_a_sentence
+  }
+
   body
 }
 
 // Fails with a Damage unless the whole line is one intact sentence.
 pub fn read(line: [u8]) -> Frame {
-  claim if succeeds { carries(line, result.body) }
+  claim if succeeds and not result.is_encoded { carries(line, result.body) }
 
   var source: [u8]? = none, start = 0
   if line.starts_with("\\") {
@@ -69,10 +73,15 @@ pub fn read(line: [u8]) -> Frame {
     start = tag_size + 2
   }
 
-  match line.get(start) {
-    some('$') => Frame { source, body: unseal(line[start + 1..]) }
-    else => fail Damage.not_a_sentence
+  if line.get(start) is not some('$' | '!') { fail Damage.not_a_sentence }
+  (body, is_encoded) = (unseal(line[start + 1..]), line[start] == '!')
+
+  // The checksum doesn't cover the first byte, so this is how a damaged $ is noticed.
+  if is_encoded and body.slice(2, 5) is not some("VDM" | "VDO" | "ABM" | "BBM" | "MEB" | "TTD") {
+    fail Damage.not_a_sentence
   }
+
+  Frame { source, body, is_encoded }
 }
 
 fn source_tag(tags: [u8]) -> [u8]? {

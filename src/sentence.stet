@@ -91,14 +91,11 @@ pub fn read(line: [u8], number: LineNumber) -> Sentence {
       and result.source == intact.source
   }
 
-  // AIS messages begin with a !, and addresses that begin with a P are a manufacturer's own.
-  if line.starts_with("!") {
-    return Sentence { talker: "", source: none, content: :unused }
-  }
-
-  frame.Frame { source, body } = frame.read(line)
+  frame.Frame { source, body, is_encoded } = frame.read(line)
   address = field(body, 0)
-  if address.size != 5 or address[0] == 'P' {
+
+  // Addresses that begin with a P are a manufacturer's own.
+  if is_encoded or address.size != 5 or address[0] == 'P' {
     return Sentence { talker: "", source, content: :unused }
   }
 
