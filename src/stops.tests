@@ -1,4 +1,7 @@
-import ./helpers { Step, gga, log_of, noon_plus, rmc, rows_of, test_station }
+import ./helpers {
+  Step, gga, log_of, noon_plus, recording_for, rmc, rows_of, station_file_with, test_station,
+}
+import ./voyage
 
 fn stops_in(lines: [Text]) -> List<(Int, Int)> {
   find(track.points(rows_of(lines)), test_station()).map(stop => (Int(stop.first), Int(stop.last)))
@@ -27,4 +30,17 @@ test "with no speed from the receiver, the positions give it" {
   // This one reports every ten seconds.
   sparse = List.filled_by(10, n => gga("GP", noon_plus(10 + n * 10), min(n, 2) * 50))
   expect stops_in([rmc("GP", "120000")][..] + sparse) == [(3, 10)]
+}
+
+// The stops in a log from a station whose recorder only writes every five minutes.
+fn sparse_stops(lines: [Text]) -> List<(Int, Int)> {
+  sparse = station.read(station_file_with(`"gap_seconds": 300`))
+  points = track.points(voyage.assemble(recording_for(sparse, lines)).rows)
+  find(points, sparse).map(stop => (Int(stop.first), Int(stop.last)))
+}
+
+test "two stops aren't joined when the boat sailed between two positions" {
+  places = [2000, 2000, 4500, 4500]
+  lines = List.filled_by(4, n => rmc("GP", noon_plus(n * 300), metres: places[n], knots: 0))
+  expect sparse_stops(lines) == [(0, 1), (2, 3)]
 }
