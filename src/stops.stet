@@ -22,10 +22,26 @@ pub spec fn Stop.meets(self, points: [Point], station: Station) -> Bool {
     and if points[@first].fix.knots is some(knots) { knots < station.stop_knots }
 }
 
+// The leg to this point is longer than 100 m plus what the station's limit would cover.
+pub spec fn is_passage(points: [Point], index: Int, station: Station) -> Bool {
+  1 <= index < points.size
+    and points[index].leg is :sailed(distance)
+    and F64(distance) / 1000.0
+      > 100.0
+        + station.stop_knots * 1852.0 * (points[index].at - points[index - 1].at).float_seconds()
+          / 3600.0
+}
+
+// The boat didn't go anywhere, whatever speeds the receiver gave.
+pub spec fn Stop.stays_put(self, points: [Point], station: Station) -> Bool {
+  every index in @first + 1..@last + 1 { not is_passage(points, index, station) }
+}
+
 pub fn find(points: [Point], station: Station) -> List<Stop> {
   proved require track.in_order(points)
 
   claim every stop in result { stop.is_unbroken(points) and stop.meets(points, station) }
+  claim every stop in result { stop.stays_put(points, station) }
 
   var stops = List<Stop>(), from = 0
   for to in 1..=points.size {
