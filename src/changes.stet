@@ -76,6 +76,23 @@ pub fn find(points: [Point], states: [Bool]) -> List<Size> {
   found
 }
 
+// Each point's state, once the changes that don't last are left out.
+pub fn settle(points: [Point], states: [Bool]) -> List<Bool> {
+  require states.size == points.size
+  proved require track.in_order(points)
+  claim result.size == states.size
+
+  var settled = List<Bool>()
+  for index, state in states {
+    before = settled.last() else state
+    settled.push(
+      if state != before and undone_at(points, states, index) is none { state } else { before }
+    )
+  }
+
+  settled
+}
+
 fn undone_at(points: [Point], states: [Bool], change: Size) -> Size? {
   require change < states.size and states.size == points.size
   proved require track.in_order(points)

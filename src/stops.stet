@@ -60,21 +60,34 @@ pub fn find(points: [Point], station: Station) -> List<Stop> {
 
 fn find_in_unbroken(points: [Point], station: Station) -> List<Stop> {
   proved require track.in_order(points)
-  claim every stop in result { stop.meets(points, station) }
+  claim every stop in result {
+    stop.meets(points, station) and stop.stays_put(points, station)
+  }
 
   if points.size < 2 { return [] }
   is_slow = List.filled_by(points.size, index => knots_at(points, index) < station.stop_knots)
-  var stops = List<Stop>(), first = 0
-  for next in changes.find(points, is_slow) + [points.size] {
-    lasted = points[next - 1].at - points[first].at
-    if is_slow[first] and lasted >= Duration.from_seconds(station.stop_seconds) {
-      stops.push(Stop { first, last: next - 1 })
+  is_lying = changes.settle(points, is_slow)
+  var stops = List<Stop>(), next = 0
+  while next < points.size {
+    first = next
+    next += 1
+    if not (is_lying[first] and is_slow[first]) { continue }
+    while next < points.size and is_lying[next] and not has_sailed(points, next, station) {
+      next += 1
     }
 
-    first = next
+    if points[next - 1].at - points[first].at >= Duration.from_seconds(station.stop_seconds) {
+      stops.push(Stop { first, last: next - 1 })
+    }
   }
 
   stops
+}
+
+// If positions are far apart in time, the boat can be still at each and have sailed in between.
+fn has_sailed(points: [Point], index: Size, station: Station) -> Bool {
+  :sailed(distance) = points[index].leg else return false
+  F64(distance) / 1000.0 > track.reach(station.stop_knots, points[index].at - points[index - 1].at)
 }
 
 fn knots_at(points: [Point], index: Size) -> F64 {

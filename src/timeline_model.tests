@@ -149,6 +149,13 @@ fn knots(unbroken: [Position], index: Size) -> F64 {
   F64((to.metres - from.metres).abs()) / F64(to.second - from.second) * 3600.0 / 1852.0
 }
 
+// The leg to this position is longer than 100 m plus what the station's limit would cover.
+fn is_passage(unbroken: [Position], index: Size, settings: Settings) -> Bool {
+  (from, to) = (unbroken[index - 1], unbroken[index])
+  F64((to.metres - from.metres).abs() - 100) * 3600.0
+    > settings.slow.knots * 1852.0 * F64(to.second - from.second)
+}
+
 fn stops(track: [Position], settings: Settings) -> List<Line> {
   var lines = List<Line>(), pieces = List<List<Position>>()
   for at in track {
@@ -159,10 +166,20 @@ fn stops(track: [Position], settings: Settings) -> List<Line> {
   for unbroken in pieces.filter(piece => piece.size > 1) {
     is_slow = List.filled_by(unbroken.size, index => knots(unbroken, index) < settings.slow.knots)
     edges = lasting(unbroken, is_slow)
-    for from in [Size(0)][..] + edges {
-      moves = edges.first_where(edge => edge > from)
-      (at, last) = (unbroken[from], unbroken[(moves else unbroken.size) - 1])
-      if not is_slow[from] or last.second - at.second < settings.stop.seconds { continue }
+    is_lying = List.filled_by(unbroken.size, index => {
+      is_slow[edges.last_where(edge => edge <= index) else 0]
+    })
+
+    var free_from = 0
+    for from in 0..unbroken.size {
+      if from < free_from or not is_lying[from] or not is_slow[from] { continue }
+      moves = List.filled_by(unbroken.size, index => index).first_where(index => {
+        index > from and (not is_lying[index] or is_passage(unbroken, index, settings))
+      })
+
+      free_from = moves else unbroken.size
+      (at, last) = (unbroken[from], unbroken[free_from - 1])
+      if last.second - at.second < settings.stop.seconds { continue }
       if is_home(at) and is_home(last) { continue }
       verb = if from == 0 { "Already stopped" } else { "Stopped" }
       bound = if from == 0 or moves is none { "at least " } else { "" }

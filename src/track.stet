@@ -175,9 +175,13 @@ fn leg_to(before: Point, at: Moment, fix: Fix, gap: GapSeconds) -> Leg {
   elapsed = at - before.at
   if elapsed > gap * 1s { return :gap(:silence) }
   metres = before.fix.position.metres_to(fix.position)
-  reach = scatter_metres + impossible_knots * geo.metres_per_mile * elapsed.float_seconds() / 3600.0
-  if metres > reach { return :gap(:jump) }
+  if metres > reach(impossible_knots, elapsed) { return :gap(:jump) }
   :sailed((metres * 1000.0).round().to_int(low: 0) else panic("a distance is a number"))
+}
+
+// How many metres apart two positions can be, if the boat kept to this speed between them.
+pub fn reach(knots: F64, elapsed: Duration) -> F64 {
+  scatter_metres + knots * geo.metres_per_mile * elapsed.float_seconds() / 3600.0
 }
 
 pub fn points(rows: [Row]) -> List<Point> {
