@@ -44,3 +44,9 @@ test "two stops aren't joined when the boat sailed between two positions" {
   lines = List.filled_by(4, n => rmc("GP", noon_plus(n * 300), metres: places[n], knots: 0))
   expect sparse_stops(lines) == [(0, 1), (2, 3)]
 }
+
+test "with no speed from the receiver, a stop lasts until the last position before it moved" {
+  places = [2000, 2000, 4500]
+  lines = List.filled_by(3, n => gga("GP", noon_plus(300 + n * 300), places[n]))
+  expect sparse_stops([rmc("GP", "120000")][..] + lines) == [(1, 2)]
+}
