@@ -125,8 +125,9 @@ pub spec fn is_of_stop(entry: Entry, points: [Point], station: Station, stop: St
       and from_gap == (first.leg is not :sailed(_))
       and into_gap == not moves_off
       and entry.cites_run(points[stop.first..stop.last + 1])
-    :under_way =>
-      moves_off and is_at(entry, points, stop.last + 1) and entry.cites_with(last.fix.line)
+    :under_way => stops.shows_way(points, stop.last + 1, station)
+      and is_at(entry, points, stop.last + 1)
+      and entry.cites_with(last.fix.line)
     else => false
   }
 }

@@ -37,11 +37,29 @@ pub spec fn Stop.stays_put(self, points: [Point], station: Station) -> Bool {
   every index in @first + 1..@last + 1 { not is_passage(points, index, station) }
 }
 
+// The boat is seen to be moving at this point: by a passage, by the receiver's speed, or if there's
+// none, by the leg that led to it.
+pub spec fn shows_way(points: [Point], index: Int, station: Station) -> Bool {
+  if not (1 <= index < points.size) { return false }
+  :sailed(distance) = points[index].leg else return false
+  hours = (points[index].at - points[index - 1].at).float_seconds() / 3600.0
+  knots = points[index].fix.knots else (F64(distance) / 1000.0 / 1852.0 / hours)
+  is_passage(points, index, station) or not (knots < station.stop_knots)
+}
+
+// It goes on until the record breaks off, or shows the boat moving.
+pub spec fn Stop.is_complete(self, points: [Point], station: Station) -> Bool {
+  if @last + 1 < points.size and points[@last + 1].leg is :sailed(_) {
+    shows_way(points, @last + 1, station)
+  }
+}
+
 pub fn find(points: [Point], station: Station) -> List<Stop> {
   proved require track.in_order(points)
 
   claim every stop in result { stop.is_unbroken(points) and stop.meets(points, station) }
   claim every stop in result { stop.stays_put(points, station) }
+  claim every stop in result { stop.is_complete(points, station) }
 
   var stops = List<Stop>(), from = 0
   for to in 1..=points.size {
