@@ -59,7 +59,7 @@
   receiver's, or else comes from the positions over 3 seconds each way, or over one leg if no other
   position is that near.
 - A stop ends at a leg that's longer than 100 m plus what `stop_knots` would cover, whatever speeds
-  the receiver gave.
+  the receiver gave. With no speed given, it doesn't end until a leg is at least that fast.
 - A trip is timed and measured from its first position away from home. If the launch fell in a gap,
   that's counted among the trip's gaps.
 - Where areas overlap, each has its own entries. A position is named by a home area first, and then

@@ -61,39 +61,17 @@ pub fn find(points: [Point], station: Station) -> List<Stop> {
   claim every stop in result { stop.stays_put(points, station) }
   claim every stop in result { stop.is_complete(points, station) }
 
-  var stops = List<Stop>(), from = 0
-  for to in 1..=points.size {
-    invariant from < to and every index in from + 1..to { points[index].leg is :sailed(_) }
+  is_slow = List.filled_by(points.size, index => {
+    knots_at(points, index) is some(knots) and knots < station.stop_knots
+  })
 
-    if to < points.size and points[to].leg is :sailed(_) { continue }
-    for stop in find_in_unbroken(points[from..to], station) {
-      stops.push(Stop { first: from + stop.first, last: from + stop.last })
-    }
-
-    from = to
-  }
-
-  stops
-}
-
-fn find_in_unbroken(points: [Point], station: Station) -> List<Stop> {
-  proved require track.in_order(points)
-  claim every stop in result {
-    stop.meets(points, station) and stop.stays_put(points, station)
-  }
-
-  if points.size < 2 { return [] }
-  is_slow = List.filled_by(points.size, index => knots_at(points, index) < station.stop_knots)
-  is_lying = changes.settle(points, is_slow)
+  is_lying = settle_between_gaps(points, is_slow)
   var stops = List<Stop>(), next = 0
   while next < points.size {
     first = next
     next += 1
     if not (is_lying[first] and is_slow[first]) { continue }
-    while next < points.size and is_lying[next] and not has_sailed(points, next, station) {
-      next += 1
-    }
-
+    while next < points.size and carries_on(points, next, is_lying[next], station) { next += 1 }
     if points[next - 1].at - points[first].at >= Duration.from_seconds(station.stop_seconds) {
       stops.push(Stop { first, last: next - 1 })
     }
@@ -102,24 +80,57 @@ fn find_in_unbroken(points: [Point], station: Station) -> List<Stop> {
   stops
 }
 
-// If positions are far apart in time, the boat can be still at each and have sailed in between.
-fn has_sailed(points: [Point], index: Size, station: Station) -> Bool {
-  :sailed(distance) = points[index].leg else return false
-  F64(distance) / 1000.0 > track.reach(station.stop_knots, points[index].at - points[index - 1].at)
+// What the boat did on one side of a gap says nothing about the other.
+fn settle_between_gaps(points: [Point], is_slow: [Bool]) -> List<Bool> {
+  proved require track.in_order(points)
+
+  var settled = List<Bool>(), from = 0
+  for to in 1..=points.size {
+    if has_leg(points, to) { continue }
+    settled.append(changes.settle(points[from..to], is_slow[from..to]))
+    from = to
+  }
+
+  settled
 }
 
-fn knots_at(points: [Point], index: Size) -> F64 {
-  require points.size >= 2
+// Whether a stop that has reached the point before takes in this one too.
+fn carries_on(points: [Point], index: Size, is_lying: Bool, station: Station) -> Bool {
+  :sailed(distance) = points[index].leg else return false
+  (metres, elapsed) = (F64(distance) / 1000.0, points[index].at - points[index - 1].at)
 
+  // If positions are far apart in time, the boat can be still at each and have sailed in between.
+  if metres > track.reach(station.stop_knots, elapsed) { return false }
+
+  // `knots_at` looks ahead, so it can rise before the boat has moved.
+  knots = points[index].fix.knots else speed(metres, elapsed)
+  is_lying or knots < station.stop_knots
+}
+
+// It's none if the receiver gave no speed, and there's a gap on each side.
+fn knots_at(points: [Point], index: Size) -> F64? {
   now = points[index]
   if now.fix.knots is some(knots) { return knots }
   var from = index, to = index
-  while from > 0 and now.at - points[from - 1].at <= speed_window { from -= 1 }
-  while to + 1 < points.size and points[to + 1].at - now.at <= speed_window { to += 1 }
+  while has_leg(points, from) and now.at - points[from - 1].at <= speed_window { from -= 1 }
+  while has_leg(points, to + 1) and points[to + 1].at - now.at <= speed_window { to += 1 }
   if from == to {
-    if to + 1 < points.size { to += 1 } else { from -= 1 }
+    if has_leg(points, to + 1) {
+      to += 1
+    } else if has_leg(points, from) {
+      from -= 1
+    } else {
+      return none
+    }
   }
 
-  miles = points[from].fix.position.metres_to(points[to].fix.position) / geo.metres_per_mile
-  miles / ((points[to].at - points[from].at).float_seconds() / 3600.0)
+  metres = points[from].fix.position.metres_to(points[to].fix.position)
+  speed(metres, points[to].at - points[from].at)
+}
+
+fn has_leg(points: [Point], index: Int) -> Bool { points.get(index)?.leg is some(:sailed(_)) }
+
+// In knots.
+fn speed(metres: F64, elapsed: Duration) -> F64 {
+  metres / geo.metres_per_mile / (elapsed.float_seconds() / 3600.0)
 }

@@ -25,7 +25,7 @@ test "a stop doesn't reach across a gap" {
 
 test "with no speed from the receiver, the positions give it" {
   expect stops_in(log_of([:sail(20, 5), :sail(90, 0), :sail(20, 5)], has_speed: false))
-    == [(23, 107)]
+    == [(23, 110)]
 
   // This one reports every ten seconds.
   sparse = List.filled_by(10, n => gga("GP", noon_plus(10 + n * 10), min(n, 2) * 50))

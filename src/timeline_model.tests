@@ -145,8 +145,17 @@ fn knots(unbroken: [Position], index: Size) -> F64 {
   if now.knots is some(given) { return F64(given) }
   var around = unbroken.filter(other => (other.second - now.second).abs() <= 3)
   if around.size == 1 { around = copy unbroken[min(index, unbroken.size - 2)..][..2] }
-  (from, to) = (around[0], around[around.size - 1])
+  knots_between(around[0], around[around.size - 1])
+}
+
+fn knots_between(from: Position, to: Position) -> F64 {
   F64((to.metres - from.metres).abs()) / F64(to.second - from.second) * 3600.0 / 1852.0
+}
+
+// The receiver's speed at this position, or else that of the leg to it.
+fn arrives_at(unbroken: [Position], index: Size) -> F64 {
+  if unbroken[index].knots is some(given) { return F64(given) }
+  knots_between(unbroken[index - 1], unbroken[index])
 }
 
 // The leg to this position is longer than 100 m plus what the station's limit would cover.
@@ -174,7 +183,9 @@ fn stops(track: [Position], settings: Settings) -> List<Line> {
     for from in 0..unbroken.size {
       if from < free_from or not is_lying[from] or not is_slow[from] { continue }
       moves = List.filled_by(unbroken.size, index => index).first_where(index => {
-        index > from and (not is_lying[index] or is_passage(unbroken, index, settings))
+        index > from
+          and (is_passage(unbroken, index, settings)
+            or (not is_lying[index] and arrives_at(unbroken, index) >= settings.slow.knots))
       })
 
       free_from = moves else unbroken.size
