@@ -50,3 +50,26 @@ test "with no speed from the receiver, a stop lasts until the last position befo
   lines = List.filled_by(3, n => gga("GP", noon_plus(300 + n * 300), places[n]))
   expect sparse_stops([rmc("GP", "120000")][..] + lines) == [(1, 2)]
 }
+
+// A log with a fix each second, from a boat that keeps to these speeds.
+fn log_at(knots: [Int]) -> List<Text> {
+  var lines = List<Text>(), half_metres = 4000
+  for second, now in knots {
+    half_metres += now
+    lines.push(rmc("GP", noon_plus(second), metres: half_metres / 2, knots: now))
+  }
+
+  lines
+}
+
+test "a slow tow through a swell isn't a stop" {
+  tow = List.filled_by(600, second => if second % 8 == 7 { 1 } else { 3 })
+  expect stops_in(log_at(List.filled(100, 0) + tow)) is [(0, last)] and 99 <= last < 110
+}
+
+test "a boat that lies in a swell has stopped" {
+  rolling = List.filled_by(600, second => if second % 8 == 7 { 2 } else { 0 })
+  expect stops_in(log_at(List.filled(100, 10) + rolling)) is [(first, last)]
+    and 100 <= first < 110
+    and last >= 598
+}
