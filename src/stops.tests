@@ -73,3 +73,35 @@ test "a boat that lies in a swell has stopped" {
     and 100 <= first < 110
     and last >= 598
 }
+
+type WaveSeconds = Int where 3 <= it <= 9
+type SpellSeconds = Int where 150 <= it <= 300
+
+// For less than half of each wave, the speed is on the other side of the limit.
+data Swell { is_lying: Bool, seconds: SpellSeconds, wave: WaveSeconds, surge: u8, phase: u8 }
+type Swells = List<Swell> where 1 <= it.size <= 4
+
+test "in any swell, the boat is stopped just where it's mostly still" (swells: Swells) {
+  var knots = List<Int>()
+  for swell in swells {
+    surge = Int(swell.surge) % ((swell.wave + 1) / 2)
+    knots.append(List.filled_by(swell.seconds, second => {
+      is_surging = (second + Int(swell.phase)) % swell.wave < surge
+      if swell.is_lying == is_surging { 3 } else { 1 }
+    }))
+  }
+
+  stops = stops_in(log_at(knots))
+  var from = 0
+  for swell in swells {
+    // It takes half a minute and a wave to tell that the boat has done more than surge.
+    (first, last) = (from + 40, from + swell.seconds - 40)
+    if swell.is_lying {
+      expect stops.any(stop => stop.0 <= first and last <= stop.1)
+    } else {
+      expect stops.all(stop => stop.1 < first or last < stop.0)
+    }
+
+    from += swell.seconds
+  }
+}
