@@ -55,6 +55,8 @@
 - A crossing has the time of the first position on the far side. If that follows a gap, the entry
   says that it happened at some time in the gap.
 - A crossing or a change of speed that's undone in under 10 seconds is left out.
+- Where the speed keeps crossing the limit, as in a swell, a change also counts if most positions
+  within 30 seconds each way agree with it.
 - A stop never spans a gap, and one that both begins and ends at home is left out. Its speed is the
   receiver's, or else comes from the positions over 3 seconds each way, or over one leg if no other
   position is that near.

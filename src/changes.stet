@@ -4,6 +4,9 @@ import ./track { Point }
 // A change that's undone this soon is the receiver's scatter, and not something that the boat did.
 const flicker = 10s
 
+// This long each way takes in several waves.
+const surroundings = 30s
+
 // The state at this point isn't undone in the next 10 seconds.
 pub spec fn lasts(points: [Point], states: [Bool], index: Int) -> Bool {
   0 <= index < states.size
@@ -82,15 +85,38 @@ pub fn settle(points: [Point], states: [Bool]) -> List<Bool> {
   proved require track.in_order(points)
   claim result.size == states.size
 
-  var settled = List<Bool>()
+  follow(states, change => undone_at(points, states, change) is none)
+}
+
+// The same, for a state that can flicker for a long time, as a speed does in a swell. No change
+// lasts then, so the state goes with what most of the points around it say.
+pub fn prevail(points: [Point], states: [Bool]) -> List<Bool> {
+  require states.size == points.size
+  proved require track.in_order(points)
+
+  settle(points, follow(states, change => {
+    undone_at(points, states, change) is none or is_usual(points, states, change)
+  }))
+}
+
+// Each state, or the one before it if that would be a change that doesn't count.
+fn follow(states: [Bool], counts: fn(Size) -> Bool) -> List<Bool> {
+  claim result.size == states.size
+
+  var followed = List<Bool>()
   for index, state in states {
-    before = settled.last() else state
-    settled.push(
-      if state != before and undone_at(points, states, index) is none { state } else { before }
-    )
+    before = followed.last() else state
+    followed.push(if state != before and counts(index) { state } else { before })
   }
 
-  settled
+  followed
+}
+
+fn is_usual(points: [Point], states: [Bool], index: Size) -> Bool {
+  now = points[index].at
+  from = points.partition_point(point => point.at < now - surroundings)
+  to = points.partition_point(point => point.at <= now + surroundings)
+  2 * states[from..to].count(state => state == states[index]) > to - from
 }
 
 fn undone_at(points: [Point], states: [Bool], change: Size) -> Size? {

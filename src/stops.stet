@@ -87,7 +87,7 @@ fn settle_between_gaps(points: [Point], is_slow: [Bool]) -> List<Bool> {
   var settled = List<Bool>(), from = 0
   for to in 1..=points.size {
     if has_leg(points, to) { continue }
-    settled.append(changes.settle(points[from..to], is_slow[from..to]))
+    settled.append(changes.prevail(points[from..to], is_slow[from..to]))
     from = to
   }
 

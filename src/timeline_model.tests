@@ -95,6 +95,32 @@ fn lasting(track: [Position], answers: [Bool]) -> List<Size> {
   found
 }
 
+// Each position's answer at the last lasting change.
+fn settled(track: [Position], answers: [Bool]) -> List<Bool> {
+  edges = lasting(track, answers)
+  List.filled_by(track.size, index => answers[edges.last_where(edge => edge <= index) else 0])
+}
+
+// Each position's latest answer that holds for 10 seconds, or for most positions within 30 of it.
+fn steadied(track: [Position], answers: [Bool]) -> List<Bool> {
+  var found = List<Bool>()
+  for index, at in track {
+    var agreeing = 0, holds = true
+    for other, near in track {
+      (is_same, ahead) = (answers[other] == answers[index], near.second - at.second)
+      if ahead.abs() <= 30 {
+        agreeing += if is_same { 1 } else { -1 }
+      }
+
+      if 0 < ahead < 10 and not is_same { holds = false }
+    }
+
+    found.push(if index == 0 or holds or agreeing > 0 { answers[index] } else { found[index - 1] })
+  }
+
+  found
+}
+
 fn crossing(track: [Position], index: Size, kind: Kind, words: Str) -> Line {
   (before, at) = (track[index - 1], track[index])
   doubt = if at.leg is none { " at some time in the gap since {beside(before, at)}" } else { "" }
@@ -174,11 +200,7 @@ fn stops(track: [Position], settings: Settings) -> List<Line> {
 
   for unbroken in pieces.filter(piece => piece.size > 1) {
     is_slow = List.filled_by(unbroken.size, index => knots(unbroken, index) < settings.slow.knots)
-    edges = lasting(unbroken, is_slow)
-    is_lying = List.filled_by(unbroken.size, index => {
-      is_slow[edges.last_where(edge => edge <= index) else 0]
-    })
-
+    is_lying = settled(unbroken, steadied(unbroken, is_slow))
     var free_from = 0
     for from in 0..unbroken.size {
       if from < free_from or not is_lying[from] or not is_slow[from] { continue }
