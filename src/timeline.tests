@@ -1,4 +1,4 @@
-import ./helpers { log_of, recording_of, test_station, two_receivers }
+import ./helpers { log_of, noon_plus, recording_of, rmc, test_station, two_receivers }
 
 fn Crossing.summary(self) -> Text {
   if @unseen_since is none { @area } else { "{@area} unseen" }
@@ -91,4 +91,20 @@ test "a change of receiver cites the main's lost fix, or its last one" {
     == ["0 starts [1]", "1 backup, main quiet [1 3]", "1 ends [3]"]
   expect outline(two_receivers("x", "F"))
     == ["0 starts [2]", "0 backup, main lost [1 2]", "0 ends [2]"]
+}
+
+// The boat creeps between these places at under a knot, and lies for five minutes at each end.
+fn creeping(from: Int, to: Int) -> List<Text> {
+  List.filled_by(700, second => {
+    metres = from + (to - from) * (second - 300).clamp(0, 100) / 100
+    rmc("GP", noon_plus(second), metres: metres, knots: 0)
+  })
+}
+
+test "time at home isn't part of a stop, however slowly the boat comes in or goes out" {
+  expect outline(creeping(121, 81))
+      .filter(entry => entry.contains("stopped") or entry.contains("way"))
+    == ["0 stopped 352s true false [1-353]"]
+  expect outline(creeping(81, 121)).filter(entry => entry.contains("stopped"))
+    == ["350 stopped 349s false true [351-700]"]
 }
