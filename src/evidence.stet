@@ -116,7 +116,7 @@ pub spec fn sums_up(trip: Trip, run: [Point]) -> Bool {
 
 pub spec fn is_of_stop(entry: Entry, points: [Point], station: Station, stop: Stop) -> Bool {
   if not (stop.is_unbroken(points) and stop.meets(points, station)) { return false }
-  if not stop.stays_put(points, station) { return false }
+  if not (stop.stays_put(points, station) and stop.is_away(points, station)) { return false }
   (first, last) = (points[stop.first], points[stop.last])
   moves_off = stop.last + 1 < points.size and points[stop.last + 1].leg is :sailed(_)
   match entry.event {

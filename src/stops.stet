@@ -1,5 +1,6 @@
 // Finds where the boat lay still. A stop never reaches across a gap, where it may have moved.
 import ./changes
+import ./evidence
 import ./geo
 import ./station { Station }
 import ./track { Point }
@@ -51,6 +52,14 @@ pub spec fn shows_way(points: [Point], index: Int, station: Station) -> Bool {
 pub spec fn Stop.is_complete(self, points: [Point], station: Station) -> Bool {
   if @last + 1 < points.size and points[@last + 1].leg is :sailed(_) {
     shows_way(points, @last + 1, station)
+  }
+}
+
+// None of it is before a launch or after a return. It may only stray over the edge of home.
+pub spec fn Stop.is_away(self, points: [Point], station: Station) -> Bool {
+  is_home = evidence.at_home(points, station)
+  every index in @first..@last + 1 {
+    not (changes.lasts(points, is_home, index) and is_home[index])
   }
 }
 
