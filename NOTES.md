@@ -57,11 +57,11 @@
 - A crossing or a change of speed that's undone in under 10 seconds is left out.
 - Where the speed keeps crossing the limit, as in a swell, a change also counts if most positions
   within 30 seconds each way agree with it.
-- A stop never spans a gap, and one that both begins and ends at home is left out. Its speed is the
-  receiver's, or else comes from the positions over 3 seconds each way, or over one leg if no other
-  position is that near.
-- A stop ends at a leg that's longer than 100 m plus what `stop_knots` would cover, whatever speeds
-  the receiver gave. With no speed given, it doesn't end until a leg is at least that fast.
+- A stop's speed is the receiver's, or else comes from the positions over 3 seconds each way, or
+  over one leg if no other position is that near. With no speed given, it doesn't end until a leg is
+  as fast as `stop_knots`.
+- A stop never spans a gap, or a leg that's longer than 100 m plus what `stop_knots` would cover.
+- Time at home is never part of a stop. One that ends by creeping home has no "Under way again".
 - A trip is timed and measured from its first position away from home. If the launch fell in a gap,
   that's counted among the trip's gaps.
 - Where areas overlap, each has its own entries. A position is named by a home area first, and then

@@ -84,6 +84,10 @@ pub fn settle(points: [Point], states: [Bool]) -> List<Bool> {
   require states.size == points.size
   proved require track.in_order(points)
   claim result.size == states.size
+  claim every index, state in states {
+    result[index]
+      == if index == 0 or lasts(points, states, index) { state } else { result[index - 1] }
+  }
 
   follow(states, change => undone_at(points, states, change) is none)
 }

@@ -118,12 +118,12 @@ pub spec fn is_of_stop(entry: Entry, points: [Point], station: Station, stop: St
   if not (stop.is_unbroken(points) and stop.meets(points, station)) { return false }
   if not (stop.stays_put(points, station) and stop.is_away(points, station)) { return false }
   (first, last) = (points[stop.first], points[stop.last])
-  moves_off = stop.last + 1 < points.size and points[stop.last + 1].leg is :sailed(_)
+  is_seen_after = stop.last + 1 < points.size and points[stop.last + 1].leg is :sailed(_)
   match entry.event {
     :stopped(duration, from_gap, into_gap) => is_at(entry, points, stop.first)
       and duration == last.at - first.at
       and from_gap == (first.leg is not :sailed(_))
-      and into_gap == not moves_off
+      and into_gap == not is_seen_after
       and entry.cites_run(points[stop.first..stop.last + 1])
     :under_way => stops.shows_way(points, stop.last + 1, station)
       and is_at(entry, points, stop.last + 1)

@@ -1,4 +1,5 @@
-// Finds where the boat lay still. A stop never reaches across a gap, where it may have moved.
+// Finds where the boat lay still away from home. A stop never reaches across a gap, where it may
+// have moved.
 import ./changes
 import ./evidence
 import ./geo
@@ -8,8 +9,9 @@ import ./track { Point }
 // With no speed from the receiver, it's measured over this long each way, to even out the scatter.
 const speed_window = 3s
 
-// The indexes of its first and last points.
-pub data Stop { first: Size, last: Size }
+// The indexes of its first and last points. Unless it `moves_off`, it ends at a gap, at the end of
+// the record, or by creeping home.
+pub data Stop { first: Size, last: Size, moves_off: Bool }
 
 pub spec fn Stop.is_unbroken(self, points: [Point]) -> Bool {
   @last < points.size and every index in @first + 1..@last + 1 { points[index].leg is :sailed(_) }
@@ -48,10 +50,11 @@ pub spec fn shows_way(points: [Point], index: Int, station: Station) -> Bool {
   is_passage(points, index, station) or not (knots < station.stop_knots)
 }
 
-// It goes on until the record breaks off, or shows the boat moving.
+// It goes on until the record breaks off, or shows the boat moving or at home.
 pub spec fn Stop.is_complete(self, points: [Point], station: Station) -> Bool {
+  if @moves_off { return shows_way(points, @last + 1, station) }
   if @last + 1 < points.size and points[@last + 1].leg is :sailed(_) {
-    shows_way(points, @last + 1, station)
+    station.is_home(points[@last + 1].fix.position)
   }
 }
 
@@ -67,7 +70,10 @@ pub fn find(points: [Point], station: Station) -> List<Stop> {
   proved require track.in_order(points)
 
   claim every stop in result { stop.is_unbroken(points) and stop.meets(points, station) }
-  claim every stop in result { stop.stays_put(points, station) }
+  claim every stop in result {
+    stop.stays_put(points, station) and stop.is_away(points, station)
+  }
+
   claim every stop in result { stop.is_complete(points, station) }
 
   is_slow = List.filled_by(points.size, index => {
@@ -75,14 +81,21 @@ pub fn find(points: [Point], station: Station) -> List<Stop> {
   })
 
   is_lying = settle_between_gaps(points, is_slow)
+  is_home = changes.settle(points, points.map(point => station.is_home(point.fix.position)))
   var stops = List<Stop>(), next = 0
   while next < points.size {
     first = next
     next += 1
-    if not (is_lying[first] and is_slow[first]) { continue }
-    while next < points.size and carries_on(points, next, is_lying[next], station) { next += 1 }
+    if is_home[first] or not (is_lying[first] and is_slow[first]) { continue }
+    var moves_off = false
+    while has_leg(points, next) {
+      moves_off = is_moving(points, next, is_lying[next], station)
+      if moves_off or is_home[next] { break }
+      next += 1
+    }
+
     if points[next - 1].at - points[first].at >= Duration.from_seconds(station.stop_seconds) {
-      stops.push(Stop { first, last: next - 1 })
+      stops.push(Stop { first, last: next - 1, moves_off })
     }
   }
 
@@ -103,17 +116,17 @@ fn settle_between_gaps(points: [Point], is_slow: [Bool]) -> List<Bool> {
   settled
 }
 
-// Whether a stop that has reached the point before takes in this one too.
-fn carries_on(points: [Point], index: Size, is_lying: Bool, station: Station) -> Bool {
-  :sailed(distance) = points[index].leg else return false
+// Whether a boat that was stopped at the point before is under way at this one.
+fn is_moving(points: [Point], index: Size, is_lying: Bool, station: Station) -> Bool {
+  :sailed(distance) = points[index].leg else panic("a stop ends at a gap")
   (metres, elapsed) = (F64(distance) / 1000.0, points[index].at - points[index - 1].at)
 
   // If positions are far apart in time, the boat can be still at each and have sailed in between.
-  if metres > track.reach(station.stop_knots, elapsed) { return false }
+  if metres > track.reach(station.stop_knots, elapsed) { return true }
 
   // `knots_at` looks ahead, so it can rise before the boat has moved.
   knots = points[index].fix.knots else speed(metres, elapsed)
-  is_lying or knots < station.stop_knots
+  not (is_lying or knots < station.stop_knots)
 }
 
 // It's none if the receiver gave no speed, and there's a gap on each side.

@@ -7,29 +7,31 @@ fn stops_in(lines: [Text]) -> List<(Int, Int)> {
   find(track.points(rows_of(lines)), test_station()).map(stop => (Int(stop.first), Int(stop.last)))
 }
 
+fn at_sea(steps: [Step], has_speed: Bool = true) -> List<Text> { log_of(steps, 2000, has_speed) }
+
 test "a stop lasts a minute or more" {
-  expect stops_in(log_of([:sail(20, 5), :sail(61, 0), :sail(20, 5)])) == [(20, 80)]
-  expect stops_in(log_of([:sail(20, 5), :sail(60, 0), :sail(20, 5)])) == []
-  expect stops_in(log_of([:sail(100, 1)])) == []
+  expect stops_in(at_sea([:sail(20, 5), :sail(61, 0), :sail(20, 5)])) == [(20, 80)]
+  expect stops_in(at_sea([:sail(20, 5), :sail(60, 0), :sail(20, 5)])) == []
+  expect stops_in(at_sea([:sail(100, 1)])) == []
 }
 
 test "a short burst of speed doesn't end a stop" {
-  expect stops_in(log_of([:sail(40, 0), :sail(9, 2), :sail(40, 0)])) == [(0, 88)]
-  expect stops_in(log_of([:sail(70, 0), :sail(10, 2), :sail(70, 0)])) == [(0, 69), (80, 149)]
+  expect stops_in(at_sea([:sail(40, 0), :sail(9, 2), :sail(40, 0)])) == [(0, 88)]
+  expect stops_in(at_sea([:sail(70, 0), :sail(10, 2), :sail(70, 0)])) == [(0, 69), (80, 149)]
 }
 
 test "a stop doesn't reach across a gap" {
-  expect stops_in(log_of([:sail(40, 0), :unseen(20, 0), :sail(40, 0)])) == []
-  expect stops_in(log_of([:sail(70, 0), :unseen(20, 0), :sail(70, 0)])) == [(0, 69), (70, 139)]
+  expect stops_in(at_sea([:sail(40, 0), :unseen(20, 0), :sail(40, 0)])) == []
+  expect stops_in(at_sea([:sail(70, 0), :unseen(20, 0), :sail(70, 0)])) == [(0, 69), (70, 139)]
 }
 
 test "with no speed from the receiver, the positions give it" {
-  expect stops_in(log_of([:sail(20, 5), :sail(90, 0), :sail(20, 5)], has_speed: false))
+  expect stops_in(at_sea([:sail(20, 5), :sail(90, 0), :sail(20, 5)], has_speed: false))
     == [(23, 110)]
 
   // This one reports every ten seconds.
-  sparse = List.filled_by(10, n => gga("GP", noon_plus(10 + n * 10), min(n, 2) * 50))
-  expect stops_in([rmc("GP", "120000")][..] + sparse) == [(3, 10)]
+  sparse = List.filled_by(10, n => gga("GP", noon_plus(10 + n * 10), 2000 + min(n, 2) * 50))
+  expect stops_in([rmc("GP", "120000", metres: 2000)][..] + sparse) == [(3, 10)]
 }
 
 // The stops in a log from a station whose recorder only writes every five minutes.

@@ -207,7 +207,6 @@ fn trip(run: [Point], has_returned: Bool) -> Entry {
   Entry.spanning(last, :trip(summary), run)
 }
 
-// Lying at home isn't news.
 fn stops_away(points: [Point], station: Station) -> List<Entry> {
   proved require track.in_order(points)
   claim every entry in result {
@@ -217,13 +216,11 @@ fn stops_away(points: [Point], station: Station) -> List<Entry> {
   var entries = List<Entry>()
   for stop in stops.find(points, station) {
     (first, last) = (points[stop.first], points[stop.last])
-    if station.is_home(first.fix.position) and station.is_home(last.fix.position) { continue }
-    next = points.get(stop.last + 1)
-    into_gap = next?.leg is not some(:sailed(_))
+    into_gap = points.get(stop.last + 1)?.leg is not some(:sailed(_))
     event = Event.stopped(last.at - first.at, first.leg is not :sailed(_), into_gap)
     entries.push(Entry.spanning(first, event, points[stop.first..stop.last + 1]))
-    if not into_gap and next is some(moving) {
-      entries.push(Entry(moving, :under_way, last.fix.line))
+    if stop.moves_off {
+      entries.push(Entry(points[stop.last + 1], :under_way, last.fix.line))
     }
   }
 

@@ -96,7 +96,7 @@ test "a change of receiver cites the main's lost fix, or its last one" {
 // The boat creeps between these places at under a knot, and lies for five minutes at each end.
 fn creeping(from: Int, to: Int) -> List<Text> {
   List.filled_by(700, second => {
-    metres = from + (to - from) * (second - 300).clamp(0, 100) / 100
+    metres = from + (to - from) / 20 * ((second - 300).clamp(0, 100) / 5)
     rmc("GP", noon_plus(second), metres: metres, knots: 0)
   })
 }
@@ -104,7 +104,7 @@ fn creeping(from: Int, to: Int) -> List<Text> {
 test "time at home isn't part of a stop, however slowly the boat comes in or goes out" {
   expect outline(creeping(121, 81))
       .filter(entry => entry.contains("stopped") or entry.contains("way"))
-    == ["0 stopped 352s true false [1-353]"]
+    == ["0 stopped 354s true false [1-355]"]
   expect outline(creeping(81, 121)).filter(entry => entry.contains("stopped"))
     == ["350 stopped 349s false true [351-700]"]
 }

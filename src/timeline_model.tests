@@ -198,27 +198,32 @@ fn stops(track: [Position], settings: Settings) -> List<Line> {
     pieces[pieces.size - 1].push(at)
   }
 
+  is_back = settled(track, track.map(is_home))
   for unbroken in pieces.filter(piece => piece.size > 1) {
     is_slow = List.filled_by(unbroken.size, index => knots(unbroken, index) < settings.slow.knots)
     is_lying = settled(unbroken, steadied(unbroken, is_slow))
+    is_moving = List.filled_by(unbroken.size, index => {
+      index > 0
+        and (is_passage(unbroken, index, settings)
+          or (not is_lying[index] and arrives_at(unbroken, index) >= settings.slow.knots))
+    })
+
+    is_in = unbroken.map(at => is_back[track.count(other => other.second < at.second)])
     var free_from = 0
     for from in 0..unbroken.size {
-      if from < free_from or not is_lying[from] or not is_slow[from] { continue }
-      moves = List.filled_by(unbroken.size, index => index).first_where(index => {
-        index > from
-          and (is_passage(unbroken, index, settings)
-            or (not is_lying[index] and arrives_at(unbroken, index) >= settings.slow.knots))
-      })
-
-      free_from = moves else unbroken.size
+      if from < free_from or is_in[from] or not is_lying[from] or not is_slow[from] { continue }
+      end = List
+        .filled_by(unbroken.size, index => index)
+        .first_where(index => index > from and (is_moving[index] or is_in[index]))
+      free_from = end else unbroken.size
       (at, last) = (unbroken[from], unbroken[free_from - 1])
       if last.second - at.second < settings.stop.seconds { continue }
-      if is_home(at) and is_home(last) { continue }
       verb = if from == 0 { "Already stopped" } else { "Stopped" }
-      bound = if from == 0 or moves is none { "at least " } else { "" }
+      bound = if from == 0 or end is none { "at least " } else { "" }
       words = "{verb} for {bound}{length(at, last)}, {place(at)}"
       lines.push(Line { at, kind: :stopped, words, cites: span(at, last) })
-      next = unbroken[moves else continue]
+      if end is none or not is_moving[free_from] { continue }
+      next = unbroken[free_from]
       cites = pair(last.line, next.line)
       lines.push(Line { at: next, kind: :under_way, words: "Under way again", cites })
     }
