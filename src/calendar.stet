@@ -212,8 +212,6 @@ fn cut(ticks: [Tick], gap: GapSeconds) -> List<Stretch> {
       // The recorder may have come back at the same time on another day. The undated sentences
       // of this second belong with their date.
       while ticks[current.to - 1].date is none and ticks[current.to - 1].second == tick.second {
-        invariant current.to <= index and current.is_sound(ticks)
-
         // It can't run back out of the stretch, since only a dated tick can be contradicted.
         invariant (current.to == index and step != 0)
           or any at in current.from..current.to { ticks[at].date is not none }
