@@ -11,6 +11,24 @@
 - **What if the main receiver's date is wrong,** as on an old set after a GPS week rollover? It's
   believed. The timeline notes that the backup disagrees, but `--date` can't overrule the log.
 - **Which clock do the volunteers write in?** Everything is in UTC, and says so.
+- **Can one stray position be a launch or a return?** It is if nothing undoes it in under 10
+  seconds: at either end of the record, just before a gap, or from a recorder that writes every 10
+  seconds or less often. Asking for two positions would miss a real return just before the recorder
+  is switched off.
+- **Does a long gap end a trip?** It doesn't, so two callouts with no position at home between them
+  are one trip, which may last for days. The gap is shown. A limit could split them.
+- **What if the backup's clock is wrong,** as on a plotter that's set to local time? Its times are
+  believed. An hour's error writes the trip up twice, with no warning but perhaps "date assumed".
+  Its fixes could be set aside wherever the lines around them disagree.
+- **What if the recorder comes back on another day, within a gap of the same time?** Until the main
+  gives a date, its lines join the earlier day: a distance may be claimed across the break, and a
+  lost fix may cancel a good one. That's one restart in about 4,000 by default, but one in 12 if
+  `gap_seconds` is 3600. A lower limit on that setting would keep it rare.
+- **Should `--date` be refused if it puts the log's start after a later, dated part?** It isn't,
+  since logs may have been joined out of order. So a date that's a day late puts the launch after
+  the return.
+- **Should a stop have a limit on how far it drifts?** It has one only for each leg. So a receiver
+  that gives no speed, and positions only to 0.01', makes a steady 2 knots look like a stop.
 
 ## Rules that must always hold
 1. A sentence with a bad checksum or an invalid fix never gives the boat a position.
@@ -31,8 +49,9 @@
 
 ### Moments and dates
 - A moment is a whole second, and moments are put in order of time, so repeated lines add nothing.
-- A moment keeps each receiver's first fix, or its first with a speed, the first depth, and the first
-  heading, or the first true one. A receiver that also calls that second invalid has no fix in it.
+- A moment keeps each receiver's first fix, or its first with a speed, the first depth, and the
+  first heading, or the first true one. A receiver that also calls that second invalid has no fix in
+  it.
 - A heading or a depth takes the latest time before it. It's set aside if there's none, or if the
   next time is more than a gap away.
 - A receiver with no fix never sets the date, and its time is believed only where it runs on from a

@@ -64,8 +64,9 @@ at the table's cells and the timeline's entries. They don't say that a record is
   of day, unless the main also calls that time of day invalid. A fix from the backup likewise means
   that there's a position, unless the backup disowns it or the main is only silent between two fixes
   at most `gap_seconds` apart.
-- Only tested: that good lines are accepted, reading their angles, dates and tags, and which day any
-  other fix is put on, as across midnight or a break, along with saying when that's a guess.
+- Only tested: that good lines are accepted, which lines report a lost fix, reading angles, dates
+  and tags, and which day any other fix is put on, as across midnight or a break, along with saying
+  when that's a guess.
 
 **Distances and gaps**
 - Proved: if two positions are more than the station's `gap_seconds` apart, or have a `no_fix` row
@@ -82,16 +83,20 @@ at the table's cells and the timeline's entries. They don't say that a record is
 **The timeline**
 - Proved: a launch, a return or a crossing is at the first position on the far side of the edge,
   isn't undone in under 10 seconds, and cites just the fix on each side. If there's a gap between
-  them, the entry is marked so. A trip runs from a launch to the next return, or from or to an end of
-  the record.
+  them, the entry is marked so. A trip runs from a launch to the next return, or from or to an end
+  of the record.
 - Proved: a stop has no gap in it, and lasts at least `stop_seconds`. If the receiver gave a speed
-  at its start, that's below `stop_knots`. A stop, a trip or a gap cites the shortest span of lines
-  that has all its fixes, and every entry cites the fix that gives it its time and place.
+  at its start, that's below `stop_knots`. No leg of it is longer than 100 m plus what `stop_knots`
+  would cover, and the boat is never at home for 10 seconds of it. "Under way again" is at a fix
+  that shows the boat moving, by its speed or by the leg to it.
+- Proved: a stop, a trip or a gap cites the shortest span of lines that has all its fixes, and every
+  entry cites the fix that gives it its time and place.
 - Proved: every gap has an entry. So does every launch, return and crossing between two states that
   each last 10 seconds.
-- Only tested: whether a position is in an area, which home area is named, where a stop begins and
-  ends, that no stop, trip or change of receiver is missing, that a change to the backup cites the
-  right loss of fix, and the order of the entries.
+- Only tested: whether a position is in an area, which home area is named, where a stop begins, that
+  the boat is slow for the rest of it and that it ends on time, that no stop, trip or change of
+  receiver is missing, that a change to the backup cites the right loss of fix, and the order of the
+  entries.
 
 **Files**
 - Proved: a file is only saved after a check that it's neither the log nor the station's file.
