@@ -1,0 +1,108 @@
+// Short logs that the owner wrote out, each with the whole timeline that it should give.
+import ./helpers { recording_for }
+import ./report
+import ./station
+import ./voyage
+
+const station_file = `
+  {"name": "Test Station", "main": ["GP"], "backup": ["GN"], "areas": [
+    {"name": "the Boathouse", "home": true, "circle": {"centre": [50.1, -5.5], "radius_metres": 60}}]}
+  `
+
+const heading = """
+  Draft timeline for Test Station
+  Times are UTC. The numbers in brackets are lines of the log.
+
+
+  """
+
+// All that's printed below the heading.
+fn timeline_of(log: Str) -> Text {
+  recording = recording_for(station.read(station_file), log.lines().map(line => "{line}"))
+  printed = report.write(recording, voyage.assemble(recording), recording.station)
+  printed.strip_prefix(heading) else panic("the heading is wrong")
+}
+
+test "two callouts with no position at home between them are two trips" {
+  log = """
+    $GPRMC,120000.00,A,5006.0000,N,00530.0000,W,19.4,180.0,100727,,,A*7C
+    $GPRMC,120010.00,A,5005.9460,N,00530.0000,W,19.4,180.0,100727,,,A*75
+    $GPRMC,120020.00,A,5005.8921,N,00530.0000,W,19.4,180.0,100727,,,A*7F
+    $GPRMC,120030.00,A,5005.8381,N,00530.0000,W,19.4,180.0,100727,,,A*7E
+    $GPRMC,140000.00,A,5005.8381,N,00530.0000,W,19.4,180.0,130727,,,A*78
+    $GPRMC,140010.00,A,5005.8921,N,00530.0000,W,19.4,180.0,130727,,,A*79
+    $GPRMC,140020.00,A,5005.9460,N,00530.0000,W,19.4,180.0,130727,,,A*73
+    $GPRMC,140030.00,A,5006.0000,N,00530.0000,W,19.4,180.0,130727,,,A*7A
+    """
+
+  expect timeline_of(log) == """
+    2027-07-10
+      12:00:00  First position, in the Boathouse at 50°06.000'N 005°30.000'W. [line 1]
+      12:00:10  Launched from the Boathouse. [lines 1, 2]
+      12:00:30  Trip, as far as it was recorded: 20 s, 0.11 nm. [lines 2-4]
+      12:00:30  GAP of 73 h 59 min 30 s, until 14:00:00 on 2027-07-13: no usable position was recorded. [lines 4-5]
+
+    2027-07-13
+      14:00:30  Returned to the Boathouse. [lines 7, 8]
+      14:00:30  Trip, as far as it was recorded: 30 s, 0.16 nm. [lines 5-8]
+      14:00:30  Last position, in the Boathouse at 50°06.000'N 005°30.000'W. [line 8]
+
+    """
+}
+
+test "a long gap isn't part of a trip, even if the launch or the return fell in it" {
+  log = """
+    $GPRMC,120000.00,A,5006.0000,N,00530.0000,W,19.4,180.0,100727,,,A*7C
+    $GPRMC,120010.00,A,5005.9460,N,00530.0000,W,19.4,180.0,100727,,,A*75
+    $GPRMC,120020.00,A,5005.8921,N,00530.0000,W,19.4,180.0,100727,,,A*7F
+    $GPRMC,140000.00,A,5006.0000,N,00530.0000,W,0.0,180.0,130727,,,A*45
+    $GPRMC,140010.00,A,5006.0000,N,00530.0000,W,0.0,180.0,130727,,,A*44
+    $GPRMC,220000.00,A,5005.8921,N,00530.0000,W,19.4,180.0,130727,,,A*7D
+    $GPRMC,220010.00,A,5005.9460,N,00530.0000,W,19.4,180.0,130727,,,A*75
+    $GPRMC,220020.00,A,5006.0000,N,00530.0000,W,19.4,180.0,130727,,,A*7E
+    """
+
+  expect timeline_of(log) == """
+    2027-07-10
+      12:00:00  First position, in the Boathouse at 50°06.000'N 005°30.000'W. [line 1]
+      12:00:10  Launched from the Boathouse. [lines 1, 2]
+      12:00:20  Trip, as far as it was recorded: 10 s, 0.05 nm. [lines 2-3]
+      12:00:20  GAP of 73 h 59 min 40 s, until 14:00:00 on 2027-07-13: no usable position was recorded. [lines 3-4]
+
+    2027-07-13
+      14:00:00  Returned to the Boathouse at some time in the gap since 12:00:20 on 2027-07-10. [lines 3, 4]
+      14:00:10  GAP of 7 h 59 min 50 s, until 22:00:00: no usable position was recorded. [lines 5-6]
+      22:00:00  Launched from the Boathouse at some time in the gap since 14:00:10. [lines 5, 6]
+      22:00:20  Returned to the Boathouse. [lines 7, 8]
+      22:00:20  Trip, as far as it was recorded: 20 s, 0.11 nm. [lines 6-8]
+      22:00:20  Last position, in the Boathouse at 50°06.000'N 005°30.000'W. [line 8]
+
+    """
+}
+
+test "a gap of six hours doesn't end a trip, and one of a second more does" {
+  log = """
+    $GPRMC,120000.00,A,5006.0000,N,00530.0000,W,19.4,180.0,100727,,,A*7C
+    $GPRMC,120010.00,A,5005.9460,N,00530.0000,W,19.4,180.0,100727,,,A*75
+    $GPRMC,120020.00,A,5005.8921,N,00530.0000,W,19.4,180.0,100727,,,A*7F
+    $GPRMC,180020.00,A,5005.8921,N,00530.0000,W,19.4,180.0,100727,,,A*75
+    $GPRMC,180030.00,A,5005.8381,N,00530.0000,W,19.4,180.0,100727,,,A*74
+    $GPRMC,000031.00,A,5005.9460,N,00530.0000,W,19.4,180.0,110727,,,A*74
+    $GPRMC,000041.00,A,5006.0000,N,00530.0000,W,19.4,180.0,110727,,,A*7B
+    """
+
+  expect timeline_of(log) == """
+    2027-07-10
+      12:00:00  First position, in the Boathouse at 50°06.000'N 005°30.000'W. [line 1]
+      12:00:10  Launched from the Boathouse. [lines 1, 2]
+      12:00:20  GAP of 6 h, until 18:00:20: no usable position was recorded. [lines 3-4]
+      18:00:30  Trip, as far as it was recorded: 6 h 20 s, 0.11 nm, plus an unknown distance in 1 gap. [lines 2-5]
+      18:00:30  GAP of 6 h 1 s, until 00:00:31 on 2027-07-11: no usable position was recorded. [lines 5-6]
+
+    2027-07-11
+      00:00:41  Returned to the Boathouse. [lines 6, 7]
+      00:00:41  Trip, as far as it was recorded: 10 s, 0.05 nm. [lines 6-7]
+      00:00:41  Last position, in the Boathouse at 50°06.000'N 005°30.000'W. [line 7]
+
+    """
+}
