@@ -26,6 +26,12 @@ pub spec fn is_settled(points: [Point], states: [Bool], index: Int) -> Bool {
   (index == 0 and states.size > 0) or lasts(points, states, index)
 }
 
+// The latest state that lasts, up to this point, or else the one that the record starts with.
+pub spec fn settled(points: [Point], states: [Bool], index: Int) -> Bool {
+  if not (0 <= index < states.size) { return false }
+  if is_settled(points, states, index) { states[index] } else { settled(points, states, index - 1) }
+}
+
 // Nothing but the state at `from` lasts, until `to`.
 pub spec fn holds(points: [Point], states: [Bool], from: Int, to: Int) -> Bool {
   0 <= from and every index in from..to {

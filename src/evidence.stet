@@ -1,6 +1,6 @@
 // What the track has to show for each kind of timeline entry, and just which lines the entry cites.
 // These are only terms for the claims in timeline.stet, and none of them runs.
-import ./changes { holds, is_edge, is_settled, lasts }
+import ./changes { is_edge, is_settled, lasts, settled }
 import ./entry { Crossing, Entry, Trip }
 import ./moments { Snapshot }
 import ./station { Area, Station }
@@ -86,32 +86,62 @@ pub spec fn is_of_trip(entry: Entry, points: [Point], is_home: [Bool]) -> Bool {
   }
 }
 
-// A trip runs from a launch or the start of the record, to the next return or the end of the
-// record.
+// There's a gap of more than six hours before `points[index]`.
+pub spec fn follows_long_gap(points: [Point], index: Int) -> Bool {
+  1 <= index < points.size and points[index].at - points[index - 1].at > 6h
+}
+
+// A trip runs from a launch, the start of the record or the end of a long gap, to the next return,
+// the next long gap or the end of the record. So there's no long gap in it.
 pub spec fn marks_trip(entry: Entry, points: [Point], is_home: [Bool], from: Int, to: Int) -> Bool {
   if not (0 <= from <= to < points.size and is_home.size == points.size) { return false }
   has_returned = is_edge(points, is_home, to) and is_home[to]
   is_at(entry, points, to)
-    and (from == 0 or is_edge(points, is_home, from))
-    and not is_home[from]
-    and (has_returned or to == points.size - 1)
-    and holds(points, is_home, from, to)
+    and (from == 0 or is_edge(points, is_home, from) or follows_long_gap(points, from))
+    and not settled(points, is_home, from)
+    and (has_returned or to == points.size - 1 or follows_long_gap(points, to + 1))
+    and (every index in from..to {
+      not settled(points, is_home, index) and not follows_long_gap(points, index + 1)
+    })
     and entry.event is :trip(trip)
-    and sums_up(trip, points[from..to + 1])
+    and sums_up(trip, points[from..to + 1], follows_long_gap(points, from))
     and (has_returned or not trip.is_whole)
     and entry.cites_run(points[from..to + 1])
 }
 
 // The distance is that of the legs between these positions, and nothing for a gap. A gap just
-// before the first is counted too, since the launch may have been in it.
-pub spec fn sums_up(trip: Trip, run: [Point]) -> Bool {
+// before the first is counted too, since the launch may have been in it, unless it's a long one.
+pub spec fn sums_up(trip: Trip, run: [Point], after_long_gap: Bool) -> Bool {
   run.size > 0
     and trip.duration == run[run.size - 1].at - run[0].at
     and trip.distance == run[1..].sum(point => point.sailed())
-    and trip.gaps == run.count(point => point.leg is :gap(_))
+    and trip.gaps == run[if after_long_gap { 1 } else { 0 }..].count(point => point.leg is :gap(_))
     and if trip.is_whole {
       run[0].leg is :sailed(_) and run[run.size - 1].leg is :sailed(_)
     }
+}
+
+// The entry is for a trip that takes in all the time between these two positions.
+pub spec fn takes_in(entry: Entry, from: Point, to: Point) -> Bool {
+  entry.event is :trip(trip)
+    and entry.point.at - from.at <= trip.duration
+    and to.at <= entry.point.at
+}
+
+// Every position away from home is in a trip, and so is the leg from it, unless that's a long gap.
+pub spec fn has_trips(entries: [Entry], points: [Point], is_home: [Bool]) -> Bool {
+  every index in 0..points.size {
+    if not settled(points, is_home, index) {
+      any entry in entries { takes_in(entry, points[index], leg_end(points, index)) }
+    }
+  }
+}
+
+pub spec fn leg_end(points: [Point], index: Int) -> Point {
+  require 0 <= index < points.size
+
+  goes_on = index + 1 < points.size and not follows_long_gap(points, index + 1)
+  points[if goes_on { index + 1 } else { index }]
 }
 
 pub spec fn is_of_stop(entry: Entry, points: [Point], station: Station, stop: Stop) -> Bool {

@@ -2,8 +2,8 @@
 import ./changes
 import ./entry { Crossing, Entry, Event, Trip }
 import ./evidence {
-  at_home, crosses, has_crossings, has_gaps, has_launches, inside, is_of_stop, is_of_trip,
-  is_supported, is_switch, marks_edge, marks_gap, names, sums_up,
+  at_home, crosses, has_crossings, has_gaps, has_launches, has_trips, inside, is_of_stop,
+  is_of_trip, is_supported, is_switch, marks_edge, marks_gap, names, sums_up,
 }
 import ./sentence { LineNumber }
 import ./station { Station }
@@ -18,9 +18,10 @@ pub fn draft(voyage: Voyage, station: Station) -> List<Entry> {
     is_supported(entry, located(voyage.rows), voyage.snapshots, station)
   }
 
-  // No gap, launch, return or crossing is left out.
+  // No gap, launch, return or crossing is left out, and no distance away from home.
   claim has_gaps(result, located(voyage.rows))
   claim has_launches(result, located(voyage.rows), at_home(located(voyage.rows), station))
+  claim has_trips(result, located(voyage.rows), at_home(located(voyage.rows), station))
   claim every area in station.areas {
     area.home or has_crossings(result, located(voyage.rows), area)
   }
@@ -151,6 +152,7 @@ fn area_crossings(points: [Point], station: Station) -> List<Entry> {
 fn trips(points: [Point], station: Station) -> List<Entry> {
   proved require track.in_order(points) and track.adds_up(points)
   claim has_launches(result, points, at_home(points, station))
+  claim has_trips(result, points, at_home(points, station))
   claim every entry in result { is_of_trip(entry, points, at_home(points, station)) }
 
   is_home = points.map(point => station.is_home(point.fix.position))
@@ -193,7 +195,7 @@ fn trip(run: [Point], has_returned: Bool) -> Entry {
 
   claim identical(result.point, run[run.size - 1]) and result.cites_run(run)
   claim result.event is :trip(summary)
-    and sums_up(summary, run)
+    and sums_up(summary, run, false)
     and (has_returned or not summary.is_whole)
 
   (first, last) = (run[0], run[run.size - 1])

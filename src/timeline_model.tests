@@ -144,15 +144,23 @@ fn trips(track: [Position]) -> List<Line> {
     crossing(track, index, :launched, "Launched from Slip")
   })
 
-  for launch in [Size(0)][..] + edges {
-    if is_home(track[launch]) { continue }
-    back = edges.first_where(edge => edge > launch)
-    run = track[launch..(back else track.size - 1) + 1]
+  // The record starts afresh after each gap of more than six hours.
+  afresh = List.filled_by(track.size, index => index).filter(index => {
+    index == 0 or track[index].second - track[index - 1].second > 6 * 3600
+  })
+
+  is_back = settled(track, track.map(is_home))
+  for launch in 0..track.size {
+    if is_back[launch] or not (afresh.has(launch) or edges.has(launch)) { continue }
+    end = afresh.first_where(index => index > launch) else track.size
+    back = edges.first_where(edge => launch < edge < end)
+    run = track[launch..(back else end - 1) + 1]
     (first, at) = (run[0], run[run.size - 1])
     is_whole = back is not none and first.leg is not none and at.leg is not none
     title = if is_whole { "Trip" } else { "Trip, as far as it was recorded" }
     miles = (F64(run[1..].sum(step => step.leg else 0)) / 1852.0).to_fixed(2)
-    doubt = match run.count(step => step.gap != "") {
+    counted = if afresh.has(launch) { run[1..] } else { run }
+    doubt = match counted.count(step => step.gap != "") {
       0 => ""
       1 => ", plus an unknown distance in 1 gap"
       count => ", plus an unknown distance in {count} gaps"
