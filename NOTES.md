@@ -15,8 +15,6 @@
   seconds: at either end of the record, just before a gap, or from a recorder that writes every 10
   seconds or less often. Asking for two positions would miss a real return just before the recorder
   is switched off.
-- **Does a long gap end a trip?** It doesn't, so two callouts with no position at home between them
-  are one trip, which may last for days. The gap is shown. A limit could split them.
 - **What if the backup's clock is wrong,** as on a plotter that's set to local time? Its times are
   believed. An hour's error writes the trip up twice, with no warning but perhaps "date assumed".
   Its fixes could be set aside wherever the lines around them disagree.
@@ -37,6 +35,8 @@
 4. The main receiver's position is used whenever it has one. When it loses its fix, the backup's is.
 5. A trip that runs past midnight carries on into the next day, and a date that's a guess says so.
 6. The recorder's log and the station's file are never overwritten.
+7. No trip takes in a gap of more than six hours, and splitting a trip loses none of its recorded
+   distance.
 
 ## Other rules
 ### Lines
@@ -82,6 +82,9 @@
 - A stop never spans a gap, or a leg that's longer than 100 m plus what `stop_knots` would cover.
 - Time at home is never part of a stop. One that ends by creeping home has no "Under way again".
 - A trip is timed and measured from its first position away from home. If the launch fell in a gap,
-  that's counted among the trip's gaps.
+  that's counted among the trip's gaps, unless it's over six hours.
+- A gap of over six hours ends a trip at the last position before it. If the boat is away from home
+  after it, another begins at the first position there. Both are "as far as it was recorded". The
+  gap keeps its entry, and so does a launch, a return or a crossing in it.
 - Where areas overlap, each has its own entries. A position is named by a home area first, and then
   by the first in the station's file.

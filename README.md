@@ -77,14 +77,16 @@ at the table's cells and the timeline's entries. They don't say that a record is
   The `leg_m` and `total_nm` cells show those, and a row after a gap has a `gap_before` and no
   `leg_m`.
 - Proved: a trip's distance is the sum of its own legs, and its count of gaps is that of the gaps in
-  it, including one that the launch fell in.
+  it, including one of at most six hours that the launch fell in.
 - Only tested: the formula for a distance, and which moment a line that reports a lost fix goes in.
 
 **The timeline**
 - Proved: a launch, a return or a crossing is at the first position on the far side of the edge,
   isn't undone in under 10 seconds, and cites just the fix on each side. If there's a gap between
-  them, the entry is marked so. A trip runs from a launch to the next return, or from or to an end
-  of the record.
+  them, the entry is marked so.
+- Proved: a trip runs from a launch to the next return, or from or to an end of the record or a gap
+  of over six hours, and never takes in such a gap. Apart from those gaps, every leg that starts
+  away from home is in a trip.
 - Proved: a stop has no gap in it, and lasts at least `stop_seconds`. If the receiver gave a speed
   at its start, that's below `stop_knots`. No leg of it is longer than 100 m plus what `stop_knots`
   would cover, and the boat is never at home for 10 seconds of it. "Under way again" is at a fix
@@ -94,7 +96,7 @@ at the table's cells and the timeline's entries. They don't say that a record is
 - Proved: every gap has an entry. So does every launch, return and crossing between two states that
   each last 10 seconds.
 - Only tested: whether a position is in an area, which home area is named, where a stop begins, that
-  the boat is slow for the rest of it and that it ends on time, that no stop, trip or change of
+  the boat is slow for the rest of it and that it ends on time, that no stop or change of
   receiver is missing, that a change to the backup cites the right loss of fix, and the order of the
   entries.
 

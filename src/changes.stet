@@ -90,9 +90,14 @@ pub fn settle(points: [Point], states: [Bool]) -> List<Bool> {
   require states.size == points.size
   proved require track.in_order(points)
   claim result.size == states.size
+  claim every index in 0..states.size { result[index] == settled(points, states, index) }
   claim every index, state in states {
     result[index]
       == if index == 0 or lasts(points, states, index) { state } else { result[index - 1] }
+  }
+
+  claim every index in 1..states.size {
+    if result[index] != result[index - 1] { is_edge(points, states, index) }
   }
 
   follow(states, change => undone_at(points, states, change) is none)

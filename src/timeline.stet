@@ -3,13 +3,17 @@ import ./changes
 import ./entry { Crossing, Entry, Event, Trip }
 import ./evidence {
   at_home, crosses, has_crossings, has_gaps, has_launches, has_trips, inside, is_of_stop,
-  is_of_trip, is_supported, is_switch, marks_edge, marks_gap, names, sums_up,
+  is_of_trip, is_supported, is_switch, marks_edge, marks_gap, names, sums_up, takes_in, leg_end,
+  follows_long_gap, marks_trip,
 }
 import ./sentence { LineNumber }
 import ./station { Station }
 import ./stops { Stop }
 import ./track { Point, located }
 import ./voyage { Voyage }
+
+// A gap that's longer than this comes between two callouts, and is part of neither.
+const between_callouts = 6h
 
 // Returns the entries in order of time.
 pub fn draft(voyage: Voyage, station: Station) -> List<Entry> {
@@ -33,6 +37,7 @@ pub fn draft(voyage: Voyage, station: Station) -> List<Entry> {
     Entry(points[points.size - 1], :record_ends),
   ]
   entries.append(switches(voyage))
+  entries.append(launches(points, station))
   entries.append(trips(points, station))
   entries.append(area_crossings(points, station))
   entries.append(stops_away(points, station))
@@ -149,21 +154,15 @@ fn area_crossings(points: [Point], station: Station) -> List<Entry> {
 }
 
 // The home areas count as one, so moving from the boathouse to the slip isn't a launch.
-fn trips(points: [Point], station: Station) -> List<Entry> {
-  proved require track.in_order(points) and track.adds_up(points)
+fn launches(points: [Point], station: Station) -> List<Entry> {
+  proved require track.in_order(points)
   claim has_launches(result, points, at_home(points, station))
-  claim has_trips(result, points, at_home(points, station))
   claim every entry in result { is_of_trip(entry, points, at_home(points, station)) }
 
   is_home = points.map(point => station.is_home(point.fix.position))
-  var entries = List<Entry>(), away_since: Size? = if is_home[0] { none } else { 0 }
+  var entries = List<Entry>()
   edges = changes.find(points, is_home)
   for count, index in edges {
-    invariant {
-      settled = if count == 0 { 0 } else { edges[count - 1] }
-      if is_home[settled] { away_since is none } else { away_since == settled }
-    }
-
     invariant every entry in entries { is_of_trip(entry, points, is_home) }
     invariant every edge in edges[..count] {
       any entry in entries {
@@ -173,36 +172,74 @@ fn trips(points: [Point], station: Station) -> List<Entry> {
 
     home_side = points[if is_home[index] { index } else { index - 1 }]
     home = station.place(home_side.fix.position) else panic("home is an area")
-    if away_since.take() is some(launch) {
-      entries.push(crossing(points, index, home, edge => :returned(edge)))
-      entries.push(trip(points[launch..index + 1], has_returned: true))
-    } else {
-      entries.push(crossing(points, index, home, edge => :launched(edge)))
-      away_since = index
-    }
+    entries.push(crossing(points, index, home, edge => {
+      if is_home[index] { :returned(edge) } else { :launched(edge) }
+    }))
   }
 
-  if away_since is some(launch) { entries.push(trip(points[launch..], has_returned: false)) }
   proof evidence.edges_cover_launches(entries, points, is_home, edges)
   entries
 }
 
-// `run` goes from the first position away from home to the first one back, or the last on record.
-fn trip(run: [Point], has_returned: Bool) -> Entry {
+fn trips(points: [Point], station: Station) -> List<Entry> {
+  proved require track.in_order(points) and track.adds_up(points)
+  claim has_trips(result, points, at_home(points, station))
+  claim every entry in result { is_of_trip(entry, points, at_home(points, station)) }
+
+  is_home = points.map(point => station.is_home(point.fix.position))
+  is_back = changes.settle(points, is_home)
+  var entries = List<Entry>(), next = 0
+  while next < points.size {
+    invariant every entry in entries { is_of_trip(entry, points, is_home) }
+    invariant every index in 0..next {
+      is_back[index]
+        or any entry in entries { takes_in(entry, points[index], leg_end(points, index)) }
+    }
+
+    invariant next == 0
+      or next == points.size
+      or is_back[next - 1]
+      or follows_long_gap(points, next)
+
+    first = next
+    next += 1
+    if is_back[first] { continue }
+    while next < points.size and not is_back[next - 1] and not is_after_long_gap(points, next) {
+      invariant every index in first..next - 1 {
+        not is_back[index] and not follows_long_gap(points, index + 1)
+      }
+
+      next += 1
+    }
+
+    entries.push(trip(points[first..next], is_after_long_gap(points, first), is_back[next - 1]))
+    prove marks_trip(entries[entries.size - 1], points, is_home, first, next - 1)
+  }
+
+  entries
+}
+
+fn is_after_long_gap(points: [Point], index: Size) -> Bool {
+  index > 0 and points[index].at - points[index - 1].at > between_callouts
+}
+
+// `run` goes from the first position away from home to the first one back, as far as one callout's
+// record has them.
+fn trip(run: [Point], after_long_gap: Bool, has_returned: Bool) -> Entry {
   proved require every index in 1..run.size {
     run[index].total == run[index - 1].total + run[index].sailed()
   }
 
   claim identical(result.point, run[run.size - 1]) and result.cites_run(run)
   claim result.event is :trip(summary)
-    and sums_up(summary, run, false)
+    and sums_up(summary, run, after_long_gap)
     and (has_returned or not summary.is_whole)
 
   (first, last) = (run[0], run[run.size - 1])
   summary = Trip {
     duration: last.at - first.at,
     distance: last.total - first.total,
-    gaps: run.count(point => point.leg is :gap(_)),
+    gaps: run[if after_long_gap { 1 } else { 0 }..].count(point => point.leg is :gap(_)),
     is_whole: first.leg is :sailed(_) and has_returned and last.leg is :sailed(_),
   }
 

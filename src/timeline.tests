@@ -84,6 +84,21 @@ test "a position that strays over the edge of home isn't a launch" {
     == ["0 starts [1]", "10 ends [11]"]
 }
 
+// Two callouts, seven hours apart. The first ends at `left_at`, and the second is at these places.
+fn trips_after(left_at: Int, places: [Int]) -> List<Text> {
+  lines = [rmc("GP", noon_plus(0), metres: left_at)][..] + List.filled_by(places.size, step => {
+    rmc("GP", noon_plus(7 * 3600 + step * 5), metres: places[step])
+  })
+
+  outline(lines).filter(entry => entry.contains("trip"))
+}
+
+test "a stray position after a long gap makes no trip, and costs none its first leg" {
+  expect trips_after(95, [105, 95, 95, 95]).is_empty()
+  expect trips_after(105, [95, 105, 115, 125])
+    == ["0 trip 0s 0m gaps=0 whole=false [1]", "25215 trip 15s 30m gaps=0 whole=false [2-5]"]
+}
+
 test "a change of receiver cites the main's lost fix, or its last one" {
   expect outline(two_receivers("FxxF", "F FF"))
     == ["0 starts [1]", "2 backup, main lost [3 5]", "3 main [6]", "3 ends [6]"]
