@@ -106,3 +106,102 @@ test "a gap of six hours doesn't end a trip, and one of a second more does" {
 
     """
 }
+
+test "a backup that's two minutes slow doesn't invent a trip" {
+  log = """
+    $GNGGA,115800.00,5006.0000,N,00530.0000,W,1,09,1.0,3.1,M,51.0,M,,*66
+    $GPRMC,120000.00,A,5006.0000,N,00530.0000,W,19.4,180.0,100727,,,A*7C
+    $GNGGA,115810.00,5005.9460,N,00530.0000,W,1,09,1.0,3.1,M,51.0,M,,*6F
+    $GPRMC,120010.00,A,5005.9460,N,00530.0000,W,19.4,180.0,100727,,,A*75
+    $GNGGA,115820.00,5005.8921,N,00530.0000,W,1,09,1.0,3.1,M,51.0,M,,*65
+    $GPRMC,120020.00,A,5005.8921,N,00530.0000,W,19.4,180.0,100727,,,A*7F
+    $GNGGA,115830.00,5005.9460,N,00530.0000,W,1,09,1.0,3.1,M,51.0,M,,*6D
+    $GPRMC,120030.00,A,5005.9460,N,00530.0000,W,19.4,180.0,100727,,,A*77
+    $GNGGA,115840.00,5006.0000,N,00530.0000,W,1,09,1.0,3.1,M,51.0,M,,*62
+    $GPRMC,120040.00,A,5006.0000,N,00530.0000,W,19.4,180.0,100727,,,A*78
+    $GNGGA,115850.00,5006.0000,N,00530.0000,W,1,09,1.0,3.1,M,51.0,M,,*63
+    """
+
+  expect timeline_of(log) == """
+    2027-07-10
+      12:00:00  First position, in the Boathouse at 50°06.000'N 005°30.000'W. [line 2]
+      12:00:10  Launched from the Boathouse. [lines 2, 4]
+      12:00:40  Returned to the Boathouse. [lines 8, 10]
+      12:00:40  Trip: 30 s, 0.16 nm. [lines 4-10]
+      12:00:40  Last position, in the Boathouse at 50°06.000'N 005°30.000'W. [line 10]
+
+    Not used
+      6 lines: the backup's clock disagrees with the main's [lines 1, 3, 5, 7, 9, 11]
+
+    """
+}
+
+test "a backup on local time doesn't take over until its clock is put right" {
+  log = """
+    $GPRMC,120000.00,A,5006.0000,N,00530.0000,W,19.4,180.0,100727,,,A*7C
+    $GNRMC,130000.00,A,5006.0000,N,00530.0000,W,19.4,180.0,100727,,,A*63
+    $GPRMC,120010.00,A,5005.9460,N,00530.0000,W,19.4,180.0,100727,,,A*75
+    $GNRMC,130010.00,A,5005.9460,N,00530.0000,W,19.4,180.0,100727,,,A*6A
+    $GPRMC,120020.00,A,5005.8921,N,00530.0000,W,19.4,180.0,100727,,,A*7F
+    $GNRMC,130020.00,A,5005.8921,N,00530.0000,W,19.4,180.0,100727,,,A*60
+    $GPRMC,120030.00,V,,,,,,,100727,,,N*7E
+    $GNRMC,130030.00,A,5005.8381,N,00530.0000,W,19.4,180.0,100727,,,A*61
+    $GPRMC,120040.00,V,,,,,,,100727,,,N*79
+    $GNRMC,130040.00,A,5005.7842,N,00530.0000,W,19.4,180.0,100727,,,A*6D
+    $GPRMC,120050.00,A,5005.7842,N,00530.0000,W,19.4,180.0,100727,,,A*73
+    $GNRMC,120050.00,A,5005.7842,N,00530.0000,W,19.4,180.0,100727,,,A*6D
+    $GPRMC,120100.00,A,5005.8381,N,00530.0000,W,19.4,180.0,100727,,,A*7C
+    $GNRMC,120100.00,A,5005.8381,N,00530.0000,W,19.4,180.0,100727,,,A*62
+    $GPRMC,120110.00,A,5005.8921,N,00530.0000,W,19.4,180.0,100727,,,A*7D
+    $GNRMC,120110.00,A,5005.8921,N,00530.0000,W,19.4,180.0,100727,,,A*63
+    $GPRMC,120120.00,V,,,,,,,100727,,,N*7E
+    $GNRMC,120120.00,A,5005.9460,N,00530.0000,W,19.4,180.0,100727,,,A*69
+    $GPRMC,120130.00,A,5006.0000,N,00530.0000,W,19.4,180.0,100727,,,A*7E
+    $GNRMC,120130.00,A,5006.0000,N,00530.0000,W,19.4,180.0,100727,,,A*60
+    """
+
+  expect timeline_of(log) == """
+    2027-07-10
+      12:00:00  First position, in the Boathouse at 50°06.000'N 005°30.000'W. [line 1]
+      12:00:10  Launched from the Boathouse. [lines 1, 3]
+      12:00:20  GAP of 30 s, until 12:00:50: no receiver had a fix. [lines 5-11]
+      12:01:20  Using the backup receiver: the main has no fix. [lines 17, 18]
+      12:01:30  Using the main receiver. [line 19]
+      12:01:30  Returned to the Boathouse. [lines 18, 19]
+      12:01:30  Trip: 1 min 20 s, 0.27 nm, plus an unknown distance in 1 gap. [lines 3-19]
+      12:01:30  Last position, in the Boathouse at 50°06.000'N 005°30.000'W. [line 19]
+
+    Not used
+      5 lines: the backup's clock disagrees with the main's [lines 2, 4, 6, 8, 10]
+
+    """
+}
+
+test "the backup's clock may be 60 seconds out either way, and no more" {
+  log = """
+    $GPRMC,120000.00,A,5006.0000,N,00530.0000,W,0.0,180.0,100727,,,A*40
+    $GNRMC,120110.00,A,5006.0000,N,00530.0000,W,0.0,180.0,100727,,,A*5E
+    $GPRMC,120010.00,A,5006.0000,N,00530.0000,W,0.0,180.0,100727,,,A*41
+    $GNRMC,120121.00,A,5006.0000,N,00530.0000,W,0.0,180.0,100727,,,A*5C
+    $GPRMC,120020.00,A,5006.0000,N,00530.0000,W,0.0,180.0,100727,,,A*42
+    $GPRMC,120030.00,A,5006.0000,N,00530.0000,W,0.0,180.0,100727,,,A*43
+    $GPRMC,120040.00,A,5006.0000,N,00530.0000,W,0.0,180.0,100727,,,A*44
+    $GPRMC,120050.00,A,5006.0000,N,00530.0000,W,0.0,180.0,100727,,,A*45
+    $GPRMC,120100.00,A,5006.0000,N,00530.0000,W,0.0,180.0,100727,,,A*41
+    $GPRMC,120110.00,A,5006.0000,N,00530.0000,W,0.0,180.0,100727,,,A*40
+    $GNRMC,120010.00,A,5006.0000,N,00530.0000,W,0.0,180.0,100727,,,A*5F
+    $GPRMC,120120.00,A,5006.0000,N,00530.0000,W,0.0,180.0,100727,,,A*43
+    $GNRMC,120019.00,A,5006.0000,N,00530.0000,W,0.0,180.0,100727,,,A*56
+    $GPRMC,120130.00,A,5006.0000,N,00530.0000,W,0.0,180.0,100727,,,A*42
+    """
+
+  expect timeline_of(log) == """
+    2027-07-10
+      12:00:00  First position, in the Boathouse at 50°06.000'N 005°30.000'W. [line 1]
+      12:01:30  Last position, in the Boathouse at 50°06.000'N 005°30.000'W. [line 14]
+
+    Not used
+      2 lines: the backup's clock disagrees with the main's [lines 4, 13]
+
+    """
+}
