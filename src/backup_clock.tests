@@ -1,0 +1,138 @@
+// Draws logs in which the backup's clock is wrong, and compares all that's written with what the
+// same log gives once the lines that should fail are blank.
+import time
+import ./drawn_log { moment_of }
+import ./helpers { gga, no_fix, recording_of, rmc }
+import ./report
+import ./station { Receiver }
+import ./track_table
+import ./voyage
+
+type Said = dated_fix | bare_then_dated | lost | nothing
+
+table Wait | seconds: Int {
+  one      | 1
+  five     | 5
+  a_gap    | 10
+  too_long | 11
+  back     | -5
+  days     | 2 * 86_400 + 5
+}
+
+table Drift  | seconds: Int {
+  right      | 0
+  minute     | 60
+  just_over  | 61
+  with_a_gap | 70
+  beyond     | 71
+  hour       | 3600
+  half_a_day | 43_200
+}
+
+data Cycle { wait: Wait, main: Said, backup: Said, drift: Drift, is_slow: Bool, backup_first: Bool }
+
+// `second` is what the line says, which for the main is the truth.
+data Line { text: Text, second: Int, fix_from: Receiver? }
+
+fn say(receiver: Receiver, said: Said, second: Int, metres: Int) -> List<Line> {
+  talker = if receiver is :main { "GP" } else { "GN" }
+  stamp = time.format(moment_of(second))
+  (clock, date) = (stamp[11..19].replace(":", ""), "{stamp[8..10]}{stamp[5..7]}{stamp[2..4]}")
+  dated = Line { text: rmc(talker, clock, date, metres), second, fix_from: receiver }
+  match said {
+    :dated_fix => [dated]
+    :bare_then_dated => [Line { ..dated, text: gga(talker, clock, metres) }, dated]
+    :lost => [Line { text: no_fix(talker, clock), second, fix_from: none }]
+    :nothing => []
+  }
+}
+
+// The log starts a minute before midnight, and ends with a fix that nothing can cancel.
+fn log_of(cycles: [Cycle]) -> List<Line> {
+  var log = List<Line>(), second = 0
+  for index, cycle in cycles {
+    second += cycle.wait.seconds
+    error = if cycle.is_slow { -cycle.drift.seconds } else { cycle.drift.seconds }
+    main = say(:main, cycle.main, second, index * 20)
+    backup = say(:backup, cycle.backup, second + error, index * 20)
+    log += if cycle.backup_first { backup + main } else { main + backup }
+  }
+
+  log + say(:main, :dated_fix, second + 7200, 0)
+}
+
+// It's none unless this is a backup fix that can be checked.
+fn is_too_far_out(log: [Line], index: Size) -> Bool? {
+  if log[index].fix_from != :backup { return none }
+  before = (try log[..index].last_where(line => line.fix_from == :main)).second
+  after = (try log[index..].first_where(line => line.fix_from == :main)).second
+  if (after - before).abs() > 10 { return none }
+  for allowed in min(before, after) - 60..=max(before, after) + 60 {
+    if (log[index].second - allowed) % 86_400 == 0 { return false }
+  }
+
+  true
+}
+
+fn failed_lines(log: [Line]) -> List<Int> {
+  verdicts = List.filled_by(log.size, index => is_too_far_out(log, index))
+  var failed = List<Int>()
+  for index, line in log {
+    earlier = verdicts[..index + 1].filter_map(verdict => verdict).last()
+    first = verdicts.filter_map(verdict => verdict).first()
+    if line.fix_from == :backup and (earlier else first) == true { failed.push(index + 1) }
+  }
+
+  failed
+}
+
+// The track table, and then the timeline.
+fn write_up(log: [Line], blank: [Int] = []) -> Text {
+  recording = recording_of(List.filled_by(log.size, index => {
+    if blank.has(index + 1) { "" } else { log[index].text }
+  }))
+
+  voyage = voyage.assemble(recording)
+  var table = List<u8>()
+  track_table.write(voyage, recording.station, bytes => table.extend(bytes))
+  table.utf8_lossy() + report.write(recording, voyage, recording.station)
+}
+
+fn expect_set_aside(log: [Line], failed: [Int]) {
+  var expected = write_up(log, blank: failed)
+  expect not expected.contains("clock")
+  if not failed.is_empty() {
+    if not expected.contains("\nNot used\n") { expected += "\nNot used\n" }
+    noun = if failed.size == 1 { "line" } else { "lines" }
+    named = failed.first_items(10).map(line => "{line}").join(", ")
+    rest = if failed.size > 10 { " and {failed.size - 10} more" } else { "" }
+    reason = "the backup's clock disagrees with the main's"
+    expected += "  {failed.size} {noun}: {reason} [{noun} {named}{rest}]\n"
+  }
+
+  expect write_up(log) == expected
+}
+
+test "just the fixes that fail the check are listed, and are as if they were blank" (
+  cycles: List<Cycle>,
+) {
+  log = log_of(cycles)
+  expect_set_aside(log, failed_lines(log))
+}
+
+type Error = Int where 70 < it < 86_400 - 70
+
+test "however wrong the backup's clock is, the callout is the one that the main recorded" (
+  error: Error,
+  is_slow: Bool,
+  later: List<Said>,
+) {
+  var log = List<Line>(), backups = List<Int>()
+  for index, said in [Said.dated_fix, :dated_fix][..] + later {
+    log += say(:main, said, index * 5, index * 50)
+    log += say(:backup, :dated_fix, index * 5 + if is_slow { -error } else { error }, index * 50)
+    backups.push(log.size)
+  }
+
+  expect_set_aside(log, backups)
+}
