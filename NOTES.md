@@ -15,9 +15,6 @@
   seconds: at either end of the record, just before a gap, or from a recorder that writes every 10
   seconds or less often. Asking for two positions would miss a real return just before the recorder
   is switched off.
-- **What if the backup's clock is wrong,** as on a plotter that's set to local time? Its times are
-  believed. An hour's error writes the trip up twice, with no warning but perhaps "date assumed".
-  Its fixes could be set aside wherever the lines around them disagree.
 - **What if the recorder comes back on another day, within a gap of the same time?** Until the main
   gives a date, its lines join the earlier day: a distance may be claimed across the break, and a
   lost fix may cancel a good one. That's one restart in about 4,000 by default, but one in 12 if
@@ -32,11 +29,14 @@
 1. A sentence with a bad checksum or an invalid fix never gives the boat a position.
 2. No distance is claimed across a gap in the record, and every gap is marked.
 3. Every timeline entry cites the source lines that support it.
-4. The main receiver's position is used whenever it has one. When it loses its fix, the backup's is.
+4. The main receiver's position is used whenever it has one. When it loses its fix, the backup's is,
+   unless the backup's clock disagrees with the main's.
 5. A trip that runs past midnight carries on into the next day, and a date that's a guess says so.
 6. The recorder's log and the station's file are never overwritten.
 7. No trip takes in a gap of more than six hours, and splitting a trip loses none of its recorded
    distance.
+8. A fix that's listed for the backup's clock never gives the boat a position, and that check never
+   sets aside a fix from the main.
 
 ## Other rules
 ### Lines
@@ -46,6 +46,16 @@
 - A GLL or a GGA that has a position but no status is set aside, and isn't a lost fix.
 - A fix from a receiver that the station's file doesn't name is set aside. Headings and depths are
   taken from any instrument.
+
+### The backup's clock
+- A backup fix is checked if the nearest main fixes before and after it, in the log's order, are at
+  most a gap apart. That goes by the main's dates too, where it gives them.
+- It fails if its time of day is more than 60 seconds before the earlier of those two times or after
+  the later, the short way round the clock.
+- An unchecked fix goes as the last checked one before it did, or else as the first after it. If
+  none is checked, the backup is believed.
+- A fix that fails is as if its line were blank, and is listed last under "Not used". So if the main
+  loses its fix meanwhile, that's a gap. The backup's times are never corrected.
 
 ### Moments and dates
 - A moment is a whole second, and moments are put in order of time, so repeated lines add nothing.

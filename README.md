@@ -62,11 +62,13 @@ at the table's cells and the timeline's entries. They don't say that a record is
   and that time of day. If the main receiver gave a date with the fix, it's on that date.
 - Proved: if a line was read as a fix from the main, the track has the main's position at that time
   of day, unless the main also calls that time of day invalid. A fix from the backup likewise means
-  that there's a position, unless the backup disowns it or the main is only silent between two fixes
-  at most `gap_seconds` apart.
-- Only tested: that good lines are accepted, which lines report a lost fix, reading angles, dates
-  and tags, and which day any other fix is put on, as across midnight or a break, along with saying
-  when that's a guess.
+  that there's a position, unless the backup disowns it, it's set aside for the backup's clock, or
+  the main is only silent between two fixes at most `gap_seconds` apart.
+- Proved: a line that's set aside for the backup's clock never gives a position, and is never a fix
+  from the main.
+- Only tested: that good lines are accepted, which lines report a lost fix, which of the backup's
+  fixes fail the clock check, reading angles, dates and tags, and which day any other fix is put on,
+  as across midnight or a break, along with saying when that's a guess.
 
 **Distances and gaps**
 - Proved: if two positions are more than the station's `gap_seconds` apart, or have a `no_fix` row

@@ -2,7 +2,7 @@
 // same log gives once the lines that should fail are blank.
 import time
 import ./drawn_log { moment_of }
-import ./helpers { gga, no_fix, recording_of, rmc }
+import ./helpers { gga, nmea, no_fix, recording_of, rmc }
 import ./report
 import ./station { Receiver }
 import ./track_table
@@ -74,7 +74,7 @@ fn is_too_far_out(log: [Line], index: Size) -> Bool? {
   true
 }
 
-fn failed_lines(log: [Line]) -> List<Int> {
+fn should_fail(log: [Line]) -> List<Int> {
   verdicts = List.filled_by(log.size, index => is_too_far_out(log, index))
   var failed = List<Int>()
   for index, line in log {
@@ -117,7 +117,7 @@ test "just the fixes that fail the check are listed, and are as if they were bla
   cycles: List<Cycle>,
 ) {
   log = log_of(cycles)
-  expect_set_aside(log, failed_lines(log))
+  expect_set_aside(log, should_fail(log))
 }
 
 type Error = Int where 70 < it < 86_400 - 70
@@ -135,4 +135,34 @@ test "however wrong the backup's clock is, the callout is the one that the main 
   }
 
   expect_set_aside(log, backups)
+}
+
+fn failed_in(lines: [Text]) -> List<Int> { failed_lines(recording_of(lines).readings, 10).keys() }
+
+test "two fixes from the main on different days can't check the callout that's between them" {
+  between = [rmc("GP", "120000"), rmc("GN", "170000", "080127"), gga("GP", "120005")]
+  expect failed_in(between[..] + [rmc("GP", "120005", "090127")]).is_empty()
+  expect failed_in(between[..] + [rmc("GP", "120005")]) == [2]
+}
+
+test "a fix that fails gives no date, and nor does the ZDA beside it" {
+  zda = nmea("GNZDA,130000,07,01,2027,,")
+  lines = [gga("GP", "235959"), rmc("GN", "130000"), zda, gga("GP", "000001")]
+  expect voyage.assemble(recording_of(lines)) fails :no_date
+}
+
+test "the lines that fail are listed last" {
+  recording = recording_of([
+    rmc("GP", "120000"),
+    rmc("GN", "130000"),
+    rmc("GN", "120000", "240507"),
+    rmc("GP", "120001"),
+  ])
+
+  expect report.write(recording, voyage.assemble(recording), recording.station).ends_with("""
+    Not used
+      The backup receiver's dates: they disagree with the main's [line 3]
+      1 line: the backup's clock disagrees with the main's [line 2]
+
+    """)
 }

@@ -127,6 +127,14 @@ pub fn date_fixes(readings: [Reading], gap: GapSeconds, first_date: Date?) -> Da
   Dated { timings, disputed_date }
 }
 
+// Marks the readings at which the main's own time or date jumps, whatever the backup says.
+pub fn breaks_in_main(readings: [Reading], gap: GapSeconds) -> List<Bool> {
+  ticks = trusted_ticks(readings, gap).into_filtered(tick => tick.receiver is :main)
+  var marks = List.filled(readings.size, false)
+  for stretch in cut(ticks, gap)[1..] { marks[ticks[stretch.from].reading] = true }
+  marks
+}
+
 // The fixes, and the ZDA sentences that a fix vouches for.
 fn trusted_ticks(readings: [Reading], gap: GapSeconds) -> List<Tick> {
   claim every tick in result {

@@ -19,10 +19,18 @@ pub type Recording {
 }
   claim @line_count == @log.size
 
+  // No line has two readings.
+  claim every later, reading in @readings {
+    reading.line <= @line_count
+      and every earlier in 0..later { @readings[earlier].line < reading.line }
+  }
+
   // Every fix that's kept is borne out by the line of the log that it names.
   claim every reading in @readings {
     if reading.content is :fix(second, _, fix) {
-      reading.receiver is some(receiver) and attests(@log, @station, receiver, second, fix)
+      fix.line == reading.line
+        and reading.receiver is some(receiver)
+        and attests(@log, @station, receiver, second, fix)
     }
   }
 
@@ -91,8 +99,12 @@ pub fn Recording.add(edit self, line: [u8]) {
 
 fn Recording.keep(edit self, receiver: Receiver?, content: Content) {
   proved require if content is :fix(second, _, fix) {
-    receiver is some(from) and attests(@log, @station, from, second, fix)
+    fix.line == @line_count
+      and receiver is some(from)
+      and attests(@log, @station, from, second, fix)
   }
+
+  proved require every reading in @readings { reading.line < @line_count }
 
   @readings.push(Reading { line: @line_count, receiver, content })
 }

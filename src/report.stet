@@ -50,6 +50,10 @@ fn other_doubts(voyage: Voyage) -> List<Text> {
     doubts.push("The backup receiver's dates: they disagree with the main's [line {line}]")
   }
 
+  if not voyage.wrong_clock.is_empty() {
+    doubts.push(tally(voyage.wrong_clock.keys(), "the backup's clock disagrees with the main's"))
+  }
+
   doubts
 }
 

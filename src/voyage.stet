@@ -1,5 +1,6 @@
 // Everything that's worked out from a log, ready to be written up.
 import time { Date }
+import ./backup_clock
 import ./calendar { Dated, is_at }
 import ./moments { Grouped, Snapshot }
 import ./receivers
@@ -7,11 +8,13 @@ import ./recording { Reading, Recording, attests }
 import ./sentence { LineNumber }
 import ./track { Point, Row }
 
+// `wrong_clock` has the lines of the backup's fixes that were set aside for their times.
 pub type Voyage {
   pub readonly snapshots: List<Snapshot>,
   pub readonly rows: List<Row>,
   pub readonly untimed: List<LineNumber>,
   pub readonly disputed_date: LineNumber?,
+  pub readonly wrong_clock: Set<LineNumber>,
 }
   claim @rows.size == @snapshots.size
   claim track.in_order(track.located(@rows)) and track.adds_up(track.located(@rows))
@@ -29,10 +32,12 @@ pub spec fn is_borne_out(point: Point, recording: Recording) -> Bool {
 }
 
 // If this is a fix, the track has a position in its second, and the main's if it's from the main.
-// But a receiver may disown the second, and the backup isn't used while the main is pausing.
+// But a receiver may disown the second, and the backup isn't used while the main is pausing, or if
+// it's listed for its clock.
 pub spec fn Voyage.heeds(self, reading: Reading, recording: Recording) -> Bool {
   :fix(_, _, _) = reading.content else return true
   receiver = reading.receiver else return false
+  if receiver is :backup and @wrong_clock.has(reading.line) { return true }
   any index, snapshot in @snapshots {
     is_at(reading, snapshot.at)
       and index < @rows.size
@@ -58,6 +63,21 @@ pub fn assemble(recording: Recording, first_date: Date? = none) -> Voyage {
     every reading in recording.readings { result.heeds(reading, recording) }
   }
 
+  // A line that's listed for the backup's clock gives no position, and is never the main's.
+  claim if succeeds {
+    every row in result.rows {
+      if row is :located(point) { not result.wrong_clock.has(point.fix.line) }
+    }
+  }
+
+  claim if succeeds {
+    every reading in recording.readings {
+      if result.wrong_clock.has(reading.line) {
+        reading.receiver == :backup and reading.content is :fix(_, _, _)
+      }
+    }
+  }
+
   // The station's own setting says what a gap is.
   claim if succeeds {
     every index, row in result.rows {
@@ -77,9 +97,31 @@ pub fn assemble(recording: Recording, first_date: Date? = none) -> Voyage {
   }
 
   gap = recording.station.gap_seconds
-  Dated { timings, disputed_date } = take calendar.date_fixes(recording.readings, gap, first_date)
-  Grouped { snapshots, untimed } = take moments.group(recording.readings, timings, gap)
+  wrong_clock = backup_clock.failed_lines(recording.readings, gap)
+
+  // The readings are half of all the memory that's used, so they're only copied if some must go.
+  readings: [Reading] = if wrong_clock.is_empty() {
+    recording.readings
+  } else {
+    recording.readings.filter(reading => not wrong_clock.has(reading.line))
+  }
+
+  prove every reading in readings {
+    not wrong_clock.has(reading.line)
+      and any kept in recording.readings { identical(kept, reading) }
+  }
+
+  prove every reading in recording.readings {
+    if wrong_clock.has(reading.line) {
+      reading.receiver == :backup
+    } else {
+      any kept in readings { identical(kept, reading) }
+    }
+  }
+
+  Dated { timings, disputed_date } = take calendar.date_fixes(readings, gap, first_date)
+  Grouped { snapshots, untimed } = take moments.group(readings, timings, gap)
   rows = track.plot(snapshots, receivers.choose(snapshots, gap), gap)
   if not rows.any(row => row is :located(_)) { fail calendar.DateError.no_fix }
-  Voyage { snapshots, rows, untimed, disputed_date }
+  Voyage { snapshots, rows, untimed, disputed_date, wrong_clock }
 }
