@@ -205,3 +205,27 @@ test "the backup's clock may be 60 seconds out either way, and no more" {
 
     """
 }
+
+test "a restart two days later, at the same time of day, is a break" {
+  log = """
+    $GPRMC,120000.00,A,5005.4604,N,00530.0000,W,10.0,180.0,100727,,,A*74
+    $GPRMC,120005.00,A,5005.4469,N,00530.0000,W,10.0,180.0,100727,,,A*78
+    $GNRMC,120010.00,A,5005.3525,N,00530.0000,W,10.0,180.0,120727,,,A*6E
+    $GPRMC,120015.00,A,5005.3390,N,00530.0000,W,10.0,180.0,120727,,,A*7D
+    $GPRMC,120020.00,A,5005.3255,N,00530.0000,W,10.0,180.0,120727,,,A*73
+    """
+
+  expect timeline_of(log) == """
+    2027-07-10
+      12:00:00  First position, at 50°05.460'N 005°30.000'W. The launch is not on record. [line 1]
+      12:00:05  Trip, as far as it was recorded: 5 s, 0.01 nm. [lines 1-2]
+      12:00:05  GAP of 48 h 5 s, until 12:00:10 on 2027-07-12: no usable position was recorded. [lines 2-3]
+
+    2027-07-12
+      12:00:10  Using the backup receiver: nothing usable from the main. [lines 2, 3]
+      12:00:15  Using the main receiver. [line 4]
+      12:00:20  Trip, as far as it was recorded: 10 s, 0.03 nm. [lines 3-5]
+      12:00:20  Last position, at 50°05.326'N 005°30.000'W. The return is not on record. [line 5]
+
+    """
+}
