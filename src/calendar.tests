@@ -88,11 +88,11 @@ test "a log with no fix can't be dated" {
   expect dated([nmea("GPZDA,120000,07,01,2027,,"), no_fix("GP", "120000")]) fails :no_fix
 }
 
-fn fix_at(at: Moment, has_date: Bool) -> Text {
+fn fix_at(at: Moment, has_date: Bool, talker: Str = "GP") -> Text {
   text = time.format(at)
   clock = text[11..19].replace(":", "")
   date = "{text[8..10]}{text[5..7]}{text[2..4]}"
-  if has_date { rmc("GP", clock, date) } else { gga("GP", clock) }
+  if has_date { rmc(talker, clock, date) } else { gga(talker, clock) }
 }
 
 type Pause = Int where 0 <= it < 86_400 - 60
@@ -151,6 +151,43 @@ test "one date in each callout is enough, however many days there are between th
   }
 
   expect dated(lines).timings.filter_map(timing => timing?.at) == truth
+}
+
+type Step = Int where -10 <= it <= 10
+
+// A dated fix. It may be written again with no date, and then once more with it.
+data Report { step: Step, from_backup: Bool, is_repeated_undated: Bool }
+
+// The recorder comes back some days later, within a gap of the time of day when it stopped. The
+// main gives a date at some point, with these reports before and after it.
+data Restart { days_after: u8, before: List<Report>, step: Step, after: List<Report> }
+
+test "whichever receiver comes back first, each fix is on the day that it gives" (
+  start: SecondOfDay,
+  restarts: List<Restart>,
+) {
+  var now = Moment.from_seconds(20_800 * day + start)
+  var truth = List<Moment>(), lines = List<Text>()
+  for restart in restarts[..] + [Restart { days_after: 0, before: [], step: 0, after: [] }] {
+    now += (1 + Int(restart.days_after) % 30) * 24h
+    main = Report { step: restart.step, from_backup: false, is_repeated_undated: false }
+    for report in restart.before[..] + [main] + restart.after {
+      now += report.step * 1s
+      talker = if report.from_backup { "GN" } else { "GP" }
+      for has_date in if report.is_repeated_undated {
+        [true, false, true][..]
+      } else {
+        [true][..]
+      } {
+        truth.push(now)
+        lines.push(fix_at(now, has_date, talker))
+      }
+    }
+  }
+
+  found = dated(lines)
+  expect found.timings.filter_map(timing => timing?.at) == truth
+  expect found.disputed_date is none
 }
 
 test "an undated trip that starts a little earlier in the day isn't merged with the last one" {
