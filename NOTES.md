@@ -15,10 +15,6 @@
   seconds: at either end of the record, just before a gap, or from a recorder that writes every 10
   seconds or less often. Asking for two positions would miss a real return just before the recorder
   is switched off.
-- **What if the recorder comes back on another day, within a gap of the same time?** Until the main
-  gives a date, its lines join the earlier day: a distance may be claimed across the break, and a
-  lost fix may cancel a good one. That's one restart in about 4,000 by default, but one in 12 if
-  `gap_seconds` is 3600. A lower limit on that setting would keep it rare.
 - **Should `--date` be refused if it puts the log's start after a later, dated part?** It isn't,
   since logs may have been joined out of order. So a date that's a day late puts the launch after
   the return.
@@ -72,6 +68,10 @@
   the one before it within a day, unless its time is at most a minute earlier. At the start of the
   log, it's assumed to come within a day before the next. The same goes if it leads up to a date by
   breaks of at most an hour, and there's been a longer break since the last date.
+- A dated backup fix that leads up, with no break, to a main fix of the same date belongs to that
+  date, and is no disagreement. Counting on past midnight is the same date for this.
+- If the recorder comes back on another day within a gap of the same time, the later stretch begins
+  with the second of its first date. Undated lines and lost fixes before that join the earlier day.
 - If the backup's date ever disagrees with the main's, none of the backup's dates is used.
 - Two-digit years are from 1980 to 2079. A leap second counts as the second before it.
 

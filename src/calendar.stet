@@ -200,13 +200,36 @@ fn vouched_dates(readings: [Reading], gap: GapSeconds) -> List<Bool> {
   marks
 }
 
-// Starts a stretch where the time of day jumps, or where a receiver's date does.
+// For each tick with a date, the line of the main's that agrees with it: its own, or the next date
+// from the main if that comes with no break.
+fn confirming_lines(ticks: [Tick], gap: GapSeconds) -> List<LineNumber?> {
+  claim result.size == ticks.size
+
+  // `ahead` is the main's next date, and the time that counting back from it has reached.
+  var lines = List<LineNumber?>.filled(ticks.size, none), ahead: (LineNumber, Int)? = none
+  for index, tick in reverse ticks {
+    if ahead is some((line, later)) {
+      step = seconds_between(tick.second, later.floor_mod(day))
+      ahead = if step.abs() <= gap { (line, later - step) } else { none }
+    }
+
+    stated = tick.implied_start(0) else continue
+    if tick.receiver is :main { ahead = (tick.line, stated.seconds) }
+    if ahead is some((line, seconds)) and seconds == stated.seconds { lines[index] = line }
+  }
+
+  lines
+}
+
+// Starts a stretch where the time of day jumps, or where a receiver's date does. A date of the
+// backup's that the main goes on to confirm counts as the main's too.
 fn cut(ticks: [Tick], gap: GapSeconds) -> List<Stretch> {
   claim every stretch in result { stretch.is_sound(ticks) }
   claim every index in 0..ticks.size {
     any stretch in result { stretch.from <= index < stretch.to }
   }
 
+  confirmed_by = confirming_lines(ticks, gap)
   var stretches = List<Stretch>(), current = Stretch { from: 0, to: 0 }, elapsed = 0
   for index, tick in ticks {
     invariant current.to == index and current.is_sound(ticks)
@@ -216,7 +239,15 @@ fn cut(ticks: [Tick], gap: GapSeconds) -> List<Stretch> {
 
     step = if index == 0 { 0 } else { seconds_between(ticks[index - 1].second, tick.second) }
     elapsed += step
-    if step.abs() > gap or current.is_contradicted_by(tick, elapsed) {
+    as_main = if confirmed_by[index] is some(line) {
+      Tick { ..tick, receiver: :main, line }
+    } else {
+      tick
+    }
+
+    if step.abs() > gap
+        or current.is_contradicted_by(tick, elapsed)
+        or current.is_contradicted_by(as_main, elapsed) {
       // The recorder may have come back at the same time on another day. The undated sentences
       // of this second belong with their date.
       while ticks[current.to - 1].date is none and ticks[current.to - 1].second == tick.second {
@@ -238,8 +269,8 @@ fn cut(ticks: [Tick], gap: GapSeconds) -> List<Stretch> {
     }
 
     current.to = index + 1
-    edit stated = current.stated[Int(tick.receiver)]
-    if stated is none { stated = tick.implied_start(elapsed) }
+    current.take_date(tick, elapsed)
+    current.take_date(as_main, elapsed)
   }
 
   stretches + [current]
@@ -256,6 +287,11 @@ fn Stretch.seconds(self, ticks: [Tick]) -> Int {
 
 fn Tick.implied_start(self, elapsed: Int) -> Start? {
   Start { seconds: (try @date).day_number() * day + @second - elapsed, source: :line(@line) }
+}
+
+fn Stretch.take_date(edit self, tick: Tick, elapsed: Int) {
+  edit stated = @stated[Int(tick.receiver)]
+  if stated is none { stated = tick.implied_start(elapsed) }
 }
 
 fn Stretch.is_contradicted_by(self, tick: Tick, elapsed: Int) -> Bool {

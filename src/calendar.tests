@@ -190,6 +190,32 @@ test "whichever receiver comes back first, each fix is on the day that it gives"
   expect found.disputed_date is none
 }
 
+// The main stops on the 7th, and comes back on the 9th just after these lines.
+fn restart_with(lines: [Text]) -> List<Text> {
+  [rmc("GP", "120000")][..] + lines + [rmc("GP", "120015", "090127")]
+}
+
+test "a backup's date that the main doesn't go on to confirm is still a disagreement" {
+  lines = restart_with([each(rmc("GN", "120010", "080127"), rmc("GN", "120004", "090127"))])
+  expect times(lines)[1].starts_with("07 ") and dated(lines).disputed_date == 2
+}
+
+test "a backup's date that the main confirms stands, even if its others don't" {
+  lines = restart_with([rmc("GN", "120005", "090127"), rmc("GN", "120010", "240507")])
+  expect times(lines)[1] == "09 12:00:05 line 4" and dated(lines).disputed_date == 3
+}
+
+test "at a restart, an undated fix stays on the earlier day until the second of the first date" {
+  expect times(restart_with([gga("GN", "120010")]))[1] == "07 12:00:10 line 1"
+  expect times(restart_with([
+    gga("GN", "120009"),
+    gga("GN", "120010"),
+    rmc("GN", "120010", "090127"),
+    gga("GN", "120011"),
+  ]))[1..5]
+    == ["07 12:00:09 line 1", "09 12:00:10 line 6", "09 12:00:10 line 6", "09 12:00:11 line 6"]
+}
+
 test "an undated trip that starts a little earlier in the day isn't merged with the last one" {
   expect times([gga("GP", "200000"), gga("GP", "193000")], Date.of(2027, 1, 7))
     == ["07 20:00:00 given", "08 19:30:00 assumed"]
