@@ -229,3 +229,31 @@ test "a restart two days later, at the same time of day, is a break" {
 
     """
 }
+
+test "a change to the backup doesn't cite a loss of fix from the last callout" {
+  log = """
+    $GPRMC,120000.00,A,5006.0000,N,00530.0000,W,0.0,180.0,100727,,,A*40
+    $GPRMC,120001.00,V,,,,,,,100727,,,N*7C
+    $GNRMC,140000.00,A,5006.0000,N,00530.0000,W,0.0,180.0,130727,,,A*5B
+    $GPRMC,140010.00,A,5006.0000,N,00530.0000,W,0.0,180.0,130727,,,A*44
+    $GPRMC,140011.00,V,,,,,,,130727,,,N*78
+    $GPRMC,160000.00,V,,,,,,,160727,,,N*7F
+    $GNRMC,160000.00,A,5006.0000,N,00530.0000,W,0.0,180.0,160727,,,A*5C
+    """
+
+  expect timeline_of(log) == """
+    2027-07-10
+      12:00:00  First position, in the Boathouse at 50°06.000'N 005°30.000'W. [line 1]
+      12:00:00  GAP of 74 h, until 14:00:00 on 2027-07-13: no receiver had a fix. [lines 1-3]
+
+    2027-07-13
+      14:00:00  Using the backup receiver: nothing usable from the main. [lines 1, 3]
+      14:00:10  Using the main receiver. [line 4]
+      14:00:10  GAP of 73 h 59 min 50 s, until 16:00:00 on 2027-07-16: no receiver had a fix. [lines 4-7]
+
+    2027-07-16
+      16:00:00  Using the backup receiver: the main has no fix. [lines 6, 7]
+      16:00:00  Last position, in the Boathouse at 50°06.000'N 005°30.000'W. [line 7]
+
+    """
+}
