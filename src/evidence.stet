@@ -162,8 +162,8 @@ pub spec fn is_of_stop(entry: Entry, points: [Point], station: Station, stop: St
   }
 }
 
-// A change to the backup also cites a line on which the main has no fix, or else the main's last
-// fix.
+// A change to the backup also cites a line on which the main has no fix, from since the last position
+// and at most six hours ago. Only if there's none does it cite the main's last fix.
 pub spec fn is_switch(entry: Entry, points: [Point], snapshots: [Snapshot]) -> Bool {
   any index in 0..points.size { marks_switch(entry, points, snapshots, index) }
 }
@@ -172,8 +172,9 @@ pub spec fn marks_switch(entry: Entry, points: [Point], snapshots: [Snapshot], i
   is_at(entry, points, index) and has_switched(points, index) and match entry.event {
     :on_main => entry.point.receiver is :main and entry.cites_itself()
     :on_backup(true) => entry.point.receiver is :backup
-      and any snapshot in snapshots { snapshot.main is :no_fix(line) and entry.cites_with(line) }
+      and any snapshot in snapshots { is_recent(snapshot, points, index) and snapshot.main is :no_fix(line) and entry.cites_with(line) }
     :on_backup(false) => entry.point.receiver is :backup
+      and (every snapshot in snapshots { not (is_recent(snapshot, points, index) and snapshot.main is :no_fix(_)) })
       and if index == 0 {
         entry.cites_itself()
       } else {
@@ -181,6 +182,13 @@ pub spec fn marks_switch(entry: Entry, points: [Point], snapshots: [Snapshot], i
       }
     else => false
   }
+}
+
+// The moment is after the position before `points[index]`, and in the six hours up to that one.
+pub spec fn is_recent(snapshot: Snapshot, points: [Point], index: Int) -> Bool {
+  0 <= index < points.size
+    and 0s <= points[index].at - snapshot.at <= 6h
+    and (index == 0 or points[index - 1].at < snapshot.at)
 }
 
 pub spec fn has_switched(points: [Point], index: Int) -> Bool {

@@ -66,7 +66,8 @@ fn switches(seconds: [Second]) -> List<Line> {
     since = seconds[..index].find_last_where(other => other.position is not none) else continue
     before = seconds[since].position else continue
     if before.receiver == at.receiver { continue }
-    lost = seconds[since + 1..index + 1].first_where(other => is_void(other.said[0]))?.said[0]?.line
+    recent = seconds[since + 1..index + 1].filter(other => at.second - other.second <= 6 * 3600)
+    lost = recent.first_where(other => is_void(other.said[0]))?.said[0]?.line
     (words, cites) = match (at.receiver, lost) {
       (:main, _) => ("main receiver", "line {at.line}")
       (:backup, some(line)) => ("backup receiver: the main has no fix", pair(line, at.line))
