@@ -83,6 +83,9 @@
 ### The timeline
 - A crossing has the time of the first position on the far side. If that follows a gap, the entry
   says that it happened at some time in the gap.
+- A change to the backup cites the main's first loss of fix since the last position, passing over any
+  that's more than six hours before it. If there's none, it reads "nothing usable from the main", and
+  cites the main's last position.
 - A crossing or a change of speed that's undone in under 10 seconds is left out.
 - Where the speed keeps crossing the limit, as in a swell, a change also counts if most positions
   within 30 seconds each way agree with it.

@@ -95,11 +95,13 @@ at the table's cells and the timeline's entries. They don't say that a record is
   that shows the boat moving, by its speed or by the leg to it.
 - Proved: a stop, a trip or a gap cites the shortest span of lines that has all its fixes, and every
   entry cites the fix that gives it its time and place.
+- Proved: a change to the backup says that the main has no fix just when it lost one since the last
+  position and within six hours, and then it cites such a loss.
 - Proved: every gap has an entry. So does every launch, return and crossing between two states that
   each last 10 seconds.
 - Only tested: whether a position is in an area, which home area is named, where a stop begins, that
   the boat is slow for the rest of it and that it ends on time, that no stop or change of
-  receiver is missing, that a change to the backup cites the right loss of fix, and the order of the
+  receiver is missing, that a change to the backup cites the first of those losses, and the order of the
   entries.
 
 **Files**

@@ -162,8 +162,8 @@ pub spec fn is_of_stop(entry: Entry, points: [Point], station: Station, stop: St
   }
 }
 
-// A change to the backup also cites a line on which the main has no fix, from since the last position
-// and at most six hours ago. Only if there's none does it cite the main's last fix.
+// A change to the backup also cites a line on which the main has no fix, from since the last
+// position and at most six hours ago. Only if there's none does it cite the main's last fix.
 pub spec fn is_switch(entry: Entry, points: [Point], snapshots: [Snapshot]) -> Bool {
   any index in 0..points.size { marks_switch(entry, points, snapshots, index) }
 }
@@ -171,10 +171,15 @@ pub spec fn is_switch(entry: Entry, points: [Point], snapshots: [Snapshot]) -> B
 pub spec fn marks_switch(entry: Entry, points: [Point], snapshots: [Snapshot], index: Int) -> Bool {
   is_at(entry, points, index) and has_switched(points, index) and match entry.event {
     :on_main => entry.point.receiver is :main and entry.cites_itself()
-    :on_backup(true) => entry.point.receiver is :backup
-      and any snapshot in snapshots { is_recent(snapshot, points, index) and snapshot.main is :no_fix(line) and entry.cites_with(line) }
+    :on_backup(true) => entry.point.receiver is :backup and any snapshot in snapshots {
+      is_recent(snapshot, points, index)
+        and snapshot.main is :no_fix(line)
+        and entry.cites_with(line)
+    }
     :on_backup(false) => entry.point.receiver is :backup
-      and (every snapshot in snapshots { not (is_recent(snapshot, points, index) and snapshot.main is :no_fix(_)) })
+      and (every snapshot in snapshots {
+        not (is_recent(snapshot, points, index) and snapshot.main is :no_fix(_))
+      })
       and if index == 0 {
         entry.cites_itself()
       } else {

@@ -6,6 +6,7 @@ import ./evidence {
   is_of_trip, is_supported, is_switch, marks_edge, marks_gap, names, sums_up, takes_in, leg_end,
   follows_long_gap, marks_trip,
 }
+import ./moments { Snapshot }
 import ./sentence { LineNumber }
 import ./station { Station }
 import ./stops { Stop }
@@ -84,30 +85,44 @@ fn gaps(points: [Point]) -> List<Entry> {
 fn switches(voyage: Voyage) -> List<Entry> {
   claim every entry in result { is_switch(entry, located(voyage.rows), voyage.snapshots) }
 
-  var entries = List<Entry>(), last: Point? = none, main_lost: LineNumber? = none
+  // `since` is the row after the last position.
+  var entries = List<Entry>(), last: Point? = none, since = 0
   for index, row in voyage.rows {
     invariant identical(last, located(voyage.rows[..index]).last())
-    invariant if main_lost is some(line) {
-      any snapshot in voyage.snapshots { snapshot.main == :no_fix(line) }
+    invariant 0 <= since <= index
+    invariant if last is some(before) {
+      since > 0 and before.at == voyage.snapshots[since - 1].at
+    } else {
+      since == 0
     }
 
     invariant every entry in entries { is_switch(entry, located(voyage.rows), voyage.snapshots) }
 
     proof track.prefix_is_kept(voyage.rows, index)
-    if main_lost is none and voyage.snapshots[index].main is :no_fix(line) { main_lost = line }
     :located(point) = row else continue
     match (last?.receiver else :main, point.receiver) {
-      (:main, :backup) =>
-        entries.push(Entry(point, :on_backup(main_lost is not none), main_lost else last?.fix.line))
+      (:main, :backup) => {
+        lost = recent_loss(voyage.snapshots[since..index + 1], point.at)
+        entries.push(Entry(point, :on_backup(lost is not none), lost else last?.fix.line))
+      }
       (:backup, :main) => entries.push(Entry(point, :on_main))
       else => {}
     }
 
     last = point
-    main_lost = none
+    since = index + 1
   }
 
   entries
+}
+
+// The first line on which the main has no fix, passing over any from an earlier callout.
+fn recent_loss(snapshots: [Snapshot], now: Moment) -> LineNumber? {
+  for snapshot in snapshots {
+    if snapshot.main is :no_fix(line) and now - snapshot.at <= between_callouts { return line }
+  }
+
+  none
 }
 
 // The boat is seen on the other side of the area's edge at `points[index]`.

@@ -108,6 +108,17 @@ test "a change of receiver cites the main's lost fix, or its last one" {
     == ["0 starts [2]", "0 backup, main lost [1 2]", "0 ends [2]"]
 }
 
+test "a loss of fix is cited for six hours, and then the next one is" {
+  (wait, expected) = each(
+    (1, "21601 backup, main lost [2 4]"),
+    (2, "21602 backup, main lost [3 4]"),
+    (3, "21603 backup, main quiet [1 4]"),
+  )
+
+  lines = two_receivers("Fxx", "") + [rmc("GN", noon_plus(6 * 3600 + wait))]
+  expect outline(lines).has(expected)
+}
+
 // The boat creeps between these places at under a knot, and lies for five minutes at each end.
 fn creeping(from: Int, to: Int) -> List<Text> {
   List.filled_by(700, second => {

@@ -16,7 +16,10 @@ pub type Voyage {
   pub readonly disputed_date: LineNumber?,
   pub readonly wrong_clock: Set<LineNumber>,
 }
-  claim @rows.size == @snapshots.size
+  claim @rows.size == @snapshots.size and moments.in_order(@snapshots)
+  claim every index, row in @rows {
+    if row is :located(point) { point.at == @snapshots[index].at }
+  }
   claim track.in_order(track.located(@rows)) and track.adds_up(track.located(@rows))
 
 // The point's line is a valid fix from its receiver, for its second, and was read from this log.
