@@ -1,25 +1,11 @@
 # Notes
 
 ## Open questions about the spec
-- **How are the two receivers told apart?** The spec doesn't say. The station's file names each by
-  its talker ID (`GP`, `GN`), or by the source in an NMEA tag block (`\s:gps2*hh\`). Two receivers
-  with the same talker ID and no tags can't be told apart, and are read as one.
-- **What counts as a gap?** More than 10 seconds between two positions (a station can change this),
-  a moment in which no receiver has a fix, or a jump that no boat could make.
-- **What counts as launching, stopping and returning?** Leaving the station's home areas, a minute
-  or more below 1.5 knots (a station can change both), and entering a home area again.
-- **What if the main receiver's date is wrong,** as on an old set after a GPS week rollover? It's
-  believed. The timeline notes that the backup disagrees, but `--date` can't overrule the log.
-- **Which clock do the volunteers write in?** Everything is in UTC, and says so.
-- **Can one stray position be a launch or a return?** It is if nothing undoes it in under 10
-  seconds: at either end of the record, just before a gap, or from a recorder that writes every 10
-  seconds or less often. Asking for two positions would miss a real return just before the recorder
-  is switched off.
-- **Should `--date` be refused if it puts the log's start after a later, dated part?** It isn't,
-  since logs may have been joined out of order. So a date that's a day late puts the launch after
-  the return.
-- **Should a stop have a limit on how far it drifts?** It has one only for each leg. So a receiver
-  that gives no speed, and positions only to 0.01', makes a steady 2 knots look like a stop.
+- **At a restart, should an undated line move with the backup's dated fix?** The owner said that
+  undated lines "stay as they are". That's taken to mean that their rules don't change, so one in
+  the same second as that fix, or after it, goes on the new day with it. Leaving those on the
+  earlier day would still claim the distance across the break, for any backup that sends GGA as well
+  as RMC.
 
 ## Rules that must always hold
 1. A sentence with a bad checksum or an invalid fix never gives the boat a position.
@@ -77,15 +63,17 @@
 
 ### The track
 - The backup isn't used while the main is only silent between two fixes at most a gap apart.
+- A gap is more than `gap_seconds` between two positions, a moment in which no receiver has a fix,
+  or a jump.
 - A jump is a leg longer than 100 m plus what 100 knots would cover.
 - Distance includes drift and the receiver's scatter while the boat lies still.
 
 ### The timeline
 - A crossing has the time of the first position on the far side. If that follows a gap, the entry
   says that it happened at some time in the gap.
-- A change to the backup cites the main's first loss of fix since the last position, passing over any
-  that's more than six hours before it. If there's none, it reads "nothing usable from the main", and
-  cites the main's last position.
+- A change to the backup cites the main's first loss of fix since the last position, passing over
+  any that's more than six hours before it. If there's none, it reads "nothing usable from the
+  main", and cites the main's last position.
 - A crossing or a change of speed that's undone in under 10 seconds is left out.
 - Where the speed keeps crossing the limit, as in a swell, a change also counts if most positions
   within 30 seconds each way agree with it.

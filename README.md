@@ -52,6 +52,30 @@ It has a row for each second in which something was recorded. A cell is empty if
 
 [NOTES.md](NOTES.md) has the finer rules.
 
+## Where it could mislead you
+The timeline is a draft, so check it against what the crew remember.
+
+- **Trips.** A gap of over six hours ends a trip, even if the boat was really at sea throughout. Two
+  callouts are still one trip if the gap between them is shorter and has no position at home.
+- **The backup's clock.** If it's over a minute out from the main's, its fixes are listed under "Not
+  used", and a lost fix on the main is then a gap. That's only checked between two main fixes at
+  most `gap_seconds` apart, and other fixes go as the checked ones did. If none is checked, a wrong
+  clock is believed and can invent a trip. A smaller error isn't noticed, and nor is one within the
+  time between the main's fixes. If it's the main's clock that's wrong, the backup is still the one
+  dropped.
+- **A restart on another day, within `gap_seconds` of the same time of day.** It's only seen where a
+  receiver's date changes, or the main confirms the backup's with no break. Lines before that join
+  the earlier day, so a distance may be claimed across the break, and a lost fix may cancel a good
+  one. That's likelier with a large `gap_seconds`.
+- **Dates.** Times are UTC, even in summer. The main's date is believed, even after a GPS week
+  rollover, and `--date` can't overrule it. Otherwise `--date` is believed too, so one that's a day
+  late can put the launch after the return.
+- **One stray position** makes a launch or a return if nothing undoes it in under 10 seconds: at
+  either end of the record, just before a gap, or if positions are 10 seconds or more apart.
+- **Stops.** There's no limit on how far one drifts in all. A receiver that gives no speed, and
+  positions only to 0.01', makes a steady 2 knots look like a stop.
+- **Two receivers with the same talker ID** and no tags are read as one.
+
 ## What's proved, and what's tested
 The proofs hold for every log and station's file. They start at the lines as they were read, and end
 at the table's cells and the timeline's entries. They don't say that a record is written at all.
@@ -100,8 +124,8 @@ at the table's cells and the timeline's entries. They don't say that a record is
 - Proved: every gap has an entry. So does every launch, return and crossing between two states that
   each last 10 seconds.
 - Only tested: whether a position is in an area, which home area is named, where a stop begins, that
-  the boat is slow for the rest of it and that it ends on time, that no stop or change of
-  receiver is missing, that a change to the backup cites the first of those losses, and the order of the
+  the boat is slow for the rest of it and that it ends on time, that no stop or change of receiver
+  is missing, that a change to the backup cites the first of those losses, and the order of the
   entries.
 
 **Files**
@@ -112,5 +136,6 @@ at the table's cells and the timeline's entries. They don't say that a record is
 Generated logs are compared with plain models of the whole table and of every printed entry. They
 have various settings, headings, depths, wild positions and breaks of up to three days, but their
 boat only sails north and south. The same logs are also jumbled, to look for invented positions and
-distances. A script runs a log of a million lines, which takes about a second and 220 MB. All the
-test logs are made up: it hasn't met a real recorder yet.
+distances. Others give the backup a wrong clock, or restart the recorder at the same time on a later
+day. A script runs a log of a million lines, which takes about a second and 220 MB. All the test
+logs are made up: it hasn't met a real recorder yet.
