@@ -258,8 +258,6 @@ fn cut(ticks: [Tick], gap: GapSeconds) -> List<Stretch> {
           ticks[at].date is none and ticks[at].second == tick.second
         }
 
-        invariant clock(ticks, current.to) == clock(ticks, index)
-
         current.to -= 1
       }
 

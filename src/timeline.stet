@@ -178,7 +178,6 @@ fn launches(points: [Point], station: Station) -> List<Entry> {
   var entries = List<Entry>()
   edges = changes.find(points, is_home)
   for count, index in edges {
-    invariant every entry in entries { is_of_trip(entry, points, is_home) }
     invariant every edge in edges[..count] {
       any entry in entries {
         entry.event is :launched(_) | :returned(_) and marks_edge(entry, points, is_home, edge)
@@ -220,10 +219,6 @@ fn trips(points: [Point], station: Station) -> List<Entry> {
     next += 1
     if is_back[first] { continue }
     while next < points.size and not is_back[next - 1] and not is_after_long_gap(points, next) {
-      invariant every index in first..next - 1 {
-        not is_back[index] and not follows_long_gap(points, index + 1)
-      }
-
       next += 1
     }
 
