@@ -56,13 +56,11 @@ It has a row for each second in which something was recorded. A cell is empty if
 The timeline is a draft, so check it against what the crew remember.
 
 - **Trips.** A gap of over six hours ends a trip, even if the boat was really at sea throughout. Two
-  callouts are still one trip if the gap between them is shorter and has no position at home.
-- **The backup's clock.** If it's over a minute out from the main's, its fixes are listed under "Not
-  used", and a lost fix on the main is then a gap. That's only checked between two main fixes at
-  most `gap_seconds` apart, and other fixes go as the checked ones did. If none is checked, a wrong
-  clock is believed and can invent a trip. A smaller error isn't noticed, and nor is one within the
-  time between the main's fixes. If it's the main's clock that's wrong, the backup is still the one
-  dropped.
+  callouts with no such gap and no position at home between them are still one trip.
+- **The backup's clock.** A backup fix is checked if the main's fixes around it are at most
+  `gap_seconds` apart, and is set aside if it's over a minute outside them, whichever clock is
+  wrong. The others go as the checked ones did, and losing the main's fix meanwhile is a gap. If
+  none can be checked, a wrong clock is believed, and can invent a trip.
 - **A restart on another day, within `gap_seconds` of the same time of day.** It's only seen where a
   receiver's date changes, or the main confirms the backup's with no break. Lines before that join
   the earlier day, so a distance may be claimed across the break, and a lost fix may cancel a good
