@@ -1,11 +1,7 @@
 # Notes
 
 ## Open questions about the spec
-- **At a restart, should an undated line move with the backup's dated fix?** The owner said that
-  undated lines "stay as they are". That's taken to mean that their rules don't change, so one in
-  the same second as that fix, or after it, goes on the new day with it. Leaving those on the
-  earlier day would still claim the distance across the break, for any backup that sends GGA as well
-  as RMC.
+None.
 
 ## Rules that must always hold
 1. A sentence with a bad checksum or an invalid fix never gives the boat a position.
@@ -19,6 +15,10 @@
    distance.
 8. A fix that's listed for the backup's clock never gives the boat a position, and that check never
    sets aside a fix from the main.
+9. A trip's time under way, halted and not on record add up to exactly its time, and before
+   rounding, the distances add up to its distance.
+10. A gap never counts as time under way, halted, in an area or on the backup.
+11. Every stop is in exactly one halt.
 
 ## Other rules
 ### Lines
@@ -57,7 +57,8 @@
 - A dated backup fix that leads up, with no break, to a main fix of the same date belongs to that
   date, and is no disagreement. Counting on past midnight is the same date for this.
 - If the recorder comes back on another day within a gap of the same time, the later stretch begins
-  with the second of its first date. Undated lines and lost fixes before that join the earlier day.
+  with the second of its first date. Undated lines and lost fixes before that join the earlier day,
+  and those in that second or after it go on the new one.
 - If the backup's date ever disagrees with the main's, none of the backup's dates is used.
 - Two-digit years are from 1980 to 2079. A leap second counts as the second before it.
 
@@ -89,3 +90,28 @@
   gap keeps its entry, and so does a launch, a return or a crossing in it.
 - Where areas overlap, each has its own entries. A position is named by a home area first, and then
   by the first in the station's file.
+
+### The summary
+- A block's entries are in order of time, and then: the launch, areas in the station's order, a
+  halt, the return, the trip.
+- A trip has the launch at its first position, even one that fell in a gap of over six hours. If
+  there's none, the launch "is not on record", even if that position is a stray one at home. A return
+  that fell in such a gap is after the trip's last position, so it's in no block.
+- Being in an area goes by the whole log's crossings, with their 10-second rule. A visit is a run of
+  the trip's positions inside, and a gap doesn't split it. The time is that of the legs with both
+  ends inside, without gaps.
+- A stop joins the one before it in the same trip if it begins at most 5 minutes after that one's
+  last position, and every position from there to its own first is at most 200 m from that last one.
+  Like a leg, that's measured to the millimetre.
+- A halt is "Already halted" if its first stop is "Already stopped", and lasts "until at least" if a
+  gap or the record's end follows it. It counts only the gaps between its own positions.
+- A step from one of a trip's positions to the next is not on record if it's a gap, or else halted
+  if both its ends are in one halt, or else under way. A gap that the launch fell in is no step.
+- "On the backup" is the time of the steps that aren't gaps and end at a backup position.
+- Each distance is rounded on its own. A total with no steps is left out, and so is the heading if
+  none is left.
+- An area, a halt or a total cites the shortest span of lines that has all its fixes, including both
+  ends of each step.
+- `--trip` takes `last`, or a number from 1 in digits alone. If the log has no valid fix or can't be
+  dated, its trips can't be counted, so that still exits with 1.
+- With `--trip`, the table's first row keeps its `gap_before`.
