@@ -6,6 +6,7 @@ import ./moments { Snapshot }
 import ./station { Area, Station }
 import ./stops { Stop }
 import ./track { Point }
+import ./trips { Extent }
 
 pub spec fn is_supported(
   entry: Entry,
@@ -79,8 +80,8 @@ pub spec fn is_of_trip(entry: Entry, points: [Point], is_home: [Bool]) -> Bool {
     :launched(_) | :returned(_) => any index in 1..points.size {
       marks_edge(entry, points, is_home, index)
     }
-    :trip(_) => any to in 0..points.size {
-      any from in 0..to + 1 { marks_trip(entry, points, is_home, from, to) }
+    :trip(_) => any extent: Extent {
+      is_trip(extent, points, is_home) and marks_trip(entry, points, extent)
     }
     else => false
   }
@@ -93,19 +94,25 @@ pub spec fn follows_long_gap(points: [Point], index: Int) -> Bool {
 
 // A trip runs from a launch, the start of the record or the end of a long gap, to the next return,
 // the next long gap or the end of the record. So there's no long gap in it.
-pub spec fn marks_trip(entry: Entry, points: [Point], is_home: [Bool], from: Int, to: Int) -> Bool {
-  if not (0 <= from <= to < points.size and is_home.size == points.size) { return false }
-  has_returned = is_edge(points, is_home, to) and is_home[to]
-  is_at(entry, points, to)
-    and (from == 0 or is_edge(points, is_home, from) or follows_long_gap(points, from))
+pub spec fn is_trip(extent: Extent, points: [Point], is_home: [Bool]) -> Bool {
+  (from, to) = (extent.first, extent.last)
+  if not (from <= to < points.size and is_home.size == points.size) { return false }
+  (from == 0 or is_edge(points, is_home, from) or follows_long_gap(points, from))
     and not settled(points, is_home, from)
-    and (has_returned or to == points.size - 1 or follows_long_gap(points, to + 1))
-    and (every index in from..to {
+    and extent.has_return == (is_edge(points, is_home, to) and is_home[to])
+    and (extent.has_return or to == points.size - 1 or follows_long_gap(points, to + 1))
+    and every index in from..to {
       not settled(points, is_home, index) and not follows_long_gap(points, index + 1)
-    })
+    }
+}
+
+pub spec fn marks_trip(entry: Entry, points: [Point], extent: Extent) -> Bool {
+  (from, to) = (extent.first, extent.last)
+  from <= to
+    and is_at(entry, points, to)
     and entry.event is :trip(trip)
     and sums_up(trip, points[from..to + 1], follows_long_gap(points, from))
-    and (has_returned or not trip.is_whole)
+    and (extent.has_return or not trip.is_whole)
     and entry.cites_run(points[from..to + 1])
 }
 
@@ -132,16 +139,16 @@ pub spec fn takes_in(entry: Entry, from: Point, to: Point) -> Bool {
 pub spec fn has_trips(entries: [Entry], points: [Point], is_home: [Bool]) -> Bool {
   every index in 0..points.size {
     if not settled(points, is_home, index) {
-      any entry in entries { takes_in(entry, points[index], leg_end(points, index)) }
+      any entry in entries {
+        takes_in(entry, points[index], points[leg_end(points, index)])
+      }
     }
   }
 }
 
-pub spec fn leg_end(points: [Point], index: Int) -> Point {
-  require 0 <= index < points.size
-
+pub spec fn leg_end(points: [Point], index: Int) -> Int {
   goes_on = index + 1 < points.size and not follows_long_gap(points, index + 1)
-  points[if goes_on { index + 1 } else { index }]
+  if goes_on { index + 1 } else { index }
 }
 
 pub spec fn is_of_stop(entry: Entry, points: [Point], station: Station, stop: Stop) -> Bool {

@@ -3,18 +3,15 @@ import ./changes
 import ./entry { Crossing, Entry, Event, Trip }
 import ./evidence {
   at_home, crosses, has_crossings, has_gaps, has_launches, has_trips, inside, is_of_stop,
-  is_of_trip, is_supported, is_switch, marks_edge, marks_gap, names, sums_up, takes_in, leg_end,
-  follows_long_gap, marks_trip,
+  is_of_trip, is_supported, is_switch, marks_edge, marks_gap, marks_trip, names,
 }
 import ./moments { Snapshot }
 import ./sentence { LineNumber }
 import ./station { Station }
 import ./stops { Stop }
 import ./track { Point, located }
+import ./trips { Extent, between_callouts }
 import ./voyage { Voyage }
-
-// A gap that's longer than this comes between two callouts, and is part of neither.
-const between_callouts = 6h
 
 // Returns the entries in order of time.
 pub fn draft(voyage: Voyage, station: Station) -> List<Entry> {
@@ -39,7 +36,7 @@ pub fn draft(voyage: Voyage, station: Station) -> List<Entry> {
   ]
   entries.append(switches(voyage))
   entries.append(launches(points, station))
-  entries.append(trips(points, station))
+  entries.append(trip_entries(points, station))
   entries.append(area_crossings(points, station))
   entries.append(stops_away(points, station))
   entries.append(gaps(points))
@@ -195,62 +192,26 @@ fn launches(points: [Point], station: Station) -> List<Entry> {
   entries
 }
 
-fn trips(points: [Point], station: Station) -> List<Entry> {
+fn trip_entries(points: [Point], station: Station) -> List<Entry> {
   proved require track.in_order(points) and track.adds_up(points)
   claim has_trips(result, points, at_home(points, station))
   claim every entry in result { is_of_trip(entry, points, at_home(points, station)) }
 
-  is_home = points.map(point => station.is_home(point.fix.position))
-  is_back = changes.settle(points, is_home)
-  var entries = List<Entry>(), next = 0
-  while next < points.size {
-    invariant every entry in entries { is_of_trip(entry, points, is_home) }
-    invariant every index in 0..next {
-      is_back[index]
-        or any entry in entries { takes_in(entry, points[index], leg_end(points, index)) }
-    }
-
-    invariant next == 0
-      or next == points.size
-      or is_back[next - 1]
-      or follows_long_gap(points, next)
-
-    first = next
-    next += 1
-    if is_back[first] { continue }
-    while next < points.size and not is_back[next - 1] and not is_after_long_gap(points, next) {
-      next += 1
-    }
-
-    entries.push(trip(points[first..next], is_after_long_gap(points, first), is_back[next - 1]))
-    prove marks_trip(entries[entries.size - 1], points, is_home, first, next - 1)
-  }
-
-  entries
+  trips.find(points, station).map(extent => trip_entry(points, extent))
 }
 
-fn is_after_long_gap(points: [Point], index: Size) -> Bool {
-  index > 0 and points[index].at - points[index - 1].at > between_callouts
-}
+fn trip_entry(points: [Point], extent: Extent) -> Entry {
+  proved require track.adds_up(points)
+  claim marks_trip(result, points, extent)
 
-// `run` goes from the first position away from home to the first one back, as far as one callout's
-// record has them.
-fn trip(run: [Point], after_long_gap: Bool, has_returned: Bool) -> Entry {
-  proved require every index in 1..run.size {
-    run[index].total == run[index - 1].total + run[index].sailed()
-  }
-
-  claim identical(result.point, run[run.size - 1]) and result.cites_run(run)
-  claim result.event is :trip(summary)
-    and sums_up(summary, run, after_long_gap)
-    and (has_returned or not summary.is_whole)
-
+  run = points[extent.first..extent.last + 1]
   (first, last) = (run[0], run[run.size - 1])
+  after_long_gap = trips.is_after_long_gap(points, extent.first)
   summary = Trip {
     duration: last.at - first.at,
     distance: last.total - first.total,
     gaps: run[if after_long_gap { 1 } else { 0 }..].count(point => point.leg is :gap(_)),
-    is_whole: first.leg is :sailed(_) and has_returned and last.leg is :sailed(_),
+    is_whole: first.leg is :sailed(_) and extent.has_return and last.leg is :sailed(_),
   }
 
   Entry.spanning(last, :trip(summary), run)
