@@ -1,4 +1,4 @@
-// One entry of the timeline: what happened, and the lines of the log that show it.
+// One entry of the timeline or a summary: what happened, and the lines of the log that show it.
 import ./sentence { LineNumber }
 import ./track { Gap, Millimetres, Point }
 
@@ -25,6 +25,9 @@ pub type Event =
   | stopped(duration: Duration, from_gap: Bool, into_gap: Bool)
   | gap(Gap, until: Point)
   | record_ends
+  // The rest are only in a summary.
+  | no_launch
+  | no_return
 
 // `point` gives the entry its time and place.
 pub type Entry {

@@ -22,6 +22,7 @@ pub spec fn is_supported(
     :entered(_) | :left(_) => any area in station.areas { crosses(entry, points, area) }
     :stopped(_, _, _) | :under_way => any stop: Stop { is_of_stop(entry, points, station, stop) }
     :gap(_, _) => any index in 1..points.size { marks_gap(entry, points, index) }
+    :no_launch | :no_return => false
   }
 }
 
@@ -97,7 +98,12 @@ pub spec fn follows_long_gap(points: [Point], index: Int) -> Bool {
 pub spec fn is_trip(extent: Extent, points: [Point], is_home: [Bool]) -> Bool {
   (from, to) = (extent.first, extent.last)
   if not (from <= to < points.size and is_home.size == points.size) { return false }
-  (from == 0 or is_edge(points, is_home, from) or follows_long_gap(points, from))
+  extent.has_launch == (from > 0 and settled(points, is_home, from - 1))
+    and (if extent.has_launch {
+      is_edge(points, is_home, from)
+    } else {
+      from == 0 or follows_long_gap(points, from)
+    })
     and not settled(points, is_home, from)
     and extent.has_return == (is_edge(points, is_home, to) and is_home[to])
     and (extent.has_return or to == points.size - 1 or follows_long_gap(points, to + 1))

@@ -9,6 +9,7 @@ import ./calendar { DateError }
 import ./recording { Recording }
 import ./report
 import ./station { Station }
+import ./summary
 import ./track_table
 import ./voyage { Voyage }
 
@@ -18,11 +19,15 @@ data Options {
   station: cli.File,  // the station's receivers and named areas, as JSON
   track: cli.File,    // where to save the track table
   date: Date?,        // the UTC date of the first fix, as YYYY-MM-DD, if the log has none
+  summary: Bool,      // print a summary of each trip in place of the timeline
 }
 
 Options is cli.Cli {
   log as "LOG", station as "--station FILE", track as "--track FILE", date as "--date DATE"
 }
+
+// What's printed.
+type View = timeline | summary
 
 type Failure = no_record(Text) | bad_input(Text) | write_failed(Text)
 
@@ -44,7 +49,7 @@ fn save_track(path: Path, voyage: Voyage, station: Station) {
   io.save_or_print(path, add => track_table.write(voyage, station, add))
 }
 
-fn run(log: Path, station_file: Path, track: Path, date: Date?) {
+fn run(log: Path, station_file: Path, track: Path, date: Date?, view: View) {
   // The track is never saved over the log or the station's file.
   claim before io.save_or_print(path, _) {
     io.is_same_file(path, log) returned false and io.is_same_file(path, station_file) returned false
@@ -62,9 +67,14 @@ fn run(log: Path, station_file: Path, track: Path, date: Date?) {
     fail Failure.no_record(explain(e, recording))
   }
 
+  text = match view {
+    :timeline => report.write(recording, voyage, station)
+    :summary => report.write_summary(recording, voyage, summary.draft(voyage, station))
+  }
+
   save_track(track, voyage, station) catch e { fail Failure.write_failed("{e}") }
-  io.write_stdout(report.write(recording, voyage, station)) catch e {
-    fail Failure.write_failed("the timeline is incomplete: {e}")
+  io.write_stdout(text) catch e {
+    fail Failure.write_failed("the {view.name} is incomplete: {e}")
   }
 }
 
@@ -87,7 +97,14 @@ fn report_error(exit_code: u8, message: Str) -> u8 {
 
 fn main() -> u8 {
   options = cli.read<Options>("lifeboat-log") catch e { return cli.report(e) }
-  run(options.log.path(), options.station.path(), options.track.path(), options.date) catch e {
+  view: View = if options.summary { :summary } else { :timeline }
+  run(
+    options.log.path(),
+    options.station.path(),
+    options.track.path(),
+    options.date,
+    view,
+  ) catch e {
     return match e {
       Failure(:no_record(message)) => report_error(1, message)
       Failure(:bad_input(message)) => report_error(2, message)

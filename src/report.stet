@@ -1,4 +1,4 @@
-// Puts the timeline into words, and lists the lines of the log that weren't used.
+// Puts the timeline or the summary into words, and lists the lines of the log that weren't used.
 import printf
 import time
 import ./calendar { DateSource }
@@ -7,6 +7,7 @@ import ./geo { Position }
 import ./recording { Recording }
 import ./sentence { LineNumber }
 import ./station { Station }
+import ./summary { Block }
 import ./timeline
 import ./track { Gap, Point }
 import ./track_table { nautical_miles }
@@ -15,24 +16,54 @@ import ./voyage { Voyage }
 // A damaged log can have thousands of bad lines. They're all counted, and the first are named.
 const max_lines_named = 10
 
+// Lines that are printed together, after a blank one.
+type Section = List<Text>
+
 pub fn write(recording: Recording, voyage: Voyage, station: Station) -> Text {
+  page("Draft timeline", days(timeline.draft(voyage, station), station), recording, voyage)
+}
+
+pub fn write_summary(recording: Recording, voyage: Voyage, blocks: [Block]) -> Text {
+  var sections = List<Section>()
+  for index, block in blocks {
+    var lines: Section = ["Trip {index + 1} of {blocks.size}"]
+    for day in days(block.entries, recording.station) { lines.extend(day) }
+    sections.push(lines)
+  }
+
+  if blocks.is_empty() { sections.push(["No trip is on record."]) }
+  page("Trip summary", sections, recording, voyage)
+}
+
+fn page(title: Str, take sections: List<Section>, recording: Recording, voyage: Voyage) -> Text {
   var lines: List<Text> = [
-    "Draft timeline for {station.name}",
+    "{title} for {recording.station.name}",
     "Times are UTC. The numbers in brackets are lines of the log.",
   ]
 
-  var day = ""
-  for entry in timeline.draft(voyage, station) {
-    heading = day_heading(entry.point)
-    if heading != day { lines.extend(["", heading]) }
-    day = heading
-    lines.push("  {clock(entry.point.at)}  {describe(entry, station)} [{citation(entry.lines)}]")
+  for section in take sections {
+    lines.push("")
+    lines.append(section)
   }
 
   doubts = set_aside(recording) + other_doubts(voyage)
   if not doubts.is_empty() { lines.extend(["", "Not used"]) }
   for doubt in doubts { lines.push("  {doubt}") }
   lines.map(line => "{printf.replace_control_chars(line)}\n").join("")
+}
+
+// Each day's heading and its entries.
+fn days(entries: [Entry], station: Station) -> List<Section> {
+  var sections = List<Section>(), day = ""
+  for entry in entries {
+    heading = day_heading(entry.point)
+    if heading != day { sections.push([heading]) }
+    day = heading
+    edit lines = sections[sections.size - 1]
+    lines.push("  {clock(entry.point.at)}  {describe(entry, station)} [{citation(entry.lines)}]")
+  }
+
+  sections
 }
 
 // A line of text for each reason that lines were set aside.
@@ -90,10 +121,14 @@ table date_caveat(source: DateSource) -> Str {
 fn describe(entry: Entry, station: Station) -> Text {
   point = entry.point
   match entry.event {
-    :record_starts =>
-      "First position, {whereabouts(point, station)}{if_away(point, station, "launch")}"
-    :record_ends =>
-      "Last position, {whereabouts(point, station)}{if_away(point, station, "return")}"
+    :record_starts if station.is_home(point.fix.position) =>
+      "First position, {whereabouts(point, station)}."
+    :record_starts | :no_launch =>
+      "First position, {whereabouts(point, station)}. The launch is not on record."
+    :record_ends if station.is_home(point.fix.position) =>
+      "Last position, {whereabouts(point, station)}."
+    :record_ends | :no_return =>
+      "Last position, {whereabouts(point, station)}. The return is not on record."
     :on_backup(true) => "Using the backup receiver: the main has no fix."
     :on_backup(false) => "Using the backup receiver: nothing usable from the main."
     :on_main => "Using the main receiver."
@@ -110,10 +145,6 @@ fn describe(entry: Entry, station: Station) -> Text {
     :trip(trip) => describe_trip(trip)
     :gap(why, until) => describe_gap(why, point, until)
   }
-}
-
-fn if_away(point: Point, station: Station, missing: Str) -> Text {
-  if station.is_home(point.fix.position) { "." } else { ". The {missing} is not on record." }
 }
 
 fn describe_crossing(verb: Str, crossing: Crossing, point: Point) -> Text {

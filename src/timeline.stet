@@ -45,18 +45,18 @@ pub fn draft(voyage: Voyage, station: Station) -> List<Entry> {
 }
 
 // The order in which things that share a second are best read.
-table rank(event: Event) -> Int {
-  :record_starts            => 0
-  :on_backup(_) or :on_main => 1
-  :under_way                => 2
-  :launched(_)              => 3
-  :left(_)                  => 4
-  :entered(_)               => 5
-  :returned(_)              => 6
-  :stopped(_, _, _)         => 7
-  :trip(_)                  => 8
-  :gap(_, _)                => 9
-  :record_ends              => 10
+pub table rank(event: Event) -> Int {
+  :record_starts or :no_launch => 0
+  :on_backup(_) or :on_main    => 1
+  :under_way                   => 2
+  :launched(_)                 => 3
+  :left(_)                     => 4
+  :entered(_)                  => 5
+  :returned(_) or :no_return   => 6
+  :stopped(_, _, _)            => 7
+  :trip(_)                     => 8
+  :gap(_, _)                   => 9
+  :record_ends                 => 10
 }
 
 // A gap is entered at the last position before it.
@@ -181,15 +181,18 @@ fn launches(points: [Point], station: Station) -> List<Entry> {
       }
     }
 
-    home_side = points[if is_home[index] { index } else { index - 1 }]
-    home = station.place(home_side.fix.position) else panic("home is an area")
-    entries.push(crossing(points, index, home, edge => {
-      if is_home[index] { :returned(edge) } else { :launched(edge) }
-    }))
+    entries.push(home_crossing(points, index, station, is_return: is_home[index]))
   }
 
   proof evidence.edges_cover_launches(entries, points, is_home, edges)
   entries
+}
+
+// The entry for a launch or a return at `points[index]`.
+pub fn home_crossing(points: [Point], index: Size, station: Station, is_return: Bool) -> Entry {
+  home_side = points[if is_return { index } else { index - 1 }]
+  home = station.place(home_side.fix.position) else panic("home is an area")
+  crossing(points, index, home, edge => if is_return { :returned(edge) } else { :launched(edge) })
 }
 
 fn trip_entries(points: [Point], station: Station) -> List<Entry> {
@@ -200,7 +203,7 @@ fn trip_entries(points: [Point], station: Station) -> List<Entry> {
   trips.find(points, station).map(extent => trip_entry(points, extent))
 }
 
-fn trip_entry(points: [Point], extent: Extent) -> Entry {
+pub fn trip_entry(points: [Point], extent: Extent) -> Entry {
   proved require track.adds_up(points)
   claim marks_trip(result, points, extent)
 

@@ -21,6 +21,7 @@ fn outline(lines: [Text]) -> List<Text> {
       :stopped(duration, from_gap, into_gap) => "stopped {duration} {from_gap} {into_gap}"
       :gap(why, _) => "gap {why.name}"
       :record_ends => "ends"
+      else => panic("a summary's entry is in the timeline")
     }
 
     cited = entry.lines.map(span => {

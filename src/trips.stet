@@ -9,7 +9,7 @@ pub const between_callouts = 6h
 
 // The indexes of the first position away from home and the first one back, as far as one callout's
 // record has them.
-pub data Extent { first: Size, last: Size, has_return: Bool }
+pub data Extent { first: Size, last: Size, has_launch: Bool, has_return: Bool }
 
 pub fn find(points: [Point], station: Station) -> List<Extent> {
   proved require track.in_order(points)
@@ -41,7 +41,8 @@ pub fn find(points: [Point], station: Station) -> List<Extent> {
       next += 1
     }
 
-    trips.push(Extent { first, last: next - 1, has_return: is_back[next - 1] })
+    has_launch = first > 0 and is_back[first - 1]
+    trips.push(Extent { first, last: next - 1, has_launch, has_return: is_back[next - 1] })
   }
 
   trips
