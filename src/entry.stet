@@ -11,7 +11,7 @@ pub data Crossing { area: Text, unseen_since: Moment? }
 // `is_whole` says that both the launch and the return were seen.
 pub data Trip { duration: Duration, distance: Millimetres, gaps: Int, is_whole: Bool }
 
-// In a stop, `from_gap` and `into_gap` say that the record breaks off at that end of it.
+// In a stop or a halt, `from_gap` and `into_gap` say that the record breaks off at that end of it.
 pub type Event =
   | record_starts
   | on_backup(main_has_no_fix: Bool)
@@ -27,6 +27,7 @@ pub type Event =
   | record_ends
   // The rest are only in a summary.
   | no_launch
+  | halted(until: Moment, gaps: Int, from_gap: Bool, into_gap: Bool)
   | no_return
 
 // `point` gives the entry its time and place.

@@ -141,6 +141,12 @@ fn describe(entry: Entry, station: Station) -> Text {
       at_least = if from_gap or into_gap { "at least " } else { "" }
       "{verb} for {at_least}{length(duration)}, {whereabouts(point, station)}."
     }
+    :halted(until, gaps, from_gap, into_gap) => {
+      verb = if from_gap { "Already halted" } else { "Halted" }
+      end = "{if into_gap { "at least " } else { "" }}{clock_beside(until, point.at)}"
+      with_gaps = if gaps == 0 { "" } else { ", with {gaps.with_noun("gap", "gaps")}" }
+      "{verb} until {end}{with_gaps}, {whereabouts(point, station)}."
+    }
     :under_way => "Under way again."
     :trip(trip) => describe_trip(trip)
     :gap(why, until) => describe_gap(why, point, until)

@@ -1,6 +1,8 @@
 // Sums up each trip in a block of its own.
-import ./entry { Entry }
+import ./entry { Entry, Event }
+import ./halts { Halt }
 import ./station { Station }
+import ./stops { Stop }
 import ./timeline
 import ./track { Point }
 import ./trips { Extent }
@@ -11,9 +13,12 @@ pub data Block { entries: List<Entry> }
 // Returns a block for each trip, in order.
 pub fn draft(voyage: Voyage, station: Station) -> List<Block> {
   points = track.points(voyage.rows)
+  all_stops = stops.find(points, station)
   var blocks = List<Block>()
   for trip in trips.find(points, station) {
+    trip_halts = halts.join(points, stops_in(trip, all_stops))
     var entries = ends(points, trip, station)
+    entries.append(trip_halts.map(halt => halt_entry(points, halt)))
     entries.sort_by(entry => (entry.point.at, timeline.rank(entry.event)))
     blocks.push(Block { entries })
   }
@@ -38,4 +43,23 @@ fn ends(points: [Point], trip: Extent, station: Station) -> List<Entry> {
   }
 
   [opening, closing, timeline.trip_entry(points, trip)]
+}
+
+// A long log has many trips and many stops, so they're found by halving.
+fn stops_in(trip: Extent, all_stops: [Stop]) -> [Stop] {
+  from = all_stops.partition_point(stop => stop.first < trip.first)
+  to = all_stops.partition_point(stop => stop.first <= trip.last)
+  all_stops[from..to]
+}
+
+fn halt_entry(points: [Point], halt: Halt) -> Entry {
+  run = points[halt.first..halt.last + 1]
+  event = Event.halted(
+    until: points[halt.last].at,
+    gaps: run[1..].count(point => point.leg is :gap(_)),
+    from_gap: run[0].leg is not :sailed(_),
+    into_gap: points.get(halt.last + 1)?.leg is not some(:sailed(_)),
+  )
+
+  Entry.spanning(run[0], event, run)
 }

@@ -1,4 +1,4 @@
-import ./helpers { log_of, noon_plus, recording_of, rmc }
+import ./helpers { Step, log_of, noon_plus, recording_of, rmc }
 import ./report
 
 // All that's printed below the heading.
@@ -53,4 +53,27 @@ test "a trip that starts with a stray position at home still has no launch" {
   expect printed.contains(
     "19:00:00  First position, in Slip at 50°00.051'N 005°00.000'W. The launch is not on record."
   )
+}
+
+test "dropped seconds cut a stop into nine, but leave one halt" {
+  var steps: List<Step> = [:sail(20, 5), :sail(260, 0)]
+  for _ in 0..8 { steps.extend([:unseen(11, 0), :sail(260, 0)]) }
+  printed = summary_of(log_of(steps + [:sail(20, 5)], from: 2000))
+  expect printed.count("alted until") == 1
+  expect printed.contains(
+    "12:00:20  Halted until 12:40:47, with 8 gaps, at 50°01.133'N 005°00.000'W. [lines 21-2360]"
+  )
+}
+
+test "a gap at either end of a halt isn't one of its own" {
+  steps: List<Step> = [:sail(20, 5), :unseen(20, 0), :sail(70, 0), :unseen(20, 0), :sail(70, 0)]
+  expect summary_of(log_of(steps + [:unseen(20, 0), :sail(each(0, 20), 5)], from: 2000))
+    .contains("12:00:40  Already halted until at least 12:03:19, with 1 gap, at ")
+}
+
+test "stops in two trips aren't joined, however close they are" {
+  lines = log_of([:sail(70, 0), :sail(20, -5), :sail(20, 5), :sail(70, 0)], from: 152)
+  printed = summary_of(lines)
+  expect printed.contains("12:00:00  Already halted until 12:01:09, in")
+  expect printed.contains("12:01:50  Halted until at least 12:02:59, in")
 }

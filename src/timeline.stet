@@ -46,17 +46,17 @@ pub fn draft(voyage: Voyage, station: Station) -> List<Entry> {
 
 // The order in which things that share a second are best read.
 pub table rank(event: Event) -> Int {
-  :record_starts or :no_launch => 0
-  :on_backup(_) or :on_main    => 1
-  :under_way                   => 2
-  :launched(_)                 => 3
-  :left(_)                     => 4
-  :entered(_)                  => 5
-  :returned(_) or :no_return   => 6
-  :stopped(_, _, _)            => 7
-  :trip(_)                     => 8
-  :gap(_, _)                   => 9
-  :record_ends                 => 10
+  :record_starts or :no_launch             => 0
+  :on_backup(_) or :on_main                => 1
+  :under_way                               => 2
+  :launched(_)                             => 3
+  :left(_)                                 => 4
+  :entered(_)                              => 5
+  :returned(_) or :no_return               => 6
+  :stopped(_, _, _) or :halted(_, _, _, _) => 7
+  :trip(_)                                 => 8
+  :gap(_, _)                               => 9
+  :record_ends                             => 10
 }
 
 // A gap is entered at the last position before it.
