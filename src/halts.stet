@@ -29,3 +29,8 @@ fn stays_near(points: [Point], from: Size, to: Size) -> Bool {
     (origin.fix.position.metres_to(point.fix.position) * 1000.0).round() <= max_millimetres
   })
 }
+
+// Whether the step that ends at this index is in one of the halts, which are in order.
+pub fn has_step(halts: [Halt], step: Size) -> Bool {
+  halts.get(halts.partition_point(halt => halt.last < step)) is some(halt) and halt.first < step
+}

@@ -9,7 +9,8 @@ import ./sentence { LineNumber }
 import ./station { Station }
 import ./summary { Block }
 import ./timeline
-import ./track { Gap, Point }
+import ./totals { Totals }
+import ./track { Gap, Millimetres, Point }
 import ./track_table { nautical_miles }
 import ./voyage { Voyage }
 
@@ -28,7 +29,7 @@ pub fn write_summary(recording: Recording, voyage: Voyage, blocks: [Block]) -> T
   for index, block in blocks {
     var lines: Section = ["Trip {index + 1} of {blocks.size}"]
     for day in days(block.entries, recording.station) { lines.extend(day) }
-    sections.push(lines)
+    sections.push(lines + describe_totals(block.totals))
   }
 
   if blocks.is_empty() { sections.push(["No trip is on record."]) }
@@ -166,8 +167,29 @@ fn describe_trip(trip: Trip) -> Text {
     ", plus an unknown distance in {trip.gaps.with_noun("gap", "gaps")}"
   }
 
-  "{title}: {length(trip.duration)}, {nautical_miles(trip.distance).to_fixed(2)} nm{gaps}."
+  "{title}: {length(trip.duration)}, {miles(trip.distance)}{gaps}."
 }
+
+fn describe_totals(totals: Totals) -> List<Text> {
+  rows = [
+    ("Under way", totals.under_way, true),
+    ("Halted", totals.halted, true),
+    ("Not on record", totals.not_on_record, false),
+    ("On the backup", totals.on_backup, false),
+  ]
+
+  var lines = List<Text>()
+  for (title, total, shows_distance) in rows {
+    span = total.lines else continue
+    if lines.is_empty() { lines.push("Totals") }
+    distance = if shows_distance { ", {miles(total.distance)}" } else { "" }
+    lines.push("  {title}: {length(total.duration)}{distance}. [{citation([span])}]")
+  }
+
+  lines
+}
+
+fn miles(distance: Millimetres) -> Text { "{nautical_miles(distance).to_fixed(2)} nm" }
 
 fn describe_gap(why: Gap, from: Point, until: Point) -> Text {
   cause = match why {

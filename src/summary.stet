@@ -4,11 +4,12 @@ import ./halts { Halt }
 import ./station { Station }
 import ./stops { Stop }
 import ./timeline
+import ./totals { Totals }
 import ./track { Point }
 import ./trips { Extent }
 import ./voyage { Voyage }
 
-pub data Block { entries: List<Entry> }
+pub data Block { entries: List<Entry>, totals: Totals }
 
 // Returns a block for each trip, in order.
 pub fn draft(voyage: Voyage, station: Station) -> List<Block> {
@@ -20,7 +21,7 @@ pub fn draft(voyage: Voyage, station: Station) -> List<Block> {
     var entries = ends(points, trip, station)
     entries.append(trip_halts.map(halt => halt_entry(points, halt)))
     entries.sort_by(entry => (entry.point.at, timeline.rank(entry.event)))
-    blocks.push(Block { entries })
+    blocks.push(Block { entries, totals: totals.of_trip(points, trip, trip_halts) })
   }
 
   blocks

@@ -77,3 +77,31 @@ test "stops in two trips aren't joined, however close they are" {
   expect printed.contains("12:00:00  Already halted until 12:01:09, in")
   expect printed.contains("12:01:50  Halted until at least 12:02:59, in")
 }
+
+test "a trip of one position has no totals" {
+  expect summary_of(log_at([(0, 2000)])) == """
+    Trip 1 of 1
+    2027-01-07
+      12:00:00  First position, at 50°01.079'N 005°00.000'W. The launch is not on record. [line 1]
+      12:00:00  Last position, at 50°01.079'N 005°00.000'W. The return is not on record. [line 1]
+      12:00:00  Trip, as far as it was recorded: 0 s, 0.00 nm. [line 1]
+    """
+}
+
+test "a gap that ends at a backup position isn't time on the backup" {
+  backup = [30, 35].map(second => rmc("GN", noon_plus(second), metres: 2000))
+  expect summary_of(log_at([(0, 2000)]) + backup).ends_with("""
+    Totals
+      Under way: 5 s, 0.00 nm. [lines 2-3]
+      Not on record: 30 s. [lines 1-2]
+      On the backup: 5 s. [lines 2-3]
+    """)
+}
+
+test "a total cites just its own steps' lines, even if they're out of order" {
+  expect summary_of(log_at([(65, 2000), (60, 2000), (5, 2000), (0, 2000)])).ends_with("""
+    Totals
+      Under way: 10 s, 0.00 nm. [lines 1-4]
+      Not on record: 55 s. [lines 2-3]
+    """)
+}

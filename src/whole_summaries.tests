@@ -58,3 +58,89 @@ test "a boat that stays at home makes no trip" with scenarios {
 
     """
 }
+
+test "stops over five minutes or 200 m apart are separate halts" with scenarios {
+  log = """
+    $GPRMC,120000.00,A,5006.0000,N,00530.0000,W,0.0,180.0,100727,,,A*40
+    $GPRMC,120100.00,A,5005.1906,N,00530.0000,W,0.0,180.0,100727,,,A*4C
+    $GPRMC,120200.00,A,5005.1906,N,00530.0000,W,0.0,180.0,100727,,,A*4F
+    $GPRMC,120430.00,A,5005.0854,N,00530.0000,W,3.0,180.0,100727,,,A*4E
+    $GPRMC,120700.00,A,5005.1906,N,00530.0000,W,0.0,180.0,100727,,,A*4A
+    $GPRMC,120800.00,A,5005.1906,N,00530.0000,W,0.0,180.0,100727,,,A*45
+    $GPRMC,121030.00,A,5005.0854,N,00530.0000,W,3.0,180.0,100727,,,A*4B
+    $GPRMC,121301.00,A,5005.1906,N,00530.0000,W,0.0,180.0,100727,,,A*4E
+    $GPRMC,121401.00,A,5005.1906,N,00530.0000,W,0.0,180.0,100727,,,A*49
+    $GPRMC,121500.00,A,5005.0800,N,00530.0000,W,7.0,180.0,100727,,,A*48
+    $GPRMC,121600.00,A,5005.1906,N,00530.0000,W,0.0,180.0,100727,,,A*4A
+    $GPRMC,121700.00,A,5005.1906,N,00530.0000,W,0.0,180.0,100727,,,A*4B
+    $GPRMC,122000.00,A,5006.0000,N,00530.0000,W,0.0,180.0,100727,,,A*42
+    """
+
+  expect summary_of(log, station_with([boathouse], 10, gap_seconds: 600)) == """
+    Trip 1 of 1
+    2027-07-10
+      12:01:00  Launched from the Boathouse. [lines 1, 2]
+      12:01:00  Halted until 12:08:00, at 50°05.191'N 005°30.000'W. [lines 2-6]
+      12:13:01  Halted until 12:14:01, at 50°05.191'N 005°30.000'W. [lines 8-9]
+      12:16:00  Halted until 12:17:00, at 50°05.191'N 005°30.000'W. [lines 11-12]
+      12:20:00  Returned to the Boathouse. [lines 12, 13]
+      12:20:00  Trip: 19 min, 1.45 nm. [lines 2-13]
+    Totals
+      Under way: 10 min, 1.24 nm. [lines 6-13]
+      Halted: 9 min, 0.21 nm. [lines 2-12]
+
+    """
+}
+
+const three_trips = """
+  $GPRMC,120000.00,A,5006.0000,N,00530.0000,W,25.0,180.0,100727,,,A*77
+  $GPRMC,120010.00,A,5005.9460,N,00530.0000,W,25.0,180.0,100727,,,A*7E
+  $GPRMC,120020.00,A,5005.8381,N,00530.0000,W,0.0,180.0,100727,,,A*43
+  $GPRMC,120030.00,A,5005.8381,N,00530.0000,W,0.0,180.0,100727,,,A*42
+  $GPRMC,135950.00,A,5005.8921,N,00530.0000,W,0.0,180.0,130727,,,A*4A
+  $GPRMC,140000.00,A,5005.8921,N,00530.0000,W,0.0,180.0,130727,,,A*44
+  $GPRMC,140010.00,A,5005.9460,N,00530.0000,W,25.0,180.0,130727,,,A*7B
+  $GPRMC,140020.00,A,5006.0000,N,00530.0000,W,25.0,180.0,130727,,,A*70
+  $GPRMC,140025.00,A,5005.9730,S,00530.0000,W,25.0,180.0,130727,,,A*7B
+  $GPRMC,140030.00,A,5005.9460,N,00530.0000,W,25.0,180.0,130727,,,A*79
+  $GPRMC,140040.00,A,5005.8381,N,00530.0000,W,25.0,180.0,130727,,,A*77
+  $GPRMC,140110.00,A,5005.8921,N,00530.0000,W,25.0,180.0,130727,,,A*73
+  $GPRMC,140120.00,A,5006.0000,N,00530.0000,W,25.0,180.0,130727,,,A*71
+  """
+
+test "a log with three trips, and a long gap between the first two" with scenarios {
+  expect summary_of(three_trips, station_with([boathouse], 10)) == """
+    Trip 1 of 3
+    2027-07-10
+      12:00:10  Launched from the Boathouse. [lines 1, 2]
+      12:00:20  Halted until at least 12:00:30, at 50°05.838'N 005°30.000'W. [lines 3-4]
+      12:00:30  Last position, at 50°05.838'N 005°30.000'W. The return is not on record. [line 4]
+      12:00:30  Trip, as far as it was recorded: 20 s, 0.11 nm. [lines 2-4]
+    Totals
+      Under way: 10 s, 0.11 nm. [lines 2-3]
+      Halted: 10 s, 0.00 nm. [lines 3-4]
+
+    Trip 2 of 3
+    2027-07-13
+      13:59:50  First position, at 50°05.892'N 005°30.000'W. The launch is not on record. [line 5]
+      13:59:50  Already halted until 14:00:00, at 50°05.892'N 005°30.000'W. [lines 5-6]
+      14:00:20  Returned to the Boathouse. [lines 7, 8]
+      14:00:20  Trip, as far as it was recorded: 30 s, 0.11 nm. [lines 5-8]
+    Totals
+      Under way: 20 s, 0.11 nm. [lines 6-8]
+      Halted: 10 s, 0.00 nm. [lines 5-6]
+
+    Trip 3 of 3
+    2027-07-13
+      14:00:30  Launched from the Boathouse. [lines 8, 10]
+      14:01:20  Returned to the Boathouse. [lines 12, 13]
+      14:01:20  Trip: 50 s, 0.22 nm, plus an unknown distance in 1 gap. [lines 10-13]
+    Totals
+      Under way: 20 s, 0.22 nm. [lines 10-13]
+      Not on record: 30 s. [lines 11-12]
+
+    Not used
+      1 line: bad checksum [line 9]
+
+    """
+}
