@@ -11,6 +11,9 @@ pub data Crossing { area: Text, unseen_since: Moment? }
 // `is_whole` says that both the launch and the return were seen.
 pub data Trip { duration: Duration, distance: Millimetres, gaps: Int, is_whole: Bool }
 
+// All of one trip's visits to an area.
+pub data Visits { area: Text, count: Int, duration: Duration, last_at: Moment }
+
 // In a stop or a halt, `from_gap` and `into_gap` say that the record breaks off at that end of it.
 pub type Event =
   | record_starts
@@ -27,6 +30,7 @@ pub type Event =
   | record_ends
   // The rest are only in a summary.
   | no_launch
+  | in_area(Visits)
   | halted(until: Moment, gaps: Int, from_gap: Bool, into_gap: Bool)
   | no_return
 

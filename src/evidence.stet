@@ -22,7 +22,7 @@ pub spec fn is_supported(
     :entered(_) | :left(_) => any area in station.areas { crosses(entry, points, area) }
     :stopped(_, _, _) | :under_way => any stop: Stop { is_of_stop(entry, points, station, stop) }
     :gap(_, _) => any index in 1..points.size { marks_gap(entry, points, index) }
-    :no_launch | :halted(_, _, _, _) | :no_return => false
+    :no_launch | :in_area(_) | :halted(_, _, _, _) | :no_return => false
   }
 }
 

@@ -2,7 +2,7 @@
 import printf
 import time
 import ./calendar { DateSource }
-import ./entry { Crossing, Entry, Span, Trip }
+import ./entry { Crossing, Entry, Span, Trip, Visits }
 import ./geo { Position }
 import ./recording { Recording }
 import ./sentence { LineNumber }
@@ -141,6 +141,10 @@ fn describe(entry: Entry, station: Station) -> Text {
       verb = if from_gap { "Already stopped" } else { "Stopped" }
       at_least = if from_gap or into_gap { "at least " } else { "" }
       "{verb} for {at_least}{length(duration)}, {whereabouts(point, station)}."
+    }
+    :in_area(Visits { area, count, duration, last_at }) => {
+      (visits, last) = (count.with_noun("visit", "visits"), clock_beside(last_at, point.at))
+      "In {area} for {length(duration)}, in {visits}, last at {last}."
     }
     :halted(until, gaps, from_gap, into_gap) => {
       verb = if from_gap { "Already halted" } else { "Halted" }

@@ -7,6 +7,7 @@ import ./timeline
 import ./totals { Totals }
 import ./track { Point }
 import ./trips { Extent }
+import ./visits
 import ./voyage { Voyage }
 
 pub data Block { entries: List<Entry>, totals: Totals }
@@ -15,10 +16,12 @@ pub data Block { entries: List<Entry>, totals: Totals }
 pub fn draft(voyage: Voyage, station: Station) -> List<Block> {
   points = track.points(voyage.rows)
   all_stops = stops.find(points, station)
+  presences = visits.presences(points, station)
   var blocks = List<Block>()
   for trip in trips.find(points, station) {
     trip_halts = halts.join(points, stops_in(trip, all_stops))
     var entries = ends(points, trip, station)
+    entries.append(presences.filter_map(presence => presence.during(points, trip)))
     entries.append(trip_halts.map(halt => halt_entry(points, halt)))
     entries.sort_by(entry => (entry.point.at, timeline.rank(entry.event)))
     blocks.push(Block { entries, totals: totals.of_trip(points, trip, trip_halts) })

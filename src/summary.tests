@@ -1,11 +1,11 @@
-import ./helpers { Step, log_of, noon_plus, recording_of, rmc }
+import ./helpers { Step, log_of, noon_plus, recording_for, rmc, station_file, test_station }
 import ./report
 
 // All that's printed below the heading.
-fn summary_of(lines: [Text]) -> Text {
-  recording = recording_of(lines)
+fn summary_of(lines: [Text], station: Station = test_station()) -> Text {
+  recording = recording_for(station, lines)
   voyage = voyage.assemble(recording)
-  printed = report.write_summary(recording, voyage, draft(voyage, recording.station))
+  printed = report.write_summary(recording, voyage, draft(voyage, station))
   printed.lines()[3..].join("\n")
 }
 
@@ -104,4 +104,21 @@ test "a total cites just its own steps' lines, even if they're out of order" {
       Under way: 10 s, 0.00 nm. [lines 1-4]
       Not on record: 55 s. [lines 2-3]
     """)
+}
+
+test "leaving an area for under 10 seconds doesn't end a visit" {
+  expect summary_of(log_at([(0, 495), (5, 505), (14, 495), (20, 495)]))
+    .contains("12:00:00  In Harbour for 20 s, in 1 visit, last at 12:00:20. [lines 1-4]")
+  expect summary_of(log_at([(0, 495), (5, 505), (15, 495), (20, 495)]))
+    .contains("12:00:00  In Harbour for 5 s, in 2 visits, last at 12:00:20. [lines 1-4]")
+}
+
+test "areas that are entered together are in the station's order, even if they share a name" {
+  areas = ["Zone", "Bay", "Zone"].map(name => {
+    `{"name": "NAME", "circle": {"centre": [50, -5], "radius_metres": 9000}},`.replace("NAME", name)
+  })
+
+  file = station_file.replace(`"areas": [`, `"areas": [` + areas.join(""))
+  lines = summary_of(log_at([(0, 300)]), station.read(file)).lines().map(line => "{line}")
+  expect lines[3..7].map(line => "{line.words().list()[2]}") == ["Zone", "Bay", "Zone", "Harbour"]
 }

@@ -51,7 +51,7 @@ pub table rank(event: Event) -> Int {
   :under_way                               => 2
   :launched(_)                             => 3
   :left(_)                                 => 4
-  :entered(_)                              => 5
+  :entered(_) or :in_area(_)               => 5
   :returned(_) or :no_return               => 6
   :stopped(_, _, _) or :halted(_, _, _, _) => 7
   :trip(_)                                 => 8

@@ -59,6 +59,108 @@ test "a boat that stays at home makes no trip" with scenarios {
     """
 }
 
+test "a whole trip, with two areas, a halt and a spell on the backup" with scenarios {
+  log = """
+    $GPRMC,120000.00,A,5006.0000,N,00530.0000,W,0.0,180.0,100727,,,A*40
+    $GPRMC,120010.00,A,5005.9191,N,00530.0000,W,25.0,180.0,100727,,,A*75
+    $GPRMC,120020.00,A,5005.8381,N,00530.0000,W,25.0,180.0,100727,,,A*74
+    $GPRMC,120030.00,A,5005.7572,N,00530.0000,W,25.0,180.0,100727,,,A*70
+    $GPRMC,120040.00,A,5005.6762,N,00530.0000,W,25.0,180.0,100727,,,A*75
+    $GPRMC,120050.00,A,5005.5953,N,00530.0000,W,0.0,180.0,100727,,,A*4C
+    $GPRMC,120100.00,A,5005.5845,N,00530.0000,W,0.0,180.0,100727,,,A*4E
+    $GPRMC,120110.00,A,5005.5953,N,00530.0000,W,0.0,180.0,100727,,,A*49
+    $GPRMC,120120.00,A,5005.5845,N,00530.0000,W,0.0,180.0,100727,,,A*4C
+    $GPRMC,120130.00,A,5005.6762,N,00530.0000,W,25.0,180.0,100727,,,A*73
+    $GPRMC,120140.00,V,,,,,,,100727,,,N*78
+    $GNRMC,120140.00,A,5005.7572,N,00530.0000,W,25.0,180.0,100727,,,A*68
+    $GPRMC,120150.00,A,5005.8381,N,00530.0000,W,25.0,180.0,100727,,,A*72
+    $GPRMC,120200.00,A,5005.9191,N,00530.0000,W,25.0,180.0,100727,,,A*76
+    $GPRMC,120210.00,A,5006.0000,N,00530.0000,W,0.0,180.0,100727,,,A*43
+    """
+
+  expect summary_of(log, station_with([boathouse, harbour, bay], 20)) == """
+    Trip 1 of 1
+    2027-07-10
+      12:00:10  Launched from the Boathouse. [lines 1, 2]
+      12:00:10  In the Harbour for 30 s, in 2 visits, last at 12:02:10. [lines 2-15]
+      12:00:40  In the Bay for 50 s, in 1 visit, last at 12:01:30. [lines 5-10]
+      12:00:50  Halted until 12:01:20, in the Bay at 50°05.595'N 005°30.000'W. [lines 6-9]
+      12:02:10  Returned to the Boathouse. [lines 14, 15]
+      12:02:10  Trip: 2 min, 0.77 nm. [lines 2-15]
+    Totals
+      Under way: 1 min 30 s, 0.74 nm. [lines 2-15]
+      Halted: 30 s, 0.03 nm. [lines 6-9]
+      On the backup: 10 s. [lines 10-12]
+
+    """
+}
+
+test "gaps and a wild position within one halt" with scenarios {
+  log = """
+    $GPRMC,120000.00,A,5006.0000,N,00530.0000,W,0.0,180.0,100727,,,A*40
+    $GPRMC,120010.00,A,5005.7842,N,00530.0000,W,25.0,180.0,100727,,,A*7C
+    $GPRMC,120020.00,A,5005.5953,N,00530.0000,W,0.0,180.0,100727,,,A*4B
+    $GPRMC,120030.00,A,5005.5953,N,00530.0000,W,0.0,180.0,100727,,,A*4A
+    $GPRMC,120040.00,A,5005.5953,N,00530.0000,W,0.0,180.0,100727,,,A*4D
+    $GPRMC,120045.00,V,,,,,,,100727,,,N*7C
+    $GPRMC,120050.00,A,5005.5899,N,00530.0000,W,0.0,180.0,100727,,,A*4B
+    $GPRMC,120100.00,A,5005.5899,N,00530.0000,W,0.0,180.0,100727,,,A*4F
+    $GPRMC,120130.00,A,5005.5845,N,00530.0000,W,0.0,180.0,100727,,,A*4D
+    $GPRMC,120140.00,A,5005.5845,N,00530.0000,W,0.0,180.0,100727,,,A*4A
+    $GPRMC,120150.00,A,5005.5845,N,00530.0000,W,0.0,180.0,100727,,,A*4B
+    $GPRMC,120151.00,A,5005.5198,N,00530.0000,W,0.0,180.0,100727,,,A*43
+    $GPRMC,120152.00,A,5005.5845,N,00530.0000,W,0.0,180.0,100727,,,A*49
+    $GPRMC,120202.00,A,5005.5845,N,00530.0000,W,0.0,180.0,100727,,,A*4F
+    $GPRMC,120212.00,A,5005.5845,N,00530.0000,W,0.0,180.0,100727,,,A*4E
+    $GPRMC,120222.00,A,5005.7842,N,00530.0000,W,25.0,180.0,100727,,,A*7F
+    $GPRMC,120232.00,A,5005.9892,N,00530.0000,W,0.0,180.0,100727,,,A*4A
+    """
+
+  expect summary_of(log, station_with([boathouse, harbour, bay], 20)) == """
+    Trip 1 of 1
+    2027-07-10
+      12:00:10  Launched from the Boathouse. [lines 1, 2]
+      12:00:20  In the Bay for 1 min 12 s, in 1 visit, last at 12:02:12. [lines 3-15]
+      12:00:20  Halted until 12:02:12, with 2 gaps, in the Bay at 50°05.595'N 005°30.000'W. [lines 3-15]
+      12:02:32  In the Harbour for 0 s, in 1 visit, last at 12:02:32. [line 17]
+      12:02:32  Returned to the Boathouse. [lines 16, 17]
+      12:02:32  Trip: 2 min 22 s, 0.72 nm, plus an unknown distance in 2 gaps. [lines 2-17]
+    Totals
+      Under way: 30 s, 0.59 nm. [lines 2-17]
+      Halted: 1 min 12 s, 0.13 nm. [lines 3-15]
+      Not on record: 40 s. [lines 5-9]
+
+    """
+}
+
+test "a launch in a gap, a stray position in an area, and midnight" with scenarios {
+  log = """
+    $GPGGA,235900.00,5006.0000,N,00530.0000,W,1,09,1.0,3.1,M,51.0,M,,*78
+    $GPGGA,235930.00,5005.8381,N,00530.0000,W,1,09,1.0,3.1,M,51.0,M,,*7A
+    $GPGGA,235940.00,5005.7302,N,00530.0000,W,1,09,1.0,3.1,M,51.0,M,,*79
+    $GPGGA,235942.00,5005.7086,N,00530.0000,W,1,09,1.0,3.1,M,51.0,M,,*74
+    $GPGGA,235944.00,5005.7302,N,00530.0000,W,1,09,1.0,3.1,M,51.0,M,,*7D
+    $GPGGA,235954.00,5005.6762,N,00530.0000,W,1,09,1.0,3.1,M,51.0,M,,*7F
+    $GPGGA,000004.00,5005.6223,N,00530.0000,W,1,09,1.0,3.1,M,51.0,M,,*77
+    $GPGGA,000014.00,5005.6762,N,00530.0000,W,1,09,1.0,3.1,M,51.0,M,,*76
+    $GPGGA,000024.00,5005.8381,N,00530.0000,W,1,09,1.0,3.1,M,51.0,M,,*72
+    $GPGGA,000034.00,5006.0000,N,00530.0000,W,1,09,1.0,3.1,M,51.0,M,,*72
+    """
+
+  expect summary_of(log, station_with([boathouse, bay]), "--date 2027-07-10") == """
+    Trip 1 of 1
+    2027-07-10 (date assumed: this part of the log has none)
+      23:59:30  Launched from the Boathouse at some time in the gap since 23:59:00. [lines 1, 2]
+      23:59:54  In the Bay for 20 s, in 1 visit, last at 00:00:14 on 2027-07-11. [lines 6-8]
+    2027-07-11 (date assumed: this part of the log has none)
+      00:00:34  Returned to the Boathouse. [lines 9, 10]
+      00:00:34  Trip, as far as it was recorded: 1 min 4 s, 0.64 nm, plus an unknown distance in 1 gap. [lines 2-10]
+    Totals
+      Under way: 1 min 4 s, 0.64 nm. [lines 2-10]
+
+    """
+}
+
 test "stops over five minutes or 200 m apart are separate halts" with scenarios {
   log = """
     $GPRMC,120000.00,A,5006.0000,N,00530.0000,W,0.0,180.0,100727,,,A*40
