@@ -1,4 +1,4 @@
-// lifeboat-log LOG --station FILE --track FILE [--date DATE]
+// lifeboat-log LOG --station FILE --track FILE [--date DATE] [--summary [--trip N]]
 //
 // This is the only module that touches files. The README lists the exit codes.
 import cli
@@ -9,7 +9,8 @@ import ./calendar { DateError }
 import ./recording { Recording }
 import ./report
 import ./station { Station }
-import ./summary
+import ./summary { TripName }
+import ./track { Point }
 import ./track_table
 import ./voyage { Voyage }
 
@@ -20,19 +21,28 @@ data Options {
   track: cli.File,    // where to save the track table
   date: Date?,        // the UTC date of the first fix, as YYYY-MM-DD, if the log has none
   summary: Bool,      // print a summary of each trip in place of the timeline
-}
+  trip: TripName?,    // keep the summary and the table to one trip: its number, or last
+} where summary or trip is none, "--trip needs --summary"
 
 Options is cli.Cli {
-  log as "LOG", station as "--station FILE", track as "--track FILE", date as "--date DATE"
+  log as "LOG",
+  station as "--station FILE",
+  track as "--track FILE",
+  date as "--date DATE",
+  trip as "--trip N"
 }
 
 // What's printed.
-type View = timeline | summary
+type View = timeline | summary | one_trip(TripName)
 
 type Failure = no_record(Text) | bad_input(Text) | write_failed(Text)
 
 // `run` has the rule about what may be saved.
 claim never uses files except [run]
+
+fn Options.view(self) -> View {
+  if @trip is some(name) { :one_trip(name) } else if @summary { :summary } else { :timeline }
+}
 
 fn read_station(path: Path) -> Station {
   text = io.read(path)
@@ -45,8 +55,8 @@ fn read_log(path: Path, station: Station) -> Recording {
   recording
 }
 
-fn save_track(path: Path, voyage: Voyage, station: Station) {
-  io.save_or_print(path, add => track_table.write(voyage, station, add))
+fn save_track(path: Path, voyage: Voyage, station: Station, trip: (Point, Point)?) {
+  io.save_or_print(path, add => track_table.write(voyage, station, add, trip))
 }
 
 fn run(log: Path, station_file: Path, track: Path, date: Date?, view: View) {
@@ -67,15 +77,29 @@ fn run(log: Path, station_file: Path, track: Path, date: Date?, view: View) {
     fail Failure.no_record(explain(e, recording))
   }
 
-  text = match view {
-    :timeline => report.write(recording, voyage, station)
-    :summary => report.write_summary(recording, voyage, summary.draft(voyage, station))
+  (text, trip) = write_up(recording, voyage, view)
+  save_track(track, voyage, station, trip) catch e { fail Failure.write_failed("{e}") }
+  io.write_stdout(text) catch e {
+    what = if view is :timeline { "timeline" } else { "summary" }
+    fail Failure.write_failed("the {what} is incomplete: {e}")
+  }
+}
+
+// Returns the text to print, and the first and last positions of the trip if one was asked for.
+fn write_up(recording: Recording, voyage: Voyage, view: View) -> (Text, (Point, Point)?) {
+  if view is :timeline {
+    return (report.write(recording, voyage, recording.station), none)
   }
 
-  save_track(track, voyage, station) catch e { fail Failure.write_failed("{e}") }
-  io.write_stdout(text) catch e {
-    fail Failure.write_failed("the {view.name} is incomplete: {e}")
+  blocks = summary.draft(voyage, recording.station)
+  :one_trip(name) = view else return (report.write_summary(recording, voyage, blocks), none)
+  index = summary.pick(name, blocks.size) else {
+    trips = blocks.size.with_noun("trip", "trips")
+    fail Failure.bad_input("--trip names no trip: the log has {trips}")
   }
+
+  text = report.write_summary(recording, voyage, blocks, only: index)
+  (text, (blocks[index].first, blocks[index].last))
 }
 
 fn explain(error: DateError, recording: Recording) -> Text {
@@ -97,13 +121,12 @@ fn report_error(exit_code: u8, message: Str) -> u8 {
 
 fn main() -> u8 {
   options = cli.read<Options>("lifeboat-log") catch e { return cli.report(e) }
-  view: View = if options.summary { :summary } else { :timeline }
   run(
     options.log.path(),
     options.station.path(),
     options.track.path(),
     options.date,
-    view,
+    options.view(),
   ) catch e {
     return match e {
       Failure(:no_record(message)) => report_error(1, message)

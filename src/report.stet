@@ -24,9 +24,16 @@ pub fn write(recording: Recording, voyage: Voyage, station: Station) -> Text {
   page("Draft timeline", days(timeline.draft(voyage, station), station), recording, voyage)
 }
 
-pub fn write_summary(recording: Recording, voyage: Voyage, blocks: [Block]) -> Text {
+// `only` is the index of the one block to print.
+pub fn write_summary(
+  recording: Recording,
+  voyage: Voyage,
+  blocks: [Block],
+  only: Size? = none,
+) -> Text {
   var sections = List<Section>()
   for index, block in blocks {
+    if only is some(chosen) and index != chosen { continue }
     var lines: Section = ["Trip {index + 1} of {blocks.size}"]
     for day in days(block.entries, recording.station) { lines.extend(day) }
     sections.push(lines + describe_totals(block.totals))

@@ -10,7 +10,21 @@ import ./trips { Extent }
 import ./visits
 import ./voyage { Voyage }
 
-pub data Block { entries: List<Entry>, totals: Totals }
+pub data Block { first: Point, last: Point, entries: List<Entry>, totals: Totals }
+
+// It's kept as text, so that a number too large for an Int is just one more that's too high.
+pub type TripName = Text
+  where it == "last" or is_trip_number(it), "must be a number from 1, or last"
+
+fn is_trip_number(text: Str) -> Bool {
+  text.bytes.all(byte => byte.is_digit()) and text.bytes.any(byte => byte != '0')
+}
+
+// The index of the trip with this name, if there's one among `count` trips.
+pub fn pick(name: TripName, count: Size) -> Size? {
+  number = if name == "last" { count } else { try name.parse_digits(10) }
+  if 1 <= number <= count { number - 1 } else { none }
+}
 
 // Returns a block for each trip, in order.
 pub fn draft(voyage: Voyage, station: Station) -> List<Block> {
@@ -24,7 +38,8 @@ pub fn draft(voyage: Voyage, station: Station) -> List<Block> {
     entries.append(presences.filter_map(presence => presence.during(points, trip)))
     entries.append(trip_halts.map(halt => halt_entry(points, halt)))
     entries.sort_by(entry => (entry.point.at, timeline.rank(entry.event)))
-    blocks.push(Block { entries, totals: totals.of_trip(points, trip, trip_halts) })
+    (first, last) = (points[trip.first], points[trip.last])
+    blocks.push(Block { first, last, entries, totals: totals.of_trip(points, trip, trip_halts) })
   }
 
   blocks

@@ -5,7 +5,7 @@ import ./calendar { DateSource }
 import ./geo
 import ./moments { Snapshot }
 import ./station { Station }
-import ./track { Millimetres, Point, Row }
+import ./track { Leg, Millimetres, Point, Row }
 import ./voyage { Voyage }
 
 table Column {
@@ -29,18 +29,38 @@ table Column {
   date_from
 }
 
-pub fn write<E>(voyage: Voyage, station: Station, add: fn([u8]) fails E) {
+// If `trip` gives a first and a last position, the table has only the rows from one to the other.
+pub fn write<E>(
+  voyage: Voyage,
+  station: Station,
+  add: fn([u8]) fails E,
+  trip: (Point, Point)? = none,
+) {
   // No text from the log reaches a cell, so it can't plant a formula in a spreadsheet.
   var writer = csv.Writer.for_programs(',', line_ending: :lf)
   for column in Column.all { writer.write_cell(column.name) }
   add(writer.take_text())
   for index, row in voyage.rows {
+    snapshot = voyage.snapshots[index]
+    var shown = row
+    if trip is some((first, last)) {
+      if not (first.at <= snapshot.at <= last.at) { continue }
+      shown = measured_from(first, row)
+    }
+
     for column in Column.all {
-      writer.write_cell(cell(column, voyage.snapshots[index], row, station) else "")
+      writer.write_cell(cell(column, snapshot, shown, station) else "")
     }
 
     add(writer.take_text())
   }
+}
+
+// The leg to a trip's first position isn't the trip's, but a gap there is still marked.
+fn measured_from(first: Point, row: Row) -> Row {
+  :located(point) = row else return row
+  leg = if point.at == first.at and point.leg is :sailed(_) { Leg.start } else { point.leg }
+  :located(Point { ..point, leg, total: point.total - first.total })
 }
 
 pub fn nautical_miles(distance: Millimetres) -> F64 { F64(distance) / 1000.0 / geo.metres_per_mile }

@@ -1,5 +1,5 @@
 // Short logs that the owner wrote out, each with the whole summary that the command should print.
-import server/scenarios { CommandResult, run_command, write_file }
+import server/scenarios { CommandResult, read_file, run_command, write_file }
 import ./main
 
 const boathouse = `
@@ -245,4 +245,66 @@ test "a log with three trips, and a long gap between the first two" with scenari
       1 line: bad checksum [line 9]
 
     """
+}
+
+test "--trip prints one block, with its usual number" with scenarios {
+  option = "--trip {each("last", "3")}"
+  expect summary_of(three_trips, station_with([boathouse], 10), option) == """
+    Trip 3 of 3
+    2027-07-13
+      14:00:30  Launched from the Boathouse. [lines 8, 10]
+      14:01:20  Returned to the Boathouse. [lines 12, 13]
+      14:01:20  Trip: 50 s, 0.22 nm, plus an unknown distance in 1 gap. [lines 10-13]
+    Totals
+      Under way: 20 s, 0.22 nm. [lines 10-13]
+      Not on record: 30 s. [lines 11-12]
+
+    Not used
+      1 line: bad checksum [line 9]
+
+    """
+}
+
+// The saved table's leg_m, total_nm, gap_before and fix_line.
+fn saved_legs() -> List<Text> {
+  rows = (read_file("track.csv") else panic("no table was saved")).lines().map(row => "{row}")
+  rows[1..].map(row => row.split(',').list()[11..15].join(","))
+}
+
+test "--trip keeps the table to that trip, and counts its distance from 0" with scenarios {
+  with_files(three_trips, station_with([boathouse], 10), () => {
+    expect run_command("{arguments} --trip last").exit_code == 0
+    expect saved_legs() == [",0.000,,10", "200.0,0.108,,11", ",0.108,silence,12", "200.0,0.216,,13"]
+
+    expect run_command("{arguments} --trip 2").exit_code == 0
+    expect saved_legs() == [",0.000,silence,5", "0.0,0.000,,6", "99.9,0.054,,7", "100.1,0.108,,8"]
+
+    expect run_command(arguments).exit_code == 0
+    expect saved_legs().size == 12
+  })
+}
+
+fn expect_refusal(log: Str, command: Str, message: Str) {
+  with_files(log, station_with([boathouse], 10), () => {
+    write_file("track.csv", "old")
+    ran = run_command(command)
+    expect ran.exit_code == 2 and ran.stdout == "" and ran.stderr.contains(message)
+    expect read_file("track.csv") == "old"
+  })
+}
+
+test "a trip that isn't in the log is refused, with the number that are" with scenarios {
+  too_high = each("4", "99999999999999999999999")
+  expect_refusal(three_trips, "{arguments} --trip {too_high}", "the log has 3 trips\n")
+
+  lines = three_trips.lines()
+  expect_refusal(lines[..2].join("\n"), "{arguments} --trip 2", "the log has 1 trip\n")
+  expect_refusal(lines[0], "{arguments} --trip last", "the log has 0 trips\n")
+}
+
+test "--trip needs --summary, and a number from 1 or last" with scenarios {
+  expect_refusal(three_trips, arguments.replace("--summary", "--trip 1"), "--trip needs --summary")
+  for name in ["0", "-1", "1.5", "first", ""] {
+    expect_refusal(three_trips, "{arguments} --trip={name}", "must be a number from 1, or last")
+  }
 }
