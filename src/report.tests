@@ -1,5 +1,6 @@
 import ./drawn_log { Plan }
 import ./helpers { gga, log_of, nmea, no_fix, recording_for, recording_of, rmc, test_station }
+import ./summary_model
 import ./timeline_model
 import ./track_model
 
@@ -94,4 +95,15 @@ test "the timeline agrees with the model, entry for entry" (plan: Plan) {
   seconds = track_model.plot(track_model.group(log.truths, gap).0, gap)
   expect report.cut_text("\nNot used\n").0.lines()[2..].map(line => "{line}")
     == timeline_model.printed(seconds, plan.settings)
+}
+
+test "the summary agrees with the model, line for line" (plan: Plan) {
+  (log, station, gap) = (plan.log(), plan.settings.station(), plan.settings.gap.seconds)
+  recording = recording_for(station, log.lines)
+  voyage = voyage.assemble(recording)
+  report = write_summary(recording, voyage, summary.draft(voyage, station))
+  (blocks, not_used) = report.cut_text("\nNot used\n")
+  seconds = track_model.plot(track_model.group(log.truths, gap).0, gap)
+  expect blocks.lines()[2..].map(line => "{line}") == summary_model.printed(seconds, plan.settings)
+  expect not_used == write(recording, voyage, station).cut_text("\nNot used\n").1
 }

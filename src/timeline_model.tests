@@ -6,7 +6,7 @@ import ./helpers { minutes_north }
 import ./track_model { Position, Second, areas_at, is_void }
 
 // Entries that share a second are read in this order.
-type Kind =
+pub type Kind =
   | first
   | receiver
   | under_way
@@ -19,10 +19,10 @@ type Kind =
   | gap
   | last
 
-data Line { at: Position, kind: Kind, words: Text, cites: Text }
+// `run` has the positions of a trip or a stop.
+pub data Line { at: Position, kind: Kind, words: Text, cites: Text, run: List<Position> = [] }
 
-// The day headings and the entries, as they're printed.
-pub fn printed(seconds: [Second], settings: Settings) -> List<Text> {
+pub fn entries(seconds: [Second], settings: Settings) -> List<Line> {
   track = seconds.filter_map(now => now.position)
   lines = ends(track)
     + switches(seconds)
@@ -31,8 +31,17 @@ pub fn printed(seconds: [Second], settings: Settings) -> List<Text> {
     + crossings(track, "Reef")
     + stops(track, settings)
     + gaps(track)
+  lines.sorted_by(line => (line.at.second, Int(line.kind)))
+}
+
+pub fn printed(seconds: [Second], settings: Settings) -> List<Text> {
+  under_headings(entries(seconds, settings))
+}
+
+// The day headings and the entries, as they're printed.
+pub fn under_headings(lines: [Line]) -> List<Text> {
   var text = List<Text>(), day = ""
-  for line in lines.sorted_by(line => (line.at.second, Int(line.kind))) {
+  for line in lines {
     caveat = if line.at.dated_by is none {
       " (date assumed: this part of the log has none)"
     } else {
@@ -97,7 +106,7 @@ fn lasting(track: [Position], answers: [Bool]) -> List<Size> {
 }
 
 // Each position's answer at the last lasting change.
-fn settled(track: [Position], answers: [Bool]) -> List<Bool> {
+pub fn settled(track: [Position], answers: [Bool]) -> List<Bool> {
   edges = lasting(track, answers)
   List.filled_by(track.size, index => answers[edges.last_where(edge => edge <= index) else 0])
 }
@@ -168,7 +177,7 @@ fn trips(track: [Position]) -> List<Line> {
     }
 
     words = "{title}: {length(first, at)}, {miles} nm{doubt}"
-    lines.push(Line { at, kind: :trip, words, cites: span(first, at) })
+    lines.push(Line { at, kind: :trip, words, cites: span(first, at), run })
   }
 
   lines
@@ -230,7 +239,8 @@ fn stops(track: [Position], settings: Settings) -> List<Line> {
       verb = if from == 0 { "Already stopped" } else { "Stopped" }
       bound = if from == 0 or end is none { "at least " } else { "" }
       words = "{verb} for {bound}{length(at, last)}, {place(at)}"
-      lines.push(Line { at, kind: :stopped, words, cites: span(at, last) })
+      run = unbroken[from..free_from]
+      lines.push(Line { at, kind: :stopped, words, cites: span(at, last), run })
       if end is none or not is_moving[free_from] { continue }
       next = unbroken[free_from]
       cites = pair(last.line, next.line)
@@ -261,26 +271,27 @@ fn gaps(track: [Position]) -> List<Line> {
 
 fn is_home(at: Position) -> Bool { areas_at(at.metres).has("Slip") }
 
-fn place(at: Position) -> Text {
+pub fn place(at: Position) -> Text {
   chart = "at 50°{minutes_north(at.metres).to_fixed(3).pad_start(6, '0')}'N 005°00.000'W"
   if areas_at(at.metres).first() is some(area) { "in {area} {chart}" } else { chart }
 }
 
 fn pair(one: Int, other: Int) -> Text { "lines {min(one, other)}, {max(one, other)}" }
 
-fn span(first: Position, last: Position) -> Text {
+pub fn span(first: Position, last: Position) -> Text {
   if first.line == last.line { "line {first.line}" } else { "lines {first.line}-{last.line}" }
 }
 
 fn date(at: Position) -> Text { time.format(moment_of(at.second))[..10] }
 fn clock(at: Position) -> Text { time.format(moment_of(at.second))[11..19] }
 
-fn beside(other: Position, at: Position) -> Text {
+pub fn beside(other: Position, at: Position) -> Text {
   if date(other) == date(at) { clock(other) } else { "{clock(other)} on {date(other)}" }
 }
 
-fn length(from: Position, to: Position) -> Text {
-  seconds = to.second - from.second
+fn length(from: Position, to: Position) -> Text { in_words(to.second - from.second) }
+
+pub fn in_words(seconds: Int) -> Text {
   var parts = List<Text>()
   if seconds >= 3600 { parts.push("{seconds / 3600} h") }
   if seconds % 3600 >= 60 { parts.push("{seconds % 3600 / 60} min") }

@@ -1,6 +1,8 @@
 // Compares every cell of the table with the model's, for drawn logs and settings.
 import ./drawn_log { Plan, moment_of }
 import ./helpers { minutes_north, recording_for }
+import ./summary
+import ./timeline_model
 import ./track_model { Second, areas_at }
 
 fn expected_cell(column: Column, now: Second) -> Text? {
@@ -55,5 +57,30 @@ test "the table agrees with the model" (plan: Plan) {
   expect rows.size == seconds.size + 1
   for index, now in track_model.plot(seconds, gap) {
     expect rows[index + 1] == Column.all.map(column => expected_cell(column, now) else "").join(",")
+  }
+}
+
+test "each trip's table agrees with the model" (plan: Plan) {
+  (log, station, gap) = (plan.log(), plan.settings.station(), plan.settings.gap.seconds)
+  seconds = track_model.plot(track_model.group(log.truths, gap).0, gap)
+  trips = timeline_model.entries(seconds, plan.settings).filter(line => line.kind is :trip)
+  voyage = voyage.assemble(recording_for(station, log.lines))
+  blocks = summary.draft(voyage, station)
+  expect blocks.size == trips.size
+
+  for index, block in blocks {
+    (first, last) = (trips[index].run[0], trips[index].at)
+    var expected = seconds.filter(now => first.second <= now.second <= last.second)
+    for edit now in expected {
+      if edit now.position is some(position) {
+        position.total -= first.total
+        if position.second == first.second { position.leg = none }
+      }
+    }
+
+    var written = List<u8>()
+    write(voyage, station, bytes => written.extend(bytes), trip: (block.first, block.last))
+    expect written.utf8_lossy().lines()[1..].map(row => "{row}")
+      == expected.map(now => Column.all.map(column => expected_cell(column, now) else "").join(","))
   }
 }

@@ -3,6 +3,7 @@ import time
 import ./drawn_log { Plan }
 import ./helpers { gga, nmea, no_fix, recording_for, recording_of, rmc, test_station }
 import ./report
+import ./summary
 import ./timeline
 import ./track_table
 
@@ -149,6 +150,8 @@ test "in a jumbled log, no position is invented and no distance crosses a real g
 
   track_table.write(voyage, station, _ => {})
   expect report.write(recording, voyage, station).contains("Last position")
+  expect report.write_summary(recording, voyage, summary.draft(voyage, station)).count("\nTrip ")
+    == timeline.draft(voyage, station).count(entry => entry.event is :trip(_))
 }
 
 fn write_up(lines: [Text]) -> Int {
