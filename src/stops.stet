@@ -66,6 +66,12 @@ pub spec fn Stop.is_away(self, points: [Point], station: Station) -> Bool {
   }
 }
 
+pub spec fn in_order(stops: [Stop]) -> Bool {
+  every later, stop in stops {
+    stop.first < stop.last and every earlier in 0..later { stops[earlier].last < stop.first }
+  }
+}
+
 pub fn find(points: [Point], station: Station) -> List<Stop> {
   proved require track.in_order(points)
 
@@ -75,6 +81,10 @@ pub fn find(points: [Point], station: Station) -> List<Stop> {
   }
 
   claim every stop in result { stop.is_complete(points, station) }
+  claim in_order(result)
+  claim every stop in result {
+    not changes.settled(points, evidence.at_home(points, station), stop.first)
+  }
 
   is_slow = List.filled_by(points.size, index => {
     knots_at(points, index) is some(knots) and knots < station.stop_knots

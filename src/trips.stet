@@ -14,6 +14,10 @@ pub data Extent { first: Size, last: Size, has_launch: Bool, has_return: Bool }
 pub fn find(points: [Point], station: Station) -> List<Extent> {
   proved require track.in_order(points)
   claim every trip in result { is_trip(trip, points, at_home(points, station)) }
+  claim every later, trip in result {
+    every earlier in result[..later] { earlier.last < trip.first }
+  }
+
   claim every index in 0..points.size {
     settled(points, at_home(points, station), index)
       or any trip in result { trip.first <= index and leg_end(points, index) <= trip.last }
