@@ -44,3 +44,13 @@ with open("track.csv") as track:
         pass
 assert count == hours * 3600, count
 assert abs(float(row.split(",")[12]) - 2 * hours) < 0.001 * hours, row
+
+summary = subprocess.check_output(command + ["--summary"], text=True)
+for words in ["Halted until", "Under way: 6 min, 1.99 nm.", "Halted: 9 min 59 s", "backup: 20 s."]:
+    assert summary.count(words) == hours, (words, summary[:1500])
+
+last = subprocess.check_output(command + ["--summary", "--trip", "last"], text=True)
+assert last.split("\n\n")[1:] == summary.split("\n\n")[-1:], last
+with open("track.csv") as track:
+    totals = [row.split(",")[12] for row in track][1:]
+assert (len(totals), totals[0], totals[-1]) == (960, "0.000", "1.994"), totals

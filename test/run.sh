@@ -50,3 +50,8 @@ expect_text out usage
 example=$(dirname "$0")/../example
 expect_exit 0 "$PROGRAM" "$example/callout.nmea" --station "$example/station.json" --track track.csv
 diff "$example/timeline.txt" out
+
+expect_exit 0 "$PROGRAM" "$example/callout.nmea" --station "$example/station.json" --track same.csv \
+  --summary
+diff "$example/summary.txt" out
+diff track.csv same.csv
