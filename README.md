@@ -26,6 +26,33 @@ If the log has no dates, give the UTC date of its first fix, as in `--date 2027-
 The exit code is 0 if the record was written, even with gaps or damaged lines, 1 if the log has no
 valid fix or can't be dated, 2 for a wrong option or input file, and 3 if the output was lost.
 
+## Summing up each trip
+`--summary` prints a block for each trip in place of the timeline. This is part of
+[the sample's](example/summary.txt):
+
+    Trip 1 of 1
+    2027-01-07
+      23:52:30  Launched from the Boathouse. [lines 33, 37]
+      23:52:30  In the Harbour for 3 min 40 s, in 2 visits, last at 00:07:20 on 2027-01-08. [lines 37-373]
+      23:57:40  Halted until 00:01:30 on 2027-01-08, in Gull Rock Bay at 50°04.844'N 005°28.906'W. [lines 161-253]
+    2027-01-08
+      00:07:20  Returned to the Boathouse. [lines 369, 373]
+      00:07:20  Trip: 14 min 50 s, 2.36 nm, plus an unknown distance in 1 gap. [lines 37-373]
+    Totals
+      Under way: 10 min, 2.33 nm. [lines 37-373]
+      Halted: 3 min 50 s, 0.03 nm. [lines 161-253]
+      Not on record: 1 min. [lines 281-285]
+      On the backup: 1 min. [lines 89-130]
+
+A halt is one or more of a trip's stops, with everything between them. A stop joins the one before
+if it begins at most 5 minutes after that one ended, and every position meanwhile is within 200 m of
+where it did. Drift and scatter in a halt go under "Halted", and not "Under way". Those two and "Not
+on record" make up the trip, though each distance is rounded on its own.
+
+Add `--trip 2` or `--trip last` to print only that block. The table then has only that trip's rows,
+with no `leg_m` in the first, and `total_nm` counts from there. "Not used" is still for the whole
+log. If there's no such trip, it exits with 2 and leaves the table's file alone.
+
 ## The station's file
 Start from [example/station.json](example/station.json).
 
@@ -72,11 +99,15 @@ The timeline is a draft, so check it against what the crew remember.
   either end of the record, just before a gap, or if positions are 10 seconds or more apart.
 - **Stops.** There's no limit on how far one drifts in all. A receiver that gives no speed, and
   positions only to 0.01', makes a steady 2 knots look like a stop.
+- **Halts.** Frequent gaps or a wild position can shorten, split or hide a halt. It's made of stops,
+  and each of those has to last `stop_seconds` with no gap or long leg in it. One position over 200 m
+  away keeps two stops apart. Whatever is recorded outside a halt counts as "Under way".
 - **Two receivers with the same talker ID** and no tags are read as one.
 
 ## What's proved, and what's tested
 The proofs hold for every log and station's file. They start at the lines as they were read, and end
-at the table's cells and the timeline's entries. They don't say that a record is written at all.
+at the table's cells and the entries and totals of the timeline and the summary. They don't say that
+a record is written at all.
 
 **Positions**
 - Proved: every position in the track comes from the line that it names. That line has the right
@@ -99,7 +130,7 @@ at the table's cells and the timeline's entries. They don't say that a record is
   `no_fix` row, unless the backup is only silent between two fixes at most a gap apart.
 - Proved: each leg is the distance between its two positions, and the total is the sum of the legs.
   The `leg_m` and `total_nm` cells show those, and a row after a gap has a `gap_before` and no
-  `leg_m`.
+  `leg_m`. What `--trip` does to the table is only tested.
 - Proved: a trip's distance is the sum of its own legs, and its count of gaps is that of the gaps in
   it, including one of at most six hours that the launch fell in.
 - Only tested: the formula for a distance, and which moment a line that reports a lost fix goes in.
@@ -126,10 +157,23 @@ at the table's cells and the timeline's entries. They don't say that a record is
   is missing, that a change to the backup cites the first of those losses, and the order of the
   entries.
 
+**The summary**
+- Proved: each trip has one block. Its times under way, halted and not on record add up to exactly
+  the time in its "Trip" entry, and before rounding, the distances add up to its distance.
+- Proved: each total has just the steps that it should, and cites the shortest span of lines that
+  has them. An area's time is that of the trip's legs with both ends inside. So a gap never counts as
+  time under way, halted, in an area or on the backup.
+- Proved: every stop that's found is in exactly one halt. It shares that with the trip's stop before
+  it just when the rule of 5 minutes and 200 m says so. A halt runs from the start of a stop to the
+  end of one, and cites the shortest span of lines that has its fixes.
+- Only tested: that no area, launch or return is missing from a block, the rest of those entries, a
+  halt's count of gaps, its "Already" and "at least", the order of the entries, and which trip
+  `--trip` picks.
+
 **Files**
 - Proved: a file is only saved after a check that it's neither the log nor the station's file.
-- Only tested: splitting the log into lines, headings and depths, laying out the CSV, the timeline's
-  wording and printed figures, and that no input crashes it.
+- Only tested: splitting the log into lines, headings and depths, laying out the CSV, the wording
+  and printed figures, that a wrong `--trip` saves nothing, and that no input crashes it.
 
 Generated logs are compared with plain models of the whole table and of every printed entry. They
 have various settings, headings, depths, wild positions and breaks of up to three days, but their
