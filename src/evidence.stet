@@ -96,6 +96,7 @@ pub spec fn follows_long_gap(points: [Point], index: Int) -> Bool {
 // A trip runs from a launch, the start of the record or the end of a long gap, to the next return,
 // the next long gap or the end of the record. So there's no long gap in it.
 pub spec fn is_trip(extent: Extent, points: [Point], is_home: [Bool]) -> Bool {
+  opaque
   (from, to) = (extent.first, extent.last)
   if not (from <= to < points.size and is_home.size == points.size) { return false }
   extent.has_launch == (from > 0 and settled(points, is_home, from - 1))

@@ -3,7 +3,7 @@ import ./changes
 import ./entry { Crossing, Entry, Event, Trip }
 import ./evidence {
   at_home, crosses, has_crossings, has_gaps, has_launches, has_trips, inside, is_of_stop,
-  is_of_trip, is_supported, is_switch, marks_edge, marks_gap, marks_trip, names,
+  is_of_trip, is_supported, is_switch, is_trip, marks_edge, marks_gap, marks_trip, names,
 }
 import ./moments { Snapshot }
 import ./sentence { LineNumber }
@@ -200,7 +200,16 @@ fn trip_entries(points: [Point], station: Station) -> List<Entry> {
   claim has_trips(result, points, at_home(points, station))
   claim every entry in result { is_of_trip(entry, points, at_home(points, station)) }
 
-  trips.find(points, station).map(extent => trip_entry(points, extent))
+  extents = trips.find(points, station)
+  entries = extents.map(extent => trip_entry(points, extent))
+
+  // This names the trip that each entry is for, which the prover doesn't always find by itself.
+  prove every index, entry in entries {
+    is_trip(extents[index], points, at_home(points, station))
+      and marks_trip(entry, points, extents[index])
+  }
+
+  entries
 }
 
 pub fn trip_entry(points: [Point], extent: Extent) -> Entry {
