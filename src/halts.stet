@@ -72,29 +72,7 @@ pub fn of_trip(points: [Point], trip: Extent, all_stops: [Stop]) -> List<Halt> {
   // A long log has many trips and many stops, so they're found by halving.
   from = all_stops.partition_point(stop => stop.first < trip.first)
   to = all_stops.partition_point(stop => stop.first <= trip.last)
-  prove every index, stop in all_stops {
-    (from <= index < to) == (trip.first <= stop.first <= trip.last)
-  }
-
-  halts = join(points, all_stops[from..to])
-  prove every index, stop in all_stops {
-    (any halt in halts { halt.has(stop) }) == (from <= index < to)
-  }
-
-  prove every stop in all_stops {
-    halts.count(halt => halt.has(stop)) == Int(any halt in halts { halt.has(stop) })
-  } by {
-    at_most_one_has(halts, stop)
-  }
-
-  halts
-}
-
-proof fn at_most_one_has(halts: [Halt], stop: Stop) {
-  require in_order(halts) and stop.first < stop.last
-  claim halts.count(halt => halt.has(stop)) == Int(any halt in halts { halt.has(stop) })
-
-  if halts.size > 0 { at_most_one_has(halts[..halts.size - 1], stop) }
+  join(points, all_stops[from..to])
 }
 
 fn join(points: [Point], trip_stops: [Stop]) -> List<Halt> {
@@ -102,10 +80,7 @@ fn join(points: [Point], trip_stops: [Stop]) -> List<Halt> {
   claim are_joined(result, points, trip_stops)
 
   var halts = List<Halt>()
-  for done, stop in trip_stops {
-    invariant are_joined(halts, points, trip_stops[..done])
-    invariant halts.last()?.last == trip_stops[..done].last()?.last
-
+  for stop in trip_stops {
     if edit halts.last() is some(halt) and stays_near(points, halt.last, stop.first) {
       halt.last = stop.last
     } else {

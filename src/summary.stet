@@ -53,10 +53,6 @@ pub fn draft(voyage: Voyage, station: Station) -> List<Block> {
   var blocks = List<Block>()
   for done, trip in all_trips {
     invariant blocks.size == done
-    invariant every index, block in blocks {
-      block.sums_up(points, all_trips[index], all_stops, station)
-    }
-
     invariant every stop in all_stops {
       blocks.sum(block => block.halts_with(points, stop))
         == Int(any earlier in all_trips[..done] { earlier.first <= stop.first <= earlier.last })

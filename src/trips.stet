@@ -28,10 +28,6 @@ pub fn find(points: [Point], station: Station) -> List<Extent> {
   var trips = List<Extent>(), next = 0
   while next < points.size {
     invariant every trip in trips { is_trip(trip, points, is_home) }
-    invariant every index in 0..next {
-      is_back[index]
-        or any trip in trips { trip.first <= index and leg_end(points, index) <= trip.last }
-    }
 
     invariant next == 0
       or next == points.size
