@@ -94,6 +94,10 @@ pub fn find(points: [Point], station: Station) -> List<Stop> {
   is_home = changes.settle(points, points.map(point => station.is_home(point.fix.position)))
   var stops = List<Stop>(), next = 0
   while next < points.size {
+    // The prover takes a minute to find these by itself.
+    invariant in_order(stops)
+    invariant every stop in stops { stop.last < next and not is_home[stop.first] }
+
     first = next
     next += 1
     if is_home[first] or not (is_lying[first] and is_slow[first]) { continue }
