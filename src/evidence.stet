@@ -300,12 +300,3 @@ pub proof fn edges_cover_launches(
 
   claim has_launches(entries, points, is_home)
 }
-
-// Adding entries and reordering them loses no crossing.
-pub proof fn crossings_are_kept(before: [Entry], after: [Entry], points: [Point], area: Area) {
-  require every entry in before {
-    any kept in after { identical(kept, entry) }
-  }
-
-  claim if has_crossings(before, points, area) { has_crossings(after, points, area) }
-}

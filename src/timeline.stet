@@ -38,15 +38,12 @@ pub fn draft(voyage: Voyage, station: Station) -> List<Entry> {
   entries.append(launches(points, station))
   entries.append(trip_entries(points, station))
   entries.append(area_crossings(points, station))
-  spec with_crossings = entries
   entries.append(stops_away(points, station))
   entries.append(gaps(points))
   entries.sort_by(entry => (entry.point.at, rank(entry.event)))
 
   // Without this, the claim about crossings takes a long search.
-  prove every area in station.areas { area.home or has_crossings(entries, points, area) } by {
-    evidence.crossings_are_kept(with_crossings, entries, points, area)
-  }
+  prove every area in station.areas { area.home or has_crossings(entries, points, area) }
 
   entries
 }
