@@ -97,12 +97,25 @@ pub fn find(points: [Point], station: Station) -> List<Stop> {
     // The prover takes a minute to find these by itself.
     invariant in_order(stops)
     invariant every stop in stops { stop.last < next and not is_home[stop.first] }
+    invariant every stop in stops { stop.is_unbroken(points) and stop.meets(points, station) }
+    invariant every stop in stops {
+      stop.stays_put(points, station)
+        and stop.is_away(points, station)
+        and stop.is_complete(points, station)
+    }
 
     first = next
     next += 1
     if is_home[first] or not (is_lying[first] and is_slow[first]) { continue }
     var moves_off = false
     while has_leg(points, next) {
+      invariant first < next <= points.size and not moves_off
+      invariant every index in first + 1..next {
+        points[index].leg is :sailed(_)
+          and not is_passage(points, index, station)
+          and not is_home[index]
+      }
+
       moves_off = is_moving(points, next, is_lying[next], station)
       if moves_off or is_home[next] { break }
       next += 1
