@@ -1,11 +1,15 @@
 # Notes
 
 ## Open questions about the spec
-None.
+- **May a thinned table keep two more rows for each gap?** The ticket for `--every` keeps only each
+  slot's first position and the last of all. Where the record has a gap, that could drop the row that
+  marks it, and would give a `leg_m` that spans it, against SPEC.md and rule 2 below. So the positions
+  on both sides of each gap are kept too. A table with no gap is just as the ticket says.
 
 ## Rules that must always hold
 1. A sentence with a bad checksum or an invalid fix never gives the boat a position.
-2. No distance is claimed across a gap in the record, and every gap is marked.
+2. No distance is claimed across a gap in the record, and every gap is marked, even in a thinned
+   table.
 3. Every timeline entry cites the source lines that support it.
 4. The main receiver's position is used whenever it has one. When it loses its fix, the backup's is,
    unless the backup's clock disagrees with the main's.
@@ -19,6 +23,9 @@ None.
    rounding, the distances add up to its distance.
 10. A gap never counts as time under way, halted, in an area or on the backup.
 11. Every stop is in exactly one halt.
+12. Every position in a thinned table was really recorded, at that time and on the line that it
+    names. Nothing is averaged or filled in.
+13. Thinning loses no mileage: the last position's `total_nm` is the same with or without it.
 
 ## Other rules
 ### Lines
@@ -115,3 +122,13 @@ None.
 - `--trip` takes `last`, or a number from 1 in digits alone. If the log has no valid fix or can't be
   dated, its trips can't be counted, so that still exits with 1.
 - With `--trip`, the table's first row keeps its `gap_before`.
+
+### Thinning
+- `--every` takes 1 to 3600 in digits alone, which may begin with zeros. Anything else, or no value,
+  is refused with that range, before any file is read.
+- Slots start again at 00:00:00 each UTC day. The table keeps each slot's first position, the last
+  position of all, and those on both sides of each gap. With `--trip`, that's among the trip's rows.
+- A kept row's `leg_m` is the sum of the legs since the kept row before, rounded once. The first row
+  has none, and nor has a row after a gap.
+- Rows with no position always go, so a loss of fix shows only in the next position's `gap_before`,
+  and one before the first position or after the last doesn't show.
