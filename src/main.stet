@@ -1,4 +1,4 @@
-// lifeboat-log LOG --station FILE --track FILE [--date DATE] [--summary [--trip N]]
+// lifeboat-log LOG --station FILE --track FILE [--date DATE] [--summary [--trip N]] [--every N]
 //
 // This is the only module that touches files. The README lists the exit codes.
 import cli
@@ -10,6 +10,7 @@ import ./recording { Recording }
 import ./report
 import ./station { Station }
 import ./summary { TripName }
+import ./thinning { SlotSeconds }
 import ./track { Point }
 import ./track_table
 import ./voyage { Voyage }
@@ -22,6 +23,7 @@ data Options {
   date: Date?,        // the UTC date of the first fix, as YYYY-MM-DD, if the log has none
   summary: Bool,      // print a summary of each trip in place of the timeline
   trip: TripName?,    // keep the summary and the table to one trip: its number, or last
+  slot: Slot?,        // thin the table to about a row every N seconds, from 1 to 3600
 } where summary or trip is none, "--trip needs --summary"
 
 Options is cli.Cli {
@@ -29,7 +31,21 @@ Options is cli.Cli {
   station as "--station FILE",
   track as "--track FILE",
   date as "--date DATE",
-  trip as "--trip N"
+  trip as "--trip N",
+  slot as "--every N"
+}
+
+// An Int option would also take a sign.
+data Slot { seconds: SlotSeconds }
+
+Slot is Shown {
+  fn text(self) -> Text { "{@seconds}" }
+}
+
+Slot is FromText {
+  fn read(text: Str) -> Slot? {
+    Slot { seconds: try SlotSeconds.of(try text.parse_digits(10)) }
+  }
 }
 
 // What's printed.
@@ -55,11 +71,17 @@ fn read_log(path: Path, station: Station) -> Recording {
   recording
 }
 
-fn save_track(path: Path, voyage: Voyage, station: Station, trip: (Point, Point)?) {
-  io.save_or_print(path, add => track_table.write(voyage, station, add, trip))
+fn save_track(
+  path: Path,
+  voyage: Voyage,
+  station: Station,
+  trip: (Point, Point)?,
+  slot: SlotSeconds?,
+) {
+  io.save_or_print(path, add => track_table.write(voyage, station, add, trip, slot))
 }
 
-fn run(log: Path, station_file: Path, track: Path, date: Date?, view: View) {
+fn run(log: Path, station_file: Path, track: Path, date: Date?, view: View, slot: SlotSeconds?) {
   // The track is never saved over the log or the station's file.
   claim before io.save_or_print(path, _) {
     io.is_same_file(path, log) returned false and io.is_same_file(path, station_file) returned false
@@ -78,7 +100,7 @@ fn run(log: Path, station_file: Path, track: Path, date: Date?, view: View) {
   }
 
   (text, trip) = write_up(recording, voyage, view)
-  save_track(track, voyage, station, trip) catch e { fail Failure.write_failed("{e}") }
+  save_track(track, voyage, station, trip, slot) catch e { fail Failure.write_failed("{e}") }
   io.write_stdout(text) catch e {
     what = if view is :timeline { "timeline" } else { "summary" }
     fail Failure.write_failed("the {what} is incomplete: {e}")
@@ -119,14 +141,21 @@ fn report_error(exit_code: u8, message: Str) -> u8 {
   io.report(exit_code, "lifeboat-log: {system.unquoted_line(message)}")
 }
 
+// Whatever is wrong with --every, even a missing value, the message gives its range.
+fn report_usage(error: cli.Error) -> u8 {
+  if error.name != "--every" { return cli.report(error) }
+  cli.report(cli.invalid("lifeboat-log", "--every must be a number of seconds from 1 to 3600"))
+}
+
 fn main() -> u8 {
-  options = cli.read<Options>("lifeboat-log") catch e { return cli.report(e) }
+  options = cli.read<Options>("lifeboat-log") catch e { return report_usage(e) }
   run(
     options.log.path(),
     options.station.path(),
     options.track.path(),
     options.date,
     options.view(),
+    options.slot?.seconds,
   ) catch e {
     return match e {
       Failure(:no_record(message)) => report_error(1, message)

@@ -5,6 +5,7 @@ import ./calendar { DateSource }
 import ./geo
 import ./moments { Snapshot }
 import ./station { Station }
+import ./thinning { SlotSeconds }
 import ./track { Leg, Millimetres, Point, Row }
 import ./voyage { Voyage }
 
@@ -30,30 +31,52 @@ table Column {
 }
 
 // If `trip` gives a first and a last position, the table has only the rows from one to the other.
+// If there's a `slot`, those rows are then thinned.
 pub fn write<E>(
   voyage: Voyage,
   station: Station,
   add: fn([u8]) fails E,
   trip: (Point, Point)? = none,
+  slot: SlotSeconds? = none,
 ) {
   // No text from the log reaches a cell, so it can't plant a formula in a spreadsheet.
   var writer = csv.Writer.for_programs(',', line_ending: :lf)
   for column in Column.all { writer.write_cell(column.name) }
   add(writer.take_text())
+  kept = slot.map(seconds => thinned(voyage, trip, seconds))
   for index, row in voyage.rows {
     snapshot = voyage.snapshots[index]
+    if not is_within(trip, snapshot.at) { continue }
     var shown = row
-    if trip is some((first, last)) {
-      if not (first.at <= snapshot.at <= last.at) { continue }
-      shown = measured_from(first, row)
+    if kept is some(points) {
+      shown = :located(point_at(points, snapshot.at) else continue)
     }
 
+    if trip is some((first, _)) { shown = measured_from(first, shown) }
     for column in Column.all {
       writer.write_cell(cell(column, snapshot, shown, station) else "")
     }
 
     add(writer.take_text())
   }
+}
+
+fn is_within(trip: (Point, Point)?, at: Moment) -> Bool {
+  (first, last) = trip else return true
+  first.at <= at <= last.at
+}
+
+fn thinned(voyage: Voyage, trip: (Point, Point)?, slot: SlotSeconds) -> List<Point> {
+  points = track.points(voyage.rows)
+  (first, last) = trip else return thinning.thin(points, slot)
+  from = points.partition_point(point => point.at < first.at)
+  to = points.partition_point(point => point.at <= last.at)
+  thinning.thin(points[from..to], slot)
+}
+
+fn point_at(points: [Point], at: Moment) -> Point? {
+  found = try points.get(points.partition_point(point => point.at < at))
+  if found.at == at { found } else { none }
 }
 
 // The leg to a trip's first position isn't the trip's, but a gap there is still marked.
