@@ -1,6 +1,6 @@
 // A slow, plain version of the track, written from README.md and NOTES.md. It works from what
 // really happened in a drawn log, and calls none of the program's code.
-import ./drawn_log { Truth }
+import ./drawn_log { Truth, moment_of }
 import ./station { Receiver }
 
 // The second that a line belongs in, and the line that dates it, if the date isn't assumed.
@@ -159,6 +159,33 @@ fn Position.join(edit self, before: Position, has_lost_fix: Bool, gap: Int) {
   }
 
   @total = before.total + (@leg else 0)
+}
+
+// The seconds that are left after thinning to slots of `length` seconds.
+pub fn thin(seconds: [Second], length: Int) -> List<Second> {
+  track = seconds.filter_map(now => now.position)
+  var kept = Set.of([track[track.size - 1].second]), slots = Set<Int>()
+  for index, position in track {
+    if not slots.has(slot_start(position.second, length)) { kept.add(position.second) }
+    slots.add(slot_start(position.second, length))
+    if index > 0 and position.gap != "" { kept.extend([track[index - 1].second, position.second]) }
+  }
+
+  var rows = seconds.filter(now => kept.has(now.second))
+  for index in 1..rows.size {
+    (after, until) = (rows[index - 1].second, rows[index].second)
+    legs = track.filter(other => after < other.second <= until).filter_map(other => other.leg)
+    if edit rows[index].position is some(position) {
+      position.leg = if legs.is_empty() { none } else { legs.sum() }
+    }
+  }
+
+  rows
+}
+
+fn slot_start(second: Int, length: Int) -> Int {
+  since_midnight = moment_of(second).seconds() % 86_400
+  second - since_midnight % length
 }
 
 // The names of the test station's areas that this place is in, in the order of its file.

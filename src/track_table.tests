@@ -3,7 +3,7 @@ import ./drawn_log { Plan, moment_of }
 import ./helpers { minutes_north, recording_for }
 import ./summary
 import ./timeline_model
-import ./track_model { Second, areas_at }
+import ./track_model { Position, Second, areas_at }
 
 fn expected_cell(column: Column, now: Second) -> Text? {
   match column {
@@ -60,6 +60,33 @@ test "the table agrees with the model" (plan: Plan) {
   }
 }
 
+fn expected_rows(seconds: [Second]) -> List<Text> {
+  seconds.map(now => Column.all.map(column => expected_cell(column, now) else "").join(","))
+}
+
+fn written_rows(
+  voyage: Voyage,
+  station: Station,
+  trip: (Point, Point)? = none,
+  slot: SlotSeconds? = none,
+) -> List<Text> {
+  var written = List<u8>()
+  write(voyage, station, bytes => written.extend(bytes), trip, slot)
+  written.utf8_lossy().lines()[1..].map(row => "{row}")
+}
+
+fn of_trip(seconds: [Second], first: Position, last: Position) -> List<Second> {
+  var within = seconds.filter(now => first.second <= now.second <= last.second)
+  for edit now in within {
+    if edit now.position is some(position) {
+      position.total -= first.total
+      if position.second == first.second { position.leg = none }
+    }
+  }
+
+  within
+}
+
 test "each trip's table agrees with the model" (plan: Plan) {
   (log, station, gap) = (plan.log(), plan.settings.station(), plan.settings.gap.seconds)
   seconds = track_model.plot(track_model.group(log.truths, gap).0, gap)
@@ -69,18 +96,61 @@ test "each trip's table agrees with the model" (plan: Plan) {
   expect blocks.size == trips.size
 
   for index, block in blocks {
-    (first, last) = (trips[index].run[0], trips[index].at)
-    var expected = seconds.filter(now => first.second <= now.second <= last.second)
-    for edit now in expected {
-      if edit now.position is some(position) {
-        position.total -= first.total
-        if position.second == first.second { position.leg = none }
-      }
-    }
-
-    var written = List<u8>()
-    write(voyage, station, bytes => written.extend(bytes), trip: (block.first, block.last))
-    expect written.utf8_lossy().lines()[1..].map(row => "{row}")
-      == expected.map(now => Column.all.map(column => expected_cell(column, now) else "").join(","))
+    expected = of_trip(seconds, trips[index].run[0], trips[index].at)
+    expect written_rows(voyage, station, trip: (block.first, block.last)) == expected_rows(expected)
   }
+}
+
+table Slot       | seconds: SlotSeconds {
+  minute         | 60
+  second         | 1
+  uneven         | 7
+  short          | 20
+  longest_uneven | 3599
+  longest        | 3600
+}
+
+test "each thinned table agrees with the model" (plan: Plan, slot: Slot) {
+  (log, station, gap) = (plan.log(), plan.settings.station(), plan.settings.gap.seconds)
+  seconds = track_model.plot(track_model.group(log.truths, gap).0, gap)
+  voyage = voyage.assemble(recording_for(station, log.lines))
+  expect written_rows(voyage, station, slot: slot.seconds)
+    == expected_rows(track_model.thin(seconds, slot.seconds))
+
+  trips = timeline_model.entries(seconds, plan.settings).filter(line => line.kind is :trip)
+  for index, block in summary.draft(voyage, station) {
+    expected = of_trip(seconds, trips[index].run[0], trips[index].at)
+    expect written_rows(voyage, station, (block.first, block.last), slot.seconds)
+      == expected_rows(track_model.thin(expected, slot.seconds))
+  }
+}
+
+fn cell_in(row: Str, column: Column) -> Text { row.split(',').list()[Int(column)] }
+
+fn without_leg(row: Str) -> List<Text> {
+  Column.all.filter(column => column is not :leg_m).map(column => cell_in(row, column))
+}
+
+// This looks for harm, and knows nothing of which rows should be kept.
+test "thinning invents no position, hides no gap and loses no mileage" (
+  plan: Plan,
+  slot: SlotSeconds,
+) {
+  station = plan.settings.station()
+  voyage = voyage.assemble(recording_for(station, plan.log().lines))
+  full = written_rows(voyage, station).filter(row => cell_in(row, :status) == "fix")
+  thin = written_rows(voyage, station, slot: slot)
+
+  recorded = Set.of(full.map(row => without_leg(row)))
+  expect thin.all(row => recorded.has(without_leg(row)))
+  expect thin.filter(row => cell_in(row, :gap_before) != "")
+    == full.filter(row => cell_in(row, :gap_before) != "")
+  expect cell_in(thin[thin.size - 1], :total_nm) == cell_in(full[full.size - 1], :total_nm)
+  expect metres_in(thin) == metres_in(full)
+}
+
+// A drawn log's legs are whole metres, so rounding loses nothing.
+fn metres_in(rows: [Text]) -> Int {
+  legs = rows.map(row => cell_in(row, :leg_m)).filter(leg => leg != "")
+  legs.sum(leg => leg.trim_suffix(".0").to_int() else panic("a leg is whole metres"))
 }
