@@ -54,3 +54,11 @@ assert last.split("\n\n")[1:] == summary.split("\n\n")[-1:], last
 with open("track.csv") as track:
     totals = [row.split(",")[12] for row in track][1:]
 assert (len(totals), totals[0], totals[-1]) == (960, "0.000", "1.994"), totals
+
+# A row a minute, and the last.
+assert subprocess.check_output(command + ["--every", "60"], text=True) == timeline
+with open("track.csv") as track:
+    thinned = [line.split(",") for line in track][1:]
+assert len(thinned) == hours * 60 + 1, len(thinned)
+assert all(cells[0].endswith(":00Z") for cells in thinned[:-1])
+assert thinned[-1][12] == row.split(",")[12], thinned[-1]

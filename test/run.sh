@@ -55,3 +55,11 @@ expect_exit 0 "$PROGRAM" "$example/callout.nmea" --station "$example/station.jso
   --summary
 diff "$example/summary.txt" out
 diff track.csv same.csv
+
+# The thinned table still has the sample's gap, just as the full one does.
+expect_exit 0 "$PROGRAM" "$example/callout.nmea" --station "$example/station.json" --track thin.csv \
+  --every 3600
+diff "$example/timeline.txt" out
+expect_text thin.csv "$(grep T00:02:40Z track.csv | cut -d, -f1-11)"
+expect_text thin.csv "$(grep T00:03:40Z track.csv)"
+expect_text thin.csv ',,1.724,silence,285,'
