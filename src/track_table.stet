@@ -5,7 +5,7 @@ import ./calendar { DateSource }
 import ./geo
 import ./moments { Snapshot }
 import ./station { Station }
-import ./thinning { SlotSeconds }
+import ./thinning { SlotSeconds, differs_only_in_leg }
 import ./track { Leg, Millimetres, Point, Row }
 import ./voyage { Voyage }
 
@@ -67,6 +67,33 @@ fn is_within(trip: (Point, Point)?, at: Moment) -> Bool {
 }
 
 fn thinned(voyage: Voyage, trip: (Point, Point)?, slot: SlotSeconds) -> List<Point> {
+  spec fixes = track.located(voyage.rows)
+
+  // Every position is one of the full table's, and the last of those is kept, with its total.
+  claim every kept in result {
+    any point in fixes {
+      is_within(trip, point.at) and differs_only_in_leg(kept, point)
+    }
+  }
+
+  claim every index, point in fixes {
+    if is_within(trip, point.at)
+        and (index == fixes.size - 1 or not is_within(trip, fixes[index + 1].at)) {
+      result.last() is some(kept) and differs_only_in_leg(kept, point)
+    }
+  }
+
+  claim track.in_order(result) and thinning.runs_on(result)
+
+  // Each of the full table's gaps is still marked, between the same two positions.
+  claim every index in 1..fixes.size {
+    if fixes[index].leg is :gap(_)
+        and is_within(trip, fixes[index - 1].at)
+        and is_within(trip, fixes[index].at) {
+      thinning.shows_gap(result, fixes[index - 1], fixes[index])
+    }
+  }
+
   points = track.points(voyage.rows)
   (first, last) = trip else return thinning.thin(points, slot)
   from = points.partition_point(point => point.at < first.at)
@@ -75,6 +102,15 @@ fn thinned(voyage: Voyage, trip: (Point, Point)?, slot: SlotSeconds) -> List<Poi
 }
 
 fn point_at(points: [Point], at: Moment) -> Point? {
+  proved require track.in_order(points)
+  claim if result is some(found) {
+    found.at == at and any point in points { identical(point, found) }
+  }
+
+  claim every point in points {
+    if point.at == at { identical(result, some(point)) }
+  }
+
   found = try points.get(points.partition_point(point => point.at < at))
   if found.at == at { found } else { none }
 }
