@@ -79,6 +79,25 @@ It has a row for each second in which something was recorded. A cell is empty if
 
 [NOTES.md](NOTES.md) has the finer rules.
 
+## Thinning the table
+`--every 60` leaves about a row a minute. It takes a number of seconds from 1 to 3600, and cuts each
+UTC day into slots of that length from 00:00:00. The table keeps the first position in each slot and
+the last of all, and no row without a position. `leg_m` is then the distance run since the kept row
+before, and the other cells are as in the full table. With `--trip`, it's that trip's rows that are
+thinned. What's printed still comes from the whole record.
+
+**The positions on both sides of each gap are kept too,** so that every gap is still marked and no
+`leg_m` spans one. These are some cells of the sample's:
+
+    time_utc              leg_m  total_nm  gap_before
+    2027-01-08T00:02:00Z  143.6  1.480
+    2027-01-08T00:02:40Z  451.9  1.724
+    2027-01-08T00:03:40Z         1.724     silence
+    2027-01-08T00:04:00Z  226.6  1.846
+
+So a log with many gaps is thinned less. If that's because the recorder logs less often than
+`gap_seconds`, raise that setting.
+
 ## Where it could mislead you
 The timeline is a draft, so check it against what the crew remember.
 
@@ -130,7 +149,7 @@ a record is written at all.
   `no_fix` row, unless the backup is only silent between two fixes at most a gap apart.
 - Proved: each leg is the distance between its two positions, and the total is the sum of the legs.
   The `leg_m` and `total_nm` cells show those, and a row after a gap has a `gap_before` and no
-  `leg_m`. What `--trip` does to the table is only tested.
+  `leg_m`. That's for the full table. What `--trip` does to it is only tested.
 - Proved: a trip's distance is the sum of its own legs, and its count of gaps is that of the gaps in
   it, including one of at most six hours that the launch fell in.
 - Only tested: the formula for a distance, and which moment a line that reports a lost fix goes in.
@@ -170,10 +189,20 @@ a record is written at all.
   halt's count of gaps, its "Already" and "at least", the order of the entries, and which trip
   `--trip` picks.
 
+**Thinning**
+- Proved: each position that's kept is one of the full table's, with the same time, fix, line and
+  total, and none is kept twice. The last position is kept, or with `--trip` the trip's last, so no
+  mileage is lost. After the first row, each leg is just what the total has grown by.
+- Proved: for each gap in the track, or within the trip, the positions on both sides are kept, and
+  the later one has the gap's mark and no leg.
+- Only tested: which other positions are kept, writing them out as the table's rows, that the first
+  row has no `leg_m`, and that what's printed doesn't change.
+
 **Files**
 - Proved: a file is only saved after a check that it's neither the log nor the station's file.
 - Only tested: splitting the log into lines, headings and depths, laying out the CSV, the wording
-  and printed figures, that a wrong `--trip` saves nothing, and that no input crashes it.
+  and printed figures, that a wrong `--trip` or `--every` saves nothing, and that no input crashes
+  it.
 
 Generated logs are compared with plain models of the whole table and of every printed entry. They
 have various settings, headings, depths, wild positions and breaks of up to three days, but their
