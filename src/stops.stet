@@ -98,6 +98,8 @@ pub fn find(points: [Point], station: Station) -> List<Stop> {
     invariant in_order(stops)
     invariant every stop in stops { stop.last < next and not is_home[stop.first] }
     invariant every stop in stops { stop.is_unbroken(points) and stop.meets(points, station) }
+
+    // The prover can do without this, but takes several times as long.
     invariant every stop in stops {
       stop.stays_put(points, station)
         and stop.is_away(points, station)

@@ -57,9 +57,6 @@ pub fn thin(points: [Point], slot: SlotSeconds) -> List<Point> {
       any other in points[..index] { differs_only_in_leg(earlier, other) }
     }
 
-    invariant track.in_order(kept) and runs_on(kept)
-    invariant shows_every_gap(kept, points[..index])
-    invariant identical(kept.first(), points[..index].first())
     invariant if index > 0 and (index == points.size or points[index].leg is :gap(_)) {
       kept.last() is some(last) and differs_only_in_leg(last, points[index - 1])
     }
