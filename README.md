@@ -125,8 +125,16 @@ The timeline is a draft, so check it against what the crew remember.
 
 ## What's proved, and what's tested
 The proofs hold for every log and station's file. They start at the lines as they were read, and end
-at the table's cells and the entries and totals of the timeline and the summary. They don't say that
-a record is written at all.
+at the track, the entries and the totals that the program works out. They don't say that a record is
+written at all. Two jobs that many of the rules below rely on are only tested:
+
+- **Noticing a lost fix.** The proofs cover a loss once it's been put in a second of the track, but
+  not which lines report one, or that each is put in its own second and cited by its own line. A loss
+  can be missed if the backup's clock is more than `gap_seconds` out, and a distance is then claimed
+  across it ([REVIEWS.md](REVIEWS.md), bug 2).
+- **Writing it all out.** That's the wording and the printed figures, which rows the table has, and
+  every cell but `leg_m`, `total_nm` and `gap_before`. So the times, positions and line numbers are
+  proved as they're worked out, and only tested as they're written.
 
 **Positions**
 - Proved: every position in the track comes from the line that it names. That line has the right
@@ -138,21 +146,23 @@ a record is written at all.
   the main is only silent between two fixes at most `gap_seconds` apart.
 - Proved: a line that's set aside for the backup's clock never gives a position, and is never a fix
   from the main.
-- Only tested: that good lines are accepted, which lines report a lost fix, which of the backup's
-  fixes fail the clock check, reading angles, dates and tags, and which day any other fix is put on,
-  as across midnight or a break, along with saying when that's a guess.
+- Only tested: that good lines are accepted, which of the backup's fixes fail the clock check, and
+  reading angles, speeds, dates and tags. So is the date of any fix that the main didn't date, as
+  across midnight or a break, and saying when a date is a guess.
 
 **Distances and gaps**
 - Proved: if two positions are more than the station's `gap_seconds` apart, or have a `no_fix` row
   between them, or are a jump apart, the track marks a gap and its total doesn't grow. There are no
-  other gaps. A moment in which the main says that it has no fix, and the backup has none, is a
-  `no_fix` row, unless the backup is only silent between two fixes at most a gap apart.
+  other gaps.
+- Proved: a second that has a loss of fix from the main, and no fix from the backup, is a `no_fix`
+  row, unless the backup is only silent between two fixes at most `gap_seconds` apart.
 - Proved: each leg is the distance between its two positions, and the total is the sum of the legs.
   The `leg_m` and `total_nm` cells show those, and a row after a gap has a `gap_before` and no
-  `leg_m`. That's for the full table. What `--trip` does to it is only tested.
+  `leg_m`.
 - Proved: a trip's distance is the sum of its own legs, and its count of gaps is that of the gaps in
   it, including one of at most six hours that the launch fell in.
-- Only tested: the formula for a distance, and which moment a line that reports a lost fix goes in.
+- Only tested: the formula for a distance, which reason a gap is given, and what `--trip` does to
+  the table: finding the trip's first and last rows, and counting `total_nm` from there.
 
 **The timeline**
 - Proved: a launch, a return or a crossing is at the first position on the far side of the edge,
@@ -167,14 +177,14 @@ a record is written at all.
   that shows the boat moving, by its speed or by the leg to it.
 - Proved: a stop, a trip or a gap cites the shortest span of lines that has all its fixes, and every
   entry cites the fix that gives it its time and place.
-- Proved: a change to the backup says that the main has no fix just when it lost one since the last
-  position and within six hours, and then it cites such a loss.
+- Proved: a change to the backup says that the main has no fix just when a loss was noticed since
+  the last position and within six hours, and then it cites such a loss.
 - Proved: every gap has an entry. So does every launch, return and crossing between two states that
   each last 10 seconds.
 - Only tested: whether a position is in an area, which home area is named, where a stop begins, that
   the boat is slow for the rest of it and that it ends on time, that no stop or change of receiver
-  is missing, that a change to the backup cites the first of those losses, and the order of the
-  entries.
+  is missing, that a change to the backup cites the first of those losses, and that the entries are
+  in order, with none repeated.
 
 **The summary**
 - Proved: each trip has one block. Its times under way, halted and not on record add up to exactly
@@ -191,18 +201,17 @@ a record is written at all.
 
 **Thinning**
 - Proved: each position that's kept is one of the full table's, with the same time, fix, line and
-  total, and none is kept twice. The last position is kept, or with `--trip` the trip's last, so no
-  mileage is lost. After the first row, each leg is just what the total has grown by.
-- Proved: for each gap in the track, or within the trip, the positions on both sides are kept, and
-  the later one has the gap's mark and no leg.
-- Only tested: which other positions are kept, writing them out as the table's rows, that the first
-  row has no `leg_m`, and that what's printed doesn't change.
+  total, and none is kept twice. The last position is kept, so no mileage is lost. After the first
+  row, each leg is just what the total has grown by.
+- Proved: the positions on both sides of each gap are kept, and the later one has the gap's mark and
+  no leg. With `--trip`, both of these rules hold for the rows that were picked.
+- Only tested: which other positions are kept, that the first row has no `leg_m`, and that what's
+  printed doesn't change.
 
 **Files**
 - Proved: a file is only saved after a check that it's neither the log nor the station's file.
-- Only tested: splitting the log into lines, headings and depths, laying out the CSV, the wording
-  and printed figures, that a wrong `--trip` or `--every` saves nothing, and that no input crashes
-  it.
+- Only tested: reading the station's file, splitting the log into lines, headings and depths, that a
+  wrong `--trip` or `--every` saves nothing, and that no input crashes it.
 
 Generated logs are compared with plain models of the whole table and of every printed entry. They
 have various settings, headings, depths, wild positions and breaks of up to three days, but their
