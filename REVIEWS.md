@@ -103,3 +103,94 @@ already accepted most of those limits. These gave a wrong answer with no warning
 - A backup an hour out, in lines that couldn't be checked, made a second trip.
 - Undated fixes after a restart two days later, at the same time of day, joined the earlier trip.
 - With two receivers on one talker ID, one's loss of fix cancelled 5 minutes of the other's fixes.
+
+## 2027-01-08, again, at 11954ac
+This one looked where the first didn't: logs of several days in which every clock is right, the lines
+that report no fix, the areas' shapes and the station's file. Three more bugs were found, and are
+numbered on from the four above, which aren't mended yet. The first of them loses whole callouts.
+
+**Tried, and nothing wrong found:** 60,000 positions against 300 random polygons, in all four
+hemispheres and across 180°, compared with a separate calculation; huge, repeated and ill-typed
+settings; byte order marks and bytes that aren't UTF-8; years 0 and 9999; `-`, a folder or a
+redirected input as a file; odd values of `--trip`; and 150,000 trips in one log (under 3 s). Also
+2,500 random logs of up to three callouts, with mixed sentences, rates, late lines and losses of fix,
+were compared with what really happened. The only fault was a leg across a loss of fix, as in bug 6,
+in 28 logs that all had one receiver's lines late. Nothing panicked.
+
+Cases are run as above. A "whole callout" is 14 minutes of fixes, one a second, and 1.60 nm.
+
+### Bugs, worst first
+**5. One day's "no fix" lines wipe out another day's callout, with no warning.** Lines 1 to 3 are
+from 7 January. The recorder is switched on again on the 8th, and the backup is first to get a fix.
+
+    $GPRMC,120000,A,5005.7302,N,00530.0000,W,10.0,180.0,070127,,,A*5A
+    $GPRMC,120010,A,5005.7032,N,00530.0000,W,10.0,180.0,070127,,,A*5B
+    $GPRMC,120020,A,5005.6762,N,00530.0000,W,10.0,180.0,070127,,,A*5B
+    $GPRMC,120000,V,,,,,,,,,,N*50
+    $GPRMC,120010,V,,,,,,,,,,N*51
+    $GPRMC,120020,V,,,,,,,,,,N*52
+    $GPRMC,120030,V,,,,,,,,,,N*53
+    $GNGGA,120040,5006.0000,N,00530.0000,W,1,09,1.0,3.1,M,51.0,M,,*42
+
+- Right: the main's three positions on 2027-01-07, and 100 m between them (rule 4 in NOTES.md). It
+  called them valid and dated them, and its losses are from another day. README.md warns only of a
+  restart within `gap_seconds` of the same time of day, and this one is 20 seconds off.
+- Seen: all three are `no_fix` rows, and the record's "First position" is line 8's. It exits with 0,
+  and there's no "Not used". Without lines 4 to 7, the three positions are there.
+- Full size: a whole callout at 12:00 that the main dates. Next day both receivers have no fix from
+  12:00 to 12:15, as in a boathouse, and then there's a callout on a backup that sends only GGA.
+  `--summary` gives "Trip 1 of 1", which is the second. The first is gone.
+- The later callout can be the one that's lost. Take a log of GGA alone, with `--date 2027-01-07`: a
+  whole callout at 12:00, a timed "no fix" every second until 14:00 on the 9th, and another whole
+  callout. It gives "Trip 1 of 1", and "Last position" at 12:13:59 on the 7th. None of the second
+  callout's 840 good fixes is in the table, and nothing says so or that a date was assumed. Without
+  the "no fix" lines, it gives both trips.
+
+**6. Distance is claimed across a loss of fix, though both clocks are right.** The receivers leave the
+time blank while they have no fix, and the main's line is written a second late.
+
+    $GPRMC,120000,A,5005.7302,N,00530.0000,W,10.0,180.0,070127,,,A*5A
+    $GNRMC,,V,,,,,,,,,,N*4D
+    $GNRMC,120002,A,5005.7248,N,00530.0000,W,10.0,180.0,070127,,,A*49
+    $GPRMC,,V,,,,,,,,,,N*53
+    $GPRMC,120002,A,5005.7248,N,00530.0000,W,10.0,180.0,070127,,,A*57
+
+- Right: a `no_fix` row at 12:00:01, and `lost_fix` with no `leg_m` at 12:00:02 (SPEC.md, and rule 2).
+  Each receiver reports a loss before its fix of 12:00:02. With `120001` in lines 2 and 4, the program
+  gives that gap.
+- Seen: `leg_m` 10.0 at 12:00:02, and no gap. Line 4 becomes a `no_fix` row at 12:00:03, after the fix
+  that ended the loss.
+- In a whole callout with the main's lines 1, 2, 3 or 5 seconds late, a loss that's no longer than
+  that gives no gap, and isn't under "Not used". If only the main loses its fix, for 3 seconds with
+  its lines 3 late, the backup isn't used, against rule 4.
+- Bug 2 has the same effect, but needs a wrong clock. README.md names only that way to miss a loss.
+
+**7. The right `--date` is refused if the first fix is just after midnight.** This one is minor. Run
+it with `--date 2027-01-08`:
+
+    $GPZDA,235959,07,01,2027,00,00*48
+    $GPGGA,000000,5005.7302,N,00530.0000,W,1,09,1.0,3.1,M,51.0,M,,*5E
+
+- Right: a record for 2027-01-08. `--date` is "the UTC date of its first fix", and the log agrees.
+- Seen: exit 1, "--date disagrees with the date on line 1 of the log". The wrong date, 2027-01-07, is
+  accepted, and the fix is then put on the 8th.
+
+### For the owner to decide
+These follow the written rules, or could be read that way, but could hurt a user. Only the last is
+shown under "Not used".
+
+- **A main whose fix comes and goes inflates the mileage.** Each change of receiver adds the distance
+  between the two. With them 8 m apart and the main lost every other second, 1.60 nm became 3.73, with
+  0.77 nm while halted, and the timeline had over 800 entries.
+- **A tag that the station's file doesn't name is read by its talker ID.** With `"main": ["GP"]`, a
+  third set's `\s:ais*hh\$GPRMC` lines with no fix cancelled 5 minutes of the main's fixes and the
+  only stop, though the main's had a tag of their own. README.md warns only of sets with no tags.
+- **A GGA with quality 9 counts as a lost fix,** though some makes use 9 for a satellite-corrected
+  one. It also cancels that second's valid RMC, so 8 minutes of fixes became "no receiver had a fix".
+- **Scatter can hide a stop if few fixes give a speed.** With GGA every second, RMC every 5 and 3 m of
+  random scatter, a 3-minute stop was missed, though every RMC in it said 0.0 knots.
+- **A depth can be given to a position from long before.** If the receivers die and the other
+  instruments run on to the log's end, the last position gets the first depth that follows, even one
+  3,600 lines later.
+- **One late line can set a healthy backup aside for good.** A backup line that was repeated 79
+  seconds late, just before the main died, cost the remaining 12 minutes of a callout.
