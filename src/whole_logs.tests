@@ -1,5 +1,7 @@
 // Short logs that the owner wrote out, each with the whole timeline that it should give.
+import time { Date }
 import ./helpers { recording_for }
+import ./recording { Recording }
 import ./report
 import ./station
 import ./voyage
@@ -16,10 +18,15 @@ const heading = """
 
   """
 
+fn read_log(log: Str, gap: Int = 10) -> Recording {
+  file = station_file.replace(`"areas"`, "\"gap_seconds\": {gap}, \"areas\"")
+  recording_for(station.read(file), log.lines().map(line => "{line}"))
+}
+
 // All that's printed below the heading.
-fn timeline_of(log: Str) -> Text {
-  recording = recording_for(station.read(station_file), log.lines().map(line => "{line}"))
-  printed = report.write(recording, voyage.assemble(recording), recording.station)
+fn timeline_of(log: Str, gap: Int = 10, date: Date? = none) -> Text {
+  recording = read_log(log, gap)
+  printed = report.write(recording, voyage.assemble(recording, date), recording.station)
   printed.strip_prefix(heading) else panic("the heading is wrong")
 }
 
@@ -254,6 +261,103 @@ test "a change to the backup doesn't cite a loss of fix from the last callout" {
     2027-07-16
       16:00:00  Using the backup receiver: the main has no fix. [lines 6, 7]
       16:00:00  Last position, in the Boathouse at 50°06.000'N 005°30.000'W. [line 7]
+
+    """
+}
+
+test "the next day's losses of fix don't wipe out a callout" {
+  log = """
+    $GPRMC,120000.00,A,5006.0000,N,00530.0000,W,19.4,180.0,070127,,,A*7C
+    $GPRMC,120010.00,A,5005.9460,N,00530.0000,W,19.4,180.0,070127,,,A*75
+    $GPRMC,120020.00,A,5005.8921,N,00530.0000,W,19.4,180.0,070127,,,A*7F
+    $GPRMC,120030.00,A,5005.8381,N,00530.0000,W,19.4,180.0,070127,,,A*7E
+    $GPRMC,120040.00,A,5005.7842,N,00530.0000,W,19.4,180.0,070127,,,A*72
+    $GPRMC,120050.00,A,5005.8381,N,00530.0000,W,19.4,180.0,070127,,,A*78
+    $GPRMC,120100.00,A,5005.8921,N,00530.0000,W,19.4,180.0,070127,,,A*7C
+    $GPRMC,120110.00,A,5005.9460,N,00530.0000,W,19.4,180.0,070127,,,A*74
+    $GPRMC,120120.00,A,5006.0000,N,00530.0000,W,19.4,180.0,070127,,,A*7F
+    $GPRMC,120000.00,V,,,,,,,,,,N*7E
+    $GPRMC,120010.00,V,,,,,,,,,,N*7F
+    $GPRMC,120020.00,V,,,,,,,,,,N*7C
+    $GPRMC,120030.00,V,,,,,,,,,,N*7D
+    $GPRMC,120040.00,V,,,,,,,,,,N*7A
+    $GPRMC,120050.00,V,,,,,,,,,,N*7B
+    $GPRMC,120100.00,V,,,,,,,,,,N*7F
+    $GPRMC,120110.00,V,,,,,,,,,,N*7E
+    $GPRMC,120120.00,V,,,,,,,,,,N*7D
+    $GPRMC,120130.00,V,,,,,,,,,,N*7C
+    $GNGGA,120140.00,5006.0000,N,00530.0000,W,1,09,1.0,3.1,M,51.0,M,,*6D
+    $GNGGA,120150.00,5005.9460,N,00530.0000,W,1,09,1.0,3.1,M,51.0,M,,*64
+    $GNGGA,120200.00,5005.8921,N,00530.0000,W,1,09,1.0,3.1,M,51.0,M,,*6B
+    $GNGGA,120210.00,5005.9460,N,00530.0000,W,1,09,1.0,3.1,M,51.0,M,,*63
+    $GNGGA,120220.00,5006.0000,N,00530.0000,W,1,09,1.0,3.1,M,51.0,M,,*68
+    """
+
+  expect timeline_of(log) == """
+    2027-01-07
+      12:00:00  First position, in the Boathouse at 50°06.000'N 005°30.000'W. [line 1]
+      12:00:10  Launched from the Boathouse. [lines 1, 2]
+      12:01:20  Returned to the Boathouse. [lines 8, 9]
+      12:01:20  Trip: 1 min 10 s, 0.38 nm. [lines 2-9]
+      12:01:20  GAP of 24 h 20 s, until 12:01:40 on 2027-01-08: no receiver had a fix. [lines 9-20]
+
+    2027-01-08 (date assumed: this part of the log has none)
+      12:01:40  Using the backup receiver: the main has no fix. [lines 10, 20]
+      12:01:50  Launched from the Boathouse. [lines 20, 21]
+      12:02:20  Returned to the Boathouse. [lines 23, 24]
+      12:02:20  Trip: 30 s, 0.16 nm. [lines 21-24]
+      12:02:20  Last position, in the Boathouse at 50°06.000'N 005°30.000'W. [line 24]
+
+    """
+}
+
+test "a callout that follows a whole day with no fix is on the next day" {
+  log = """
+    $GPGGA,120000.00,5006.0000,N,00530.0000,W,1,09,1.0,3.1,M,51.0,M,,*76
+    $GPGGA,123000.00,5003.5017,N,00530.0000,W,1,09,1.0,3.1,M,51.0,M,,*73
+    $GPGGA,130000.00,5006.0000,N,00530.0000,W,1,09,1.0,3.1,M,51.0,M,,*77
+    $GPGGA,140000.00,,,,,0,00,,,M,,M,,*4D
+    $GPGGA,150000.00,,,,,0,00,,,M,,M,,*4C
+    $GPGGA,160000.00,,,,,0,00,,,M,,M,,*4F
+    $GPGGA,170000.00,,,,,0,00,,,M,,M,,*4E
+    $GPGGA,180000.00,,,,,0,00,,,M,,M,,*41
+    $GPGGA,190000.00,,,,,0,00,,,M,,M,,*40
+    $GPGGA,200000.00,,,,,0,00,,,M,,M,,*4A
+    $GPGGA,210000.00,,,,,0,00,,,M,,M,,*4B
+    $GPGGA,220000.00,,,,,0,00,,,M,,M,,*48
+    $GPGGA,230000.00,,,,,0,00,,,M,,M,,*49
+    $GPGGA,000000.00,,,,,0,00,,,M,,M,,*48
+    $GPGGA,010000.00,,,,,0,00,,,M,,M,,*49
+    $GPGGA,020000.00,,,,,0,00,,,M,,M,,*4A
+    $GPGGA,030000.00,,,,,0,00,,,M,,M,,*4B
+    $GPGGA,040000.00,,,,,0,00,,,M,,M,,*4C
+    $GPGGA,050000.00,,,,,0,00,,,M,,M,,*4D
+    $GPGGA,060000.00,,,,,0,00,,,M,,M,,*4E
+    $GPGGA,070000.00,,,,,0,00,,,M,,M,,*4F
+    $GPGGA,080000.00,,,,,0,00,,,M,,M,,*40
+    $GPGGA,090000.00,,,,,0,00,,,M,,M,,*41
+    $GPGGA,100000.00,,,,,0,00,,,M,,M,,*49
+    $GPGGA,110000.00,,,,,0,00,,,M,,M,,*48
+    $GPGGA,120000.00,,,,,0,00,,,M,,M,,*4B
+    $GPGGA,130000.00,,,,,0,00,,,M,,M,,*4A
+    $GPGGA,140000.00,5006.0000,N,00530.0000,W,1,09,1.0,3.1,M,51.0,M,,*70
+    $GPGGA,150000.00,5001.0034,N,00530.0000,W,1,09,1.0,3.1,M,51.0,M,,*71
+    $GPGGA,160000.00,5006.0000,N,00530.0000,W,1,09,1.0,3.1,M,51.0,M,,*72
+    """
+
+  expect timeline_of(log, 3600, Date.of(2027, 1, 7)) == """
+    2027-01-07 (dated by --date)
+      12:00:00  First position, in the Boathouse at 50°06.000'N 005°30.000'W. [line 1]
+      12:30:00  Launched from the Boathouse. [lines 1, 2]
+      13:00:00  Returned to the Boathouse. [lines 2, 3]
+      13:00:00  Trip: 30 min, 2.50 nm. [lines 2-3]
+      13:00:00  GAP of 25 h, until 14:00:00 on 2027-01-08: no receiver had a fix. [lines 3-28]
+
+    2027-01-08 (dated by --date)
+      15:00:00  Launched from the Boathouse. [lines 28, 29]
+      16:00:00  Returned to the Boathouse. [lines 29, 30]
+      16:00:00  Trip: 1 h, 5.00 nm. [lines 29-30]
+      16:00:00  Last position, in the Boathouse at 50°06.000'N 005°30.000'W. [line 30]
 
     """
 }
