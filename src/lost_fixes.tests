@@ -1,0 +1,107 @@
+// Draws logs that go on for days, with few dates and long spells of no fix.
+import time
+import ./calendar
+import ./drawn_log { moment_of }
+import ./helpers { gga, no_fix, recording_for, rmc, station_file_with }
+import ./moments
+import ./station { Receiver }
+
+type Said = bare_fix | lost | dated_fix | nothing
+
+table Hours | count: Int {
+  one       | 1
+  two       | 2
+  half_day  | 12
+  nearly    | 23
+  whole_day | 24
+  over      | 25
+}
+
+// `said` has each line's receiver, the moment at which it was written, and whether it's a fix.
+data Log { lines: List<Text> = [], said: List<(Receiver, Moment, Bool)> = [] }
+
+fn Log.say(edit self, receiver: Receiver, said: Said, hour: Int) {
+  (talker, at) = (if receiver is :main { "GP" } else { "GN" }, moment_of(hour * 3600))
+  stamp = time.format(at)
+  (clock, date) = (stamp[11..19].replace(":", ""), "{stamp[8..10]}{stamp[5..7]}{stamp[2..4]}")
+  @lines.push(match said {
+    :bare_fix => gga(talker, clock)
+    :lost => no_fix(talker, clock)
+    :dated_fix => rmc(talker, clock, date)
+    :nothing => return
+  })
+
+  @said.push((receiver, at, said is not :lost))
+}
+
+// Checks that every line is in the second in which it was written, so that no fix was cancelled.
+// Returns whether any date was assumed.
+fn Log.expect_true_times(self) -> Bool {
+  station = station.read(station_file_with(`"gap_seconds": 3600`))
+  readings = recording_for(station, @lines).readings
+  (_, first_fix, _) = @said.first_where(said => said.2) else panic("every log has a fix")
+  timings = calendar.date_fixes(readings, 3600, time.date(first_fix)).timings
+  snapshots = moments.group(readings, timings, 3600).snapshots
+  var found = List<(Receiver, Moment, Bool)>()
+  for snapshot in snapshots {
+    for receiver in Receiver.all {
+      word = snapshot.word(receiver)
+      if word is not :silent { found.push((receiver, snapshot.at, word is :fix(_))) }
+    }
+  }
+
+  expect found == @said.sorted_by(said => (said.1, Int(said.0)))
+  snapshots.any(snapshot => snapshot.date_source is :assumed)
+}
+
+// Each receiver says the same thing every hour.
+data Spell { hours: Hours, main: Said, backup: Said, backup_goes_first: Bool }
+
+type Spells = List<Spell> where it.size <= 8
+
+test "where the times run on unbroken, every fix and every loss is on its own day" (
+  spells: Spells,
+) {
+  last = Spell { hours: :one, main: :nothing, backup: :bare_fix, backup_goes_first: false }
+  var log = Log {}, hour = 0
+  for spell in spells[..] + [last] {
+    if spell.main is :nothing and spell.backup is :nothing { continue }
+    for _ in 0..spell.hours.count {
+      if spell.backup_goes_first { log.say(:backup, spell.backup, hour) }
+      log.say(:main, spell.main, hour)
+      if not spell.backup_goes_first { log.say(:backup, spell.backup, hour) }
+      hour += 1
+    }
+  }
+
+  expect not log.expect_true_times()
+}
+
+type HoursOff = Int where 2 <= it <= 22
+type HoursLost = Int where 0 <= it <= 26
+
+// The main has no fix for a while, a receiver gets one, the main has none again, and then the
+// recorder is switched off.
+data Outing { lost_before: HoursLost, lost_after: HoursLost, off: HoursOff }
+
+type Outings = List<Outing> where 1 <= it.size <= 6
+
+// Only one fix is the backup's, since the main's losses don't count between two that seem close.
+test "no date is needed if the recorder is never off for a day, however long there's no fix" (
+  outings: Outings,
+  on_backup: u8,
+) {
+  var log = Log {}, hour = 0
+  for index, outing in outings {
+    for step in 0..=outing.lost_before + outing.lost_after {
+      (has_fix, is_backup) = (step == outing.lost_before, index == Int(on_backup) % 6)
+      if has_fix and is_backup { log.say(:backup, :bare_fix, hour) }
+      log.say(:main, if has_fix and not is_backup { :bare_fix } else { :lost }, hour)
+      hour += 1
+    }
+
+    hour += outing.off - 1
+  }
+
+  _ = log.expect_true_times()
+}
