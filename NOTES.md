@@ -26,6 +26,7 @@
 12. Every position in a thinned table was really recorded, at that time and on the line that it
     names. Nothing is averaged or filled in.
 13. Thinning loses no mileage: the last position's `total_nm` is the same with or without it.
+14. Where the log's times run on unbroken, a loss of fix never cancels another day's fix.
 
 ## Other rules
 ### Lines
@@ -54,7 +55,12 @@
 - A heading or a depth takes the latest time before it. It's set aside if there's none, or if the
   next time is more than a gap away.
 - A receiver with no fix never sets the date, and its time is believed only where it runs on from a
-  fix or leads up to one. Otherwise its sentence is placed by the lines around it, if it can be.
+  fix or leads up to one, by steps of at most a gap through either receiver's lines. Otherwise its
+  sentence is placed by the lines around it, if it can be.
+- When an undated fix's day is worked out, a believed "no fix" time counts as a fix's does, so it can
+  fill a break or show that a day has passed. It doesn't count between two of the other receiver's
+  fixes at most a gap apart, unless the times between them go right round the clock. It never changes
+  a date that a receiver gives, or the check of the backup's clock.
 - A ZDA counts only if it follows its receiver's fix for the same second, or if it leads up to one
   within a gap and doesn't follow a loss of fix.
 - A date covers the whole unbroken stretch that it's in. A stretch with no date is assumed to follow

@@ -1,14 +1,16 @@
 // Gives each fix a date. Most sentences only have a time of day, so the log is cut into stretches
 // in which the time runs on without a break, and a date anywhere in a stretch dates all of it.
+// Between one stretch and the next, the times on losses of fix show how long has passed.
 part proofs/calendar
 
 import time { Date }
 import ./fields { SecondOfDay }
+import ./lost_fixes { Stamp }
 import ./recording { Reading }
 import ./sentence { Content, LineNumber }
 import ./station { GapSeconds, Receiver }
 
-const day = 86_400
+pub const day = 86_400
 
 // A time that's at most this far back is from a late line or a slow clock, and not from tomorrow.
 // It's small because two trips that were put on one day would be merged, and nobody would notice.
@@ -46,6 +48,10 @@ data Start { seconds: Int, source: DateSource }
 // A range of ticks. `stated` is what each receiver's dates say that its start was.
 data Stretch { from: Size, to: Size, stated: [Start?; 2] = [none; 2] }
 
+// The time between two ticks. Losses of fix may split it into shorter breaks, of which `longest` is
+// the longest, or none if they leave no break at all.
+data Interval { seconds: Int, longest: Int? }
+
 // `at` is the time of day that this fix or loss of fix gives. If the main receiver gave a date with
 // its fix, `at` is on that date.
 pub spec fn is_at(reading: Reading, at: Moment) -> Bool {
@@ -75,7 +81,8 @@ pub fn date_fixes(readings: [Reading], gap: GapSeconds, first_date: Date?) -> Da
   claim if succeeds { are_timed(readings, result.timings) }
 
   ticks = trusted_ticks(readings, gap)
-  stretches = cut(ticks, gap).filter(stretch => {
+  losses = lost_fixes.counted(readings, gap)
+  stretches = cut(ticks, losses, gap).filter(stretch => {
     ticks[stretch.from..stretch.to].any(tick => readings[tick.reading].content is :fix(_, _, _))
   })
 
@@ -88,8 +95,11 @@ pub fn date_fixes(readings: [Reading], gap: GapSeconds, first_date: Date?) -> Da
     if disputed_date is none { main else backup } else { main }
   })
 
+  intervals = intervals_after(ticks, stretches, losses, gap)
+  carry_dates(ticks, stretches, intervals, edit known)
   if first_date is some(date) {
     known[0] = as_given(known[0], ticks[stretches[0].from], date)
+    carry_dates(ticks, stretches, intervals, edit known)
   }
 
   prove every index, stretch in stretches {
@@ -97,7 +107,7 @@ pub fn date_fixes(readings: [Reading], gap: GapSeconds, first_date: Date?) -> Da
   }
 
   var timings = List<Timing?>.filled(readings.size, none)
-  for index, start in assume_the_rest(ticks, stretches, known) {
+  for index, start in assume_the_rest(ticks, stretches, intervals, known) {
     invariant is_done(readings, ticks, timings, stretches[..index])
 
     stretch = stretches[index]
@@ -131,7 +141,7 @@ pub fn date_fixes(readings: [Reading], gap: GapSeconds, first_date: Date?) -> Da
 pub fn breaks_in_main(readings: [Reading], gap: GapSeconds) -> List<Bool> {
   ticks = trusted_ticks(readings, gap).into_filtered(tick => tick.receiver is :main)
   var marks = List.filled(readings.size, false)
-  for stretch in cut(ticks, gap)[1..] { marks[ticks[stretch.from].reading] = true }
+  for stretch in cut(ticks, [], gap)[1..] { marks[ticks[stretch.from].reading] = true }
   marks
 }
 
@@ -221,9 +231,10 @@ fn confirming_lines(ticks: [Tick], gap: GapSeconds) -> List<LineNumber?> {
   lines
 }
 
-// Starts a stretch where the time of day jumps, or where a receiver's date does. A date of the
-// backup's that the main goes on to confirm counts as the main's too.
-fn cut(ticks: [Tick], gap: GapSeconds) -> List<Stretch> {
+// Starts a stretch where the time of day jumps, where a receiver's date does, or where losses of
+// fix show that a day has passed. A date of the backup's that the main goes on to confirm counts as
+// the main's too.
+fn cut(ticks: [Tick], losses: [Stamp], gap: GapSeconds) -> List<Stretch> {
   claim every stretch in result { stretch.is_sound(ticks) }
   claim every index in 0..ticks.size {
     any stretch in result { stretch.from <= index < stretch.to }
@@ -245,12 +256,19 @@ fn cut(ticks: [Tick], gap: GapSeconds) -> List<Stretch> {
       tick
     }
 
+    is_days_later = index > 0
+      and through(losses, ticks[index - 1], tick, gap) is some(interval)
+      and interval.seconds != step
+
     if step.abs() > gap
+        or is_days_later
         or current.is_contradicted_by(tick, elapsed)
         or current.is_contradicted_by(as_main, elapsed) {
       // The recorder may have come back at the same time on another day. The undated sentences
       // of this second belong with their date.
-      while ticks[current.to - 1].date is none and ticks[current.to - 1].second == tick.second {
+      while not is_days_later
+          and ticks[current.to - 1].date is none
+          and ticks[current.to - 1].second == tick.second {
         // It can't run back out of the stretch, since only a dated tick can be contradicted.
         invariant (current.to == index and step != 0)
           or any at in current.from..current.to { ticks[at].date is not none }
@@ -310,24 +328,84 @@ fn as_given(stated: Start?, first: Tick, date: Date) -> Start {
   start
 }
 
+// The time from one tick to another by way of the losses between them, if there are any.
+fn through(losses: [Stamp], from: Tick, to: Tick, gap: GapSeconds) -> Interval? {
+  first = losses.partition_point(loss => loss.reading < from.reading)
+  var interval: Interval? = none, second = from.second
+  for loss in losses[first..] {
+    if loss.reading > to.reading { break }
+    interval = (interval else Interval { seconds: 0, longest: none }).plus(second, loss.second, gap)
+    second = loss.second
+  }
+
+  (try interval).plus(second, to.second, gap)
+}
+
+fn Interval.plus(self, from: SecondOfDay, to: SecondOfDay, gap: GapSeconds) -> Interval {
+  step = seconds_between(from, to)
+  if step.abs() <= gap { return Interval { ..self, seconds: @seconds + step } }
+  length = length_of_break(from, to)
+  Interval { seconds: @seconds + length, longest: max(@longest else length, length) }
+}
+
+// The time from the end of each stretch to the start of the next.
+fn intervals_after(
+  ticks: [Tick],
+  stretches: [Stretch],
+  losses: [Stamp],
+  gap: GapSeconds,
+) -> List<Interval> {
+  List.filled_by(stretches.size - 1, index => {
+    (from, to) = (ticks[stretches[index].to - 1], ticks[stretches[index + 1].from])
+    length = length_of_break(from.second, to.second)
+    through(losses, from, to, gap) else Interval { seconds: length, longest: length }
+  })
+}
+
+// Where losses of fix leave no break, an undated stretch takes its date from the one before, or
+// else from the one after.
+fn carry_dates(
+  ticks: [Tick],
+  stretches: [Stretch],
+  intervals: [Interval],
+  edit starts: List<Start?>,
+) {
+  claim starts.size == (old starts).size
+  claim every index, start in old starts { start is none or start == starts[index] }
+
+  for index, interval in intervals {
+    (some(earlier), none, none) = (starts[index], interval.longest, starts[index + 1]) else continue
+    seconds = earlier.seconds + stretches[index].seconds(ticks) + interval.seconds
+    starts[index + 1] = Start { ..earlier, seconds }
+  }
+
+  for index, interval in reverse intervals {
+    (none, none, some(later)) = (starts[index], interval.longest, starts[index + 1]) else continue
+    seconds = later.seconds - interval.seconds - stretches[index].seconds(ticks)
+    starts[index] = Start { ..later, seconds }
+  }
+}
+
 // Puts each undated stretch as close to a neighbour as its time of day allows. That's the next one
 // if it leads up to a date, and otherwise the one before.
-fn assume_the_rest(ticks: [Tick], stretches: [Stretch], take starts: List<Start?>) -> List<Start> {
+fn assume_the_rest(
+  ticks: [Tick],
+  stretches: [Stretch],
+  intervals: [Interval],
+  take starts: List<Start?>,
+) -> List<Start> {
   claim if succeeds {
     result.size == (old starts).size
       and every index, start in old starts { start is none or start == result[index] }
   }
 
   first_known = starts.find_where(start => start is not none) else fail DateError.no_date
-  break_after = List.filled_by(stretches.size - 1, index => {
-    length_of_break(ticks[stretches[index].to - 1].second, ticks[stretches[index + 1].from].second)
-  })
 
   // The longest break between the last date and each stretch.
   var longest_before = List.filled(starts.size, 0)
   for index in 1..starts.size {
     if starts[index] is none {
-      longest_before[index] = max(longest_before[index - 1], break_after[index - 1])
+      longest_before[index] = max(longest_before[index - 1], intervals[index - 1].longest else 0)
     }
   }
 
@@ -336,9 +414,10 @@ fn assume_the_rest(ticks: [Tick], stretches: [Stretch], take starts: List<Start?
     invariant every at, start in old starts { start is none or start == starts[at] }
 
     (none, some(later)) = (starts[index], starts[index + 1]) else continue
-    leads_up = break_after[index] <= max_lead_up and break_after[index] < longest_before[index]
+    leads_up = intervals[index].longest is not some(longest)
+      or (longest <= max_lead_up and longest < longest_before[index])
     if index > first_known and not leads_up { continue }
-    seconds = later.seconds - break_after[index] - stretches[index].seconds(ticks)
+    seconds = later.seconds - intervals[index].seconds - stretches[index].seconds(ticks)
     starts[index] = Start { seconds, source: :assumed }
   }
 
@@ -348,7 +427,7 @@ fn assume_the_rest(ticks: [Tick], stretches: [Stretch], take starts: List<Start?
 
     if starts[index] is not none { continue }
     earlier = starts[index - 1] else panic("the earlier stretches are dated first")
-    seconds = earlier.seconds + stretches[index - 1].seconds(ticks) + break_after[index - 1]
+    seconds = earlier.seconds + stretches[index - 1].seconds(ticks) + intervals[index - 1].seconds
     starts[index] = Start { seconds, source: :assumed }
   }
 

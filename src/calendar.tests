@@ -262,3 +262,20 @@ test "a ZDA counts beside its own receiver's fix, and not otherwise" {
   expect dated([zda, gga("GN", "120005"), gga("GP", "120011")]) fails :no_date
   expect dated([zda, gga("GN", "120000")]) fails :no_date
 }
+
+test "losses of fix carry a date both ways, and --date is still the first fix's" {
+  losses = [no_fix("GP", "235955"), no_fix("GP", "000005")]
+  expect times([gga("GP", "235950")][..] + losses + [rmc("GP", "000010")])[0]
+    == "06 23:59:50 line 4"
+  expect times(losses[..] + [gga("GP", "000010")], Date.of(2027, 1, 7))[2] == "07 00:00:10 given"
+}
+
+test "a loss whose time isn't believed doesn't move the day" {
+  expect times([rmc("GP", "120000"), no_fix("GP", "000007"), gga("GP", "120100")])[2]
+    == "07 12:01:00 assumed"
+}
+
+test "losses of fix don't change a date that a receiver gives" {
+  lines = [rmc("GP", "120000"), no_fix("GP", "120010"), rmc("GN", "120020", "090127")]
+  expect times(lines)[2] == "09 12:00:20 line 3" and dated(lines).disputed_date is none
+}

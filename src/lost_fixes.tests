@@ -1,10 +1,8 @@
 // Draws logs that go on for days, with few dates and long spells of no fix.
 import time
-import ./calendar
 import ./drawn_log { moment_of }
 import ./helpers { gga, no_fix, recording_for, rmc, station_file_with }
 import ./moments
-import ./station { Receiver }
 
 type Said = bare_fix | lost | dated_fix | nothing
 

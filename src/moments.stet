@@ -2,6 +2,7 @@
 part proofs/moments
 
 import ./calendar { DateSource, Timing, are_timed, is_at }
+import ./lost_fixes
 import ./recording { Reading }
 import ./sentence { Fix, Heading, LineNumber }
 import ./station { GapSeconds, Receiver }
@@ -117,32 +118,25 @@ pub fn group(readings: [Reading], take timings: List<Timing?>, gap: GapSeconds) 
   Grouped { snapshots, untimed }
 }
 
-// A receiver with no fix may be counting from when it was switched on. So its time is believed only
-// where it runs on from a fix, or leads up to one.
+// Gives a day to each loss of fix whose time is believed.
 fn time_lost_fixes(readings: [Reading], edit timings: List<Timing?>, gap: GapSeconds) {
   proved require are_timed(readings, timings)
   claim are_timed(readings, timings)
 
-  var clocks: [Timing?; 2] = [none; 2]
-  for index, reading in readings { follow(edit clocks, edit timings[index], reading, gap) }
-  clocks = [none; 2]
-  for index, reading in reverse readings { follow(edit clocks, edit timings[index], reading, gap) }
+  anchors = lost_fixes.anchors(readings, gap)
+  for index, reading in readings {
+    if anchors[index] is some(anchor) { count_from(timings[anchor], reading, edit timings[index]) }
+  }
+
+  for index, reading in reverse readings {
+    if anchors[index] is some(anchor) { count_from(timings[anchor], reading, edit timings[index]) }
+  }
 }
 
-// `clocks` has the time that each receiver should be near. Once a receiver has strayed, it isn't
-// believed again until there's a time to check it against, since it may be on another day.
-fn follow(edit clocks: [Timing?; 2], edit timing: Timing?, reading: Reading, gap: GapSeconds) {
-  if timing is not none {
-    clocks = [timing; 2]
-  } else if reading.content is :no_fix(some(second)) and reading.receiver is some(receiver) {
-    near = clocks[Int(receiver)] else return
-    step = calendar.seconds_between(near.at.seconds().floor_mod(86_400), second)
-    if step.abs() <= gap {
-      timing = Timing { ..near, at: calendar.moment_at(near.at.seconds() + step) }
-    }
-
-    clocks[Int(receiver)] = timing
-  }
+fn count_from(anchor: Timing?, loss: Reading, edit timing: Timing?) {
+  (some(near), :no_fix(some(second))) = (anchor, loss.content) else return
+  step = calendar.seconds_between(near.at.seconds().floor_mod(86_400), second)
+  timing = Timing { ..near, at: calendar.moment_at(near.at.seconds() + step) }
 }
 
 // A reading with no time takes the latest time before it. If the next time is more than a gap

@@ -33,39 +33,44 @@ pub data Second {
 fn is_fix(truth: Truth?) -> Bool { truth?.meaning is some(:fix(_, _, _)) }
 pub fn is_void(truth: Truth?) -> Bool { truth?.meaning is some(:void(_, _)) }
 
-// A date covers the unbroken stretch of fixes that it's in, and the main's comes first.
-fn place_fixes(truths: [Truth], gap: Int) -> Map<Int, Placed> {
-  var stretches = List<List<Truth>>(), last: Int? = none, placed = Map<Int, Placed>()
-  for fix in truths.filter(truth => is_fix(truth)) {
-    if last is not some(before) or fix.second - before > gap { stretches.push([]) }
-    stretches[stretches.size - 1].push(fix)
-    last = fix.second
+// The lines whose times are believed: the fixes, and the voids that run on from one or lead up to
+// one by steps of at most a gap. They come in runs with no longer step, each of which has a fix.
+fn unbroken_runs(truths: [Truth], gap: Int) -> List<List<Truth>> {
+  timed = truths.filter(truth => truth.meaning is :fix(_, _, _) | :void(_, true))
+  split_at_breaks(timed, gap).filter(run => run.any(truth => is_fix(truth)))
+}
+
+fn split_at_breaks(truths: [Truth], gap: Int) -> List<List<Truth>> {
+  var runs = List<List<Truth>>(), last: Int? = none
+  for truth in truths {
+    if last is not some(before) or truth.second - before > gap { runs.push([]) }
+    runs[runs.size - 1].push(truth)
+    last = truth.second
   }
 
-  for stretch in stretches {
-    dated_by = stretch.first_where(fix => fix.meaning is :fix(:main, _, some(_)))?.line
-      else stretch.first_where(fix => fix.meaning is :fix(:backup, _, some(_)))?.line
-    for fix in stretch { placed[fix.line] = Placed { second: fix.second, dated_by } }
+  runs
+}
+
+fn first_date(fixes: [Truth]) -> Int? {
+  fixes.first_where(fix => fix.meaning is :fix(:main, _, some(_)))?.line
+    else fixes.first_where(fix => fix.meaning is :fix(:backup, _, some(_)))?.line
+}
+
+// A date covers the unbroken stretch of fixes that it's in, and the main's comes first. A stretch
+// with none takes the last date in its run, or else the next. A void goes with the fix before it in
+// its run, or else with the first.
+fn place(truths: [Truth], gap: Int) -> Map<Int, Placed> {
+  var placed = Map<Int, Placed>()
+  for run in unbroken_runs(truths, gap) {
+    stretches = split_at_breaks(run.filter(truth => is_fix(truth)), gap)
+    for truth in run {
+      begun = stretches.filter(fixes => fixes[0].line <= truth.line)
+      dated_by = begun.filter_map(first_date).last() else stretches.filter_map(first_date).first()
+      placed[truth.line] = Placed { second: truth.second, dated_by }
+    }
   }
 
   placed
-}
-
-// A void's time is believed where it runs on from a fix, by steps of at most a gap. Given the
-// truths in reverse, this finds those that lead up to a believed time.
-fn place_voids(truths: [Truth], gap: Int, edit placed: Map<Int, Placed>) {
-  anchors = Set.of(placed.keys())
-  for index, truth in truths {
-    :void(receiver, true) = truth.meaning else continue
-    previous = truths[..index].last_where(other => {
-      anchors.has(other.line) or other.meaning == :void(receiver, true)
-    }) else continue
-
-    near = placed.get(previous.line) else continue
-    if not anchors.has(truth.line) and (truth.second - near.second).abs() <= gap {
-      placed[truth.line] = Placed { second: truth.second, dated_by: near.dated_by }
-    }
-  }
 }
 
 // Any other line takes the latest time before it, unless the next time is more than a gap away.
@@ -77,9 +82,8 @@ fn borrow_time(truths: [Truth], index: Size, gap: Int, placed: Map<Int, Placed>)
 
 // Returns the seconds in order, and the lines that are in none of them.
 pub fn group(truths: [Truth], gap: Int) -> (List<Second>, List<Int>) {
-  var placed = place_fixes(truths, gap), seconds = Map<Int, Second>(), untimed = List<Int>()
-  place_voids(truths, gap, edit placed)
-  place_voids(truths.reversed(), gap, edit placed)
+  placed = place(truths, gap)
+  var seconds = Map<Int, Second>(), untimed = List<Int>()
   for truth in truths {
     Placed { second, dated_by } = placed.get(truth.line) else continue
     :fix(receiver, _, _) | :void(receiver, _) = truth.meaning else continue

@@ -1,0 +1,75 @@
+// Decides what the time on a "no fix" line is worth. A receiver with no fix may be counting from
+// when it was switched on, so its time is believed only where it runs on from a fix, or leads up to
+// one.
+import ./calendar { day, seconds_between }
+import ./fields { SecondOfDay }
+import ./recording { Reading }
+import ./station { GapSeconds, Receiver }
+
+// The time on a fix or a loss of fix. `reading` is its index.
+pub data Stamp { reading: Size, receiver: Receiver, second: SecondOfDay, is_fix: Bool }
+
+fn stamp_of(readings: [Reading], index: Size) -> Stamp? {
+  Reading { receiver, content, .. } = readings[index]
+  :fix(second, _, _) | :no_fix(some(second)) = content else return none
+  Stamp { reading: index, receiver: try receiver, second, is_fix: content is :fix(_, _, _) }
+}
+
+// For each loss whose time is believed, the index of a fix or of another such loss that's within
+// half a day of it. Following these always leads to a fix.
+pub fn anchors(readings: [Reading], gap: GapSeconds) -> List<Size?> {
+  var found = List<Size?>.filled(readings.size, none), clocks: [Stamp?; 2] = [none; 2]
+  for index in 0..readings.size {
+    follow(edit clocks, edit found[index], stamp_of(readings, index) else continue, gap)
+  }
+
+  clocks = [none; 2]
+  for index in reverse 0..readings.size {
+    follow(edit clocks, edit found[index], stamp_of(readings, index) else continue, gap)
+  }
+
+  found
+}
+
+// `clocks` has the time that each receiver should be near. Once a receiver has strayed, it isn't
+// believed again until there's a time to check it against, since it may be on another day.
+fn follow(edit clocks: [Stamp?; 2], edit anchor: Size?, stamp: Stamp, gap: GapSeconds) {
+  who = Int(stamp.receiver)
+  if not stamp.is_fix and anchor is none {
+    near = clocks[who].take() else return
+    if seconds_between(near.second, stamp.second).abs() > gap { return }
+    anchor = near.reading
+  }
+
+  clocks = [stamp; 2]
+}
+
+// The losses whose times help to work out the day. That's those that are believed, except between
+// two of the other receiver's fixes that are at most a gap apart.
+pub fn counted(readings: [Reading], gap: GapSeconds) -> List<Stamp> {
+  // `now` counts on past midnight. `last_fixes` has it for each receiver's last fix, along with how
+  // many losses came before that.
+  var losses = List<Stamp?>(), now = 0, last_fixes: [(Int, Size)?; 2] = [none; 2]
+  for index, anchor in anchors(readings, gap) {
+    stamp = stamp_of(readings, index) else continue
+    if not stamp.is_fix and anchor is none { continue }
+    now += seconds_between(now.floor_mod(day), stamp.second)
+    if not stamp.is_fix {
+      losses.push(stamp)
+      continue
+    }
+
+    // Two fixes aren't close if the times between them went right round the clock.
+    if last_fixes[Int(stamp.receiver)] is some((then, from))
+        and seconds_between(then.floor_mod(day), stamp.second).abs() <= gap
+        and now - then < day / 2 {
+      for edit loss in losses[from..] {
+        if loss?.receiver != stamp.receiver { loss = none }
+      }
+    }
+
+    last_fixes[Int(stamp.receiver)] = (now, losses.size)
+  }
+
+  losses.filter_map(loss => loss)
+}
