@@ -4,6 +4,7 @@ import ./helpers { recording_for }
 import ./recording { Recording }
 import ./report
 import ./station
+import ./track_table
 import ./voyage
 
 const station_file = `
@@ -28,6 +29,19 @@ fn timeline_of(log: Str, gap: Int = 10, date: Date? = none) -> Text {
   recording = read_log(log, gap)
   printed = report.write(recording, voyage.assemble(recording, date), recording.station)
   printed.strip_prefix(heading) else panic("the heading is wrong")
+}
+
+// For each row of the table, its time of day and its cells in these columns.
+fn cells_of(log: Str, columns: [Str]) -> List<Text> {
+  recording = read_log(log)
+  var table = List<u8>()
+  track_table.write(voyage.assemble(recording), recording.station, bytes => table.extend(bytes))
+  text = table.utf8_lossy()
+  rows = text.lines().map(row => row.split(',').list())
+  rows[1..].map(row => {
+    cells = columns.map(name => row[rows[0].find(name) else panic("there's no such column")])
+    "{row[0][11..19]},{cells.join(",")}"
+  })
 }
 
 test "two callouts with no position at home between them are two trips" {
@@ -358,6 +372,56 @@ test "a callout that follows a whole day with no fix is on the next day" {
       16:00:00  Returned to the Boathouse. [lines 29, 30]
       16:00:00  Trip: 1 h, 5.00 nm. [lines 29-30]
       16:00:00  Last position, in the Boathouse at 50°06.000'N 005°30.000'W. [line 30]
+
+    """
+}
+
+test "a backup that's 18 seconds ahead doesn't hide a gap" {
+  log = """
+    $GPRMC,120000.00,A,5005.4604,N,00530.0000,W,19.4,180.0,070127,,,A*79
+    $GNRMC,120018.00,A,5005.4604,N,00530.0000,W,19.4,180.0,070127,,,A*6E
+    $GPRMC,120001.00,V,,,,,,,,,,N*7F
+    $GNRMC,120019.00,V,,,,,,,,,,N*68
+    $GPRMC,120002.00,A,5005.4496,N,00530.0000,W,19.4,180.0,070127,,,A*72
+    $GNRMC,120020.00,A,5005.4496,N,00530.0000,W,19.4,180.0,070127,,,A*6C
+    $GPRMC,120010.00,A,5005.4064,N,00530.0000,W,19.4,180.0,070127,,,A*78
+    $GPRMC,120020.00,A,5005.3471,N,00530.0000,W,19.4,180.0,070127,,,A*7C
+    """
+
+  expect timeline_of(log) == """
+    2027-01-07
+      12:00:00  First position, at 50°05.460'N 005°30.000'W. The launch is not on record. [line 1]
+      12:00:00  GAP of 2 s, until 12:00:02: no receiver had a fix. [lines 1-5]
+      12:00:20  Trip, as far as it was recorded: 20 s, 0.10 nm, plus an unknown distance in 1 gap. [lines 1-8]
+      12:00:20  Last position, at 50°05.347'N 005°30.000'W. The return is not on record. [line 8]
+
+    """
+
+  expect cells_of(log, ["status", "leg_m", "gap_before"])[..3]
+    == ["12:00:00,fix,,", "12:00:01,no_fix,,", "12:00:02,fix,,lost_fix"]
+}
+
+test "a change to a backup that's 30 seconds ahead cites the main's loss" {
+  log = """
+    $GPRMC,120000.00,A,5006.0000,N,00530.0000,W,0.0,180.0,070127,,,A*40
+    $GNRMC,120030.00,A,5006.0000,N,00530.0000,W,0.0,180.0,070127,,,A*5D
+    $GPRMC,120010.00,A,5006.0000,N,00530.0000,W,0.0,180.0,070127,,,A*41
+    $GNRMC,120040.00,A,5006.0000,N,00530.0000,W,0.0,180.0,070127,,,A*5A
+    $GPRMC,120020.00,A,5006.0000,N,00530.0000,W,0.0,180.0,070127,,,A*42
+    $GNRMC,120050.00,A,5006.0000,N,00530.0000,W,0.0,180.0,070127,,,A*5B
+    $GPRMC,120030.00,V,,,,,,,,,,N*7D
+    $GNRMC,120100.00,A,5006.0000,N,00530.0000,W,0.0,180.0,070127,,,A*5F
+    $GPRMC,120040.00,A,5006.0000,N,00530.0000,W,0.0,180.0,070127,,,A*44
+    $GPRMC,120050.00,A,5006.0000,N,00530.0000,W,0.0,180.0,070127,,,A*45
+    $GPRMC,120100.00,A,5006.0000,N,00530.0000,W,0.0,180.0,070127,,,A*41
+    """
+
+  expect timeline_of(log) == """
+    2027-01-07
+      12:00:00  First position, in the Boathouse at 50°06.000'N 005°30.000'W. [line 1]
+      12:00:30  Using the backup receiver: the main has no fix. [lines 2, 7]
+      12:00:40  Using the main receiver. [line 9]
+      12:01:00  Last position, in the Boathouse at 50°06.000'N 005°30.000'W. [line 11]
 
     """
 }
