@@ -27,6 +27,7 @@
     names. Nothing is averaged or filled in.
 13. Thinning loses no mileage: the last position's `total_nm` is the same with or without it.
 14. Where the log's times run on unbroken, a loss of fix never cancels another day's fix.
+15. The backup's clock never hides a loss of fix that the main reports.
 
 ## Other rules
 ### Lines
@@ -57,6 +58,9 @@
 - A receiver with no fix never sets the date, and its time is believed only where it runs on from a
   fix or leads up to one, by steps of at most a gap through either receiver's lines. Otherwise its
   sentence is placed by the lines around it, if it can be.
+- A "no fix" that runs on from its own receiver's fix, or leads up to one, counts at that time
+  whatever the other's clock says. It goes by the other's day only if the other's times carried on
+  from that fix, or have covered more than a gap since.
 - When an undated fix's day is worked out, a believed "no fix" time counts as a fix's does, so it can
   fill a break or show that a day has passed. It doesn't count between two of the other receiver's
   fixes at most a gap apart, unless the times between them go right round the clock. It never changes

@@ -1,5 +1,5 @@
 import ./drawn_log { Plan }
-import ./helpers { gga, nmea, no_fix, recording_for, recording_of, rmc }
+import ./helpers { gga, nmea, no_fix, noon_plus, recording_for, recording_of, rmc }
 import ./station { Station }
 
 fn dated(lines: [Text], first_date: Date? = none) -> Dated {
@@ -278,4 +278,12 @@ test "a loss whose time isn't believed doesn't move the day" {
 test "losses of fix don't change a date that a receiver gives" {
   lines = [rmc("GP", "120000"), no_fix("GP", "120010"), rmc("GN", "120020", "090127")]
   expect times(lines)[2] == "09 12:00:20 line 3" and dated(lines).disputed_date is none
+}
+
+test "one receiver's losses don't count between two of the other's fixes, unless they take a day" {
+  start = [rmc("GN", "110000"), rmc("GP", "120000")]
+  expect times(start[..] + [no_fix("GN", "110001"), gga("GP", "120001")])[3] == "07 12:00:01 line 2"
+
+  all_day = List.filled_by(8640, step => no_fix("GN", noon_plus((step + 1) * 10)))
+  expect times(start[..] + all_day + [gga("GP", "120001")]).last() == "08 12:00:01 line 2"
 }

@@ -15,15 +15,42 @@ fn stamp_of(readings: [Reading], index: Size) -> Stamp? {
   Stamp { reading: index, receiver: try receiver, second, is_fix: content is :fix(_, _, _) }
 }
 
+fn Stamp.is_near(self, other: Stamp, gap: GapSeconds) -> Bool {
+  seconds_between(@second, other.second).abs() <= gap
+}
+
+// What a receiver's next time is checked against: its own last one, and the first and the latest of
+// the other receiver's since then. `has_moved_on` says that those weren't all within a gap.
+data Clock { own: Stamp? = none, others: (Stamp, Stamp)? = none, has_moved_on: Bool = false }
+
+fn Clock.hear_other(edit self, stamp: Stamp, gap: GapSeconds) {
+  first = @others?.0 else stamp
+  @others = (first, stamp)
+  if not first.is_near(stamp, gap) { @has_moved_on = true }
+}
+
+// The line that gives this loss its day, if its time is believed.
+fn Clock.anchor(self, loss: Stamp, gap: GapSeconds) -> Stamp? {
+  if @own is some(own) and own.is_near(loss, gap) {
+    // The other receiver knows better if it carried on from here, or has been going for a while,
+    // since this may be the same time on a later day. Otherwise it's just its clock that's out.
+    (first, latest) = @others else return own
+    return if @has_moved_on or first.is_near(own, gap) { latest } else { own }
+  }
+
+  (_, latest) = try @others
+  if latest.is_near(loss, gap) { latest } else { none }
+}
+
 // For each loss whose time is believed, the index of a fix or of another such loss that's within
 // half a day of it. Following these always leads to a fix.
 pub fn anchors(readings: [Reading], gap: GapSeconds) -> List<Size?> {
-  var found = List<Size?>.filled(readings.size, none), clocks: [Stamp?; 2] = [none; 2]
+  var found = List<Size?>.filled(readings.size, none), clocks = [Clock {}; 2]
   for index in 0..readings.size {
     follow(edit clocks, edit found[index], stamp_of(readings, index) else continue, gap)
   }
 
-  clocks = [none; 2]
+  clocks = [Clock {}; 2]
   for index in reverse 0..readings.size {
     follow(edit clocks, edit found[index], stamp_of(readings, index) else continue, gap)
   }
@@ -31,17 +58,20 @@ pub fn anchors(readings: [Reading], gap: GapSeconds) -> List<Size?> {
   found
 }
 
-// `clocks` has the time that each receiver should be near. Once a receiver has strayed, it isn't
-// believed again until there's a time to check it against, since it may be on another day.
-fn follow(edit clocks: [Stamp?; 2], edit anchor: Size?, stamp: Stamp, gap: GapSeconds) {
+// Once a receiver has strayed, it isn't believed again until there's a time to check it against,
+// since it may be on another day.
+fn follow(edit clocks: [Clock; 2], edit anchor: Size?, stamp: Stamp, gap: GapSeconds) {
   who = Int(stamp.receiver)
   if not stamp.is_fix and anchor is none {
-    near = clocks[who].take() else return
-    if seconds_between(near.second, stamp.second).abs() > gap { return }
-    anchor = near.reading
+    anchor = clocks[who].anchor(stamp, gap)?.reading
+    if anchor is none {
+      clocks[who] = Clock {}
+      return
+    }
   }
 
-  clocks = [stamp; 2]
+  clocks[who] = Clock { own: stamp }
+  clocks[1 - who].hear_other(stamp, gap)
 }
 
 // The losses whose times help to work out the day. That's those that are believed, except between

@@ -125,18 +125,23 @@ fn time_lost_fixes(readings: [Reading], edit timings: List<Timing?>, gap: GapSec
 
   anchors = lost_fixes.anchors(readings, gap)
   for index, reading in readings {
-    if anchors[index] is some(anchor) { count_from(timings[anchor], reading, edit timings[index]) }
+    if anchors[index] is some(anchor) {
+      count_from(timings[anchor], reading, gap, edit timings[index])
+    }
   }
 
   for index, reading in reverse readings {
-    if anchors[index] is some(anchor) { count_from(timings[anchor], reading, edit timings[index]) }
+    if anchors[index] is some(anchor) {
+      count_from(timings[anchor], reading, gap, edit timings[index])
+    }
   }
 }
 
-fn count_from(anchor: Timing?, loss: Reading, edit timing: Timing?) {
+fn count_from(anchor: Timing?, loss: Reading, gap: GapSeconds, edit timing: Timing?) {
   (some(near), :no_fix(some(second))) = (anchor, loss.content) else return
   step = calendar.seconds_between(near.at.seconds().floor_mod(86_400), second)
-  timing = Timing { ..near, at: calendar.moment_at(near.at.seconds() + step) }
+  date_source = if step.abs() <= gap { near.date_source } else { :assumed }
+  timing = Timing { at: calendar.moment_at(near.at.seconds() + step), date_source }
 }
 
 // A reading with no time takes the latest time before it. If the next time is more than a gap

@@ -94,3 +94,25 @@ test "one receiver's wrong time doesn't spoil the other's" {
   ]
   expect words(lines) == ["12:00:00 fix@1 lost@2", "12:00:10 lost@3 -", "12:00:20 lost@4 -"]
 }
+
+// The date of each moment in which the main has no fix.
+fn days_lost(lines: [Text]) -> List<Text> {
+  grouped(lines).snapshots.filter(now => now.main is :no_fix(_)).map(now => "{time.date(now.at)}")
+}
+
+test "a loss stays on its own receiver's day, however far out the other's clock is" {
+  backup = each(gga("GN", "110000"), rmc("GN", "120018", "240507"))
+  expect days_lost([rmc("GP", "120000"), backup, no_fix("GP", "120010")]) == ["2027-01-07"]
+}
+
+test "but not if the other receiver shows that it's the same time on a later day" {
+  (fix, lost) = (rmc("GP", "120000"), no_fix("GP", "120000"))
+  expect days_lost([fix, gga("GN", "230000"), gga("GN", "110000"), lost]) == ["2027-01-08"]
+  expect days_lost([fix, rmc("GN", "120000", "090127"), lost, rmc("GP", "120001", "090127")])
+    == ["2027-01-09"]
+}
+
+test "a loss that takes the other receiver's day across a break says that it's assumed" {
+  lines = [rmc("GP", "120000"), rmc("GN", "120000"), rmc("GN", "170000"), no_fix("GP", "120001")]
+  expect grouped(lines).snapshots.map(now => now.date_source) == [:line(1), :assumed, :line(3)]
+}
