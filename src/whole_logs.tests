@@ -425,3 +425,29 @@ test "a change to a backup that's 30 seconds ahead cites the main's loss" {
 
     """
 }
+
+test "a backup that's 18 seconds ahead and a week rollover behind doesn't invent a trip" {
+  log = """
+    $GPRMC,120000.00,A,5006.0000,N,00530.0000,W,19.4,180.0,070127,,,A*7C
+    $GNRMC,120018.00,A,5006.0000,N,00530.0000,W,19.4,180.0,240507,,,A*6C
+    $GPRMC,120005.00,A,5006.0000,N,00530.0000,W,19.4,180.0,070127,,,A*79
+    $GNRMC,120023.00,A,5006.0000,N,00530.0000,W,19.4,180.0,240507,,,A*64
+    $GPRMC,120010.00,A,5005.9460,N,00530.0000,W,19.4,180.0,070127,,,A*75
+    $GPRMC,120020.00,A,5005.8921,N,00530.0000,W,19.4,180.0,070127,,,A*7F
+    $GPRMC,120030.00,A,5005.9460,N,00530.0000,W,19.4,180.0,070127,,,A*77
+    $GPRMC,120040.00,A,5006.0000,N,00530.0000,W,19.4,180.0,070127,,,A*78
+    """
+
+  expect timeline_of(log) == """
+    2027-01-07
+      12:00:00  First position, in the Boathouse at 50°06.000'N 005°30.000'W. [line 1]
+      12:00:10  Launched from the Boathouse. [lines 3, 5]
+      12:00:40  Returned to the Boathouse. [lines 7, 8]
+      12:00:40  Trip: 30 s, 0.16 nm. [lines 5-8]
+      12:00:40  Last position, in the Boathouse at 50°06.000'N 005°30.000'W. [line 8]
+
+    Not used
+      The backup receiver's dates: they disagree with the main's [line 2]
+
+    """
+}
