@@ -14,6 +14,13 @@ table Period | seconds: Int {
   ten        | 10
 }
 
+table DateError | days: Int {
+  right         | 0
+  rollover      | -1024 * 7
+  yesterday     | -1
+  tomorrow      | 1
+}
+
 type Ahead = Int where -60 <= it <= 60
 type Cycles = Int where 1 <= it <= 25
 
@@ -23,13 +30,19 @@ data Spell { cycles: Cycles, main: Said, backup: Said? }
 type Spells = List<Spell> where it.size <= 6
 
 // The backup reports every second, and the main once a period.
-data Callout { ahead: Ahead, backup_goes_first: Bool, period: Period, spells: Spells }
+data Callout {
+  ahead: Ahead,
+  date: DateError,
+  backup_goes_first: Bool,
+  period: Period,
+  spells: Spells,
+}
 
 // A line of the log, and the second in which its receiver really said it.
 data Line { text: Text, receiver: Receiver, said: Said, second: Int }
 
 fn Callout.line(self, receiver: Receiver, said: Said, second: Int) -> Line {
-  (talker, error) = if receiver is :main { ("GP", 0) } else { ("GN", @ahead) }
+  (talker, error) = if receiver is :main { ("GP", 0) } else { ("GN", @ahead + @date.days * 86_400) }
   stamp = time.format(moment_of(second + error))
   (clock, date) = (stamp[11..19].replace(":", ""), "{stamp[8..10]}{stamp[5..7]}{stamp[2..4]}")
   text = match said {
@@ -76,4 +89,14 @@ test "each of the main's fixes and losses is in its own second, whatever the bac
   }
 
   expect found == expected
+}
+
+test "the backup's dates are listed just when they're wrong, and never move a row to another day" (
+  callout: Callout,
+) {
+  log = callout.log()
+  found = voyage_of(log)
+  (start, end) = (moment_of(0), moment_of(log[log.size - 1].second))
+  expect found.snapshots.all(snapshot => start - 60s <= snapshot.at <= end + 61s)
+  expect (found.disputed_date is none) == (callout.date is :right)
 }
