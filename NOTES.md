@@ -76,7 +76,10 @@
 - If the recorder comes back on another day within a gap of the same time, the later stretch begins
   with the second of its first date. Undated lines and lost fixes before that join the earlier day,
   and those in that second or after it go on the new one.
-- If the backup's date ever disagrees with the main's, none of the backup's dates is used.
+- If the backup's date ever disagrees with the main's, none of the backup's dates is used. They're
+  compared within an unbroken stretch, and at each backup fix that's checked and passes, against the
+  main's fixes around it. Those may be dated by any of the main's own lines with no break between,
+  or by `--date` if the log's first fix is the main's and nothing dates it, but not by a guess.
 - Two-digit years are from 1980 to 2079. A leap second counts as the second before it.
 
 ### The track

@@ -1,7 +1,7 @@
 // Gives each fix a date. Most sentences only have a time of day, so the log is cut into stretches
 // in which the time runs on without a break, and a date anywhere in a stretch dates all of it.
 // Between one stretch and the next, the times on losses of fix show how long has passed.
-part proofs/calendar
+part backup_dates, proofs/calendar
 
 import time { Date }
 import ./fields { SecondOfDay }
@@ -82,14 +82,11 @@ pub fn date_fixes(readings: [Reading], gap: GapSeconds, first_date: Date?) -> Da
 
   ticks = trusted_ticks(readings, gap)
   losses = lost_fixes.counted(readings, gap)
-  stretches = cut(ticks, losses, gap).filter(stretch => {
-    ticks[stretch.from..stretch.to].any(tick => readings[tick.reading].content is :fix(_, _, _))
-  })
-
+  stretches = with_a_fix(readings, ticks, cut(ticks, losses, gap))
   if stretches.is_empty() { fail DateError.no_fix }
 
   // A receiver that's wrong once, as after a GPS week rollover, will be wrong when it's alone too.
-  disputed_date = stretches.filter_map(dispute).first()
+  disputed_date = dispute(readings, ticks, stretches, losses, gap, first_date)
   var known = stretches.map(stretch => {
     [main, backup] = stretch.stated
     if disputed_date is none { main else backup } else { main }
@@ -292,6 +289,12 @@ fn cut(ticks: [Tick], losses: [Stamp], gap: GapSeconds) -> List<Stretch> {
   stretches + [current]
 }
 
+fn with_a_fix(readings: [Reading], ticks: [Tick], stretches: [Stretch]) -> List<Stretch> {
+  stretches.filter(stretch => {
+    ticks[stretch.from..stretch.to].any(tick => readings[tick.reading].content is :fix(_, _, _))
+  })
+}
+
 fn Stretch.seconds(self, ticks: [Tick]) -> Int {
   var elapsed = 0
   for index in @from + 1..@to {
@@ -314,11 +317,6 @@ fn Stretch.is_contradicted_by(self, tick: Tick, elapsed: Int) -> Bool {
   @stated[Int(tick.receiver)] is some(stated)
     and tick.implied_start(elapsed) is some(implied)
     and implied.seconds != stated.seconds
-}
-
-fn dispute(stretch: Stretch) -> LineNumber? {
-  [some(main), some(backup)] = stretch.stated else return none
-  if main.seconds != backup.seconds and backup.source is :line(line) { line } else { none }
 }
 
 fn as_given(stated: Start?, first: Tick, date: Date) -> Start {

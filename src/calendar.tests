@@ -287,3 +287,30 @@ test "one receiver's losses don't count between two of the other's fixes, unless
   all_day = List.filled_by(8640, step => no_fix("GN", noon_plus((step + 1) * 10)))
   expect times(start[..] + all_day + [gga("GP", "120001")]).last() == "08 12:00:01 line 2"
 }
+
+// The main's fixes on each side of these lines have no date of their own.
+fn between_undated(lines: [Text]) -> List<Text> {
+  [gga("GP", "120020")][..] + lines + [gga("GP", "120021")]
+}
+
+test "a backup that's seconds out is checked against whatever dates the main's fixes" {
+  by_rmc = [rmc("GN", "120038", "240507")]
+  by_zda = [gga("GN", "120038"), nmea("GNZDA,120038,24,05,2007,,")]
+  lines = between_undated(each(by_rmc[..], by_zda[..]))
+  line = lines.size - 1
+  expect dated([rmc("GP", "120010")][..] + lines).disputed_date == line + 1
+  expect dated(lines[..] + [rmc("GP", "120031")]).disputed_date == line
+  expect dated([rmc("GP", "120000"), no_fix("GP", "120010")][..] + lines).disputed_date == line + 2
+  expect dated(lines, Date.of(2027, 1, 7)).disputed_date == line
+}
+
+test "but not against a guess, or if the main's fixes are more than a gap apart" {
+  backup = rmc("GN", "120050", "140127")
+  expect dated([rmc("GP", "090000")][..] + between_undated([backup])).disputed_date is none
+  expect dated([rmc("GP", "120020"), backup, rmc("GP", "120031")]).disputed_date is none
+}
+
+test "a backup's date that the main confirms stands, though it's checked against undated fixes" {
+  lines = restart_with([rmc("GN", "120005", "090127"), gga("GP", "120006")])
+  expect times(lines)[1] == "09 12:00:05 line 4" and dated(lines).disputed_date is none
+}
