@@ -451,3 +451,46 @@ test "a backup that's 18 seconds ahead and a week rollover behind doesn't invent
 
     """
 }
+
+test "a loss with a blank time is a gap, though the main's lines are late" {
+  log = """
+    $GPRMC,120000.00,A,5005.4604,N,00530.0000,W,19.4,180.0,070127,,,A*79
+    $GNRMC,,V,,,,,,,,,,N*4D
+    $GNRMC,120002.00,A,5005.4496,N,00530.0000,W,19.4,180.0,070127,,,A*6C
+    $GPRMC,,V,,,,,,,,,,N*53
+    $GPRMC,120002.00,A,5005.4496,N,00530.0000,W,19.4,180.0,070127,,,A*72
+    """
+
+  expect timeline_of(log) == """
+    2027-01-07
+      12:00:00  First position, at 50°05.460'N 005°30.000'W. The launch is not on record. [line 1]
+      12:00:00  GAP of 2 s, until 12:00:02: no receiver had a fix. [lines 1-5]
+      12:00:02  Trip, as far as it was recorded: 2 s, 0.00 nm, plus an unknown distance in 1 gap. [lines 1-5]
+      12:00:02  Last position, at 50°05.450'N 005°30.000'W. The return is not on record. [line 5]
+
+    """
+
+  expect cells_of(log, ["status", "leg_m", "gap_before"])
+    == ["12:00:00,fix,,", "12:00:01,no_fix,,", "12:00:02,fix,,lost_fix"]
+}
+
+test "the backup covers a loss with a blank time, though the main's lines are late" {
+  log = """
+    $GPRMC,120000.00,A,5005.4604,N,00530.0000,W,19.4,180.0,070127,,,A*79
+    $GNRMC,120000.00,A,5005.4604,N,00530.0000,W,19.4,180.0,070127,,,A*67
+    $GNRMC,120001.00,A,5005.4550,N,00530.0000,W,19.4,180.0,070127,,,A*64
+    $GNRMC,120002.00,A,5005.4496,N,00530.0000,W,19.4,180.0,070127,,,A*6C
+    $GPRMC,,V,,,,,,,,,,N*53
+    $GPRMC,120002.00,A,5005.4496,N,00530.0000,W,19.4,180.0,070127,,,A*72
+    """
+
+  expect timeline_of(log) == """
+    2027-01-07
+      12:00:00  First position, at 50°05.460'N 005°30.000'W. The launch is not on record. [line 1]
+      12:00:01  Using the backup receiver: the main has no fix. [lines 3, 5]
+      12:00:02  Using the main receiver. [line 6]
+      12:00:02  Trip, as far as it was recorded: 2 s, 0.01 nm. [lines 1-6]
+      12:00:02  Last position, at 50°05.450'N 005°30.000'W. The return is not on record. [line 6]
+
+    """
+}
