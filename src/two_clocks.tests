@@ -4,6 +4,7 @@ import time
 import ./drawn_log { moment_of }
 import ./helpers { gga, no_fix, recording_of, rmc }
 import ./station { Receiver }
+import ./track
 import ./voyage { Voyage }
 
 type Said = dated_fix | bare_fix | lost
@@ -41,28 +42,29 @@ data Callout {
 // A line of the log, and the second in which its receiver really said it.
 data Line { text: Text, receiver: Receiver, said: Said, second: Int }
 
-fn Callout.line(self, receiver: Receiver, said: Said, second: Int) -> Line {
+fn Callout.line(self, receiver: Receiver, said: Said, second: Int, is_blank: Bool) -> Line {
   (talker, error) = if receiver is :main { ("GP", 0) } else { ("GN", @ahead + @date.days * 86_400) }
   stamp = time.format(moment_of(second + error))
   (clock, date) = (stamp[11..19].replace(":", ""), "{stamp[8..10]}{stamp[5..7]}{stamp[2..4]}")
   text = match said {
     :dated_fix => rmc(talker, clock, date, second * 5)
     :bare_fix => gga(talker, clock, second * 5)
-    :lost => no_fix(talker, clock)
+    :lost => no_fix(talker, if is_blank { "" } else { clock })
   }
 
   Line { text, receiver, said, second }
 }
 
 // It starts a minute before midnight. Both receivers have dated fixes at each end.
-fn Callout.log(self) -> List<Line> {
+// `is_blank` leaves the time off each loss of fix.
+fn Callout.log(self, is_blank: Bool = false) -> List<Line> {
   end = Spell { cycles: 2, main: :dated_fix, backup: :dated_fix }
   var log = List<Line>(), second = 0
   for spell in [end][..] + @spells + [end] {
     for tick in 0..spell.cycles * @period.seconds {
       var lines = List<Line>()
-      if tick % @period.seconds == 0 { lines.push(@line(:main, spell.main, second)) }
-      if spell.backup is some(said) { lines.push(@line(:backup, said, second)) }
+      if tick % @period.seconds == 0 { lines.push(@line(:main, spell.main, second, is_blank)) }
+      if spell.backup is some(said) { lines.push(@line(:backup, said, second, is_blank)) }
       log += if @backup_goes_first { lines.reversed() } else { lines }
       second += 1
     }
@@ -99,4 +101,61 @@ test "the backup's dates are listed just when they're wrong, and never move a ro
   (start, end) = (moment_of(0), moment_of(log[log.size - 1].second))
   expect found.snapshots.all(snapshot => start - 60s <= snapshot.at <= end + 61s)
   expect (found.disputed_date is none) == (callout.date is :right)
+}
+
+// Checks that wherever the main reported a loss between two fixes, it has one between their two
+// seconds, and that it has none anywhere else.
+fn expect_each_loss(log: [Line], found: Voyage) {
+  var expected = List<Moment?>()
+  for line in log.filter(line => line.receiver is :main) {
+    expected.push(if line.said is :lost { none } else { moment_of(line.second) })
+  }
+
+  var heard = found.snapshots
+    .filter(now => now.main is not :silent)
+    .map(now => if now.main is :fix(_) { some(now.at) } else { none })
+  expected.dedup()
+  heard.dedup()
+  expect heard == expected
+}
+
+type Late = Int where 0 <= it <= 5
+
+// The backup always has a fix here. If neither receiver gives a time for longer than a gap, their
+// lines are set aside, and the gap is one of silence.
+fn Callout.with_steady_backup(self) -> Callout {
+  Callout { ..self, spells: @spells.map(spell => Spell { ..spell, backup: :dated_fix }) }
+}
+
+test "a loss with a blank time is between the fixes around it, however late the main's lines" (
+  drawn: Callout,
+  late: Late,
+) {
+  callout = Callout { ..drawn.with_steady_backup(), ahead: 0 }
+  log = callout.log(is_blank: true)
+    .sorted_by(line => line.second + if line.receiver is :main { late } else { 0 })
+  expect_each_loss(log, voyage_of(log))
+}
+
+test "and whatever the backup's clock says" (drawn: Callout) {
+  log = drawn.with_steady_backup().log(is_blank: true)
+  expect_each_loss(log, voyage_of(log))
+}
+
+test "a short loss by both receivers, with blank times, is a gap or a change to the backup" (
+  drawn: Callout,
+  before: Cycles,
+  seconds: Late,
+) {
+  steady = Spell { cycles: before, main: :dated_fix, backup: :dated_fix }
+  lost = Spell { cycles: seconds + 1, main: :lost, backup: :lost }
+  log = Callout { ..drawn, period: :one, spells: [steady, lost] }.log(is_blank: true)
+  found = voyage_of(log)
+  expect_each_loss(log, found)
+  expect found.untimed.is_empty()
+
+  points = track.points(found.rows)
+  back = points.find_where(point => point.at == moment_of(before + seconds + 3))
+    else panic("the main's fix is missing")
+  expect points[back].leg is :gap(:lost_fix) or points[back - 1].receiver is :backup
 }
