@@ -61,6 +61,13 @@
 - A "no fix" that runs on from its own receiver's fix, or leads up to one, counts at that time
   whatever the other's clock says. It goes by the other's day only if the other's times carried on
   from that fix, or have covered more than a gap since.
+- A "no fix" with a blank time, or one that isn't believed, takes the latest time before it as a
+  heading does, or the next second if its receiver has a fix in that one. If that's in or after the
+  second of its receiver's next fix, with no break between, it goes in the second before that fix. It
+  never cancels a fix.
+- While the two clocks differ, such a line goes by its own receiver's last time and not the other's.
+  They differ from when one receiver's times run on across a break that the other's line makes, until
+  the two agree or either one's own times break.
 - When an undated fix's day is worked out, a believed "no fix" time counts as a fix's does, so it can
   fill a break or show that a day has passed. It doesn't count between two of the other receiver's
   fixes at most a gap apart, unless the times between them go right round the clock. It never changes

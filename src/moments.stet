@@ -1,6 +1,7 @@
 // Groups the readings into moments, one for each second of UTC in which something was recorded.
 part proofs/moments
 
+import ./borrowed_times
 import ./calendar { DateSource, Timing, are_timed, is_at }
 import ./lost_fixes
 import ./recording { Reading }
@@ -100,7 +101,7 @@ pub fn group(readings: [Reading], take timings: List<Timing?>, gap: GapSeconds) 
     }
   }
 
-  for index, timing in borrowed_timings(timings, gap) {
+  for index, timing in borrowed_times.find(readings, timings, gap) {
     invariant every at, snapshot in moments { snapshot.at == at and snapshot.is_from(readings) }
     invariant have_all(moments, readings, timings, readings.size)
 
@@ -142,28 +143,6 @@ fn count_from(anchor: Timing?, loss: Reading, gap: GapSeconds, edit timing: Timi
   step = calendar.seconds_between(near.at.seconds().floor_mod(86_400), second)
   date_source = if step.abs() <= gap { near.date_source } else { :assumed }
   timing = Timing { at: calendar.moment_at(near.at.seconds() + step), date_source }
-}
-
-// A reading with no time takes the latest time before it. If the next time is more than a gap
-// away, the reading could be from anywhere in between, and gets none.
-fn borrowed_timings(timings: [Timing?], gap: GapSeconds) -> List<Timing?> {
-  var borrowed = List<Timing?>(), clock: Timing? = none, first_unconfirmed = 0
-  for timing in timings {
-    if timing is some(now) {
-      if clock is some(before) and (now.at - before.at).abs() <= gap * 1s {
-        if now.at > before.at { clock = now }  // Otherwise, one receiver is lagging.
-      } else {
-        for edit unconfirmed in borrowed[first_unconfirmed..] { unconfirmed = none }
-        clock = now
-      }
-
-      first_unconfirmed = borrowed.size
-    }
-
-    borrowed.push(clock)
-  }
-
-  borrowed
 }
 
 // A loss of fix with no time came after that receiver's last fix, so it's in the next second.

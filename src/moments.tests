@@ -116,3 +116,23 @@ test "a loss that takes the other receiver's day across a break says that it's a
   lines = [rmc("GP", "120000"), rmc("GN", "120000"), rmc("GN", "170000"), no_fix("GP", "120001")]
   expect grouped(lines).snapshots.map(now => now.date_source) == [:line(1), :assumed, :line(3)]
 }
+
+test "a late loss with no time goes before its receiver's next fix, and doesn't cancel one" {
+  lost = no_fix("GP", each("", "000007"))
+  expect words([rmc("GP", "120000"), rmc("GN", "120005"), lost, rmc("GP", "120003")])
+    == ["12:00:00 fix@1 -", "12:00:02 lost@3 -", "12:00:03 fix@4 -", "12:00:05 - fix@2"]
+  expect words([rmc("GP", "120000"), rmc("GN", "120005"), lost, rmc("GP", "120001")])
+    == ["12:00:00 fix@1 -", "12:00:01 fix@4 -", "12:00:05 - fix@2"]
+}
+
+test "but it stays where it is if there's a break before that fix" {
+  expect words([rmc("GN", "130000"), no_fix("GP", ""), rmc("GN", "130001"), rmc("GP", "120000")])
+    == ["12:00:00 fix@4 -", "13:00:00 lost@2 fix@1", "13:00:01 - fix@3"]
+}
+
+test "while the clocks differ, a loss with no time follows its own fix, but not across a break" {
+  start = [rmc("GN", "120018"), rmc("GP", "120000"), rmc("GN", "120019"), no_fix("GP", "")]
+  expect words(start)[1] == "12:00:01 lost@4 -"
+  expect words(start[..] + [rmc(each("GN", "GP"), "120020")])[1] == "12:00:01 lost@4 -"
+  expect grouped(start[..] + [rmc("GN", "150000", "090127")]).untimed == [4]
+}

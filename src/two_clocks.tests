@@ -4,6 +4,7 @@ import time
 import ./drawn_log { moment_of }
 import ./helpers { gga, no_fix, recording_of, rmc }
 import ./station { Receiver }
+import ./timeline
 import ./track
 import ./voyage { Voyage }
 
@@ -140,6 +141,25 @@ test "a loss with a blank time is between the fixes around it, however late the 
 test "and whatever the backup's clock says" (drawn: Callout) {
   log = drawn.with_steady_backup().log(is_blank: true)
   expect_each_loss(log, voyage_of(log))
+}
+
+test "a change to a backup whose clock is out cites the main's loss" (
+  drawn: Callout,
+  is_blank: Bool,
+) {
+  callout = drawn.with_steady_backup()
+
+  // With blank times, a smaller error looks just like late lines. With its own times, a main that
+  // reports less often is silent for a while first, whatever the clocks say.
+  if is_blank and callout.ahead.abs() <= 10 { return }
+  if not is_blank and callout.period is not :one { return }
+  log = callout.log(is_blank)
+  last = log.last_where(line => line.receiver is :main) else panic("it ends with the main's fixes")
+  for entry in timeline.draft(voyage_of(log), helpers.test_station()) {
+    if moment_of(0) <= entry.point.at <= moment_of(last.second) {
+      expect entry.event is not :on_backup(false)
+    }
+  }
 }
 
 test "a short loss by both receivers, with blank times, is a gap or a change to the backup" (
