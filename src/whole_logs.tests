@@ -494,3 +494,33 @@ test "the backup covers a loss with a blank time, though the main's lines are la
 
     """
 }
+
+test "a backup that's 18 seconds ahead doesn't cost the main's rows their dates or headings" {
+  log = """
+    $GPRMC,120000.00,A,5006.0000,N,00530.0000,W,0.0,180.0,070127,,,A*40
+    $GNGGA,120018.00,5006.0000,N,00530.0000,W,1,09,1.0,3.1,M,51.0,M,,*61
+    $HEHDT,178.0,T*21
+    $SDDPT,2.5,0.9*59
+    $GPRMC,120001.00,A,5006.0000,N,00530.0000,W,0.0,180.0,070127,,,A*41
+    $GNGGA,120019.00,5006.0000,N,00530.0000,W,1,09,1.0,3.1,M,51.0,M,,*60
+    $HEHDT,179.0,T*20
+    $SDDPT,2.6,0.9*5A
+    $GPRMC,120002.00,A,5006.0000,N,00530.0000,W,0.0,180.0,070127,,,A*42
+    $GPRMC,120010.00,A,5006.0000,N,00530.0000,W,0.0,180.0,070127,,,A*41
+    $GPRMC,120018.00,A,5005.9568,N,00530.0000,W,19.4,180.0,070127,,,A*74
+    $GPRMC,120019.00,A,5005.9514,N,00530.0000,W,19.4,180.0,070127,,,A*7E
+    $GPRMC,120029.00,A,5005.8921,N,00530.0000,W,19.4,180.0,070127,,,A*76
+    """
+
+  expect timeline_of(log) == """
+    2027-01-07
+      12:00:00  First position, in the Boathouse at 50°06.000'N 005°30.000'W. [line 1]
+      12:00:18  Launched from the Boathouse. [lines 10, 11]
+      12:00:29  Trip, as far as it was recorded: 11 s, 0.06 nm. [lines 11-13]
+      12:00:29  Last position, at 50°05.892'N 005°30.000'W. The return is not on record. [line 13]
+
+    """
+
+  expect cells_of(log, ["heading_line", "depth_line"])[..2] == ["12:00:00,3,4", "12:00:01,7,8"]
+  expect cells_of(log, ["date_from"]).all(row => row.contains("line "))
+}
