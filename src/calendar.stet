@@ -65,6 +65,11 @@ pub spec fn is_at(reading: Reading, at: Moment) -> Bool {
   }
 }
 
+// This is a fix that the main receiver gave with its date.
+pub spec fn is_dated_by_main(reading: Reading) -> Bool {
+  reading.receiver == :main and reading.content is :fix(_, some(_), _)
+}
+
 // A receiver's fix has its own time, and a loss of fix has its own or none.
 spec fn is_timed(reading: Reading, timing: Timing?) -> Bool {
   if reading.receiver is none or reading.content is not :fix(_, _, _) | :no_fix(_) { return true }

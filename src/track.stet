@@ -35,6 +35,7 @@ pub type Row = located(Point) | between_fixes | no_fix
 pub spec fn shows(row: Row, snapshot: Snapshot, choice: Choice) -> Bool {
   match row {
     :located(point) => point.at == snapshot.at
+      and point.date_source == snapshot.date_source
       and choice is :fix(receiver, fix)
       and point.receiver == receiver
       and identical(point.fix, fix)

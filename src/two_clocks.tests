@@ -2,7 +2,7 @@
 // the main reported should come through just as it happened.
 import time
 import ./drawn_log { moment_of }
-import ./helpers { gga, no_fix, recording_of, rmc }
+import ./helpers { gga, nmea, no_fix, recording_of, rmc }
 import ./station { Receiver }
 import ./timeline
 import ./track
@@ -178,4 +178,41 @@ test "a short loss by both receivers, with blank times, is a gap or a change to 
   back = points.find_where(point => point.at == moment_of(before + seconds + 3))
     else panic("the main's fix is missing")
   expect points[back].leg is :gap(:lost_fix) or points[back - 1].receiver is :backup
+}
+
+test "a row whose fix has a date that's used takes it from a line" (callout: Callout) {
+  log = callout.log()
+  for point in track.points(voyage_of(log).rows) {
+    if log[point.fix.line - 1].said is :dated_fix
+        and (point.receiver is :main or callout.date is :right) {
+      expect point.date_source is :line(_)
+    }
+  }
+}
+
+test "a heading or a depth between the main's times is kept, beside a time from just before it" (
+  callout: Callout,
+  is_depth: Bool,
+  follows_main: Bool,
+) {
+  log = callout.log()
+  from = log.find_where(line => line.receiver is :main) else panic("the main has fixes")
+  to = log.find_last_where(line => line.receiver is :main) else panic("the main has fixes")
+
+  // `allowed` has the times that each instrument's line may take.
+  var lines = List<Text>(), allowed = Map<Int, (Moment, Moment)>(), by_main = 0
+  for index, line in log {
+    lines.push(line.text)
+    if line.receiver is :main { by_main = line.second }
+    if not (from <= index < to) or (line.receiver is :main) != follows_main { continue }
+    lines.push(nmea(if is_depth { "SDDPT,2.5,0.0" } else { "HEHDT,178.0,T" }))
+    allowed[lines.size] = (moment_of(by_main), moment_of(line.second + callout.ahead))
+  }
+
+  found = voyage.assemble(recording_of(lines))
+  expect not found.untimed.any(line => allowed.has(line))
+  for snapshot in found.snapshots {
+    (main, backup) = allowed[(snapshot.depth?.0 else snapshot.heading?.0) else continue]
+    expect min(main, backup) <= snapshot.at <= max(main, backup)
+  }
 }

@@ -1,7 +1,7 @@
 // Everything that's worked out from a log, ready to be written up.
 import time { Date }
 import ./backup_clock
-import ./calendar { Dated, is_at }
+import ./calendar { Dated, is_at, is_dated_by_main }
 import ./moments { Grouped, Snapshot }
 import ./receivers
 import ./recording { Reading, Recording, attests }
@@ -18,7 +18,9 @@ pub type Voyage {
 }
   claim @rows.size == @snapshots.size and moments.in_order(@snapshots)
   claim every index, row in @rows {
-    if row is :located(point) { point.at == @snapshots[index].at }
+    if row is :located(point) {
+      point.at == @snapshots[index].at and point.date_source == @snapshots[index].date_source
+    }
   }
   claim track.in_order(track.located(@rows)) and track.adds_up(track.located(@rows))
 
@@ -64,6 +66,17 @@ pub fn assemble(recording: Recording, first_date: Date? = none) -> Voyage {
 
   claim if succeeds {
     every reading in recording.readings { result.heeds(reading, recording) }
+  }
+
+  // In a second that the main dated, the date is from a line of the log, and is never a guess.
+  claim if succeeds {
+    every reading in recording.readings {
+      every snapshot in result.snapshots {
+        if is_dated_by_main(reading) and is_at(reading, snapshot.at) {
+          snapshot.date_source is :line(_)
+        }
+      }
+    }
   }
 
   // A line that's listed for the backup's clock gives no position, and is never the main's.
