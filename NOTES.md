@@ -28,6 +28,7 @@
 13. Thinning loses no mileage: the last position's `total_nm` is the same with or without it.
 14. Where the log's times run on unbroken, a loss of fix never cancels another day's fix.
 15. The backup's clock never hides a loss of fix that the main reports.
+16. A fix that the main dated is never called assumed.
 
 ## Other rules
 ### Lines
@@ -54,7 +55,10 @@
   first heading, or the first true one. A receiver that also calls that second invalid has no fix in
   it.
 - A heading or a depth takes the latest time before it. It's set aside if there's none, or if the
-  next time is more than a gap away.
+  next time is more than a gap away. But between two of the main's times at most a gap apart, it then
+  takes the main's time before it.
+- A row whose fix has a date that's used has a line of the log as its `date_from`. So does a fix from
+  the main if the main's ZDA gives that very second and date.
 - A receiver with no fix never sets the date, and its time is believed only where it runs on from a
   fix or leads up to one, by steps of at most a gap through either receiver's lines. Otherwise its
   sentence is placed by the lines around it, if it can be.

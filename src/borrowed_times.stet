@@ -7,6 +7,7 @@ import ./station { GapSeconds }
 // `timings` has the times that are known. The result only matters where that has none.
 pub fn find(readings: [Reading], timings: [Timing?], gap: GapSeconds) -> List<Timing?> {
   var borrowed = latest_times(timings, gap)
+  fall_back_on_main(readings, timings, gap, edit borrowed)
   keep_to_own_clock(readings, timings, gap, edit borrowed)
   keep_before_next_fix(readings, timings, gap, edit borrowed)
   borrowed
@@ -36,6 +37,29 @@ fn latest_times(timings: [Timing?], gap: GapSeconds) -> List<Timing?> {
   }
 
   borrowed
+}
+
+// Between two of the main's times that are at most a gap apart, a heading or a depth that would get
+// no time takes the first of them.
+fn fall_back_on_main(
+  readings: [Reading],
+  timings: [Timing?],
+  gap: GapSeconds,
+  edit borrowed: List<Timing?>,
+) {
+  var last: Size? = none
+  for index, reading in readings {
+    (some(:main), some(now)) = (reading.receiver, timings[index]) else continue
+    if last is some(from) and runs_on(timings[from], now, gap) {
+      for between in from + 1..index {
+        if borrowed[between] is none and readings[between].content is :heading(_) | :depth(_) {
+          borrowed[between] = timings[from]
+        }
+      }
+    }
+
+    last = index
+  }
 }
 
 // A receiver's last time, the index of its reading, and those of its losses with no time since.

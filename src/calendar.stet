@@ -70,10 +70,12 @@ pub spec fn is_dated_by_main(reading: Reading) -> Bool {
   reading.receiver == :main and reading.content is :fix(_, some(_), _)
 }
 
-// A receiver's fix has its own time, and a loss of fix has its own or none.
+// A receiver's fix has its own time, and a loss of fix has its own or none. The main's own date is
+// never called a guess.
 spec fn is_timed(reading: Reading, timing: Timing?) -> Bool {
   if reading.receiver is none or reading.content is not :fix(_, _, _) | :no_fix(_) { return true }
-  if timing is some(given) { is_at(reading, given.at) } else { reading.content is :no_fix(_) }
+  given = timing else return reading.content is :no_fix(_)
+  is_at(reading, given.at) and (given.date_source is :line(_) or not is_dated_by_main(reading))
 }
 
 pub spec fn are_timed(readings: [Reading], timings: [Timing?]) -> Bool {

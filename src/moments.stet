@@ -2,7 +2,7 @@
 part proofs/moments
 
 import ./borrowed_times
-import ./calendar { DateSource, Timing, are_timed, is_at }
+import ./calendar { DateSource, Timing, are_timed, is_at, is_dated_by_main }
 import ./lost_fixes
 import ./recording { Reading }
 import ./sentence { Fix, Heading, LineNumber }
@@ -85,6 +85,17 @@ pub fn group(readings: [Reading], take timings: List<Timing?>, gap: GapSeconds) 
     }
   }
 
+  // A second that the main dated says so.
+  claim if succeeds {
+    every reading in readings {
+      every snapshot in result.snapshots {
+        if is_dated_by_main(reading) and is_at(reading, snapshot.at) {
+          snapshot.date_source is :line(_)
+        }
+      }
+    }
+  }
+
   time_lost_fixes(readings, edit timings, gap)
   var moments = Map<Moment, Snapshot>(), untimed = List<LineNumber>()
   for index, reading in readings {
@@ -106,6 +117,7 @@ pub fn group(readings: [Reading], take timings: List<Timing?>, gap: GapSeconds) 
     invariant have_all(moments, readings, timings, readings.size)
 
     reading = readings[index]
+    cite_date(edit moments, reading, timings[index])
     if timings[index] is not none or reading.content is :date(_, _) { continue }
     match timing {
       some(borrowed) =>
@@ -143,6 +155,24 @@ fn count_from(anchor: Timing?, loss: Reading, gap: GapSeconds, edit timing: Timi
   step = calendar.seconds_between(near.at.seconds().floor_mod(86_400), second)
   date_source = if step.abs() <= gap { near.date_source } else { :assumed }
   timing = Timing { at: calendar.moment_at(near.at.seconds() + step), date_source }
+}
+
+// A moment has its date from the first line to reach it, which may be a guess from a clock that's
+// out. If a line dates the fix that will be used, that's cited instead.
+fn cite_date(edit moments: Map<Moment, Snapshot>, reading: Reading, timing: Timing?) {
+  (at, source) = match (reading.content, timing) {
+    (:fix(_, _, _), some(own)) => (own.at, own.date_source)
+    (:date(second, date), _) if reading.receiver == :main => (
+      Moment.from_seconds(date.day_number() * calendar.day + second),
+      DateSource.line(reading.line),
+    )
+    else => return
+  }
+
+  edit snapshot = moments.get(at) else return
+  if reading.receiver == :backup and snapshot.main is :fix(_) { return }
+  if reading.content is :date(_, _) and snapshot.main is not :fix(_) { return }
+  if source is :line(_) and snapshot.date_source is not :line(_) { snapshot.date_source = source }
 }
 
 // A loss of fix with no time came after that receiver's last fix, so it's in the next second.

@@ -136,3 +136,15 @@ test "while the clocks differ, a loss with no time follows its own fix, but not 
   expect words(start[..] + [rmc(each("GN", "GP"), "120020")])[1] == "12:00:01 lost@4 -"
   expect grouped(start[..] + [rmc("GN", "150000", "090127")]).untimed == [4]
 }
+
+test "the main's date is cited even if the backup's line comes between it and the fix" {
+  date = each(nmea("GPZDA,120020,07,01,2027,,"), rmc("GP", "120020"))
+  lines = [rmc("GP", "110000"), gga("GP", "120020"), gga("GN", "120038"), date]
+  expect grouped(lines).snapshots.map(now => now.date_source) == [:line(1), :line(4), :assumed]
+}
+
+test "a depth that the backup's time can place doesn't fall back on the main's" {
+  backup = gga("GN", "120018")
+  found = grouped([rmc("GP", "120000"), backup, depth(2), backup, depth(3), rmc("GP", "120001")])
+  expect found.snapshots.map(now => now.depth) == [(5, 3.0), none, (3, 2.0)]
+}

@@ -10,12 +10,14 @@ spec fn clock(ticks: [Tick], index: Int) -> Int {
   clock(ticks, index - 1) + seconds_between(ticks[index - 1].second, ticks[index].second)
 }
 
-// If the main receiver dates `ticks[index]`, that's just where counting from `start` would put it.
+// If the main receiver dates `ticks[index]`, that's just where counting from `start` would put it,
+// and `start` is from a line.
 spec fn fits(ticks: [Tick], from: Int, start: Start?, index: Int) -> Bool {
   if 0 <= index < ticks.size
       and ticks[index].receiver is :main
       and ticks[index].date is some(date) {
     start is some(known)
+      and known.source is :line(_)
       and known.seconds + clock(ticks, index) - clock(ticks, from)
         == date.day_number() * 86_400 + ticks[index].second
   }
