@@ -59,6 +59,7 @@ pub spec fn is_at(reading: Reading, at: Moment) -> Bool {
     :fix(second, date, _) => at.seconds().floor_mod(86_400) == second
       and if reading.receiver == :main and date is some(stated) {
         at.seconds() == stated.day_number() * 86_400 + second
+          and at == Moment.from_seconds(at.seconds())
       }
     :no_fix(second) => second == at.seconds().floor_mod(86_400)
     else => false
@@ -249,6 +250,7 @@ fn cut(ticks: [Tick], losses: [Stamp], gap: GapSeconds) -> List<Stretch> {
   for index, tick in ticks {
     invariant current.to == index and current.is_sound(ticks)
     invariant elapsed == clock(ticks, max(index - 1, 0)) - clock(ticks, current.from)
+    invariant current.stated[0] is not some(start) or start.source is :line(_)
     invariant current.stated.all(start => start is none)
       or any at in current.from..index { ticks[at].date is not none }
 
@@ -274,7 +276,7 @@ fn cut(ticks: [Tick], losses: [Stamp], gap: GapSeconds) -> List<Stretch> {
           and ticks[current.to - 1].date is none
           and ticks[current.to - 1].second == tick.second {
         // It can't run back out of the stretch, since only a dated tick can be contradicted.
-        invariant (current.to == index and step != 0)
+        invariant (current.to == index and (step != 0 or is_days_later))
           or any at in current.from..current.to { ticks[at].date is not none }
         invariant every at in current.to..index {
           ticks[at].date is none and ticks[at].second == tick.second

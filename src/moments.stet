@@ -115,6 +115,7 @@ pub fn group(readings: [Reading], take timings: List<Timing?>, gap: GapSeconds) 
   for index, timing in borrowed_times.find(readings, timings, gap) {
     invariant every at, snapshot in moments { snapshot.at == at and snapshot.is_from(readings) }
     invariant have_all(moments, readings, timings, readings.size)
+    invariant cite_dates(moments, readings, timings, index)
 
     reading = readings[index]
     cite_date(edit moments, reading, timings[index])

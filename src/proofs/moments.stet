@@ -18,3 +18,20 @@ spec fn have_all(
     }
   }
 }
+
+// Each second that the main dated, among the first `count` readings, has its date from a line.
+spec fn cite_dates(
+  moments: Map<Moment, Snapshot>,
+  readings: [Reading],
+  timings: [Timing?],
+  count: Int,
+) -> Bool {
+  every index, reading in readings {
+    if index < count
+        and index < timings.size
+        and timings[index] is some(timing)
+        and is_dated_by_main(reading) {
+      moments.get(timing.at) is some(snapshot) and snapshot.date_source is :line(_)
+    }
+  }
+}
