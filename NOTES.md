@@ -1,15 +1,20 @@
 # Notes
 
 ## Open questions about the spec
-- **May a thinned table keep two more rows for each gap?** The ticket for `--every` keeps only each
-  slot's first position and the last of all. Where the record has a gap, that could drop the row that
-  marks it, and would give a `leg_m` that spans it, against SPEC.md and rule 2 below. So the positions
-  on both sides of each gap are kept too. A table with no gap is just as the ticket says.
+- **Should a backup that's seconds out be allowed to fill a loss of fix?** Rule 15 is taken to mean
+  that the main's loss is put in its own time, whatever the backup's clock says. But the backup's
+  times are never corrected, so rule 4 then uses whatever it stamped with those seconds. If it's 18
+  seconds ahead and both lose their fix for 5, that's a change to the backup and no gap. If it only
+  reports every few seconds, it can seem to be between two fixes, and the timeline shows no loss.
+- **Where does a loss with a blank time begin?** If the main's lines are late, or the backup is ahead
+  by at most `gap_seconds`, the loss is put that much late, though before the main's next fix. A
+  change to the backup before then reads "nothing usable from the main". So does one to a backup
+  that's further ahead, if both receivers are blank for so long that their lines are set aside.
 
 ## Rules that must always hold
 1. A sentence with a bad checksum or an invalid fix never gives the boat a position.
 2. No distance is claimed across a gap in the record, and every gap is marked, even in a thinned
-   table.
+   table, which keeps both sides of each.
 3. Every timeline entry cites the source lines that support it.
 4. The main receiver's position is used whenever it has one. When it loses its fix, the backup's is,
    unless the backup's clock disagrees with the main's.

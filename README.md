@@ -106,7 +106,14 @@ The timeline is a draft, so check it against what the crew remember.
 - **The backup's clock.** A backup fix is checked if the main's fixes around it are at most
   `gap_seconds` apart, and is set aside if it's over a minute outside them, whichever clock is
   wrong. The others go as the checked ones did, and losing the main's fix meanwhile is a gap. If
-  none can be checked, a wrong clock is believed, and can invent a trip.
+  none can be checked, a wrong clock is believed, and can invent a trip. A backup that's never
+  checked is believed for its date too.
+- **Switching to a backup that's seconds out adds distance.** Its times are never corrected, so its
+  position is from a little earlier or later than the main's. For the same reason, a short loss of
+  fix by both receivers can read as a change to the backup, with no gap. A loss can go unmarked if
+  the backup's fixes on each side of it, by its own clock, are at most `gap_seconds` apart.
+- **A restart up to a minute earlier in the day can be taken for the same day,** if the fixes after
+  it have no date. The two days are then merged, and a lost fix may cancel a good one.
 - **A restart on another day, within `gap_seconds` of the same time of day.** It's only seen where a
   receiver's date changes, or the main confirms the backup's with no break. Lines before that join
   the earlier day, so a distance may be claimed across the break, and a lost fix may cancel a good
@@ -129,9 +136,9 @@ at the track, the entries and the totals that the program works out. They don't 
 written at all. Two jobs that many of the rules below rely on are only tested:
 
 - **Noticing a lost fix.** The proofs cover a loss once it's been put in a second of the track, but
-  not which lines report one, or that each is put in its own second and cited by its own line. A loss
-  can be missed if the backup's clock is more than `gap_seconds` out, and a distance is then claimed
-  across it ([REVIEWS.md](REVIEWS.md), bug 2).
+  not which lines report one, or that each is put in its own second and cited by its own line. So
+  it's only tested that the backup's clock doesn't move or drop a loss that the main reports, and
+  that where the log's times run on unbroken, a loss never cancels another day's fix.
 - **Writing it all out.** That's the wording and the printed figures, which rows the table has, and
   every cell but `leg_m`, `total_nm` and `gap_before`. So the times, positions and line numbers are
   proved as they're worked out, and only tested as they're written.
@@ -146,9 +153,11 @@ written at all. Two jobs that many of the rules below rely on are only tested:
   the main is only silent between two fixes at most `gap_seconds` apart.
 - Proved: a line that's set aside for the backup's clock never gives a position, and is never a fix
   from the main.
-- Only tested: that good lines are accepted, which of the backup's fixes fail the clock check, and
-  reading angles, speeds, dates and tags. So is the date of any fix that the main didn't date, as
-  across midnight or a break, and saying when a date is a guess.
+- Proved: if the main gave a date in the same sentence as its fix, that second's date is put down to
+  a line of the log, and is never called assumed.
+- Only tested: that good lines are accepted, which of the backup's fixes fail the clock check, whether
+  its dates disagree, and reading angles, speeds, dates and tags. So is the date of any other fix, as
+  from a ZDA or across midnight, a break or a loss of fix, and saying when a date is a guess.
 
 **Distances and gaps**
 - Proved: if two positions are more than the station's `gap_seconds` apart, or have a `no_fix` row
@@ -216,6 +225,7 @@ written at all. Two jobs that many of the rules below rely on are only tested:
 Generated logs are compared with plain models of the whole table and of every printed entry. They
 have various settings, headings, depths, wild positions and breaks of up to three days, but their
 boat only sails north and south. The same logs are also jumbled, to look for invented positions and
-distances. Others give the backup a wrong clock, or restart the recorder at the same time on a later
-day. A script runs a log of a million lines, which takes about a second and 220 MB. All the test
-logs are made up: it hasn't met a real recorder yet.
+distances. Others give the backup a wrong clock or date, make the main's lines late, go for days with
+no fix, or restart the recorder at the same time on a later day. A script runs a log of a million
+lines, which takes about a second and 230 MB. All the test logs are made up: it hasn't met a real
+recorder yet.

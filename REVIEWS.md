@@ -1,4 +1,6 @@
 # Reviews
+Of the bugs below, 4 and 7 are still open, and the others have been mended. Bug 5's short log is a
+restart less than a minute earlier in the day, which README.md gives as a limit.
 
 ## 2027-01-08, at 837bf67
 Four bugs were found. None is in `--every`, and the first three share one setting: a backup whose
