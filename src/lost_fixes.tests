@@ -32,6 +32,14 @@ fn Log.say(edit self, receiver: Receiver, said: Said, hour: Int) {
   @said.push((receiver, at, said is not :lost))
 }
 
+// The receiver has no fix, and gives its last time again. That takes back a fix in that second.
+fn Log.repeat(edit self, receiver: Receiver) {
+  edit last = @said.last_where(said => said.0 == receiver) else panic("it has given a time")
+  last.2 = false
+  clock = time.format(last.1)[11..19].replace(":", "")
+  @lines.push(no_fix(if receiver is :main { "GP" } else { "GN" }, clock))
+}
+
 // Checks that every line is in the second in which it was written, so that no fix was cancelled.
 // Returns whether any date was assumed.
 fn Log.expect_true_times(self) -> Bool {
@@ -99,6 +107,45 @@ test "no date is needed if the recorder is never off for a day, however long the
     }
 
     hour += outing.off - 1
+  }
+
+  _ = log.expect_true_times()
+}
+
+type HoursStuck = Int where 1 <= it <= 50
+
+// After any longer, the recorder is back within a gap of the stuck time, which may then be true.
+type Overnight = Int where 2 <= it <= 21
+
+// A receiver's time sticks, on a fix or a loss. The other one keeps going, and the recorder
+// may be switched off after the first repeat.
+data Sticking {
+  receiver: Receiver,
+  on_fix: Bool,
+  goes_first: Bool,
+  hours: HoursStuck,
+  off: Overnight?,
+}
+
+test "however long a time sticks, it stays in its own second and cancels no other fix" (
+  sticking: Sticking,
+  other_has_fix: Bool,
+) {
+  Sticking { receiver, on_fix, goes_first, hours, off } = sticking
+  other: Receiver = if receiver is :main { :backup } else { :main }
+  var log = Log {}, hour = 11
+  for step in -1..hours + 26 {
+    for speaker in if goes_first { [receiver, other] } else { [other, receiver] } {
+      if speaker == other {
+        log.say(other, if other_has_fix or step < 0 { :bare_fix } else { :lost }, hour)
+      } else if 0 < step <= hours {
+        log.repeat(receiver)
+      } else {
+        log.say(receiver, if step == 0 and not on_fix { :lost } else { :bare_fix }, hour)
+      }
+    }
+
+    hour += if step == 1 and other_has_fix { off else 1 } else { 1 }
   }
 
   _ = log.expect_true_times()
