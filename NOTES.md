@@ -34,6 +34,7 @@
 14. Where the log's times run on unbroken, a loss of fix never cancels another day's fix.
 15. The backup's clock never hides a loss of fix that the main reports.
 16. A fix that the main dated is never called assumed.
+17. A repeat never changes the day of a fix.
 
 ## Other rules
 ### Lines
@@ -97,6 +98,16 @@
   main's fixes around it. Those may be dated by any of the main's own lines with no break between,
   or by `--date` if the log's first fix is the main's and nothing dates it, but not by a guess.
 - Two-digit years are from 1980 to 2079. A leap second counts as the second before it.
+
+### Repeats
+- A "no fix" is a repeat if it gives the same second as the last time that its own receiver gave, on
+  a fix or a "no fix". Blank times, ZDAs and fixes that fail the clock check are passed over.
+- A repeat says nothing about the time or the day of a fix or of the other receiver's loss, so it
+  never fills a break. It's still a loss of fix, and a ZDA that follows it doesn't count.
+- Its time is believed just when that of the line it repeats is. It then stays in the second that it
+  names, and cancels its receiver's fix there.
+- It goes by the other receiver's day as any loss does. But once a loss has been repeated while the
+  other's latest time was more than a gap away, the repeats stay on that loss's day.
 
 ### The track
 - The backup isn't used while the main is only silent between two fixes at most a gap apart.

@@ -1,7 +1,7 @@
 // Decides what the time on a "no fix" line is worth. A receiver with no fix may be counting from
 // when it was switched on, so its time is believed only where it runs on from a fix, or leads up to
-// one.
-import ./calendar { day, seconds_between }
+// one. Its time may also stick, so a repeat of its last time says nothing about any other line.
+import ./calendar { Timing, day, seconds_between }
 import ./fields { SecondOfDay }
 import ./recording { Reading }
 import ./station { GapSeconds, Receiver }
@@ -21,7 +21,13 @@ fn Stamp.is_near(self, other: Stamp, gap: GapSeconds) -> Bool {
 
 // What a receiver's next time is checked against: its own last one, and the first and the latest of
 // the other receiver's since then. `has_moved_on` says that those weren't all within a gap.
-data Clock { own: Stamp? = none, others: (Stamp, Stamp)? = none, has_moved_on: Bool = false }
+// `is_stuck` says that it has repeated a loss while the other's time was more than a gap away.
+data Clock {
+  own: Stamp? = none,
+  others: (Stamp, Stamp)? = none,
+  has_moved_on: Bool = false,
+  is_stuck: Bool = false,
+}
 
 fn Clock.hear_other(edit self, stamp: Stamp, gap: GapSeconds) {
   first = @others?.0 else stamp
@@ -42,36 +48,82 @@ fn Clock.anchor(self, loss: Stamp, gap: GapSeconds) -> Stamp? {
   if latest.is_near(loss, gap) { latest } else { none }
 }
 
+// Returns the line that gives this repeat its day, if the line that it repeats is believed. A time
+// that has stuck stays on its day, even when the other receiver's comes round to it again.
+fn Clock.hear_repeat(edit self, repeat: Stamp, gap: GapSeconds) -> Stamp? {
+  own = try @own
+  is_stuck = @is_stuck
+    or (not own.is_fix and @others is some((_, latest)) and not latest.is_near(repeat, gap))
+  anchor = if is_stuck { own } else { @anchor(repeat, gap) }
+  self = Clock { own: repeat, is_stuck }
+  anchor
+}
+
+// Marks each loss that gives the same second as the last time that its own receiver gave.
+fn repeats(readings: [Reading]) -> List<Bool> {
+  var marks = List.filled(readings.size, false), last: [SecondOfDay?; 2] = [none; 2]
+  for index in 0..readings.size {
+    stamp = stamp_of(readings, index) else continue
+    marks[index] = not stamp.is_fix and last[Int(stamp.receiver)] == stamp.second
+    last[Int(stamp.receiver)] = stamp.second
+  }
+
+  marks
+}
+
 // For each loss whose time is believed, the index of a fix or of another such loss that's within
-// half a day of it. Following these always leads to a fix.
+// half a day of it. Following these always leads to a fix. Repeats are passed over.
 pub fn anchors(readings: [Reading], gap: GapSeconds) -> List<Size?> {
+  is_repeat = repeats(readings)
   var found = List<Size?>.filled(readings.size, none), clocks = [Clock {}; 2]
   for index in 0..readings.size {
+    if is_repeat[index] { continue }
     follow(edit clocks, edit found[index], stamp_of(readings, index) else continue, gap)
   }
 
   clocks = [Clock {}; 2]
   for index in reverse 0..readings.size {
+    if is_repeat[index] { continue }
     follow(edit clocks, edit found[index], stamp_of(readings, index) else continue, gap)
   }
 
   found
 }
 
+fn follow(edit clocks: [Clock; 2], edit anchor: Size?, stamp: Stamp, gap: GapSeconds) {
+  if not stamp.is_fix and anchor is none {
+    anchor = clocks[Int(stamp.receiver)].anchor(stamp, gap)?.reading
+  }
+
+  hear(edit clocks, stamp, is_believed: stamp.is_fix or anchor is not none, gap)
+}
+
 // Once a receiver has strayed, it isn't believed again until there's a time to check it against,
 // since it may be on another day.
-fn follow(edit clocks: [Clock; 2], edit anchor: Size?, stamp: Stamp, gap: GapSeconds) {
+fn hear(edit clocks: [Clock; 2], stamp: Stamp, is_believed: Bool, gap: GapSeconds) {
   who = Int(stamp.receiver)
-  if not stamp.is_fix and anchor is none {
-    anchor = clocks[who].anchor(stamp, gap)?.reading
-    if anchor is none {
-      clocks[who] = Clock {}
-      return
+  clocks[who] = Clock { own: if is_believed { stamp } else { none } }
+  if is_believed { clocks[1 - who].hear_other(stamp, gap) }
+}
+
+// The index of each repeat whose time is believed, with that of the earlier line that gives it its
+// day. `timings` has the times of the fixes, and of the other losses that are believed.
+pub fn repeat_anchors(
+  readings: [Reading],
+  timings: [Timing?],
+  gap: GapSeconds,
+) -> List<(Size, Size)> {
+  var found = List<(Size, Size)>(), clocks = [Clock {}; 2]
+  for index, is_repeat in repeats(readings) {
+    stamp = stamp_of(readings, index) else continue
+    if not is_repeat {
+      hear(edit clocks, stamp, is_believed: timings[index] is not none, gap)
+    } else if clocks[Int(stamp.receiver)].hear_repeat(stamp, gap) is some(anchor) {
+      found.push((index, anchor.reading))
     }
   }
 
-  clocks[who] = Clock { own: stamp }
-  clocks[1 - who].hear_other(stamp, gap)
+  found
 }
 
 // The losses whose times help to work out the day. That's those that are believed, except between

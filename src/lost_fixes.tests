@@ -60,6 +60,18 @@ fn Log.expect_true_times(self) -> Bool {
   snapshots.any(snapshot => snapshot.date_source is :assumed)
 }
 
+// A loss that's whole days after its receiver's last line is a repeat, and gives the log no time.
+// If it's the only line of its hour, the other receiver reports a loss too.
+fn Log.keep_unbroken(edit self, hour: Int) {
+  [(receiver, at, false)] = @said.filter(said => said.1 == moment_of(hour * 3600)) else return
+  (_, before, _) = @said.last_where(said => said.0 == receiver and said.1 < at) else return
+  if (at - before).seconds() % 86_400 == 0 { @say(other_than(receiver), :lost, hour) }
+}
+
+fn other_than(receiver: Receiver) -> Receiver {
+  if receiver is :main { :backup } else { :main }
+}
+
 // Each receiver says the same thing every hour.
 data Spell { hours: Hours, main: Said, backup: Said, backup_goes_first: Bool }
 
@@ -76,11 +88,22 @@ test "where the times run on unbroken, every fix and every loss is on its own da
       if spell.backup_goes_first { log.say(:backup, spell.backup, hour) }
       log.say(:main, spell.main, hour)
       if not spell.backup_goes_first { log.say(:backup, spell.backup, hour) }
+      log.keep_unbroken(hour)
       hour += 1
     }
   }
 
   expect not log.expect_true_times()
+}
+
+test "a repeat a day later is on its own day, but doesn't fill a break" {
+  var log = Log {}
+  log.say(:backup, :lost, 0)
+  for hour in 0..24 { log.say(:main, :dated_fix, hour) }
+  log.say(:backup, :lost, 24)
+  log.say(:backup, :bare_fix, 25)
+  is_assumed = log.expect_true_times()
+  expect is_assumed
 }
 
 type HoursOff = Int where 2 <= it <= 22
@@ -132,7 +155,7 @@ test "however long a time sticks, it stays in its own second and cancels no othe
   other_has_fix: Bool,
 ) {
   Sticking { receiver, on_fix, goes_first, hours, off } = sticking
-  other: Receiver = if receiver is :main { :backup } else { :main }
+  other = other_than(receiver)
   var log = Log {}, hour = 11
   for step in -1..hours + 26 {
     for speaker in if goes_first { [receiver, other] } else { [other, receiver] } {

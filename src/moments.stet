@@ -97,6 +97,7 @@ pub fn group(readings: [Reading], take timings: List<Timing?>, gap: GapSeconds) 
   }
 
   time_lost_fixes(readings, edit timings, gap)
+  time_repeats(readings, edit timings, gap)
   var moments = Map<Moment, Snapshot>(), untimed = List<LineNumber>()
   for index, reading in readings {
     invariant every at, snapshot in moments { snapshot.at == at and snapshot.is_from(readings) }
@@ -132,7 +133,7 @@ pub fn group(readings: [Reading], take timings: List<Timing?>, gap: GapSeconds) 
   Grouped { snapshots, untimed }
 }
 
-// Gives a day to each loss of fix whose time is believed.
+// Gives a day to each loss of fix whose time is believed, apart from the repeats.
 fn time_lost_fixes(readings: [Reading], edit timings: List<Timing?>, gap: GapSeconds) {
   proved require are_timed(readings, timings)
   claim are_timed(readings, timings)
@@ -148,6 +149,15 @@ fn time_lost_fixes(readings: [Reading], edit timings: List<Timing?>, gap: GapSec
     if anchors[index] is some(anchor) {
       count_from(timings[anchor], reading, gap, edit timings[index])
     }
+  }
+}
+
+fn time_repeats(readings: [Reading], edit timings: List<Timing?>, gap: GapSeconds) {
+  proved require are_timed(readings, timings)
+  claim are_timed(readings, timings)
+
+  for (index, anchor) in lost_fixes.repeat_anchors(readings, timings, gap) {
+    count_from(timings[anchor], readings[index], gap, edit timings[index])
   }
 }
 

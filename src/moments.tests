@@ -148,3 +148,17 @@ test "a depth that the backup's time can place doesn't fall back on the main's" 
   found = grouped([rmc("GP", "120000"), backup, depth(2), backup, depth(3), rmc("GP", "120001")])
   expect found.snapshots.map(now => now.depth) == [(5, 3.0), none, (3, 2.0)]
 }
+
+test "a repeat of a fix cancels it, and stays in its second however far the other receiver goes" {
+  var lines: List<Text> = [rmc("GP", "120000")]
+  for step in 0..4 { lines += [gga("GN", "1200{step}0"), no_fix("GP", "120000")] }
+  expect words(lines)
+    == ["12:00:00 lost@3 fix@2", "12:00:10 - fix@4", "12:00:20 - fix@6", "12:00:30 - fix@8"]
+  expect grouped(lines).untimed.is_empty()
+}
+
+test "a repeat of a time that isn't believed is placed by its neighbours, even near that time" {
+  dead = no_fix("GP", "000000")
+  expect words([rmc("GN", "235940"), dead, rmc("GN", "235945"), rmc("GN", "235955"), dead])
+    == ["23:59:40 lost@2 fix@1", "23:59:45 - fix@3", "23:59:55 lost@5 fix@4"]
+}
