@@ -872,3 +872,51 @@ test "a stuck backup doesn't hide a day in which the main has no fix" {
 
     """
 }
+
+test "a stuck main doesn't cost the backup's rows their headings and depths" {
+  log = """
+    $GPRMC,120000.00,A,5006.0000,N,00530.0000,W,19.4,180.0,070127,,,A*7C
+    $GNGGA,120000.00,5006.0000,N,00530.0000,W,1,09,1.0,3.1,M,51.0,M,,*68
+    $HEHDT,180.0,T*26
+    $SDDPT,2.0,0.9*5C
+    $GPRMC,120010.00,A,5005.9460,N,00530.0000,W,19.4,180.0,070127,,,A*75
+    $GNGGA,120010.00,5005.9460,N,00530.0000,W,1,09,1.0,3.1,M,51.0,M,,*61
+    $HEHDT,190.0,T*27
+    $SDDPT,12.0,0.9*6D
+    $GPRMC,120020.00,V,,,,,,,,,,N*7C
+    $GNGGA,120020.00,5005.8921,N,00530.0000,W,1,09,1.0,3.1,M,51.0,M,,*6B
+    $HEHDT,200.0,T*2D
+    $SDDPT,22.0,0.9*6E
+    $GPRMC,120020.00,V,,,,,,,,,,N*7C
+    $GNGGA,120030.00,5005.8381,N,00530.0000,W,1,09,1.0,3.1,M,51.0,M,,*6A
+    $HEHDT,210.0,T*2C
+    $SDDPT,32.0,0.9*6F
+    $GPRMC,120020.00,V,,,,,,,,,,N*7C
+    $GNGGA,120040.00,5005.7842,N,00530.0000,W,1,09,1.0,3.1,M,51.0,M,,*66
+    $HEHDT,220.0,T*2F
+    $SDDPT,42.0,0.9*68
+    $GPRMC,120020.00,V,,,,,,,,,,N*7C
+    $GNGGA,120050.00,5005.7302,N,00530.0000,W,1,09,1.0,3.1,M,51.0,M,,*68
+    $HEHDT,230.0,T*2E
+    $SDDPT,52.0,0.9*69
+    """
+
+  expect timeline_of(log) == """
+    2027-01-07
+      12:00:00  First position, in the Boathouse at 50°06.000'N 005°30.000'W. [line 1]
+      12:00:10  Launched from the Boathouse. [lines 1, 5]
+      12:00:20  Using the backup receiver: the main has no fix. [lines 9, 10]
+      12:00:50  Trip, as far as it was recorded: 40 s, 0.22 nm. [lines 5-22]
+      12:00:50  Last position, at 50°05.730'N 005°30.000'W. The return is not on record. [line 22]
+
+    """
+
+  expect cells_of(log, ["heading_deg", "depth_m", "heading_line", "depth_line"]) == [
+    "12:00:00,180.0,2.0,3,4",
+    "12:00:10,190.0,12.0,7,8",
+    "12:00:20,200.0,22.0,11,12",
+    "12:00:30,210.0,32.0,15,16",
+    "12:00:40,220.0,42.0,19,20",
+    "12:00:50,230.0,52.0,23,24",
+  ]
+}
