@@ -4,6 +4,7 @@ import time
 import ./calendar
 import ./drawn_log { Plan, moment_of }
 import ./helpers { no_fix, recording_for }
+import ./moments
 import ./station { Receiver }
 
 // The receiver says that it has no fix after each of `count` lines. It gives its last time again,
@@ -55,4 +56,36 @@ fn fix_times(lines: [Text], plan: Plan) -> List<(Int, calendar.Timing)> {
 test "a repeat never changes the day of a fix" (plan: Plan, sticks: Sticks) {
   logs = logs_of(plan, sticks)
   expect fix_times(logs.stuck, plan) == fix_times(logs.plain, plan)
+}
+
+// The time that each of these lines was put at, or none if it's under "Not used". A line is left
+// out if an earlier one has its place in the row.
+fn places(lines: [Text], plan: Plan, is_wanted: fn(Str) -> Bool) -> List<(Int, Moment?)> {
+  station = plan.settings.station()
+  (readings, gap) = (recording_for(station, lines).readings, station.gap_seconds)
+  found = moments.group(readings, calendar.date_fixes(readings, gap, none).timings, gap)
+  var placed: List<(Int, Moment?)> = found.untimed.map(line => (line, none))
+  for now in found.snapshots {
+    if now.heading is some((line, _)) { placed.push((line, now.at)) }
+    if now.depth is some((line, _)) { placed.push((line, now.at)) }
+    for receiver in Receiver.all {
+      if now.word(receiver) is :no_fix(line) { placed.push((line, now.at)) }
+    }
+  }
+
+  placed.filter(((line, _)) => is_wanted(lines[line - 1]))
+}
+
+fn is_instrument(line: Str) -> Bool { line[3..6] is "HDM" | "HDT" | "DPT" }
+
+test "a repeat never changes which row has a heading or a depth" (plan: Plan, sticks: Sticks) {
+  logs = logs_of(plan, sticks)
+  expect places(logs.stuck, plan, is_instrument) == places(logs.plain, plan, is_instrument)
+}
+
+test "a repeat never moves the other receiver's loss" (plan: Plan, stick: Stick) {
+  logs = logs_of(plan, [stick])
+  other = if stick.receiver is :main { "$GN" } else { "$GP" }
+  expect places(logs.stuck, plan, line => line.starts_with(other))
+    == places(logs.plain, plan, line => line.starts_with(other))
 }
