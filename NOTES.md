@@ -35,6 +35,7 @@
 15. The backup's clock never hides a loss of fix that the main reports.
 16. A fix that the main dated is never called assumed.
 17. A repeat never changes the day of a fix.
+18. A repeat never changes which row has a heading or a depth.
 
 ## Other rules
 ### Lines
@@ -102,8 +103,9 @@
 ### Repeats
 - A "no fix" is a repeat if it gives the same second as the last time that its own receiver gave, on
   a fix or a "no fix". Blank times, ZDAs and fixes that fail the clock check are passed over.
-- A repeat says nothing about the time or the day of a fix or of the other receiver's loss, so it
-  never fills a break. It's still a loss of fix, and a ZDA that follows it doesn't count.
+- A repeat says nothing about the time or the day of a fix, a heading, a depth or the other
+  receiver's loss, so the rules above pass over its time. It's still a loss of fix, and a ZDA that
+  follows it doesn't count.
 - Its time is believed just when that of the line it repeats is. It then stays in the second that it
   names, and cancels its receiver's fix there.
 - It goes by the other receiver's day as any loss does. But once a loss has been repeated while the

@@ -97,6 +97,9 @@ pub fn group(readings: [Reading], take timings: List<Timing?>, gap: GapSeconds) 
   }
 
   time_lost_fixes(readings, edit timings, gap)
+
+  // The repeats are timed last, so that no line borrows its time from one.
+  borrowed_timings = borrowed_times.find(readings, timings, gap)
   time_repeats(readings, edit timings, gap)
   var moments = Map<Moment, Snapshot>(), untimed = List<LineNumber>()
   for index, reading in readings {
@@ -113,7 +116,7 @@ pub fn group(readings: [Reading], take timings: List<Timing?>, gap: GapSeconds) 
     }
   }
 
-  for index, timing in borrowed_times.find(readings, timings, gap) {
+  for index, timing in borrowed_timings {
     invariant every at, snapshot in moments { snapshot.at == at and snapshot.is_from(readings) }
     invariant have_all(moments, readings, timings, readings.size)
     invariant cite_dates(moments, readings, timings, index)

@@ -162,3 +162,8 @@ test "a repeat of a time that isn't believed is placed by its neighbours, even n
   expect words([rmc("GN", "235940"), dead, rmc("GN", "235945"), rmc("GN", "235955"), dead])
     == ["23:59:40 lost@2 fix@1", "23:59:45 - fix@3", "23:59:55 lost@5 fix@4"]
 }
+
+test "a repeat doesn't show that a line came before a break" {
+  lines = [rmc("GP", "120000"), no_fix("GN", ""), depth(2), no_fix("GP", "120000")]
+  expect grouped(lines[..] + [rmc("GP", "120011")]).untimed == [2, 3]
+}

@@ -33,6 +33,16 @@ pub data Second {
 fn is_fix(truth: Truth?) -> Bool { truth?.meaning is some(:fix(_, _, _)) }
 pub fn is_void(truth: Truth?) -> Bool { truth?.meaning is some(:void(_, _)) }
 
+// A void that gives the same second as the last time that its own receiver gave.
+fn is_repeat(truths: [Truth], index: Size) -> Bool {
+  :void(receiver, true) = truths[index].meaning else return false
+  last = truths[..index].last_where(other => {
+    other.meaning is :fix(from, _, _) | :void(from, true) and from == receiver
+  })
+
+  last?.second == truths[index].second
+}
+
 // The lines whose times are believed: the fixes, and the voids that run on from one or lead up to
 // one by steps of at most a gap. They come in runs with no longer step, each of which has a fix.
 fn unbroken_runs(truths: [Truth], gap: Int) -> List<List<Truth>> {
@@ -74,18 +84,20 @@ fn place(truths: [Truth], gap: Int) -> Map<Int, Placed> {
 }
 
 // Any other line takes the latest time before it, unless the next time is more than a gap away.
-fn borrow_time(truths: [Truth], index: Size, gap: Int, placed: Map<Int, Placed>) -> Int? {
-  before = (try truths[..index].last_where(other => placed.has(other.line))).second
-  next = truths[index..].first_where(other => placed.has(other.line)) else return before
+// `lenders` has the lines that it may go by.
+fn borrow_time(truths: [Truth], index: Size, gap: Int, lenders: Set<Int>) -> Int? {
+  before = (try truths[..index].last_where(other => lenders.has(other.line))).second
+  next = truths[index..].first_where(other => lenders.has(other.line)) else return before
   if next.second - before <= gap { before } else { none }
 }
 
 // Returns the seconds in order, and the lines that are in none of them.
 pub fn group(truths: [Truth], gap: Int) -> (List<Second>, List<Int>) {
   placed = place(truths, gap)
-  var seconds = Map<Int, Second>(), untimed = List<Int>()
-  for truth in truths {
+  var seconds = Map<Int, Second>(), untimed = List<Int>(), lenders = Set<Int>()
+  for index, truth in truths {
     Placed { second, dated_by } = placed.get(truth.line) else continue
+    if not is_repeat(truths, index) { lenders.add(truth.line) }
     :fix(receiver, _, _) | :void(receiver, _) = truth.meaning else continue
     edit said = seconds.get_or_insert(second, Second { second, dated_by }).said[Int(receiver)]
     if said is none or (is_fix(said) and is_void(truth)) { said = truth }
@@ -93,7 +105,7 @@ pub fn group(truths: [Truth], gap: Int) -> (List<Second>, List<Int>) {
 
   for index, truth in truths {
     if placed.has(truth.line) { continue }
-    second = borrow_time(truths, index, gap, placed) else {
+    second = borrow_time(truths, index, gap, lenders) else {
       untimed.push(truth.line)
       continue
     }
