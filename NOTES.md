@@ -1,15 +1,7 @@
 # Notes
 
 ## Open questions about the spec
-- **Should a backup that's seconds out be allowed to fill a loss of fix?** Rule 15 is taken to mean
-  that the main's loss is put in its own time, whatever the backup's clock says. But the backup's
-  times are never corrected, so rule 4 then uses whatever it stamped with those seconds. If it's 18
-  seconds ahead and both lose their fix for 5, that's a change to the backup and no gap. If it only
-  reports every few seconds, it can seem to be between two fixes, and the timeline shows no loss.
-- **Where does a loss with a blank time begin?** If the main's lines are late, or the backup is ahead
-  by at most `gap_seconds`, the loss is put that much late, though before the main's next fix. A
-  change to the backup before then reads "nothing usable from the main". So does one to a backup
-  that's further ahead, if both receivers are blank for so long that their lines are set aside.
+None.
 
 ## Rules that must always hold
 1. A sentence with a bad checksum or an invalid fix never gives the boat a position.
@@ -32,7 +24,7 @@
     names. Nothing is averaged or filled in.
 13. Thinning loses no mileage: the last position's `total_nm` is the same with or without it.
 14. Where the log's times run on unbroken, a loss of fix never cancels another day's fix.
-15. The backup's clock never hides a loss of fix that the main reports.
+15. The main's loss of fix is put at its own time, whatever the backup's clock says.
 16. A fix that the main dated is never called assumed.
 17. A repeat never changes the day of a fix.
 18. A repeat never changes which row has a heading or a depth.
@@ -75,7 +67,8 @@
 - A "no fix" with a blank time, or one that isn't believed, takes the latest time before it as a
   heading does, or the next second if its receiver has a fix in that one. If that's in or after the
   second of its receiver's next fix, with no break between, it goes in the second before that fix. It
-  never cancels a fix.
+  never cancels a fix. It may be put late, if its receiver's lines are late or the other's clock is
+  ahead by at most a gap.
 - While the two clocks differ, such a line goes by its own receiver's last time and not the other's.
   They differ from when one receiver's times run on across a break that the other's line makes, until
   the two agree or either one's own times break.
@@ -108,8 +101,8 @@
   follows it doesn't count.
 - Its time is believed just when that of the line it repeats is. It then stays in the second that it
   names, and cancels its receiver's fix there.
-- It goes by the other receiver's day as any loss does. But once a loss has been repeated while the
-  other's latest time was more than a gap away, the repeats stay on that loss's day.
+- It goes by the other receiver's day as any loss does, so that rule 14 holds. But once a loss has
+  been repeated while the other's latest time was more than a gap away, the repeats stay on its day.
 
 ### The track
 - The backup isn't used while the main is only silent between two fixes at most a gap apart.

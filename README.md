@@ -23,6 +23,9 @@ It reads positions from RMC, GGA and GLL, dates from RMC and ZDA, headings from 
 depths from DPT and DBT. Other sentences are passed over, and damaged lines are listed at the end.
 If the log has no dates, give the UTC date of its first fix, as in `--date 2027-01-07`.
 
+A receiver's time may stick when it loses its fix. A "no fix" that repeats its receiver's last time
+is still a loss of fix, but says nothing about the time or the day of any other line.
+
 The exit code is 0 if the record was written, even with gaps or damaged lines, 1 if the log has no
 valid fix or can't be dated, 2 for a wrong option or input file, and 3 if the output was lost.
 
@@ -112,6 +115,10 @@ The timeline is a draft, so check it against what the crew remember.
   position is from a little earlier or later than the main's. For the same reason, a short loss of
   fix by both receivers can read as a change to the backup, with no gap. A loss can go unmarked if
   the backup's fixes on each side of it, by its own clock, are at most `gap_seconds` apart.
+- **A change to the backup can read "nothing usable from the main"** if the main's "no fix" lines
+  have a blank time.
+- **A wrong time on a "no fix" line is believed** if it happens to run on from a fix or lead up to
+  one. It can then put undated fixes on a later day, or hide a short loss.
 - **A restart up to a minute earlier in the day can be taken for the same day,** if the fixes after
   it have no date. The two days are then merged, and a lost fix may cancel a good one.
 - **A restart on another day, within `gap_seconds` of the same time of day.** It's only seen where a
@@ -138,7 +145,8 @@ written at all. Two jobs that many of the rules below rely on are only tested:
 - **Noticing a lost fix.** The proofs cover a loss once it's been put in a second of the track, but
   not which lines report one, or that each is put in its own second and cited by its own line. So
   it's only tested that the backup's clock doesn't move or drop a loss that the main reports, and
-  that where the log's times run on unbroken, a loss never cancels another day's fix.
+  that where the log's times run on unbroken, a loss never cancels another day's fix. So is that a
+  repeat never changes the day of a fix, or which row has a heading or a depth.
 - **Writing it all out.** That's the wording and the printed figures, which rows the table has, and
   every cell but `leg_m`, `total_nm` and `gap_before`. So the times, positions and line numbers are
   proved as they're worked out, and only tested as they're written.
@@ -226,6 +234,6 @@ Generated logs are compared with plain models of the whole table and of every pr
 have various settings, headings, depths, wild positions and breaks of up to three days, but their
 boat only sails north and south. The same logs are also jumbled, to look for invented positions and
 distances. Others give the backup a wrong clock or date, make the main's lines late, go for days with
-no fix, or restart the recorder at the same time on a later day. A script runs a log of a million
-lines, which takes about a second and 230 MB. All the test logs are made up: it hasn't met a real
-recorder yet.
+no fix, make a receiver's time stick, or restart the recorder at the same time on a later day. A
+script runs a log of a million lines, which takes about a second and 230 MB. All the test logs are
+made up: it hasn't met a real recorder yet.
