@@ -145,8 +145,8 @@ written at all. Two jobs that many of the rules below rely on are only tested:
 - **Noticing a lost fix.** The proofs cover a loss once it's been put in a second of the track, but
   not which lines report one, or that each is put in its own second and cited by its own line. So
   it's only tested that the backup's clock doesn't move or drop a loss that the main reports, and
-  that where the log's times run on unbroken, a loss never cancels another day's fix. So is that a
-  repeat never changes the day of a fix, or which row has a heading or a depth.
+  that where the log's times run on unbroken, a loss never cancels another day's fix. It's also only
+  tested that a repeat never changes the day of a fix, or which row has a heading or a depth.
 - **Writing it all out.** That's the wording and the printed figures, which rows the table has, and
   every cell but `leg_m`, `total_nm` and `gap_before`. So the times, positions and line numbers are
   proved as they're worked out, and only tested as they're written.
