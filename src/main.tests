@@ -1,23 +1,16 @@
 // These tests run the real main on a simulated machine.
 import server/scenarios { CommandResult, check_all_or_nothing, read_file, run_command, write_file }
+import ./command_helpers { arguments, saved_cells, with_files }
 import ./helpers { gga, log_of, nmea, no_fix, noon_plus, rmc, station_file, station_file_with }
 
-const arguments = "log --station station.json --track track.csv"
-
-fn with_log(lines: [Text], scene: fn()) {
-  scenarios.run(main, autostart: false, () => {
-    write_file("station.json", station_file)
-    write_file("log", lines.join("\r\n"))
-    scene()
-  })
-}
+fn log_file(lines: [Text]) -> Text { lines.join("\r\n") }
 
 fn refused(exit_code: u8, message: Str) -> CommandResult {
   CommandResult { exit_code, stderr: "lifeboat-log: {message}\n" }
 }
 
-fn short_log() -> List<Text> {
-  [
+fn short_log() -> Text {
+  log_file([
     rmc("GP", "235958", metres: 90),
     nmea("HEHDT,1.5,T"),
     nmea("SDDPT,4.2,0.5"),
@@ -27,11 +20,11 @@ fn short_log() -> List<Text> {
     no_fix("GN", "000000"),
     nmea("HCHDM,3,M"),
     gga("GP", "000001", 600),
-  ]
+  ])
 }
 
 test "the track table" with scenarios {
-  with_log(short_log(), () => {
+  with_files(short_log(), station_file, () => {
     expect run_command(arguments).exit_code == 0
     expect read_file("track.csv") == """
       time_utc,status,receiver,latitude,longitude,area,speed_knots,course_deg,heading_deg,heading_ref,depth_m,leg_m,total_nm,gap_before,fix_line,heading_line,depth_line,date_from
@@ -45,7 +38,7 @@ test "the track table" with scenarios {
 }
 
 test "a log with no date needs --date" with scenarios {
-  with_log([gga("GP", "120000")], () => {
+  with_files(log_file([gga("GP", "120000")]), station_file, () => {
     expect run_command(arguments)
       == refused(1, "the log has no date, so give the UTC date of its first fix with --date")
     expect read_file("track.csv") is none
@@ -56,40 +49,46 @@ test "a log with no date needs --date" with scenarios {
 }
 
 test "--date can't overrule the log" with scenarios {
-  with_log(short_log(), () => {
+  with_files(short_log(), station_file, () => {
     expect run_command("{arguments} --date 2027-01-08")
       == refused(1, "--date disagrees with the date on line 1 of the log")
   })
 }
 
 test "a log with no position gives no record" with scenarios {
-  with_log([each("", rmc("GP", "120000")), no_fix("GP", "120000")], () => {
-    expect run_command(arguments)
-      == refused(1, "the log has no valid fix from the station's receivers")
-  })
+  with_files(
+    log_file([each("", rmc("GP", "120000")), no_fix("GP", "120000")]),
+    station_file,
+    () => {
+      expect run_command(arguments)
+        == refused(1, "the log has no valid fix from the station's receivers")
+    },
+  )
 }
 
 test "files that can't be used" with scenarios {
-  with_log(short_log(), () => {
+  with_files(short_log(), station_file, () => {
     expect run_command("x --station station.json --track t")
       == refused(2, `"x": no such file or folder`)
-    expect run_command("log --station log --track t").stderr.contains("the station's file: ")
-    expect run_command("log --station station.json --track no/t").exit_code == 3
-    expect run_command("log --station station.json --track {each("./log", "station.json")}")
-      == refused(2, "--track names one of the inputs, which it would overwrite")
-    expect read_file("log") == short_log().join("\r\n")
+    expect run_command("log.nmea --station log.nmea --track t").stderr
+      .contains("the station's file: ")
+    expect run_command("log.nmea --station station.json --track no/t").exit_code == 3
+    expect run_command(
+      "log.nmea --station station.json --track {each("./log.nmea", "station.json")}"
+    ) == refused(2, "--track names one of the inputs, which it would overwrite")
+    expect read_file("log.nmea") == short_log()
   })
 }
 
 test "whatever fails, the table is the old one or the new one" with scenarios {
-  with_log(short_log(), () => {
+  with_files(short_log(), station_file, () => {
     write_file("track.csv", "old")
     check_all_or_nothing(arguments)
   })
 }
 
 test "the timeline is printed" with scenarios {
-  with_log(short_log(), () => {
+  with_files(short_log(), station_file, () => {
     expect run_command(arguments) == CommandResult {
       stdout: """
         Draft timeline for Test
@@ -116,7 +115,7 @@ test "the timeline is printed" with scenarios {
 }
 
 test "a receiver under the wrong name is pointed out" with scenarios {
-  with_log([rmc("II", "120000")], () => {
+  with_files(log_file([rmc("II", "120000")]), station_file, () => {
     expect run_command(arguments).stderr.contains(`; 1 line: from "II", which isn't in the`)
   })
 }
@@ -140,15 +139,9 @@ test "gap_seconds reaches the dates, the moments, the receivers and the track" w
     no_fix("GP", noon_plus(4 * gap + 2)),
   ]
 
-  with_log(lines, () => {
+  with_files(log_file(lines), station_file, () => {
     expect timeline_with("gap_seconds", "{gap}").contains("1 line: the time isn't known [line 7]")
-    rows = (read_file("track.csv") else "").lines().map(row => {
-      cells = row.split(',').list()
-      [1, 10, 11, 13, 14, 17].map(column => cells[column]).join(",")
-    })
-
-    expect rows == [
-      "status,depth_m,leg_m,gap_before,fix_line,date_from",
+    expect saved_cells(["status", "depth_m", "leg_m", "gap_before", "fix_line", "date_from"]) == [
       "fix,4.2,,,1,line 1",
       "fix,,10.0,,3,line 1",
       "fix,,10.0,,4,line 1",
@@ -162,16 +155,24 @@ test "gap_seconds reaches the dates, the moments, the receivers and the track" w
 
 test "stop_seconds decides how long a stop has to last" with scenarios {
   lasted = each(20, 120)
-  with_log(log_of([:sail(20, 5), :sail(lasted + 1, 0), :sail(20, 5)], from: 200), () => {
-    expect timeline_with("stop_seconds", "{lasted}").contains("12:00:20  Stopped for ")
-    expect not timeline_with("stop_seconds", "{lasted + 1}").contains("Stopped")
-  })
+  with_files(
+    log_file(log_of([:sail(20, 5), :sail(lasted + 1, 0), :sail(20, 5)], from: 200)),
+    station_file,
+    () => {
+      expect timeline_with("stop_seconds", "{lasted}").contains("12:00:20  Stopped for ")
+      expect not timeline_with("stop_seconds", "{lasted + 1}").contains("Stopped")
+    },
+  )
 }
 
 test "stop_knots decides how slow a stop has to be" with scenarios {
   // The receiver gives 2 knots for the slow part.
-  with_log(log_of([:sail(20, 5), :sail(61, 1), :sail(20, 5)], from: 200), () => {
-    expect timeline_with("stop_knots", "2.1").contains("12:00:20  Stopped for 1 min,")
-    expect not timeline_with("stop_knots", "2").contains("Stopped")
-  })
+  with_files(
+    log_file(log_of([:sail(20, 5), :sail(61, 1), :sail(20, 5)], from: 200)),
+    station_file,
+    () => {
+      expect timeline_with("stop_knots", "2.1").contains("12:00:20  Stopped for 1 min,")
+      expect not timeline_with("stop_knots", "2").contains("Stopped")
+    },
+  )
 }

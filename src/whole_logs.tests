@@ -1,50 +1,8 @@
 // Short logs that the owner wrote out, each with the whole timeline that it should give.
-import time { Date }
-import ./helpers { recording_for }
-import ./recording { Recording }
-import ./report
-import ./station
-import ./track_table
-import ./voyage
+import server/scenarios
+import ./owner_logs { boathouse, cells_of, station_with, timeline_of }
 
-const station_file = `
-  {"name": "Test Station", "main": ["GP"], "backup": ["GN"], "areas": [
-    {"name": "the Boathouse", "home": true, "circle": {"centre": [50.1, -5.5], "radius_metres": 60}}]}
-  `
-
-const heading = """
-  Draft timeline for Test Station
-  Times are UTC. The numbers in brackets are lines of the log.
-
-
-  """
-
-fn read_log(log: Str, gap: Int = 10) -> Recording {
-  file = station_file.replace(`"areas"`, "\"gap_seconds\": {gap}, \"areas\"")
-  recording_for(station.read(file), log.lines().map(line => "{line}"))
-}
-
-// All that's printed below the heading.
-fn timeline_of(log: Str, gap: Int = 10, date: Date? = none) -> Text {
-  recording = read_log(log, gap)
-  printed = report.write(recording, voyage.assemble(recording, date), recording.station)
-  printed.strip_prefix(heading) else panic("the heading is wrong")
-}
-
-// For each row of the table, its time of day and its cells in these columns.
-fn cells_of(log: Str, columns: [Str]) -> List<Text> {
-  recording = read_log(log)
-  var table = List<u8>()
-  track_table.write(voyage.assemble(recording), recording.station, bytes => table.extend(bytes))
-  text = table.utf8_lossy()
-  rows = text.lines().map(row => row.split(',').list())
-  rows[1..].map(row => {
-    cells = columns.map(name => row[rows[0].find(name) else panic("there's no such column")])
-    "{row[0][11..19]},{cells.join(",")}"
-  })
-}
-
-test "two callouts with no position at home between them are two trips" {
+test "two callouts with no position at home between them are two trips" with scenarios {
   log = """
     $GPRMC,120000.00,A,5006.0000,N,00530.0000,W,19.4,180.0,100727,,,A*7C
     $GPRMC,120010.00,A,5005.9460,N,00530.0000,W,19.4,180.0,100727,,,A*75
@@ -71,7 +29,7 @@ test "two callouts with no position at home between them are two trips" {
     """
 }
 
-test "a long gap isn't part of a trip, even if the launch or the return fell in it" {
+test "a long gap isn't part of a trip, even if the launch or the return fell in it" with scenarios {
   log = """
     $GPRMC,120000.00,A,5006.0000,N,00530.0000,W,19.4,180.0,100727,,,A*7C
     $GPRMC,120010.00,A,5005.9460,N,00530.0000,W,19.4,180.0,100727,,,A*75
@@ -101,7 +59,7 @@ test "a long gap isn't part of a trip, even if the launch or the return fell in 
     """
 }
 
-test "a gap of six hours doesn't end a trip, and one of a second more does" {
+test "a gap of six hours doesn't end a trip, and one of a second more does" with scenarios {
   log = """
     $GPRMC,120000.00,A,5006.0000,N,00530.0000,W,19.4,180.0,100727,,,A*7C
     $GPRMC,120010.00,A,5005.9460,N,00530.0000,W,19.4,180.0,100727,,,A*75
@@ -128,7 +86,7 @@ test "a gap of six hours doesn't end a trip, and one of a second more does" {
     """
 }
 
-test "a backup that's two minutes slow doesn't invent a trip" {
+test "a backup that's two minutes slow doesn't invent a trip" with scenarios {
   log = """
     $GNGGA,115800.00,5006.0000,N,00530.0000,W,1,09,1.0,3.1,M,51.0,M,,*66
     $GPRMC,120000.00,A,5006.0000,N,00530.0000,W,19.4,180.0,100727,,,A*7C
@@ -157,7 +115,7 @@ test "a backup that's two minutes slow doesn't invent a trip" {
     """
 }
 
-test "a backup on local time doesn't take over until its clock is put right" {
+test "a backup on local time doesn't take over until its clock is put right" with scenarios {
   log = """
     $GPRMC,120000.00,A,5006.0000,N,00530.0000,W,19.4,180.0,100727,,,A*7C
     $GNRMC,130000.00,A,5006.0000,N,00530.0000,W,19.4,180.0,100727,,,A*63
@@ -198,7 +156,7 @@ test "a backup on local time doesn't take over until its clock is put right" {
     """
 }
 
-test "the backup's clock may be 60 seconds out either way, and no more" {
+test "the backup's clock may be 60 seconds out either way, and no more" with scenarios {
   log = """
     $GPRMC,120000.00,A,5006.0000,N,00530.0000,W,0.0,180.0,100727,,,A*40
     $GNRMC,120110.00,A,5006.0000,N,00530.0000,W,0.0,180.0,100727,,,A*5E
@@ -227,7 +185,7 @@ test "the backup's clock may be 60 seconds out either way, and no more" {
     """
 }
 
-test "a restart two days later, at the same time of day, is a break" {
+test "a restart two days later, at the same time of day, is a break" with scenarios {
   log = """
     $GPRMC,120000.00,A,5005.4604,N,00530.0000,W,10.0,180.0,100727,,,A*74
     $GPRMC,120005.00,A,5005.4469,N,00530.0000,W,10.0,180.0,100727,,,A*78
@@ -251,7 +209,7 @@ test "a restart two days later, at the same time of day, is a break" {
     """
 }
 
-test "a change to the backup doesn't cite a loss of fix from the last callout" {
+test "a change to the backup doesn't cite a loss of fix from the last callout" with scenarios {
   log = """
     $GPRMC,120000.00,A,5006.0000,N,00530.0000,W,0.0,180.0,100727,,,A*40
     $GPRMC,120001.00,V,,,,,,,100727,,,N*7C
@@ -279,7 +237,7 @@ test "a change to the backup doesn't cite a loss of fix from the last callout" {
     """
 }
 
-test "the next day's losses of fix don't wipe out a callout" {
+test "the next day's losses of fix don't wipe out a callout" with scenarios {
   log = """
     $GPRMC,120000.00,A,5006.0000,N,00530.0000,W,19.4,180.0,070127,,,A*7C
     $GPRMC,120010.00,A,5005.9460,N,00530.0000,W,19.4,180.0,070127,,,A*75
@@ -325,7 +283,7 @@ test "the next day's losses of fix don't wipe out a callout" {
     """
 }
 
-test "a callout that follows a whole day with no fix is on the next day" {
+test "a callout that follows a whole day with no fix is on the next day" with scenarios {
   log = """
     $GPGGA,120000.00,5006.0000,N,00530.0000,W,1,09,1.0,3.1,M,51.0,M,,*76
     $GPGGA,123000.00,5003.5017,N,00530.0000,W,1,09,1.0,3.1,M,51.0,M,,*73
@@ -359,7 +317,8 @@ test "a callout that follows a whole day with no fix is on the next day" {
     $GPGGA,160000.00,5006.0000,N,00530.0000,W,1,09,1.0,3.1,M,51.0,M,,*72
     """
 
-  expect timeline_of(log, 3600, Date.of(2027, 1, 7)) == """
+  station = station_with([boathouse], gap_seconds: 3600)
+  expect timeline_of(log, station, "--date 2027-01-07") == """
     2027-01-07 (dated by --date)
       12:00:00  First position, in the Boathouse at 50°06.000'N 005°30.000'W. [line 1]
       12:30:00  Launched from the Boathouse. [lines 1, 2]
@@ -376,7 +335,7 @@ test "a callout that follows a whole day with no fix is on the next day" {
     """
 }
 
-test "a backup that's 18 seconds ahead doesn't hide a gap" {
+test "a backup that's 18 seconds ahead doesn't hide a gap" with scenarios {
   log = """
     $GPRMC,120000.00,A,5005.4604,N,00530.0000,W,19.4,180.0,070127,,,A*79
     $GNRMC,120018.00,A,5005.4604,N,00530.0000,W,19.4,180.0,070127,,,A*6E
@@ -397,11 +356,11 @@ test "a backup that's 18 seconds ahead doesn't hide a gap" {
 
     """
 
-  expect cells_of(log, ["status", "leg_m", "gap_before"])[..3]
+  expect cells_of(log, ["time", "status", "leg_m", "gap_before"])[..3]
     == ["12:00:00,fix,,", "12:00:01,no_fix,,", "12:00:02,fix,,lost_fix"]
 }
 
-test "a change to a backup that's 30 seconds ahead cites the main's loss" {
+test "a change to a backup that's 30 seconds ahead cites the main's loss" with scenarios {
   log = """
     $GPRMC,120000.00,A,5006.0000,N,00530.0000,W,0.0,180.0,070127,,,A*40
     $GNRMC,120030.00,A,5006.0000,N,00530.0000,W,0.0,180.0,070127,,,A*5D
@@ -426,7 +385,8 @@ test "a change to a backup that's 30 seconds ahead cites the main's loss" {
     """
 }
 
-test "a backup that's 18 seconds ahead and a week rollover behind doesn't invent a trip" {
+test "a backup that's 18 seconds ahead and a week rollover behind doesn't invent a trip"
+    with scenarios {
   log = """
     $GPRMC,120000.00,A,5006.0000,N,00530.0000,W,19.4,180.0,070127,,,A*7C
     $GNRMC,120018.00,A,5006.0000,N,00530.0000,W,19.4,180.0,240507,,,A*6C
@@ -452,7 +412,7 @@ test "a backup that's 18 seconds ahead and a week rollover behind doesn't invent
     """
 }
 
-test "a loss with a blank time is a gap, though the main's lines are late" {
+test "a loss with a blank time is a gap, though the main's lines are late" with scenarios {
   log = """
     $GPRMC,120000.00,A,5005.4604,N,00530.0000,W,19.4,180.0,070127,,,A*79
     $GNRMC,,V,,,,,,,,,,N*4D
@@ -470,11 +430,11 @@ test "a loss with a blank time is a gap, though the main's lines are late" {
 
     """
 
-  expect cells_of(log, ["status", "leg_m", "gap_before"])
+  expect cells_of(log, ["time", "status", "leg_m", "gap_before"])
     == ["12:00:00,fix,,", "12:00:01,no_fix,,", "12:00:02,fix,,lost_fix"]
 }
 
-test "the backup covers a loss with a blank time, though the main's lines are late" {
+test "the backup covers a loss with a blank time, though the main's lines are late" with scenarios {
   log = """
     $GPRMC,120000.00,A,5005.4604,N,00530.0000,W,19.4,180.0,070127,,,A*79
     $GNRMC,120000.00,A,5005.4604,N,00530.0000,W,19.4,180.0,070127,,,A*67
@@ -495,7 +455,8 @@ test "the backup covers a loss with a blank time, though the main's lines are la
     """
 }
 
-test "a backup that's 18 seconds ahead doesn't cost the main's rows their dates or headings" {
+test "a backup that's 18 seconds ahead doesn't cost the main's rows their dates or headings"
+    with scenarios {
   log = """
     $GPRMC,120000.00,A,5006.0000,N,00530.0000,W,0.0,180.0,070127,,,A*40
     $GNGGA,120018.00,5006.0000,N,00530.0000,W,1,09,1.0,3.1,M,51.0,M,,*61
@@ -521,11 +482,12 @@ test "a backup that's 18 seconds ahead doesn't cost the main's rows their dates 
 
     """
 
-  expect cells_of(log, ["heading_line", "depth_line"])[..2] == ["12:00:00,3,4", "12:00:01,7,8"]
-  expect cells_of(log, ["date_from"]).all(row => row.contains("line "))
+  expect cells_of(log, ["time", "heading_line", "depth_line"])[..2]
+    == ["12:00:00,3,4", "12:00:01,7,8"]
+  expect cells_of(log, ["time", "date_from"]).all(row => row.contains("line "))
 }
 
-test "a stuck main doesn't send the rest of a callout to February" {
+test "a stuck main doesn't send the rest of a callout to February" with scenarios {
   log = """
     $GPRMC,120000.00,A,5006.0000,N,00530.0000,W,19.4,180.0,070127,,,A*7C
     $GNGGA,120000.00,5006.0000,N,00530.0000,W,1,09,1.0,3.1,M,51.0,M,,*68
@@ -574,7 +536,7 @@ test "a stuck main doesn't send the rest of a callout to February" {
     """
 }
 
-test "nor does a stuck backup, if the main sends no date" {
+test "nor does a stuck backup, if the main sends no date" with scenarios {
   log = """
     $GPGGA,120000.00,5006.0000,N,00530.0000,W,1,09,1.0,3.1,M,51.0,M,,*76
     $GNGGA,120000.00,5006.0000,N,00530.0000,W,1,09,1.0,3.1,M,51.0,M,,*68
@@ -610,7 +572,7 @@ test "nor does a stuck backup, if the main sends no date" {
     $GNGGA,120020.00,,,,,0,00,,,M,,M,,*57
     """
 
-  expect timeline_of(log, date: Date.of(2027, 1, 7)) == """
+  expect timeline_of(log, options: "--date 2027-01-07") == """
     2027-01-07 (dated by --date)
       12:00:00  First position, in the Boathouse at 50°06.000'N 005°30.000'W. [line 1]
       12:00:10  Launched from the Boathouse. [lines 1, 3]
@@ -622,7 +584,7 @@ test "nor does a stuck backup, if the main sends no date" {
     """
 }
 
-test "nor does a stuck main, if the backup goes silent" {
+test "nor does a stuck main, if the backup goes silent" with scenarios {
   log = """
     $GPRMC,120000.00,A,5006.0000,N,00530.0000,W,19.4,180.0,070127,,,A*7C
     $GNGGA,120000.00,5006.0000,N,00530.0000,W,1,09,1.0,3.1,M,51.0,M,,*68
@@ -671,7 +633,7 @@ test "nor does a stuck main, if the backup goes silent" {
     """
 }
 
-test "nor does a stuck main, if the backup sticks too" {
+test "nor does a stuck main, if the backup sticks too" with scenarios {
   log = """
     $GPRMC,120000.00,A,5006.0000,N,00530.0000,W,19.4,180.0,070127,,,A*7C
     $GNGGA,120000.00,5006.0000,N,00530.0000,W,1,09,1.0,3.1,M,51.0,M,,*68
@@ -722,7 +684,7 @@ test "nor does a stuck main, if the backup sticks too" {
     """
 }
 
-test "a dead backup that says midnight doesn't move a callout that crosses it" {
+test "a dead backup that says midnight doesn't move a callout that crosses it" with scenarios {
   log = """
     $GPGGA,235930.00,5006.0000,N,00530.0000,W,1,09,1.0,3.1,M,51.0,M,,*7B
     $GNGGA,000000.00,,,,,0,00,,,M,,M,,*56
@@ -758,7 +720,7 @@ test "a dead backup that says midnight doesn't move a callout that crosses it" {
     $GNGGA,000000.00,,,,,0,00,,,M,,M,,*56
     """
 
-  expect timeline_of(log, date: Date.of(2027, 1, 7)) == """
+  expect timeline_of(log, options: "--date 2027-01-07") == """
     2027-01-07 (dated by --date)
       23:59:30  First position, in the Boathouse at 50°06.000'N 005°30.000'W. [line 1]
       23:59:40  Launched from the Boathouse. [lines 1, 3]
@@ -772,7 +734,7 @@ test "a dead backup that says midnight doesn't move a callout that crosses it" {
     """
 }
 
-test "a stuck backup doesn't hide a day in which the main has no fix" {
+test "a stuck backup doesn't hide a day in which the main has no fix" with scenarios {
   log = """
     $GPGGA,120000.00,5006.0000,N,00530.0000,W,1,09,1.0,3.1,M,51.0,M,,*76
     $GNGGA,120000.00,5006.0000,N,00530.0000,W,1,09,1.0,3.1,M,51.0,M,,*68
@@ -856,7 +818,8 @@ test "a stuck backup doesn't hide a day in which the main has no fix" {
     $GPGGA,160000.00,5006.0000,N,00530.0000,W,1,09,1.0,3.1,M,51.0,M,,*72
     """
 
-  expect timeline_of(log, gap: 3600, date: Date.of(2027, 1, 7)) == """
+  station = station_with([boathouse], gap_seconds: 3600)
+  expect timeline_of(log, station, "--date 2027-01-07") == """
     2027-01-07 (dated by --date)
       12:00:00  First position, in the Boathouse at 50°06.000'N 005°30.000'W. [line 1]
       12:30:00  Launched from the Boathouse. [lines 1, 3]
@@ -873,7 +836,7 @@ test "a stuck backup doesn't hide a day in which the main has no fix" {
     """
 }
 
-test "a stuck main doesn't cost the backup's rows their headings and depths" {
+test "a stuck main doesn't cost the backup's rows their headings and depths" with scenarios {
   log = """
     $GPRMC,120000.00,A,5006.0000,N,00530.0000,W,19.4,180.0,070127,,,A*7C
     $GNGGA,120000.00,5006.0000,N,00530.0000,W,1,09,1.0,3.1,M,51.0,M,,*68
@@ -911,7 +874,7 @@ test "a stuck main doesn't cost the backup's rows their headings and depths" {
 
     """
 
-  expect cells_of(log, ["heading_deg", "depth_m", "heading_line", "depth_line"]) == [
+  expect cells_of(log, ["time", "heading_deg", "depth_m", "heading_line", "depth_line"]) == [
     "12:00:00,180.0,2.0,3,4",
     "12:00:10,190.0,12.0,7,8",
     "12:00:20,200.0,22.0,11,12",

@@ -1,49 +1,7 @@
 // Short logs that the owner wrote out, each with the whole summary that the command should print.
-import server/scenarios { CommandResult, read_file, run_command, write_file }
-import ./main
-
-const boathouse = `
-  {"name": "the Boathouse", "home": true, "circle": {"centre": [50.1, -5.5], "radius_metres": 60}}
-  `
-
-const harbour = `
-  {"name": "the Harbour",
-   "polygon": [[50.101, -5.502], [50.101, -5.497], [50.097, -5.497], [50.097, -5.502]]}
-  `
-
-const bay = `{"name": "the Bay", "circle": {"centre": [50.093, -5.5], "radius_metres": 250}}`
-
-const heading = """
-  Trip summary for Test Station
-  Times are UTC. The numbers in brackets are lines of the log.
-
-
-  """
-
-const arguments = "log.nmea --station station.json --track track.csv --summary"
-
-fn station_with(areas: [Str], stop_seconds: Int = 60, gap_seconds: Int = 10) -> Text {
-  """
-    \{"name": "Test Station", "main": ["GP"], "backup": ["GN"], "areas": [{areas.join(", ")}],
-     "stop_seconds": {stop_seconds}, "gap_seconds": {gap_seconds}}
-    """
-}
-
-fn with_files(log: Str, station: Str, scene: fn()) {
-  scenarios.run(main.main, autostart: false, () => {
-    write_file("log.nmea", log)
-    write_file("station.json", station)
-    scene()
-  })
-}
-
-// All that's printed below the heading.
-fn summary_of(log: Str, station: Str, options: Str = "") -> Text {
-  var ran = CommandResult {}
-  with_files(log, station, () => { ran = run_command("{arguments} {options}") })
-  expect ran.exit_code == 0 and ran.stderr == ""
-  ran.stdout.strip_prefix(heading) else panic("the heading is wrong")
-}
+import server/scenarios { read_file, run_command, write_file }
+import ./command_helpers { arguments, saved_cells, with_files }
+import ./owner_logs { bay, boathouse, harbour, station_with, summary_of }
 
 test "a boat that stays at home makes no trip" with scenarios {
   log = """
@@ -265,22 +223,19 @@ test "--trip prints one block, with its usual number" with scenarios {
     """
 }
 
-// The saved table's leg_m, total_nm, gap_before and fix_line.
-fn saved_legs() -> List<Text> {
-  rows = (read_file("track.csv") else panic("no table was saved")).lines().map(row => "{row}")
-  rows[1..].map(row => row.split(',').list()[11..15].join(","))
-}
-
 test "--trip keeps the table to that trip, and counts its distance from 0" with scenarios {
+  legs = ["leg_m", "total_nm", "gap_before", "fix_line"]
   with_files(three_trips, station_with([boathouse], 10), () => {
-    expect run_command("{arguments} --trip last").exit_code == 0
-    expect saved_legs() == [",0.000,,10", "200.0,0.108,,11", ",0.108,silence,12", "200.0,0.216,,13"]
+    expect run_command("{arguments} --summary --trip last").exit_code == 0
+    expect saved_cells(legs)
+      == [",0.000,,10", "200.0,0.108,,11", ",0.108,silence,12", "200.0,0.216,,13"]
 
-    expect run_command("{arguments} --trip 2").exit_code == 0
-    expect saved_legs() == [",0.000,silence,5", "0.0,0.000,,6", "99.9,0.054,,7", "100.1,0.108,,8"]
+    expect run_command("{arguments} --summary --trip 2").exit_code == 0
+    expect saved_cells(legs)
+      == [",0.000,silence,5", "0.0,0.000,,6", "99.9,0.054,,7", "100.1,0.108,,8"]
 
-    expect run_command(arguments).exit_code == 0
-    expect saved_legs().size == 12
+    expect run_command("{arguments} --summary").exit_code == 0
+    expect saved_cells(legs).size == 12
   })
 }
 
@@ -295,16 +250,20 @@ fn expect_refusal(log: Str, command: Str, message: Str) {
 
 test "a trip that isn't in the log is refused, with the number that are" with scenarios {
   too_high = each("4", "99999999999999999999999")
-  expect_refusal(three_trips, "{arguments} --trip {too_high}", "the log has 3 trips\n")
+  expect_refusal(three_trips, "{arguments} --summary --trip {too_high}", "the log has 3 trips\n")
 
   lines = three_trips.lines()
-  expect_refusal(lines[..2].join("\n"), "{arguments} --trip 2", "the log has 1 trip\n")
-  expect_refusal(lines[0], "{arguments} --trip last", "the log has 0 trips\n")
+  expect_refusal(lines[..2].join("\n"), "{arguments} --summary --trip 2", "the log has 1 trip\n")
+  expect_refusal(lines[0], "{arguments} --summary --trip last", "the log has 0 trips\n")
 }
 
 test "--trip needs --summary, and a number from 1 or last" with scenarios {
-  expect_refusal(three_trips, arguments.replace("--summary", "--trip 1"), "--trip needs --summary")
+  expect_refusal(three_trips, "{arguments} --trip 1", "--trip needs --summary")
   for name in ["0", "-1", "1.5", "first", ""] {
-    expect_refusal(three_trips, "{arguments} --trip={name}", "must be a number from 1, or last")
+    expect_refusal(
+      three_trips,
+      "{arguments} --summary --trip={name}",
+      "must be a number from 1, or last",
+    )
   }
 }

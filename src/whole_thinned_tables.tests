@@ -1,27 +1,9 @@
 // Short logs that the owner wrote out, each with its thinned table and all that's printed.
 import server/scenarios { CommandResult, read_file, run_command, write_file }
-import ./main
+import ./command_helpers { arguments, saved_cells, with_files }
+import ./owner_logs { plain_station }
 
-const station = `
-  {"name": "Test Station", "main": ["GP"], "backup": ["GN"], "areas": [
-    {"name": "the Boathouse", "home": true, "circle": {"centre": [50.1, -5.5], "radius_metres": 60}}]}
-  `
-
-const arguments = "log.nmea --station station.json --track track.csv"
-
-fn with_log(log: Str, scene: fn()) {
-  scenarios.run(main.main, autostart: false, () => {
-    write_file("log.nmea", log)
-    write_file("station.json", station)
-    scene()
-  })
-}
-
-// Each saved row's time of day, leg_m, total_nm, gap_before and fix_line.
-fn saved_rows() -> List<Text> {
-  rows = (read_file("track.csv") else panic("no table was saved")).lines().map(row => "{row}")
-  rows[1..].map(row => "{row[11..19]},{row.split(',').list()[11..15].join(",")}")
-}
+const legs = ["time", "leg_m", "total_nm", "gap_before", "fix_line"]
 
 const out_and_back = """
   $GPRMC,120040.00,A,5006.0000,N,00530.0000,W,18.0,180.0,100727,,,A*7D
@@ -37,7 +19,7 @@ const out_and_back = """
   """
 
 test "a row a minute, each with the distance run since the one before" with scenarios {
-  with_log(out_and_back, () => {
+  with_files(out_and_back, plain_station, () => {
     expect run_command("{arguments} --every 60") == CommandResult {
       stdout: """
         Draft timeline for Test Station
@@ -52,7 +34,7 @@ test "a row a minute, each with the distance run since the one before" with scen
         """,
     }
 
-    expect saved_rows() == [
+    expect saved_cells(legs) == [
       "12:00:40,,0.000,,1", "12:01:00,185.3,0.100,,3", "12:02:00,556.0,0.400,,9",
       "12:02:10,92.7,0.450,,10",
     ]
@@ -70,7 +52,7 @@ test "slots of 7 seconds start again at midnight" with scenarios {
     $GPRMC,000007.00,A,5005.6500,N,00530.0000,W,18.0,180.0,110727,,,A*7C
     """
 
-  with_log(log, () => {
+  with_files(log, plain_station, () => {
     expect run_command("{arguments} --every 7") == CommandResult {
       stdout: """
         Draft timeline for Test Station
@@ -86,7 +68,7 @@ test "slots of 7 seconds start again at midnight" with scenarios {
         """,
     }
 
-    expect saved_rows() == [
+    expect saved_cells(legs) == [
       "23:59:50,,0.000,,1", "23:59:54,185.3,0.100,,3", "00:00:00,185.3,0.200,,5",
       "00:00:07,185.3,0.300,,7",
     ]
@@ -101,7 +83,7 @@ test "a row with no position doesn't take its slot" with scenarios {
     $GPRMC,120115.00,A,5005.8500,N,00530.0000,W,18.0,180.0,100727,,,A*72
     """
 
-  with_log(log, () => {
+  with_files(log, plain_station, () => {
     expect run_command("{arguments} --every 60") == CommandResult {
       stdout: """
         Draft timeline for Test Station
@@ -115,7 +97,7 @@ test "a row with no position doesn't take its slot" with scenarios {
         """,
     }
 
-    expect saved_rows()
+    expect saved_cells(legs)
       == ["12:00:55,,0.000,,1", "12:01:05,92.7,0.050,,3", "12:01:15,92.7,0.100,,4"]
   })
 }
@@ -135,7 +117,7 @@ test "--trip picks the rows before they're thinned" with scenarios {
     $GPRMC,120140.00,A,5006.0000,N,00530.0000,W,18.0,180.0,100727,,,A*7C
     """
 
-  with_log(log, () => {
+  with_files(log, plain_station, () => {
     expect run_command("{arguments} --summary --trip 2 --every 60") == CommandResult {
       stdout: """
         Trip summary for Test Station
@@ -152,7 +134,7 @@ test "--trip picks the rows before they're thinned" with scenarios {
         """,
     }
 
-    expect saved_rows()
+    expect saved_cells(legs)
       == ["12:00:40,,0.000,,5", "12:01:00,185.3,0.100,,7", "12:01:30,278.0,0.250,,10"]
   })
 }
@@ -162,7 +144,7 @@ test "a lone position is kept once" with scenarios {
     $GPRMC,120005.00,A,5006.0000,N,00530.0000,W,18.0,180.0,100727,,,A*7C
     """
 
-  with_log(log, () => {
+  with_files(log, plain_station, () => {
     expect run_command("{arguments} --every 3600") == CommandResult {
       stdout: """
         Draft timeline for Test Station
@@ -175,12 +157,12 @@ test "a lone position is kept once" with scenarios {
         """,
     }
 
-    expect saved_rows() == ["12:00:05,,0.000,,1"]
+    expect saved_cells(legs) == ["12:00:05,,0.000,,1"]
   })
 }
 
 test "any other --every is refused with the range, and saves nothing" with scenarios {
-  with_log(out_and_back, () => {
+  with_files(out_and_back, plain_station, () => {
     write_file("track.csv", "old")
     for rest in [
       " 0",
@@ -206,18 +188,18 @@ test "any other --every is refused with the range, and saves nothing" with scena
 }
 
 test "--every may be 1, and may begin with zeros" with scenarios {
-  with_log(out_and_back, () => {
-    expect run_command("{arguments} --every 1").exit_code == 0 and saved_rows().size == 10
-    expect run_command("{arguments} --every 060").exit_code == 0 and saved_rows().size == 4
+  with_files(out_and_back, plain_station, () => {
+    expect run_command("{arguments} --every 1").exit_code == 0 and saved_cells(legs).size == 10
+    expect run_command("{arguments} --every 060").exit_code == 0 and saved_cells(legs).size == 4
   })
 }
 
 test "a gap is still marked, and no leg_m spans it" with scenarios {
   lines = out_and_back.lines()
-  with_log((lines[..4] + lines[5..]).join("\n"), () => {
+  with_files((lines[..4] + lines[5..]).join("\n"), plain_station, () => {
     unthinned = run_command(arguments)
     expect run_command("{arguments} --every 60") == unthinned
-    expect saved_rows() == [
+    expect saved_cells(legs) == [
       "12:00:40,,0.000,,1", "12:01:00,185.3,0.100,,3", "12:01:10,92.7,0.150,,4",
       "12:01:30,,0.150,silence,5", "12:02:00,278.0,0.300,,8", "12:02:10,92.7,0.350,,9",
     ]
