@@ -61,7 +61,7 @@ test "a receiver with no fix doesn't set the date" {
   expect times(lines) == ["-", "-", "07 12:00:00 line 3"]
 }
 
-test "nor does it when its ZDA comes before it says that it has no fix" {
+test "a ZDA doesn't set the date if its receiver goes on to say that it has no fix" {
   cold_start = [nmea("GPZDA,120001,06,01,1980,,"), no_fix("GP", "120001"), rmc("GN", "120001")]
   expect times(cold_start) == ["-", "-", "07 12:00:01 line 3"]
   expect times([rmc("GP", "120000")][..] + cold_start)
@@ -304,7 +304,7 @@ test "a backup that's seconds out is checked against whatever dates the main's f
   expect dated(lines, Date.of(2027, 1, 7)).disputed_date == line
 }
 
-test "but not against a guess, or if the main's fixes are more than a gap apart" {
+test "a backup's date isn't checked against a guess, or between fixes over a gap apart" {
   backup = rmc("GN", "120050", "140127")
   expect dated([rmc("GP", "090000")][..] + between_undated([backup])).disputed_date is none
   expect dated([rmc("GP", "120020"), backup, rmc("GP", "120031")]).disputed_date is none

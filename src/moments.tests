@@ -105,7 +105,7 @@ test "a loss stays on its own receiver's day, however far out the other's clock 
   expect days_lost([rmc("GP", "120000"), backup, no_fix("GP", "120010")]) == ["2027-01-07"]
 }
 
-test "but not if the other receiver shows that it's the same time on a later day" {
+test "a loss goes on a later day if the other receiver shows that the time has come round again" {
   (fix, lost) = (rmc("GP", "120000"), no_fix("GP", "120000"))
   expect days_lost([fix, gga("GN", "230000"), gga("GN", "110000"), lost]) == ["2027-01-08"]
   expect days_lost([fix, rmc("GN", "120000", "090127"), lost, rmc("GP", "120001", "090127")])
@@ -125,7 +125,7 @@ test "a late loss with no time goes before its receiver's next fix, and doesn't 
     == ["12:00:00 fix@1 -", "12:00:01 fix@4 -", "12:00:05 - fix@2"]
 }
 
-test "but it stays where it is if there's a break before that fix" {
+test "a loss with no time isn't moved before its receiver's next fix if there's a break between" {
   expect words([rmc("GN", "130000"), no_fix("GP", ""), rmc("GN", "130001"), rmc("GP", "120000")])
     == ["12:00:00 fix@4 -", "13:00:00 lost@2 fix@1", "13:00:01 - fix@3"]
 }

@@ -138,7 +138,9 @@ test "a loss with a blank time is between the fixes around it, however late the 
   expect_each_loss(log, voyage_of(log))
 }
 
-test "and whatever the backup's clock says" (drawn: Callout) {
+test "a loss with a blank time is between the fixes around it, whatever the backup's clock says" (
+  drawn: Callout,
+) {
   log = drawn.with_steady_backup().log(is_blank: true)
   expect_each_loss(log, voyage_of(log))
 }

@@ -1,6 +1,6 @@
 // Short logs that the owner wrote out, each with its thinned table and all that's printed.
 import server/scenarios { CommandResult, read_file, run_command, write_file }
-import ./command_helpers { arguments, saved_cells, with_files }
+import /src/command_helpers { arguments, saved_cells, with_files }
 import ./owner_logs { plain_station }
 
 const legs = ["time", "leg_m", "total_nm", "gap_before", "fix_line"]

@@ -1,6 +1,6 @@
 // The station that the owner's logs were written for, and what the command gives for one of them.
 import server/scenarios { CommandResult, run_command }
-import ./command_helpers { arguments, saved_cells, with_files }
+import /src/command_helpers { arguments, saved_cells, with_files }
 
 pub const boathouse = `
   {"name": "the Boathouse", "home": true, "circle": {"centre": [50.1, -5.5], "radius_metres": 60}}

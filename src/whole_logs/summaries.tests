@@ -1,6 +1,6 @@
 // Short logs that the owner wrote out, each with the whole summary that the command should print.
 import server/scenarios { read_file, run_command, write_file }
-import ./command_helpers { arguments, saved_cells, with_files }
+import /src/command_helpers { arguments, saved_cells, with_files }
 import ./owner_logs { bay, boathouse, harbour, station_with, summary_of }
 
 test "a boat that stays at home makes no trip" with scenarios {
