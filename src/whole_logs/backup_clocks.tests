@@ -209,3 +209,25 @@ test "a backup that's 18 seconds ahead doesn't cost the main's rows their dates 
     == ["12:00:00,3,4", "12:00:01,7,8"]
   expect cells_of(log, ["time", "date_from"]).all(row => row.contains("line "))
 }
+
+test "a backup that's 18 seconds ahead doesn't hide a loss with a blank time" with scenarios {
+  log = """
+    $GPRMC,120000.00,A,5005.4604,N,00530.0000,W,19.4,180.0,070127,,,A*79
+    $GNGGA,120018.00,5005.4604,N,00530.0000,W,1,09,1.0,3.1,M,51.0,M,,*64
+    $GPRMC,,V,,,,,,,,,,N*53
+    $GNGGA,120019.00,5005.4550,N,00530.0000,W,1,09,1.0,3.1,M,51.0,M,,*67
+    $GPRMC,120002.00,A,5005.4496,N,00530.0000,W,19.4,180.0,070127,,,A*72
+    $GNGGA,120020.00,5005.4496,N,00530.0000,W,1,09,1.0,3.1,M,51.0,M,,*66
+    $GPRMC,120010.00,A,5005.4064,N,00530.0000,W,19.4,180.0,070127,,,A*78
+    $GPRMC,120020.00,A,5005.3471,N,00530.0000,W,19.4,180.0,070127,,,A*7C
+    """
+
+  expect timeline_of(log) == """
+    2027-01-07
+      12:00:00  First position, at 50°05.460'N 005°30.000'W. The launch is not on record. [line 1]
+      12:00:00  GAP of 2 s, until 12:00:02: no receiver had a fix. [lines 1-5]
+      12:00:20  Trip, as far as it was recorded: 20 s, 0.10 nm, plus an unknown distance in 1 gap. [lines 1-8]
+      12:00:20  Last position, at 50°05.347'N 005°30.000'W. The return is not on record. [line 8]
+
+    """
+}

@@ -137,3 +137,26 @@ test "a change to the backup doesn't cite a loss of fix from the last callout" w
 
     """
 }
+
+test "an undated fix that leads up to a later callout is assumed to be on its day" with scenarios {
+  log = """
+    $GPRMC,120000.00,A,5006.0000,N,00530.0000,W,0.0,180.0,070127,,,A*40
+    $GNGGA,090000.00,5006.0000,N,00530.0000,W,1,09,1.0,3.1,M,51.0,M,,*62
+    $GPRMC,090020.00,A,5006.0000,N,00530.0000,W,0.0,180.0,140127,,,A*4A
+    """
+
+  expect timeline_of(log) == """
+    2027-01-07
+      12:00:00  First position, in the Boathouse at 50°06.000'N 005°30.000'W. [line 1]
+      12:00:00  GAP of 165 h, until 09:00:00 on 2027-01-14: no usable position was recorded. [lines 1-2]
+
+    2027-01-14 (date assumed: this part of the log has none)
+      09:00:00  Using the backup receiver: nothing usable from the main. [lines 1, 2]
+      09:00:00  GAP of 20 s, until 09:00:20: no usable position was recorded. [lines 2-3]
+
+    2027-01-14
+      09:00:20  Using the main receiver. [line 3]
+      09:00:20  Last position, in the Boathouse at 50°06.000'N 005°30.000'W. [line 3]
+
+    """
+}
