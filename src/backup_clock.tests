@@ -1,14 +1,13 @@
 // Draws logs in which the backup's clock is wrong, and compares all that's written with what the
 // same log gives once the lines that should fail are blank.
-import time
 import ./drawn_log { moment_of }
-import ./helpers { gga, nmea, no_fix, recording_of, rmc }
+import ./helpers { Said, gga, line_from, nmea, recording_of, rmc }
 import ./report
 import ./station { Receiver }
 import ./track_table
 import ./voyage
 
-type Said = dated_fix | bare_then_dated | lost | nothing
+type Sound = Said where it is :dated_fix | :bare_fix | :lost | :nothing
 
 table Wait | seconds: Int {
   one      | 1
@@ -29,22 +28,24 @@ table Drift  | seconds: Int {
   half_a_day | 43_200
 }
 
-data Cycle { wait: Wait, main: Said, backup: Said, drift: Drift, is_slow: Bool, backup_first: Bool }
+data Cycle {
+  wait: Wait,
+  main: Sound,
+  backup: Sound,
+  drift: Drift,
+  is_slow: Bool,
+  backup_first: Bool,
+}
 
 // `second` is what the line says, which for the main is the truth.
 data Line { text: Text, second: Int, fix_from: Receiver? }
 
+// A bare fix is followed by a dated one for the same second, as GGA is by RMC.
 fn say(receiver: Receiver, said: Said, second: Int, metres: Int) -> List<Line> {
-  talker = if receiver is :main { "GP" } else { "GN" }
-  stamp = time.format(moment_of(second))
-  (clock, date) = (stamp[11..19].replace(":", ""), "{stamp[8..10]}{stamp[5..7]}{stamp[2..4]}")
-  dated = Line { text: rmc(talker, clock, date, metres), second, fix_from: receiver }
-  match said {
-    :dated_fix => [dated]
-    :bare_then_dated => [Line { ..dated, text: gga(talker, clock, metres) }, dated]
-    :lost => [Line { text: no_fix(talker, clock), second, fix_from: none }]
-    :nothing => []
-  }
+  if said is :nothing { return [] }
+  text = line_from(receiver, said, moment_of(second), metres)
+  line = Line { text, second, fix_from: if said is :lost { none } else { receiver } }
+  if said is :bare_fix { [line][..] + say(receiver, :dated_fix, second, metres) } else { [line] }
 }
 
 // The log starts a minute before midnight, and ends with a fix that nothing can cancel.
@@ -125,7 +126,7 @@ type Error = Int where 70 < it < 86_400 - 70
 test "however wrong the backup's clock is, the callout is the one that the main recorded" (
   error: Error,
   is_slow: Bool,
-  later: List<Said>,
+  later: List<Sound>,
 ) {
   var log = List<Line>(), backups = List<Int>()
   for index, said in [Said.dated_fix, :dated_fix][..] + later {

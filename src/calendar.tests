@@ -1,5 +1,7 @@
 import ./drawn_log { Plan }
-import ./helpers { gga, nmea, no_fix, noon_plus, recording_for, recording_of, rmc }
+import ./helpers {
+  gga, hhmmss, line_from, nmea, no_fix, noon_plus, recording_for, recording_of, rmc,
+}
 import ./station { Station }
 
 fn dated(lines: [Text], first_date: Date? = none) -> Dated {
@@ -88,11 +90,8 @@ test "a log with no fix can't be dated" {
   expect dated([nmea("GPZDA,120000,07,01,2027,,"), no_fix("GP", "120000")]) fails :no_fix
 }
 
-fn fix_at(at: Moment, has_date: Bool, talker: Str = "GP") -> Text {
-  text = time.format(at)
-  clock = text[11..19].replace(":", "")
-  date = "{text[8..10]}{text[5..7]}{text[2..4]}"
-  if has_date { rmc(talker, clock, date) } else { gga(talker, clock) }
+fn fix_at(at: Moment, has_date: Bool, receiver: Receiver = :main) -> Text {
+  line_from(receiver, if has_date { :dated_fix } else { :bare_fix }, at)
 }
 
 type Pause = Int where 0 <= it < 86_400 - 60
@@ -173,14 +172,14 @@ test "whichever receiver comes back first, each fix is on the day that it gives"
     main = Report { step: restart.step, from_backup: false, is_repeated_undated: false }
     for report in restart.before[..] + [main] + restart.after {
       now += report.step * 1s
-      talker = if report.from_backup { "GN" } else { "GP" }
+      receiver = if report.from_backup { Receiver.backup } else { Receiver.main }
       for has_date in if report.is_repeated_undated {
         [true, false, true][..]
       } else {
         [true][..]
       } {
         truth.push(now)
-        lines.push(fix_at(now, has_date, talker))
+        lines.push(fix_at(now, has_date, receiver))
       }
     }
   }
@@ -239,10 +238,10 @@ test "whatever date a receiver gives while it has no fix, no fix is moved" (
   for truth in log.truths {
     line = log.lines[truth.line - 1]
     var zda = ""
-    if truth.meaning is :void(receiver, _) and not log.truths.any(other => {
+    if truth.meaning is :lost(receiver, _) and not log.truths.any(other => {
       other.second == truth.second and other.meaning is :fix(from, _, _) and from == receiver
     }) {
-      clock = time.format(drawn_log.moment_of(truth.second))[11..19].replace(":", "")
+      clock = hhmmss(drawn_log.moment_of(truth.second))
       zda = nmea("{line[1..3]}ZDA,{clock},06,01,{1980 + Int(year)},,")
     }
 

@@ -1,6 +1,5 @@
 // Turns generated values into a log, and keeps what really happened for the models to work from.
-import time
-import ./helpers { gga, nmea, no_fix, rmc, station_file_with }
+import ./helpers { Said, line_from, nmea, station_file_with }
 import ./station { Receiver, Station }
 
 pub data Settings { gap: Gap, stop: Stop, slow: Slow }
@@ -32,7 +31,6 @@ pub fn Settings.station(self) -> Station {
   )
 }
 
-pub type Said = dated_fix | bare_fix | void | untimed_void | corrupt | nothing
 pub type Compass = no_heading | magnetic | true_north | magnetic_then_true
 pub type Period = one | two | five | a_gap | over_a_gap
 
@@ -90,7 +88,7 @@ pub data Plan { settings: Settings, from: Place, spells: Spells }
 // An RMC has a speed and a date, and a GGA has neither.
 pub type Meaning =
   | fix(Receiver, metres: Int, knots: Int?)
-  | void(Receiver, has_time: Bool)
+  | lost(Receiver, has_time: Bool)
   | heading(degrees: Int, is_true: Bool)
   | depth(Int)
 
@@ -157,17 +155,13 @@ fn Log.add_cycle(edit self, spell: Spell, second: Int, metres: Int, knots: Int) 
 }
 
 fn Log.say(edit self, receiver: Receiver, said: Said, second: Int, metres: Int, knots: Int) {
-  talker = if receiver is :main { "GP" } else { "GN" }
-  stamp = time.format(moment_of(second))
-  (clock, date) = (stamp[11..19].replace(":", ""), "{stamp[8..10]}{stamp[5..7]}{stamp[2..4]}")
+  line = line_from(receiver, said, moment_of(second), metres, knots)
   match said {
-    :dated_fix =>
-      @add(rmc(talker, clock, date, metres, knots), second, :fix(receiver, metres, knots))
-    :bare_fix => @add(gga(talker, clock, metres), second, :fix(receiver, metres, none))
-    :void => @add(no_fix(talker, clock), second, :void(receiver, true))
-    :untimed_void => @add(no_fix(talker, ""), second, :void(receiver, false))
-    :corrupt => @lines.push(rmc(talker, clock, date, metres).replace("00500.000", "00500.001"))
-    :nothing => @lines.push("")
+    :dated_fix => @add(line, second, :fix(receiver, metres, knots))
+    :bare_fix => @add(line, second, :fix(receiver, metres, none))
+    :lost => @add(line, second, :lost(receiver, true))
+    :untimed_loss => @add(line, second, :lost(receiver, false))
+    :corrupt | :nothing => @lines.push(line)
   }
 }
 

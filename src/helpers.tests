@@ -4,7 +4,7 @@ import ./calendar
 import ./moments { Grouped }
 import ./receivers
 import ./recording { Recording }
-import ./station { Station }
+import ./station { Receiver, Station }
 import ./track { Row }
 
 // `body`, a star and its checksum.
@@ -52,6 +52,36 @@ pub fn no_fix(talker: Str, time: Str) -> Text {
   nmea("{talker}RMC,{time},V,{place(50_000)},0.0,0.0,060180,,,N")
 }
 
+// What a receiver writes in one second. A test that draws only some of these narrows the type.
+pub type Said = dated_fix | bare_fix | lost | untimed_loss | corrupt | nothing
+
+// The line that a receiver writes when its clock reads `at`. It's blank for `nothing`.
+pub fn line_from(
+  receiver: Receiver,
+  said: Said,
+  at: Moment,
+  metres: Int = 0,
+  knots: Int = 10,
+) -> Text {
+  (talker, clock, stamp) = (talker_of(receiver), hhmmss(at), time.format(at))
+  date = "{stamp[8..10]}{stamp[5..7]}{stamp[2..4]}"
+  match said {
+    :dated_fix => rmc(talker, clock, date, metres, knots)
+    :bare_fix => gga(talker, clock, metres)
+    :lost => no_fix(talker, clock)
+    :untimed_loss => no_fix(talker, "")
+    :corrupt => rmc(talker, clock, date, metres).replace("00500.000", "00500.001")
+    :nothing => ""
+  }
+}
+
+pub table talker_of(receiver: Receiver) -> Str {
+  :main   => "GP"
+  :backup => "GN"
+}
+
+pub fn hhmmss(at: Moment) -> Text { time.format(at)[11..19].replace(":", "") }
+
 pub fn recording_of(lines: [Text]) -> Recording { recording_for(test_station(), lines) }
 
 pub fn recording_for(station: Station, lines: [Text]) -> Recording {
@@ -66,9 +96,7 @@ pub fn grouped(lines: [Text]) -> Grouped {
 }
 
 // The time of day that's this many seconds after noon, as hhmmss.
-pub fn noon_plus(seconds: Int) -> Text {
-  time.format(Moment.from_seconds(43_200 + seconds))[11..19].replace(":", "")
-}
+pub fn noon_plus(seconds: Int) -> Text { hhmmss(Moment.from_seconds(43_200 + seconds)) }
 
 // A log with a character for each second from noon: F is a fix, x is no fix and a space is silence.
 pub fn two_receivers(main: Str, backup: Str) -> List<Text> {

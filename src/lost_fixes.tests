@@ -1,10 +1,10 @@
 // Draws logs that go on for days, with few dates and long spells of no fix.
 import time
 import ./drawn_log { moment_of }
-import ./helpers { gga, no_fix, recording_for, rmc, station_file_with }
+import ./helpers { Said, line_from, recording_for, station_file_with }
 import ./moments
 
-type Said = bare_fix | lost | dated_fix | nothing
+type Sound = Said where it is :dated_fix | :bare_fix | :lost | :nothing
 
 table Hours | count: Int {
   one       | 1
@@ -19,16 +19,9 @@ table Hours | count: Int {
 data Log { lines: List<Text> = [], said: List<(Receiver, Moment, Bool)> = [] }
 
 fn Log.say(edit self, receiver: Receiver, said: Said, hour: Int) {
-  (talker, at) = (if receiver is :main { "GP" } else { "GN" }, moment_of(hour * 3600))
-  stamp = time.format(at)
-  (clock, date) = (stamp[11..19].replace(":", ""), "{stamp[8..10]}{stamp[5..7]}{stamp[2..4]}")
-  @lines.push(match said {
-    :bare_fix => gga(talker, clock)
-    :lost => no_fix(talker, clock)
-    :dated_fix => rmc(talker, clock, date)
-    :nothing => return
-  })
-
+  if said is :nothing { return }
+  at = moment_of(hour * 3600)
+  @lines.push(line_from(receiver, said, at))
   @said.push((receiver, at, said is not :lost))
 }
 
@@ -36,8 +29,7 @@ fn Log.say(edit self, receiver: Receiver, said: Said, hour: Int) {
 fn Log.repeat(edit self, receiver: Receiver) {
   edit last = @said.last_where(said => said.0 == receiver) else panic("it has given a time")
   last.2 = false
-  clock = time.format(last.1)[11..19].replace(":", "")
-  @lines.push(no_fix(if receiver is :main { "GP" } else { "GN" }, clock))
+  @lines.push(line_from(receiver, :lost, last.1))
 }
 
 // Checks that every line is in the second in which it was written, so that no fix was cancelled.
@@ -73,7 +65,7 @@ fn other_than(receiver: Receiver) -> Receiver {
 }
 
 // Each receiver says the same thing every hour.
-data Spell { hours: Hours, main: Said, backup: Said, backup_goes_first: Bool }
+data Spell { hours: Hours, main: Sound, backup: Sound, backup_goes_first: Bool }
 
 type Spells = List<Spell> where it.size <= 8
 

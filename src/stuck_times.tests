@@ -1,9 +1,8 @@
 // Adds repeats to drawn logs, as from a receiver whose time has stuck. The other lines should come
 // out just as they do with blank lines in those places.
-import time
 import ./calendar
 import ./drawn_log { Plan, moment_of }
-import ./helpers { no_fix, recording_for }
+import ./helpers { hhmmss, no_fix, recording_for, talker_of }
 import ./moments
 import ./station { Receiver }
 
@@ -25,15 +24,15 @@ fn logs_of(plan: Plan, sticks: [Stick]) -> Logs {
   var logs = Logs {}, last_times = Map<Receiver, Text>()
   for index, truth in log.truths {
     logs.add(log.lines[truth.line - 1], is_repeat: false)
-    if truth.meaning is :fix(receiver, _, _) | :void(receiver, true) {
-      last_times[receiver] = time.format(moment_of(truth.second))[11..19].replace(":", "")
+    if truth.meaning is :fix(receiver, _, _) | :lost(receiver, true) {
+      last_times[receiver] = hhmmss(moment_of(truth.second))
     }
 
     for stick in sticks {
       if not (0 <= index - Int(stick.from) % log.truths.size <= stick.count) { continue }
       last = copy (last_times.get(stick.receiver) else "")
       clock: Text = if stick.is_dead or last == "" { "000000" } else { last }
-      logs.add(no_fix(if stick.receiver is :main { "GP" } else { "GN" }, clock), clock == last)
+      logs.add(no_fix(talker_of(stick.receiver), clock), clock == last)
       last_times[stick.receiver] = clock
     }
   }

@@ -3,7 +3,7 @@
 import time
 import ./drawn_log { Settings, moment_of }
 import ./helpers { minutes_north }
-import ./track_model { Position, Second, areas_at, is_void }
+import ./track_model { Position, Second, areas_at, is_loss }
 
 // Entries that share a second are read in this order.
 pub type Kind =
@@ -76,7 +76,7 @@ fn switches(seconds: [Second]) -> List<Line> {
     before = seconds[since].position else continue
     if before.receiver == at.receiver { continue }
     recent = seconds[since + 1..index + 1].filter(other => at.second - other.second <= 6 * 3600)
-    lost = recent.first_where(other => is_void(other.said[0]))?.said[0]?.line
+    lost = recent.first_where(other => is_loss(other.said[0]))?.said[0]?.line
     (words, cites) = match (at.receiver, lost) {
       (:main, _) => ("main receiver", "line {at.line}")
       (:backup, some(line)) => ("backup receiver: the main has no fix", pair(line, at.line))

@@ -19,7 +19,7 @@ pub data Position {
   total: Int = 0,
 }
 
-// All that was recorded in one second. `said` has the fix or the void of each receiver.
+// All that was recorded in one second. `said` has the fix or the loss of each receiver.
 pub data Second {
   second: Int,
   dated_by: Int?,
@@ -31,22 +31,22 @@ pub data Second {
 }
 
 fn is_fix(truth: Truth?) -> Bool { truth?.meaning is some(:fix(_, _, _)) }
-pub fn is_void(truth: Truth?) -> Bool { truth?.meaning is some(:void(_, _)) }
+pub fn is_loss(truth: Truth?) -> Bool { truth?.meaning is some(:lost(_, _)) }
 
-// A void that gives the same second as the last time that its own receiver gave.
+// A loss that gives the same second as the last time that its own receiver gave.
 fn is_repeat(truths: [Truth], index: Size) -> Bool {
-  :void(receiver, true) = truths[index].meaning else return false
+  :lost(receiver, true) = truths[index].meaning else return false
   last = truths[..index].last_where(other => {
-    other.meaning is :fix(from, _, _) | :void(from, true) and from == receiver
+    other.meaning is :fix(from, _, _) | :lost(from, true) and from == receiver
   })
 
   last?.second == truths[index].second
 }
 
-// The lines whose times are believed: the fixes, and the voids that run on from one or lead up to
+// The lines whose times are believed: the fixes, and the losses that run on from one or lead up to
 // one by steps of at most a gap. They come in runs with no longer step, each of which has a fix.
 fn unbroken_runs(truths: [Truth], gap: Int) -> List<List<Truth>> {
-  timed = truths.filter(truth => truth.meaning is :fix(_, _, _) | :void(_, true))
+  timed = truths.filter(truth => truth.meaning is :fix(_, _, _) | :lost(_, true))
   split_at_breaks(timed, gap).filter(run => run.any(truth => is_fix(truth)))
 }
 
@@ -67,7 +67,7 @@ fn first_date(fixes: [Truth]) -> Int? {
 }
 
 // A date covers the unbroken stretch of fixes that it's in, and the main's comes first. A stretch
-// with none takes the last date in its run, or else the next. A void goes with the fix before it in
+// with none takes the last date in its run, or else the next. A loss goes with the fix before it in
 // its run, or else with the first.
 fn place(truths: [Truth], gap: Int) -> Map<Int, Placed> {
   var placed = Map<Int, Placed>()
@@ -98,9 +98,9 @@ pub fn group(truths: [Truth], gap: Int) -> (List<Second>, List<Int>) {
   for index, truth in truths {
     Placed { second, dated_by } = placed.get(truth.line) else continue
     if not is_repeat(truths, index) { lenders.add(truth.line) }
-    :fix(receiver, _, _) | :void(receiver, _) = truth.meaning else continue
+    :fix(receiver, _, _) | :lost(receiver, _) = truth.meaning else continue
     edit said = seconds.get_or_insert(second, Second { second, dated_by }).said[Int(receiver)]
-    if said is none or (is_fix(said) and is_void(truth)) { said = truth }
+    if said is none or (is_fix(said) and is_loss(truth)) { said = truth }
   }
 
   for index, truth in truths {
@@ -112,7 +112,7 @@ pub fn group(truths: [Truth], gap: Int) -> (List<Second>, List<Int>) {
 
     dated_by = seconds[second].dated_by
     follows_fix =
-      truth.meaning is :void(receiver, _) and is_fix(seconds[second].said[Int(receiver)])
+      truth.meaning is :lost(receiver, _) and is_fix(seconds[second].said[Int(receiver)])
     at = if follows_fix { second + 1 } else { second }
     seconds.get_or_insert(at, Second { second: at, dated_by }).fill_in(truth)
   }
@@ -123,7 +123,7 @@ pub fn group(truths: [Truth], gap: Int) -> (List<Second>, List<Int>) {
 fn Second.fill_in(edit self, truth: Truth) {
   match truth.meaning {
     :fix(_, _, _) => panic("a fix has its own time")
-    :void(receiver, _) => @said[Int(receiver)] = @said[Int(receiver)] else truth
+    :lost(receiver, _) => @said[Int(receiver)] = @said[Int(receiver)] else truth
     :depth(_) => @depth = @depth else truth
     :heading(_, is_true) => if @heading is none
         or (is_true and @heading?.meaning is some(:heading(_, false))) {

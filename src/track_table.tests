@@ -36,8 +36,8 @@ fn expected_cell(column: Column, now: Second) -> Text? {
     :total_nm => (F64((try now.position).total) / 1852.0).to_fixed(3)
     :gap_before => (try now.position).gap
     :fix_line => {
-      voids = now.said.filter(said => track_model.is_void(said)).filter_map(said => said?.line)
-      "{try (now.position?.line else voids.first())}"
+      losses = now.said.filter(said => track_model.is_loss(said)).filter_map(said => said?.line)
+      "{try (now.position?.line else losses.first())}"
     }
     :heading_line => "{(try now.heading).line}"
     :depth_line => "{(try now.depth).line}"

@@ -1,14 +1,13 @@
 // Draws callouts in which the backup's clock is out by seconds, so that it passes its check. What
 // the main reported should come through just as it happened.
-import time
 import ./drawn_log { moment_of }
-import ./helpers { gga, nmea, no_fix, recording_of, rmc }
+import ./helpers { Said, line_from, nmea, recording_of }
 import ./station { Receiver }
 import ./timeline
 import ./track
 import ./voyage { Voyage }
 
-type Said = dated_fix | bare_fix | lost
+type Spoken = Said where it is :dated_fix | :bare_fix | :lost
 
 table Period | seconds: Int {
   one        | 1
@@ -26,8 +25,8 @@ table DateError | days: Int {
 type Ahead = Int where -60 <= it <= 60
 type Cycles = Int where 1 <= it <= 25
 
-// The backup is silent if it has no `Said`.
-data Spell { cycles: Cycles, main: Said, backup: Said? }
+// The backup is silent if `backup` is none.
+data Spell { cycles: Cycles, main: Spoken, backup: Spoken? }
 
 type Spells = List<Spell> where it.size <= 6
 
@@ -44,15 +43,9 @@ data Callout {
 data Line { text: Text, receiver: Receiver, said: Said, second: Int }
 
 fn Callout.line(self, receiver: Receiver, said: Said, second: Int, is_blank: Bool) -> Line {
-  (talker, error) = if receiver is :main { ("GP", 0) } else { ("GN", @ahead + @date.days * 86_400) }
-  stamp = time.format(moment_of(second + error))
-  (clock, date) = (stamp[11..19].replace(":", ""), "{stamp[8..10]}{stamp[5..7]}{stamp[2..4]}")
-  text = match said {
-    :dated_fix => rmc(talker, clock, date, second * 5)
-    :bare_fix => gga(talker, clock, second * 5)
-    :lost => no_fix(talker, if is_blank { "" } else { clock })
-  }
-
+  error = if receiver is :main { 0 } else { @ahead + @date.days * 86_400 }
+  written = if is_blank and said is :lost { Said.untimed_loss } else { said }
+  text = line_from(receiver, written, moment_of(second + error), second * 5)
   Line { text, receiver, said, second }
 }
 

@@ -1,13 +1,14 @@
 // Tests the whole chain, from lines to timeline, against a model written from the README.
-import time
 import ./drawn_log { Plan }
-import ./helpers { gga, nmea, no_fix, recording_for, recording_of, rmc, test_station }
+import ./helpers { Said, line_from, nmea, recording_for, recording_of, rmc, test_station }
 import ./report
+import ./station { Receiver }
 import ./summary
 import ./timeline
 import ./track_table
 
-type Said = dated_fix | bare_fix | void | corrupt | nothing
+// This model places no loss by the lines around it.
+type Timed = Said where it is not :untimed_loss
 
 table Wait | seconds: Int {
   one      | 1
@@ -17,35 +18,31 @@ table Wait | seconds: Int {
   eleven   | 11
 }
 
-data Cycle { wait: Wait, main: Said, backup: Said, backup_goes_first: Bool, is_moving: Bool }
+data Cycle { wait: Wait, main: Timed, backup: Timed, backup_goes_first: Bool, is_moving: Bool }
 
 // What really happened in one second: the line of each receiver's good fix, and who had none.
-data Truth { second: Int, metres: Int, fix_line: [Int?; 2], is_void: [Bool; 2] }
+data Truth { second: Int, metres: Int, fix_line: [Int?; 2], has_loss: [Bool; 2] }
 
 // Fifteen seconds before the new year.
 const start = 1_798_761_585
 
 fn log_and_truth(cycles: [Cycle]) -> (List<Text>, List<Truth>) {
   var lines: List<Text> = [rmc("GP", "235945", "311226")], second = 0, metres = 0
-  var truths: List<Truth> = [Truth { second, metres, fix_line: [1, none], is_void: [false; 2] }]
+  var truths: List<Truth> = [Truth { second, metres, fix_line: [1, none], has_loss: [false; 2] }]
   for cycle in cycles {
     second += cycle.wait.seconds
     if cycle.is_moving { metres += 15 * cycle.wait.seconds }
-    stamp = time.format(Moment.from_seconds(start + second))
-    (clock, date) = (stamp[11..19].replace(":", ""), "{stamp[8..10]}{stamp[5..7]}{stamp[2..4]}")
-    var truth = Truth { second, metres, fix_line: [none; 2], is_void: [false; 2] }
+    var truth = Truth { second, metres, fix_line: [none; 2], has_loss: [false; 2] }
     for who in if cycle.backup_goes_first { [1, 0] } else { [0, 1] } {
-      (talker, said) = if who == 0 { ("GP", cycle.main) } else { ("GN", cycle.backup) }
-      lines.push(match said {
-        :dated_fix => rmc(talker, clock, date, metres)
-        :bare_fix => gga(talker, clock, metres)
-        :void => no_fix(talker, clock)
-        :corrupt => rmc(talker, clock, date, metres).replace("00500.000", "00500.001")
-        :nothing => ""
-      })
+      (receiver, said) = if who == 0 {
+        (Receiver.main, cycle.main)
+      } else {
+        (Receiver.backup, cycle.backup)
+      }
 
+      lines.push(line_from(receiver, said, Moment.from_seconds(start + second), metres))
       if said is :dated_fix | :bare_fix { truth.fix_line[who] = lines.size }
-      truth.is_void[who] = said is :void
+      truth.has_loss[who] = said is :lost
     }
 
     truths.push(truth)
@@ -56,10 +53,10 @@ fn log_and_truth(cycles: [Cycle]) -> (List<Text>, List<Truth>) {
 
 // The receiver has a fix on each side of `now`, at most 10 s apart, and says nothing in between.
 fn is_pausing(truths: [Truth], who: Size, now: Int) -> Bool {
-  spoken = truths.filter(truth => truth.fix_line[who] is not none or truth.is_void[who])
+  spoken = truths.filter(truth => truth.fix_line[who] is not none or truth.has_loss[who])
   before = spoken.last_where(truth => truth.second <= now) else return false
   after = spoken.first_where(truth => truth.second >= now) else return false
-  not before.is_void[who] and not after.is_void[who] and after.second - before.second <= 10
+  not before.has_loss[who] and not after.has_loss[who] and after.second - before.second <= 10
 }
 
 // Each position's second, its line, and the metres on record so far.
@@ -68,7 +65,7 @@ fn model(truths: [Truth]) -> List<(Int, Int, Int)> {
   for truth in truths {
     if truth.fix_line[0] is none and is_pausing(truths, 0, truth.second) { continue }
     line = (truth.fix_line[0] else truth.fix_line[1]) else {
-      if truth.is_void.has(true) and not is_pausing(truths, 1, truth.second) { is_lost = true }
+      if truth.has_loss.has(true) and not is_pausing(truths, 1, truth.second) { is_lost = true }
       continue
     }
 
