@@ -1,10 +1,11 @@
 // Checks the backup receiver's clock against the main's. A plotter that's set to local time would
 // otherwise give a second copy of the callout, an hour from the first.
-import ./calendar { seconds_between }
+import ./calendar
 import ./fields { SecondOfDay }
 import ./recording { Reading }
 import ./sentence { LineNumber }
 import ./station { GapSeconds }
+import ./time_of_day { are_near, seconds_between }
 
 // A fix can be this many seconds out from the main's, since its line may be written late.
 const tolerance = 60
@@ -42,7 +43,7 @@ fn check(readings: [Reading], gap: GapSeconds) -> List<Verdict> {
   for index, reading in readings {
     if follows_break[index] { last = none }
     (some(:main), :fix(after, _, _)) = (reading.receiver, reading.content) else continue
-    if last is some((from, before)) and seconds_between(before, after).abs() <= gap {
+    if last is some((from, before)) and are_near(before, after, gap) {
       for between in from + 1..index {
         other = readings[between]
         if other.receiver == :backup and other.content is :fix(second, _, _) {

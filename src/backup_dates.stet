@@ -57,7 +57,7 @@ fn times_by_main(
     fixes = stretch.fix_times(readings, ticks, starts[index]?.seconds else continue)
     for later in 1..fixes.size {
       ((from, before), (to, after)) = (fixes[later - 1], fixes[later])
-      if (after - before).abs() > gap { continue }
+      if not is_within_gap(after - before, gap) { continue }
       for between in from + 1..to { times[between] = before }
     }
   }

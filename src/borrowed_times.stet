@@ -1,8 +1,8 @@
 // Places the readings that have no time of their own, or none that's believed, by the lines around
 // them. That's headings, depths and some losses of fix.
-import ./calendar { Timing }
 import ./recording { Reading }
 import ./station { GapSeconds }
+import ./timing { Timing, moment_at }
 
 // `timings` has the times that are known. The result only matters where that has none.
 pub fn find(readings: [Reading], timings: [Timing?], gap: GapSeconds) -> List<Timing?> {
@@ -13,17 +13,13 @@ pub fn find(readings: [Reading], timings: [Timing?], gap: GapSeconds) -> List<Ti
   borrowed
 }
 
-fn runs_on(before: Timing?, now: Timing, gap: GapSeconds) -> Bool {
-  before is some(then) and (now.at - then.at).abs() <= gap * 1s
-}
-
 // A reading with no time takes the latest time before it. If the next time is more than a gap
 // away, the reading could be from anywhere in between, and gets none.
 fn latest_times(timings: [Timing?], gap: GapSeconds) -> List<Timing?> {
   var borrowed = List<Timing?>(), clock: Timing? = none, first_unconfirmed = 0
   for timing in timings {
     if timing is some(now) {
-      if clock is some(before) and runs_on(before, now, gap) {
+      if clock is some(before) and now.is_near(before, gap) {
         if now.at > before.at { clock = now }  // Otherwise, one receiver is lagging.
       } else {
         for edit unconfirmed in borrowed[first_unconfirmed..] { unconfirmed = none }
@@ -50,7 +46,7 @@ fn fall_back_on_main(
   var last: Size? = none
   for index, reading in readings {
     (some(:main), some(now)) = (reading.receiver, timings[index]) else continue
-    if last is some(from) and runs_on(timings[from], now, gap) {
+    if last is some(from) and now.is_near(timings[from], gap) {
       for between in from + 1..index {
         if borrowed[between] is none and readings[between].content is :heading(_) | :depth(_) {
           borrowed[between] = timings[from]
@@ -81,13 +77,13 @@ fn keep_to_own_clock(
       continue
     }
 
-    if not runs_on(latest, now, gap) {
+    if not now.is_near(latest, gap) {
       last_break = index
     } else if clocks_differ {
       lend_own_times(edit last, edit borrowed)
     }
 
-    if not runs_on(last[who].timing, now, gap) {
+    if not now.is_near(last[who].timing, gap) {
       clocks_differ = false
     } else if last[1 - who].index > last[who].index {
       clocks_differ = last_break > last[who].index
@@ -119,13 +115,13 @@ fn keep_before_next_fix(
   for index, reading in reverse readings {
     who = Int(reading.receiver else continue)
     if timings[index] is some(now) {
-      if not runs_on(later, now, gap) { next_fixes = [none; 2] }
+      if not now.is_near(later, gap) { next_fixes = [none; 2] }
       if reading.content is :fix(_, _, _) { next_fixes[who] = now }
       later = now
     } else if reading.content is :no_fix(_)
         and (borrowed[index], next_fixes[who]) is (some(lost), some(fix))
         and lost.at >= fix.at {
-      borrowed[index] = Timing { ..fix, at: calendar.moment_at(fix.at.seconds() - 1) }
+      borrowed[index] = Timing { ..fix, at: moment_at(fix.at.seconds() - 1) }
     }
   }
 }

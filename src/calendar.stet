@@ -9,35 +9,16 @@ import ./lost_fixes { Stamp }
 import ./recording { Reading }
 import ./sentence { Content, LineNumber }
 import ./station { GapSeconds, Receiver }
-
-pub const day = 86_400
-
-// A time that's at most this far back is from a late line or a slow clock, and not from tomorrow.
-// It's small because two trips that were put on one day would be merged, and nobody would notice.
-const max_step_back = 60
+import ./time_of_day { are_near, day, is_within_gap, length_of_break, seconds_between }
+import ./timing { DateError, DateSource, Timing, are_timed, is_timed, moment_at }
 
 // Undated fixes that lead up to a date by breaks of at most this long are taken to be from the same
 // callout, and not from the day after the last one.
 const max_lead_up = 3600
 
-// `given` is from the command line, and `assumed` is a guess from the other side of a break.
-pub type DateSource = line(LineNumber) | given | assumed
-
-pub data Timing { at: Moment, date_source: DateSource }
-
 // `timings` has a place for each reading. `disputed_date` is a line on which the backup's date
 // isn't the main receiver's.
 pub data Dated { timings: List<Timing?>, disputed_date: LineNumber? }
-
-pub type DateError = no_fix | no_date | not_as_given(LineNumber) | out_of_range
-
-// The shorter way round the clock: 2 from 23:59:59 to 00:00:01, and -2 back again.
-pub fn seconds_between(from: SecondOfDay, to: SecondOfDay) -> Int {
-  claim (from + result).floor_mod(86_400) == to
-  claim -43_200 <= result < 43_200
-
-  (to - from + day / 2).floor_mod(day) - day / 2
-}
 
 // A reading whose time can be trusted. `reading` is its index.
 data Tick { reading: Size, line: LineNumber, receiver: Receiver, second: SecondOfDay, date: Date? }
@@ -51,38 +32,6 @@ data Stretch { from: Size, to: Size, stated: [Start?; 2] = [none; 2] }
 // The time between two ticks. Losses of fix may split it into shorter breaks, of which `longest` is
 // the longest, or none if they leave no break at all.
 data Interval { seconds: Int, longest: Int? }
-
-// `at` is the time of day that this fix or loss of fix gives. If the main receiver gave a date with
-// its fix, `at` is on that date.
-pub spec fn is_at(reading: Reading, at: Moment) -> Bool {
-  match reading.content {
-    :fix(second, date, _) => at.seconds().floor_mod(86_400) == second
-      and if reading.receiver == :main and date is some(stated) {
-        at.seconds() == stated.day_number() * 86_400 + second
-          and at == Moment.from_seconds(at.seconds())
-      }
-    :no_fix(second) => second == at.seconds().floor_mod(86_400)
-    else => false
-  }
-}
-
-// This is a fix that the main receiver gave with its date.
-pub spec fn is_dated_by_main(reading: Reading) -> Bool {
-  reading.receiver == :main and reading.content is :fix(_, some(_), _)
-}
-
-// A receiver's fix has its own time, and a loss of fix has its own or none. The main's own date is
-// never called a guess.
-spec fn is_timed(reading: Reading, timing: Timing?) -> Bool {
-  if reading.receiver is none or reading.content is not :fix(_, _, _) | :no_fix(_) { return true }
-  given = timing else return reading.content is :no_fix(_)
-  is_at(reading, given.at) and (given.date_source is :line(_) or not is_dated_by_main(reading))
-}
-
-pub spec fn are_timed(readings: [Reading], timings: [Timing?]) -> Bool {
-  timings.size == readings.size
-    and every index, reading in readings { is_timed(reading, timings[index]) }
-}
 
 // `first_date` is the date of the first fix, for a log that doesn't say.
 pub fn date_fixes(readings: [Reading], gap: GapSeconds, first_date: Date?) -> Dated {
@@ -195,7 +144,7 @@ fn vouched_dates(readings: [Reading], gap: GapSeconds) -> List<Bool> {
   for index, reading in reverse readings {
     who = Int(reading.receiver else continue)
     if reading.content is :date(second, _) {
-      marks[index] = next[who] is :fix(then, _, _) and seconds_between(second, then).abs() <= gap
+      marks[index] = next[who] is :fix(then, _, _) and are_near(second, then, gap)
     } else {
       next[who] = reading.content
     }
@@ -225,7 +174,7 @@ fn confirming_lines(ticks: [Tick], gap: GapSeconds) -> List<LineNumber?> {
   for index, tick in reverse ticks {
     if ahead is some((line, later)) {
       step = seconds_between(tick.second, later.floor_mod(day))
-      ahead = if step.abs() <= gap { (line, later - step) } else { none }
+      ahead = if is_within_gap(step, gap) { (line, later - step) } else { none }
     }
 
     stated = tick.implied_start(0) else continue
@@ -266,7 +215,7 @@ fn cut(ticks: [Tick], losses: [Stamp], gap: GapSeconds) -> List<Stretch> {
       and through(losses, ticks[index - 1], tick, gap) is some(interval)
       and interval.seconds != step
 
-    if step.abs() > gap
+    if not is_within_gap(step, gap)
         or is_days_later
         or current.is_contradicted_by(tick, elapsed)
         or current.is_contradicted_by(as_main, elapsed) {
@@ -350,7 +299,7 @@ fn through(losses: [Stamp], from: Tick, to: Tick, gap: GapSeconds) -> Interval? 
 
 fn Interval.plus(self, from: SecondOfDay, to: SecondOfDay, gap: GapSeconds) -> Interval {
   step = seconds_between(from, to)
-  if step.abs() <= gap { return Interval { ..self, seconds: @seconds + step } }
+  if is_within_gap(step, gap) { return Interval { ..self, seconds: @seconds + step } }
   length = length_of_break(from, to)
   Interval { seconds: @seconds + length, longest: max(@longest else length, length) }
 }
@@ -439,19 +388,4 @@ fn assume_the_rest(
   }
 
   starts.filter_map(start => start)
-}
-
-fn length_of_break(from: SecondOfDay, to: SecondOfDay) -> Int {
-  claim (from + result).floor_mod(86_400) == to
-  claim -60 <= result < 86_400 - 60
-
-  (to - from + max_step_back).floor_mod(day) - max_step_back
-}
-
-pub fn moment_at(seconds: Int) -> Moment {
-  if not (time.min_millis / 1000 <= seconds <= time.max_millis / 1000) {
-    fail DateError.out_of_range
-  }
-
-  Moment.from_seconds(seconds)
 }

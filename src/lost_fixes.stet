@@ -1,10 +1,11 @@
 // Decides what the time on a "no fix" line is worth. A receiver with no fix may be counting from
 // when it was switched on, so its time is believed only where it runs on from a fix, or leads up to
 // one. Its time may also stick, so a repeat of its last time says nothing about any other line.
-import ./calendar { Timing, day, seconds_between }
 import ./fields { SecondOfDay }
 import ./recording { Reading }
 import ./station { GapSeconds, Receiver }
+import ./time_of_day { are_near, day, seconds_between }
+import ./timing { Timing }
 
 // The time on a fix or a loss of fix. `reading` is its index.
 pub data Stamp { reading: Size, receiver: Receiver, second: SecondOfDay, is_fix: Bool }
@@ -13,10 +14,6 @@ fn stamp_of(readings: [Reading], index: Size) -> Stamp? {
   Reading { receiver, content, .. } = readings[index]
   :fix(second, _, _) | :no_fix(some(second)) = content else return none
   Stamp { reading: index, receiver: try receiver, second, is_fix: content is :fix(_, _, _) }
-}
-
-fn Stamp.is_near(self, other: Stamp, gap: GapSeconds) -> Bool {
-  seconds_between(@second, other.second).abs() <= gap
 }
 
 // What a receiver's next time is checked against: its own last one, and the first and the latest of
@@ -32,20 +29,20 @@ data Clock {
 fn Clock.hear_other(edit self, stamp: Stamp, gap: GapSeconds) {
   first = @others?.0 else stamp
   @others = (first, stamp)
-  if not first.is_near(stamp, gap) { @has_moved_on = true }
+  if not are_near(first.second, stamp.second, gap) { @has_moved_on = true }
 }
 
 // The line that gives this loss its day, if its time is believed.
 fn Clock.anchor(self, loss: Stamp, gap: GapSeconds) -> Stamp? {
-  if @own is some(own) and own.is_near(loss, gap) {
+  if @own is some(own) and are_near(own.second, loss.second, gap) {
     // The other receiver knows better if it carried on from here, or has been going for a while,
     // since this may be the same time on a later day. Otherwise it's just its clock that's out.
     (first, latest) = @others else return own
-    return if @has_moved_on or first.is_near(own, gap) { latest } else { own }
+    return if @has_moved_on or are_near(first.second, own.second, gap) { latest } else { own }
   }
 
   (_, latest) = try @others
-  if latest.is_near(loss, gap) { latest } else { none }
+  if are_near(latest.second, loss.second, gap) { latest } else { none }
 }
 
 // Returns the line that gives this repeat its day, if the line that it repeats is believed. A time
@@ -53,7 +50,9 @@ fn Clock.anchor(self, loss: Stamp, gap: GapSeconds) -> Stamp? {
 fn Clock.hear_repeat(edit self, repeat: Stamp, gap: GapSeconds) -> Stamp? {
   own = try @own
   is_stuck = @is_stuck
-    or (not own.is_fix and @others is some((_, latest)) and not latest.is_near(repeat, gap))
+    or (not own.is_fix
+      and @others is some((_, latest))
+      and not are_near(latest.second, repeat.second, gap))
   anchor = if is_stuck { own } else { @anchor(repeat, gap) }
   self = Clock { own: repeat, is_stuck }
   anchor
@@ -143,7 +142,7 @@ pub fn counted(readings: [Reading], gap: GapSeconds) -> List<Stamp> {
 
     // Two fixes aren't close if the times between them went right round the clock.
     if last_fixes[Int(stamp.receiver)] is some((then, from))
-        and seconds_between(then.floor_mod(day), stamp.second).abs() <= gap
+        and are_near(then.floor_mod(day), stamp.second, gap)
         and now - then < day / 2 {
       for edit loss in losses[from..] {
         if loss?.receiver != stamp.receiver { loss = none }

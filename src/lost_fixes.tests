@@ -3,6 +3,7 @@ import time
 import ./drawn_log { moment_of }
 import ./helpers { Said, line_from, recording_for, station_file_with }
 import ./moments
+import ./calendar
 
 type Sound = Said where it is :dated_fix | :bare_fix | :lost | :nothing
 

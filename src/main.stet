@@ -5,12 +5,12 @@ import cli
 import io
 import system
 import time { Date }
-import ./calendar { DateError }
 import ./recording { Recording }
 import ./report
 import ./station { Station }
 import ./summary { TripName }
 import ./thinning { SlotSeconds }
+import ./timing { DateError }
 import ./track { Point }
 import ./track_table
 import ./voyage { Voyage }

@@ -2,11 +2,12 @@
 part proofs/moments
 
 import ./borrowed_times
-import ./calendar { DateSource, Timing, are_timed, is_at, is_dated_by_main }
 import ./lost_fixes
 import ./recording { Reading }
 import ./sentence { Fix, Heading, LineNumber }
 import ./station { GapSeconds, Receiver }
+import ./time_of_day { day, is_within_gap, seconds_between }
+import ./timing { DateSource, Timing, are_timed, is_at, is_dated_by_main, moment_at }
 
 // What a receiver said in one second.
 pub type Word = silent | fix(Fix) | no_fix(LineNumber)
@@ -166,9 +167,9 @@ fn time_repeats(readings: [Reading], edit timings: List<Timing?>, gap: GapSecond
 
 fn count_from(anchor: Timing?, loss: Reading, gap: GapSeconds, edit timing: Timing?) {
   (some(near), :no_fix(some(second))) = (anchor, loss.content) else return
-  step = calendar.seconds_between(near.at.seconds().floor_mod(86_400), second)
-  date_source = if step.abs() <= gap { near.date_source } else { :assumed }
-  timing = Timing { at: calendar.moment_at(near.at.seconds() + step), date_source }
+  step = seconds_between(near.at.seconds().floor_mod(86_400), second)
+  date_source = if is_within_gap(step, gap) { near.date_source } else { :assumed }
+  timing = Timing { at: moment_at(near.at.seconds() + step), date_source }
 }
 
 // A moment has its date from the first line to reach it, which may be a guess from a clock that's
@@ -176,10 +177,8 @@ fn count_from(anchor: Timing?, loss: Reading, gap: GapSeconds, edit timing: Timi
 fn cite_date(edit moments: Map<Moment, Snapshot>, reading: Reading, timing: Timing?) {
   (at, source) = match (reading.content, timing) {
     (:fix(_, _, _), some(own)) => (own.at, own.date_source)
-    (:date(second, date), _) if reading.receiver == :main => (
-      Moment.from_seconds(date.day_number() * calendar.day + second),
-      DateSource.line(reading.line),
-    )
+    (:date(second, date), _) if reading.receiver == :main =>
+      (Moment.from_seconds(date.day_number() * day + second), DateSource.line(reading.line))
     else => return
   }
 
@@ -193,7 +192,7 @@ fn cite_date(edit moments: Map<Moment, Snapshot>, reading: Reading, timing: Timi
 fn after_last_fix(moments: Map<Moment, Snapshot>, timing: Timing, reading: Reading) -> Timing {
   receiver = reading.receiver else return timing
   if moments.get(timing.at)?.word(receiver) is not some(:fix(_)) { return timing }
-  Timing { ..timing, at: calendar.moment_at(timing.at.seconds() + 1) }
+  Timing { ..timing, at: moment_at(timing.at.seconds() + 1) }
 }
 
 // Of several readings in one second, the first is kept, unless a later one says more.

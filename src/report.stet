@@ -1,7 +1,6 @@
 // Puts the timeline or the summary into words, and lists the lines of the log that weren't used.
 import printf
 import time
-import ./calendar { DateSource }
 import ./entry { Crossing, Entry, Span, Trip, Visits }
 import ./geo { Position }
 import ./recording { Recording }
@@ -9,6 +8,7 @@ import ./sentence { LineNumber }
 import ./station { Station }
 import ./summary { Block }
 import ./timeline
+import ./timing { DateSource }
 import ./totals { Totals }
 import ./track { Gap, Millimetres, Point }
 import ./track_table { nautical_miles }

@@ -5,6 +5,7 @@ import ./drawn_log { Plan, moment_of }
 import ./helpers { hhmmss, no_fix, recording_for, talker_of }
 import ./moments
 import ./station { Receiver }
+import ./timing { Timing }
 
 // The receiver says that it has no fix after each of `count` lines. It gives its last time again,
 // or midnight if it's dead.
@@ -41,10 +42,10 @@ fn logs_of(plan: Plan, sticks: [Stick]) -> Logs {
 }
 
 // Each fix's line, its time and where its date came from.
-fn fix_times(lines: [Text], plan: Plan) -> List<(Int, calendar.Timing)> {
+fn fix_times(lines: [Text], plan: Plan) -> List<(Int, Timing)> {
   station = plan.settings.station()
   readings = recording_for(station, lines).readings
-  var found = List<(Int, calendar.Timing)>()
+  var found = List<(Int, Timing)>()
   for index, timing in calendar.date_fixes(readings, station.gap_seconds, none).timings {
     if timing is some(known) { found.push((readings[index].line, known)) }
   }

@@ -1,10 +1,10 @@
 // Joins the chosen positions into a track, and breaks it wherever the evidence runs out.
-import ./calendar { DateSource }
 import ./geo
 import ./moments { Snapshot }
 import ./receivers { Choice }
 import ./sentence { Fix }
 import ./station { GapSeconds, Receiver }
+import ./timing { DateSource }
 
 // Distances are whole numbers so that the legs add up to the totals exactly.
 pub type Millimetres = Int

@@ -1,11 +1,11 @@
 // Writes the track as CSV, with a row for each moment. A cell is empty if nothing was recorded.
 import csv
 import time
-import ./calendar { DateSource }
 import ./geo
 import ./moments { Snapshot }
 import ./station { Station }
 import ./thinning { SlotSeconds, differs_only_in_leg }
+import ./timing { DateSource }
 import ./track { Leg, Millimetres, Point, Row }
 import ./voyage { Voyage }
 

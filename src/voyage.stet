@@ -1,11 +1,12 @@
 // Everything that's worked out from a log, ready to be written up.
 import time { Date }
 import ./backup_clock
-import ./calendar { Dated, is_at, is_dated_by_main }
+import ./calendar { Dated }
 import ./moments { Grouped, Snapshot }
 import ./receivers
 import ./recording { Reading, Recording, attests }
 import ./sentence { LineNumber }
+import ./timing { DateError, is_at, is_dated_by_main }
 import ./track { Point, Row }
 
 // `wrong_clock` has the lines of the backup's fixes that were set aside for their times.
@@ -138,6 +139,6 @@ pub fn assemble(recording: Recording, first_date: Date? = none) -> Voyage {
   Dated { timings, disputed_date } = take calendar.date_fixes(readings, gap, first_date)
   Grouped { snapshots, untimed } = take moments.group(readings, timings, gap)
   rows = track.plot(snapshots, receivers.choose(snapshots, gap), gap)
-  if not rows.any(row => row is :located(_)) { fail calendar.DateError.no_fix }
+  if not rows.any(row => row is :located(_)) { fail DateError.no_fix }
   Voyage { snapshots, rows, untimed, disputed_date, wrong_clock }
 }
