@@ -5,10 +5,24 @@ import ./fields { SecondOfDay }
 import ./recording { Reading }
 import ./station { GapSeconds, Receiver }
 import ./time_of_day { are_near, day, seconds_between }
-import ./timing { Timing }
 
 // The time on a fix or a loss of fix. `reading` is its index.
 pub data Stamp { reading: Size, receiver: Receiver, second: SecondOfDay, is_fix: Bool }
+
+// The index of a loss whose time is believed, and that of the line that gives it its day.
+pub data Anchored { loss: Size, anchor: Size }
+
+// Each anchor is a fix, or a loss that's listed before it here.
+pub data Believed { losses: List<Anchored>, repeats: List<Anchored> }
+
+// What a reading's time is worth. A repeat gives the same second as its receiver's last time.
+type Trust = doubted | believed | repeat
+
+pub fn believed(readings: [Reading], gap: GapSeconds) -> Believed {
+  var trust = trust_in_fixes(readings)
+  losses = anchor_losses(readings, edit trust, gap)
+  Believed { losses, repeats: anchor_repeats(readings, trust, gap) }
+}
 
 fn stamp_of(readings: [Reading], index: Size) -> Stamp? {
   Reading { receiver, content, .. } = readings[index]
@@ -19,21 +33,21 @@ fn stamp_of(readings: [Reading], index: Size) -> Stamp? {
 // What a receiver's next time is checked against: its own last one, and the first and the latest of
 // the other receiver's since then. `has_moved_on` says that those weren't all within a gap.
 // `is_stuck` says that it has repeated a loss while the other's time was more than a gap away.
-data Clock {
+data Heard {
   own: Stamp? = none,
   others: (Stamp, Stamp)? = none,
   has_moved_on: Bool = false,
   is_stuck: Bool = false,
 }
 
-fn Clock.hear_other(edit self, stamp: Stamp, gap: GapSeconds) {
+fn Heard.hear_other(edit self, stamp: Stamp, gap: GapSeconds) {
   first = @others?.0 else stamp
   @others = (first, stamp)
   if not are_near(first.second, stamp.second, gap) { @has_moved_on = true }
 }
 
 // The line that gives this loss its day, if its time is believed.
-fn Clock.anchor(self, loss: Stamp, gap: GapSeconds) -> Stamp? {
+fn Heard.anchor(self, loss: Stamp, gap: GapSeconds) -> Stamp? {
   if @own is some(own) and are_near(own.second, loss.second, gap) {
     // The other receiver knows better if it carried on from here, or has been going for a while,
     // since this may be the same time on a later day. Otherwise it's just its clock that's out.
@@ -47,93 +61,92 @@ fn Clock.anchor(self, loss: Stamp, gap: GapSeconds) -> Stamp? {
 
 // Returns the line that gives this repeat its day, if the line that it repeats is believed. A time
 // that has stuck stays on its day, even when the other receiver's comes round to it again.
-fn Clock.hear_repeat(edit self, repeat: Stamp, gap: GapSeconds) -> Stamp? {
+fn Heard.hear_repeat(edit self, repeat: Stamp, gap: GapSeconds) -> Stamp? {
   own = try @own
   is_stuck = @is_stuck
     or (not own.is_fix
       and @others is some((_, latest))
       and not are_near(latest.second, repeat.second, gap))
   anchor = if is_stuck { own } else { @anchor(repeat, gap) }
-  self = Clock { own: repeat, is_stuck }
+  self = Heard { own: repeat, is_stuck }
   anchor
 }
 
-// Marks each loss that gives the same second as the last time that its own receiver gave.
-fn repeats(readings: [Reading]) -> List<Bool> {
-  var marks = List.filled(readings.size, false), last: [SecondOfDay?; 2] = [none; 2]
+// Only the fixes are believed at first.
+fn trust_in_fixes(readings: [Reading]) -> List<Trust> {
+  var trust = List.filled(readings.size, Trust.doubted), last: [SecondOfDay?; 2] = [none; 2]
   for index in 0..readings.size {
     stamp = stamp_of(readings, index) else continue
-    marks[index] = not stamp.is_fix and last[Int(stamp.receiver)] == stamp.second
+    if stamp.is_fix {
+      trust[index] = :believed
+    } else if last[Int(stamp.receiver)] == stamp.second {
+      trust[index] = :repeat
+    }
+
     last[Int(stamp.receiver)] = stamp.second
   }
 
-  marks
+  trust
 }
 
-// For each loss whose time is believed, the index of a fix or of another such loss that's within
-// half a day of it. Following these always leads to a fix. Repeats are passed over.
-pub fn anchors(readings: [Reading], gap: GapSeconds) -> List<Size?> {
-  is_repeat = repeats(readings)
-  var found = List<Size?>.filled(readings.size, none), clocks = [Clock {}; 2]
-  for index in 0..readings.size {
-    if is_repeat[index] { continue }
-    follow(edit clocks, edit found[index], stamp_of(readings, index) else continue, gap)
-  }
+// Reading the log forward finds the losses that run on from a fix, and reading it backward then
+// finds those that lead up to one. Repeats are passed over.
+fn anchor_losses(readings: [Reading], edit trust: List<Trust>, gap: GapSeconds) -> List<Anchored> {
+  var found = List<Anchored>()
+  for is_forward in [true, false] {
+    var heard = [Heard {}; 2]
+    for count in 0..readings.size {
+      index = if is_forward { count } else { readings.size - 1 - count }
+      if trust[index] is :repeat { continue }
+      stamp = stamp_of(readings, index) else continue
+      if trust[index] is :doubted
+          and heard[Int(stamp.receiver)].anchor(stamp, gap) is some(anchor) {
+        found.push(Anchored { loss: index, anchor: anchor.reading })
+        trust[index] = :believed
+      }
 
-  clocks = [Clock {}; 2]
-  for index in reverse 0..readings.size {
-    if is_repeat[index] { continue }
-    follow(edit clocks, edit found[index], stamp_of(readings, index) else continue, gap)
-  }
-
-  found
-}
-
-fn follow(edit clocks: [Clock; 2], edit anchor: Size?, stamp: Stamp, gap: GapSeconds) {
-  if not stamp.is_fix and anchor is none {
-    anchor = clocks[Int(stamp.receiver)].anchor(stamp, gap)?.reading
-  }
-
-  hear(edit clocks, stamp, is_believed: stamp.is_fix or anchor is not none, gap)
-}
-
-// Once a receiver has strayed, it isn't believed again until there's a time to check it against,
-// since it may be on another day.
-fn hear(edit clocks: [Clock; 2], stamp: Stamp, is_believed: Bool, gap: GapSeconds) {
-  who = Int(stamp.receiver)
-  clocks[who] = Clock { own: if is_believed { stamp } else { none } }
-  if is_believed { clocks[1 - who].hear_other(stamp, gap) }
-}
-
-// The index of each repeat whose time is believed, with that of the earlier line that gives it its
-// day. `timings` has the times of the fixes, and of the other losses that are believed.
-pub fn repeat_anchors(
-  readings: [Reading],
-  timings: [Timing?],
-  gap: GapSeconds,
-) -> List<(Size, Size)> {
-  var found = List<(Size, Size)>(), clocks = [Clock {}; 2]
-  for index, is_repeat in repeats(readings) {
-    stamp = stamp_of(readings, index) else continue
-    if not is_repeat {
-      hear(edit clocks, stamp, is_believed: timings[index] is not none, gap)
-    } else if clocks[Int(stamp.receiver)].hear_repeat(stamp, gap) is some(anchor) {
-      found.push((index, anchor.reading))
+      hear(edit heard, stamp, is_believed: trust[index] is :believed, gap)
     }
   }
 
   found
 }
 
+// A repeat is believed just when the line that it repeats is, so this follows `anchor_losses`.
+fn anchor_repeats(readings: [Reading], trust: [Trust], gap: GapSeconds) -> List<Anchored> {
+  var found = List<Anchored>(), heard = [Heard {}; 2]
+  for index in 0..readings.size {
+    stamp = stamp_of(readings, index) else continue
+    if trust[index] is not :repeat {
+      hear(edit heard, stamp, is_believed: trust[index] is :believed, gap)
+    } else if heard[Int(stamp.receiver)].hear_repeat(stamp, gap) is some(anchor) {
+      found.push(Anchored { loss: index, anchor: anchor.reading })
+    }
+  }
+
+  found
+}
+
+// Once a receiver has strayed, it isn't believed again until there's a time to check it against,
+// since it may be on another day.
+fn hear(edit heard: [Heard; 2], stamp: Stamp, is_believed: Bool, gap: GapSeconds) {
+  who = Int(stamp.receiver)
+  heard[who] = Heard { own: if is_believed { stamp } else { none } }
+  if is_believed { heard[1 - who].hear_other(stamp, gap) }
+}
+
 // The losses whose times help to work out the day. That's those that are believed, except between
 // two of the other receiver's fixes that are at most a gap apart.
 pub fn counted(readings: [Reading], gap: GapSeconds) -> List<Stamp> {
+  var trust = trust_in_fixes(readings)
+  _ = anchor_losses(readings, edit trust, gap)
+
   // `now` counts on past midnight. `last_fixes` has it for each receiver's last fix, along with how
   // many losses came before that.
   var losses = List<Stamp?>(), now = 0, last_fixes: [(Int, Size)?; 2] = [none; 2]
-  for index, anchor in anchors(readings, gap) {
-    stamp = stamp_of(readings, index) else continue
-    if not stamp.is_fix and anchor is none { continue }
+  for index in 0..readings.size {
+    if trust[index] is not :believed { continue }
+    stamp = stamp_of(readings, index) else panic("a line that's believed has a time")
     now += seconds_between(now.floor_mod(day), stamp.second)
     if not stamp.is_fix {
       losses.push(stamp)

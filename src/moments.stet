@@ -2,7 +2,7 @@
 part proofs/moments
 
 import ./borrowed_times
-import ./lost_fixes
+import ./lost_fixes { Anchored }
 import ./recording { Reading }
 import ./sentence { Fix, Heading, LineNumber }
 import ./station { GapSeconds, Receiver }
@@ -97,11 +97,12 @@ pub fn group(readings: [Reading], take timings: List<Timing?>, gap: GapSeconds) 
     }
   }
 
-  time_lost_fixes(readings, edit timings, gap)
+  believed = lost_fixes.believed(readings, gap)
+  count_from_anchors(believed.losses, readings, gap, edit timings)
 
   // The repeats are timed last, so that no line borrows its time from one.
   borrowed_timings = borrowed_times.find(readings, timings, gap)
-  time_repeats(readings, edit timings, gap)
+  count_from_anchors(believed.repeats, readings, gap, edit timings)
   var moments = Map<Moment, Snapshot>(), untimed = List<LineNumber>()
   for index, reading in readings {
     invariant every at, snapshot in moments { snapshot.at == at and snapshot.is_from(readings) }
@@ -137,39 +138,23 @@ pub fn group(readings: [Reading], take timings: List<Timing?>, gap: GapSeconds) 
   Grouped { snapshots, untimed }
 }
 
-// Gives a day to each loss of fix whose time is believed, apart from the repeats.
-fn time_lost_fixes(readings: [Reading], edit timings: List<Timing?>, gap: GapSeconds) {
+// Gives each loss its own time of day, on the day that's nearest to its anchor.
+fn count_from_anchors(
+  losses: [Anchored],
+  readings: [Reading],
+  gap: GapSeconds,
+  edit timings: List<Timing?>,
+) {
   proved require are_timed(readings, timings)
   claim are_timed(readings, timings)
 
-  anchors = lost_fixes.anchors(readings, gap)
-  for index, reading in readings {
-    if anchors[index] is some(anchor) {
-      count_from(timings[anchor], reading, gap, edit timings[index])
-    }
+  for Anchored { loss, anchor } in losses {
+    :no_fix(some(second)) = readings[loss].content else panic("a believed loss has a time")
+    near = timings[anchor] else panic("an anchor is timed before its loss")
+    step = seconds_between(near.at.seconds().floor_mod(day), second)
+    date_source = if is_within_gap(step, gap) { near.date_source } else { :assumed }
+    timings[loss] = Timing { at: moment_at(near.at.seconds() + step), date_source }
   }
-
-  for index, reading in reverse readings {
-    if anchors[index] is some(anchor) {
-      count_from(timings[anchor], reading, gap, edit timings[index])
-    }
-  }
-}
-
-fn time_repeats(readings: [Reading], edit timings: List<Timing?>, gap: GapSeconds) {
-  proved require are_timed(readings, timings)
-  claim are_timed(readings, timings)
-
-  for (index, anchor) in lost_fixes.repeat_anchors(readings, timings, gap) {
-    count_from(timings[anchor], readings[index], gap, edit timings[index])
-  }
-}
-
-fn count_from(anchor: Timing?, loss: Reading, gap: GapSeconds, edit timing: Timing?) {
-  (some(near), :no_fix(some(second))) = (anchor, loss.content) else return
-  step = seconds_between(near.at.seconds().floor_mod(86_400), second)
-  date_source = if is_within_gap(step, gap) { near.date_source } else { :assumed }
-  timing = Timing { at: moment_at(near.at.seconds() + step), date_source }
 }
 
 // A moment has its date from the first line to reach it, which may be a guess from a clock that's
