@@ -1,13 +1,12 @@
 // Groups the readings into moments, one for each second of UTC in which something was recorded.
 part proofs/moments
 
-import ./borrowed_times
-import ./lost_fixes { Anchored }
+import ./placing
 import ./recording { Reading }
 import ./sentence { Fix, Heading, LineNumber }
 import ./station { GapSeconds, Receiver }
-import ./time_of_day { day, is_within_gap, seconds_between }
-import ./timing { DateSource, Timing, are_timed, is_at, is_dated_by_main, moment_at }
+import ./time_of_day { day }
+import ./timing { DateSource, Timing, are_timed, is_at, is_dated_by_main }
 
 // What a receiver said in one second.
 pub type Word = silent | fix(Fix) | no_fix(LineNumber)
@@ -97,12 +96,7 @@ pub fn group(readings: [Reading], take timings: List<Timing?>, gap: GapSeconds) 
     }
   }
 
-  believed = lost_fixes.believed(readings, gap)
-  count_from_anchors(believed.losses, readings, gap, edit timings)
-
-  // The repeats are timed last, so that no line borrows its time from one.
-  borrowed_timings = borrowed_times.find(readings, timings, gap)
-  count_from_anchors(believed.repeats, readings, gap, edit timings)
+  borrowed_timings = placing.place(readings, edit timings, gap)
   var moments = Map<Moment, Snapshot>(), untimed = List<LineNumber>()
   for index, reading in readings {
     invariant every at, snapshot in moments { snapshot.at == at and snapshot.is_from(readings) }
@@ -127,8 +121,10 @@ pub fn group(readings: [Reading], take timings: List<Timing?>, gap: GapSeconds) 
     cite_date(edit moments, reading, timings[index])
     if timings[index] is not none or reading.content is :date(_, _) { continue }
     match timing {
-      some(borrowed) =>
-        add(edit moments, after_last_fix(moments, borrowed, reading), reading, false)
+      some(borrowed) => {
+        placed = placing.after_own_fix(borrowed, reading, (who, at) => has_fix(moments, who, at))
+        add(edit moments, placed, reading, has_own_time: false)
+      }
       none => untimed.push(reading.line)
     }
   }
@@ -136,25 +132,6 @@ pub fn group(readings: [Reading], take timings: List<Timing?>, gap: GapSeconds) 
   var snapshots = moments.values()
   snapshots.sort_by(snapshot => snapshot.at)
   Grouped { snapshots, untimed }
-}
-
-// Gives each loss its own time of day, on the day that's nearest to its anchor.
-fn count_from_anchors(
-  losses: [Anchored],
-  readings: [Reading],
-  gap: GapSeconds,
-  edit timings: List<Timing?>,
-) {
-  proved require are_timed(readings, timings)
-  claim are_timed(readings, timings)
-
-  for Anchored { loss, anchor } in losses {
-    :no_fix(some(second)) = readings[loss].content else panic("a believed loss has a time")
-    near = timings[anchor] else panic("an anchor is timed before its loss")
-    step = seconds_between(near.at.seconds().floor_mod(day), second)
-    date_source = if is_within_gap(step, gap) { near.date_source } else { :assumed }
-    timings[loss] = Timing { at: moment_at(near.at.seconds() + step), date_source }
-  }
 }
 
 // A moment has its date from the first line to reach it, which may be a guess from a clock that's
@@ -173,11 +150,8 @@ fn cite_date(edit moments: Map<Moment, Snapshot>, reading: Reading, timing: Timi
   if source is :line(_) and snapshot.date_source is not :line(_) { snapshot.date_source = source }
 }
 
-// A loss of fix with no time came after that receiver's last fix, so it's in the next second.
-fn after_last_fix(moments: Map<Moment, Snapshot>, timing: Timing, reading: Reading) -> Timing {
-  receiver = reading.receiver else return timing
-  if moments.get(timing.at)?.word(receiver) is not some(:fix(_)) { return timing }
-  Timing { ..timing, at: moment_at(timing.at.seconds() + 1) }
+fn has_fix(moments: Map<Moment, Snapshot>, receiver: Receiver, at: Moment) -> Bool {
+  moments.get(at)?.word(receiver) is some(:fix(_))
 }
 
 // Of several readings in one second, the first is kept, unless a later one says more.
