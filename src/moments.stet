@@ -97,6 +97,9 @@ pub fn group(readings: [Reading], take timings: List<Timing?>, gap: GapSeconds) 
   }
 
   borrowed_timings = placing.place(readings, edit timings, gap)
+
+  // The lines with their own times go in first, so that one with a borrowed time can't displace
+  // them.
   var moments = Map<Moment, Snapshot>(), untimed = List<LineNumber>()
   for index, reading in readings {
     invariant every at, snapshot in moments { snapshot.at == at and snapshot.is_from(readings) }
@@ -115,10 +118,8 @@ pub fn group(readings: [Reading], take timings: List<Timing?>, gap: GapSeconds) 
   for index, timing in borrowed_timings {
     invariant every at, snapshot in moments { snapshot.at == at and snapshot.is_from(readings) }
     invariant have_all(moments, readings, timings, readings.size)
-    invariant cite_dates(moments, readings, timings, index)
 
     reading = readings[index]
-    cite_date(edit moments, reading, timings[index])
     if timings[index] is not none or reading.content is :date(_, _) { continue }
     match timing {
       some(borrowed) => {
@@ -127,6 +128,14 @@ pub fn group(readings: [Reading], take timings: List<Timing?>, gap: GapSeconds) 
       }
       none => untimed.push(reading.line)
     }
+  }
+
+  for index, reading in readings {
+    invariant every at, snapshot in moments { snapshot.at == at and snapshot.is_from(readings) }
+    invariant have_all(moments, readings, timings, readings.size)
+    invariant cite_dates(moments, readings, timings, index)
+
+    cite_date(edit moments, reading, timings[index])
   }
 
   var snapshots = moments.values()
