@@ -21,7 +21,7 @@ fn dispute(
   by_main = times_by_main(readings, ticks, losses, gap, if is_given { first_date } else { none })
   for stretch in apart {
     some(Start { seconds, source: :line(line) }) = stretch.stated[1] else continue
-    for (reading, by_backup) in stretch.fix_times(readings, ticks, seconds) {
+    for (reading, by_backup) in fix_times(stretch, readings, ticks, seconds) {
       if by_main[reading] is some(near) and (by_backup - near).abs() > day / 2 { lines.push(line) }
     }
   }
@@ -54,7 +54,7 @@ fn times_by_main(
 
   carry_dates(ticks, stretches, intervals_after(ticks, stretches, losses, gap), edit starts)
   for index, stretch in stretches {
-    fixes = stretch.fix_times(readings, ticks, starts[index]?.seconds else continue)
+    fixes = fix_times(stretch, readings, ticks, starts[index]?.seconds else continue)
     for later in 1..fixes.size {
       ((from, before), (to, after)) = (fixes[later - 1], fixes[later])
       if not is_within_gap(after - before, gap) { continue }
@@ -66,9 +66,14 @@ fn times_by_main(
 }
 
 // The index and the time of each fix, if the stretch begins at `start`.
-fn Stretch.fix_times(self, readings: [Reading], ticks: [Tick], start: Int) -> List<(Size, Int)> {
+fn fix_times(
+  stretch: Stretch,
+  readings: [Reading],
+  ticks: [Tick],
+  start: Int,
+) -> List<(Size, Int)> {
   var fixes = List<(Size, Int)>(), seconds = start
-  for tick in ticks[@from..@to] {
+  for tick in ticks[stretch.from..stretch.to] {
     seconds += seconds_between(seconds.floor_mod(day), tick.second)
     if readings[tick.reading].content is :fix(_, _, _) { fixes.push((tick.reading, seconds)) }
   }

@@ -2,7 +2,8 @@ import ./drawn_log { Plan }
 import ./helpers {
   gga, hhmmss, line_from, nmea, no_fix, noon_plus, recording_for, recording_of, rmc,
 }
-import ./station { Station }
+import ./station { Receiver, Station }
+import ./fields { SecondOfDay }
 
 fn dated(lines: [Text], first_date: Date? = none) -> Dated {
   date_fixes(recording_of(lines).readings, 10, first_date)
