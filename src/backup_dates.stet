@@ -13,16 +13,18 @@ fn dispute(
   var lines = stretches.filter_map(dispute_within)
 
   // A backup whose clock is more than a gap out is never in one stretch with the main.
-  apart = stretches.filter(stretch => stretch.stated is [none, some(_)])
+  apart = stretches.filter(stretch => stretch.stated is Stated { main: none, backup: some(_) })
   if apart.is_empty() { return lines.first() }
 
   // --date stands for the main's own date, if the first fix is the main's and nothing dates it.
-  is_given = stretches[0].stated is [none, none] and ticks[stretches[0].from].receiver is :main
+  is_given = stretches[0].stated == Stated {} and ticks[stretches[0].from].receiver is :main
   by_main = times_by_main(readings, ticks, losses, gap, if is_given { first_date } else { none })
   for stretch in apart {
-    some(Start { seconds, source: :line(line) }) = stretch.stated[1] else continue
-    for (reading, by_backup) in fix_times(stretch, readings, ticks, seconds) {
-      if by_main[reading] is some(near) and (by_backup - near).abs() > day / 2 { lines.push(line) }
+    backup = stretch.stated.backup else continue
+    :line(line) = backup.source else continue
+    for tick in ticks[stretch.from..stretch.to] {
+      near = by_main[tick.reading] else continue
+      if tick.is_fix and (backup.time_of(tick) - near).abs() > day / 2 { lines.push(line) }
     }
   }
 
@@ -30,8 +32,8 @@ fn dispute(
 }
 
 fn dispute_within(stretch: Stretch) -> LineNumber? {
-  [some(main), some(backup)] = stretch.stated else return none
-  if main.seconds != backup.seconds and backup.source is :line(line) { line } else { none }
+  Stated { main: some(main), backup: some(backup) } = stretch.stated else return none
+  if main.days != backup.days and backup.source is :line(line) { line } else { none }
 }
 
 // For each reading that's between two of the main's fixes, at most a gap apart, the time of the
@@ -43,40 +45,24 @@ fn times_by_main(
   gap: GapSeconds,
   first_date: Date?,
 ) -> List<Int?> {
-  var times = List<Int?>.filled(readings.size, none)
-  ticks = all_ticks.filter(tick => tick.receiver is :main)
-  stretches = with_a_fix(readings, ticks, cut(ticks, losses, gap))
-  first = stretches.first() else return times
-  var starts = stretches.map(stretch => stretch.stated[0])
-  if starts[0] is none and first_date is some(date) {
-    starts[0] = as_given(none, ticks[first.from], date)
+  ticks = main_ticks(all_ticks)
+  Chain { stretches, intervals } = take chain(ticks, losses, gap)
+  var datings = stretches.map(stretch => stretch.stated.main)
+  if datings is [none, ..] and first_date is some(date) {
+    datings[0] = as_given(date, ticks[stretches[0].from])
   }
 
-  carry_dates(ticks, stretches, intervals_after(ticks, stretches, losses, gap), edit starts)
+  carry_dates(intervals, edit datings)
+  var times = List<Int?>.filled(readings.size, none)
   for index, stretch in stretches {
-    fixes = fix_times(stretch, readings, ticks, starts[index]?.seconds else continue)
+    dating = datings[index] else continue
+    fixes = ticks[stretch.from..stretch.to].filter(tick => tick.is_fix)
     for later in 1..fixes.size {
-      ((from, before), (to, after)) = (fixes[later - 1], fixes[later])
-      if not is_within_gap(after - before, gap) { continue }
-      for between in from + 1..to { times[between] = before }
+      (before, after) = (fixes[later - 1], fixes[later])
+      if not is_within_gap(after.seconds() - before.seconds(), gap) { continue }
+      for between in before.reading + 1..after.reading { times[between] = dating.time_of(before) }
     }
   }
 
   times
-}
-
-// The index and the time of each fix, if the stretch begins at `start`.
-fn fix_times(
-  stretch: Stretch,
-  readings: [Reading],
-  ticks: [Tick],
-  start: Int,
-) -> List<(Size, Int)> {
-  var fixes = List<(Size, Int)>(), seconds = start
-  for tick in ticks[stretch.from..stretch.to] {
-    seconds += seconds_between(seconds.floor_mod(day), tick.second)
-    if readings[tick.reading].content is :fix(_, _, _) { fixes.push((tick.reading, seconds)) }
-  }
-
-  fixes
 }

@@ -5,169 +5,182 @@ part proofs/stretches
 
 import ./fields { SecondOfDay }
 import ./lost_fixes { Stamp }
-import ./recording { Reading }
 import ./sentence { LineNumber }
 import ./station { GapSeconds }
 import ./ticks { Tick }
-import ./time_of_day { day, is_within_gap, length_of_break, seconds_between }
+import ./time_of_day { are_near, day, is_within_gap, length_of_break, seconds_between }
 import ./timing { DateSource }
 
-// The start of a stretch, in seconds since 1970, and how that's known.
-pub data Start { seconds: Int, source: DateSource }
+// What dates a whole stretch, and how that's known. Adding `days` to any of its ticks' `midnights`
+// gives that tick's day, counted from 1970.
+pub data Dating { days: Int, source: DateSource }
 
-// A range of ticks. `stated` is what each receiver's dates say that its start was.
-pub data Stretch { from: Size, to: Size, stated: [Start?; 2] = [none; 2] }
+// What each receiver's dates say about a stretch.
+pub data Stated { main: Dating? = none, backup: Dating? = none }
 
-// The time between two ticks. Losses of fix may split it into shorter breaks, of which `longest` is
-// the longest, or none if they leave no break at all.
-pub data Interval { seconds: Int, longest: Int? }
+// The ticks from `from` up to `to`, which is left out.
+pub data Stretch { from: Size, to: Size, stated: Stated = Stated {} }
 
-// For each tick with a date, the line of the main's that agrees with it: its own, or the next date
-// from the main if that comes with no break.
-fn confirming_lines(ticks: [Tick], gap: GapSeconds) -> List<LineNumber?> {
-  claim result.size == ticks.size
+// The time between two ticks. `missed_days` is how many days the later one's `midnights` is short
+// by. Losses of fix may split the time into shorter breaks, or leave no break at all.
+pub data Interval { missed_days: Int, longest_break: Int? }
 
-  // `ahead` is the main's next date, and the time that counting back from it has reached.
-  var lines = List<LineNumber?>.filled(ticks.size, none), ahead: (LineNumber, Int)? = none
-  for index, tick in reverse ticks {
-    if ahead is some((line, later)) {
-      step = seconds_between(tick.second, later.floor_mod(day))
-      ahead = if is_within_gap(step, gap) { (line, later - step) } else { none }
-    }
+// `intervals[index]` leads from `stretches[index]` to the next.
+pub data Chain { stretches: List<Stretch>, intervals: List<Interval> }
 
-    stated = implied_start(tick, 0) else continue
-    if tick.receiver is :main { ahead = (tick.line, stated.seconds) }
-    if ahead is some((line, seconds)) and seconds == stated.seconds { lines[index] = line }
-  }
+// The tick's time, in seconds since 1970.
+pub fn Dating.time_of(self, tick: Tick) -> Int { @days * day + tick.seconds() }
 
-  lines
+// The same date, for the stretch at the end of this interval.
+pub fn Dating.after(self, interval: Interval) -> Dating {
+  Dating { ..self, days: @days + interval.missed_days }
 }
 
-// Starts a stretch where the time of day jumps, where a receiver's date does, or where losses of
-// fix show that a day has passed. A date of the backup's that the main goes on to confirm counts as
-// the main's too.
-pub fn cut(ticks: [Tick], losses: [Stamp], gap: GapSeconds) -> List<Stretch> {
+// The same date, for the stretch at the start of this interval.
+pub fn Dating.before(self, interval: Interval) -> Dating {
+  Dating { ..self, days: @days - interval.missed_days }
+}
+
+// Returns the stretches that have a fix. `losses` has those that count toward the day.
+pub fn chain(ticks: [Tick], losses: [Stamp], gap: GapSeconds) -> Chain {
+  claim every stretch in result.stretches { stretch.is_sound(ticks) }
+  claim every index, tick in ticks {
+    if tick.is_fix {
+      any stretch in result.stretches { stretch.from <= index < stretch.to }
+    }
+  }
+
+  stretches = cut(ticks, losses, gap)
+    .into_filtered(stretch => { ticks[stretch.from..stretch.to].any(tick => tick.is_fix) })
+
+  var intervals = List<Interval>()
+  for index in 1..stretches.size {
+    (from, to) = (ticks[stretches[index - 1].to - 1], ticks[stretches[index].from])
+    intervals.push(through(losses, from, to, gap) else one_break(from, to))
+  }
+
+  Chain { stretches, intervals }
+}
+
+// Starts a stretch where the time of day jumps, where losses of fix show that a day has passed, or
+// where a receiver's date jumps.
+fn cut(ticks: [Tick], losses: [Stamp], gap: GapSeconds) -> List<Stretch> {
   claim every stretch in result { stretch.is_sound(ticks) }
   claim every index in 0..ticks.size {
     any stretch in result { stretch.from <= index < stretch.to }
   }
 
   confirmed_by = confirming_lines(ticks, gap)
-  var stretches = List<Stretch>(), current = Stretch { from: 0, to: 0 }, elapsed = 0
+  var stretches = List<Stretch>(), current = Stretch { from: 0, to: 0 }
   for index, tick in ticks {
     invariant current.to == index and current.is_sound(ticks)
-    invariant elapsed == clock(ticks, max(index - 1, 0)) - clock(ticks, current.from)
-    invariant current.stated[0] is not some(start) or start.source is :line(_)
-    invariant current.stated.all(start => start is none)
-      or any at in current.from..index { ticks[at].date is not none }
 
-    step = if index == 0 { 0 } else { seconds_between(ticks[index - 1].second, tick.second) }
-    elapsed += step
-    as_main = if confirmed_by[index] is some(line) {
-      Tick { ..tick, receiver: :main, line }
-    } else {
-      tick
-    }
-
-    is_days_later = index > 0
-      and through(losses, ticks[index - 1], tick, gap) is some(interval)
-      and interval.seconds != step
-
-    if not is_within_gap(step, gap)
-        or is_days_later
-        or current.is_contradicted_by(tick, elapsed)
-        or current.is_contradicted_by(as_main, elapsed) {
-      // The recorder may have come back at the same time on another day. The undated sentences
-      // of this second belong with their date.
-      while not is_days_later
+    stated = stated_by(tick, confirmed_by[index])
+    if index > 0 and is_break(ticks[index - 1], tick, losses, gap) {
+      stretches.push(current)
+      current = Stretch { from: index, to: index }
+    } else if current.stated.contradicts(stated) {
+      // The recorder came back at the same time on another day. The undated sentences of this
+      // second belong with their date.
+      while current.to > current.from
           and ticks[current.to - 1].date is none
           and ticks[current.to - 1].second == tick.second {
-        // It can't run back out of the stretch, since only a dated tick can be contradicted.
-        invariant (current.to == index and (step != 0 or is_days_later))
-          or any at in current.from..current.to { ticks[at].date is not none }
-        invariant every at in current.to..index {
-          ticks[at].date is none and ticks[at].second == tick.second
-        }
-
         current.to -= 1
       }
 
       stretches.push(current)
       current = Stretch { from: current.to, to: index }
-      elapsed = 0
     }
 
     current.to = index + 1
-    current.take_date(tick, elapsed)
-    current.take_date(as_main, elapsed)
+    current.stated.fill_in(stated)
   }
 
   stretches + [current]
 }
 
-pub fn with_a_fix(readings: [Reading], ticks: [Tick], stretches: [Stretch]) -> List<Stretch> {
-  stretches.filter(stretch => {
-    ticks[stretch.from..stretch.to].any(tick => readings[tick.reading].content is :fix(_, _, _))
-  })
+fn is_break(from: Tick, to: Tick, losses: [Stamp], gap: GapSeconds) -> Bool {
+  not are_near(from.second, to.second, gap)
+    or (through(losses, from, to, gap) is some(interval) and interval.missed_days != 0)
 }
 
-pub fn Stretch.seconds(self, ticks: [Tick]) -> Int {
-  var elapsed = 0
-  for index in @from + 1..@to {
-    elapsed += seconds_between(ticks[index - 1].second, ticks[index].second)
+// A date of the backup's that the main goes on to confirm counts as the main's too.
+fn stated_by(tick: Tick, confirmed_by: LineNumber?) -> Stated {
+  own = dating_by(tick) else return Stated {}
+  if tick.receiver is :main { return Stated { main: own } }
+  Stated { main: confirmed_by.map(line => Dating { ..own, source: :line(line) }), backup: own }
+}
+
+fn dating_by(tick: Tick) -> Dating? {
+  Dating { days: (try tick.date).day_number() - tick.midnights, source: :line(tick.line) }
+}
+
+fn Stated.contradicts(self, other: Stated) -> Bool {
+  differ(@main, other.main) or differ(@backup, other.backup)
+}
+
+fn differ(one: Dating?, other: Dating?) -> Bool {
+  one is some(first) and other is some(second) and first.days != second.days
+}
+
+// Each receiver's first date is the one that's cited.
+fn Stated.fill_in(edit self, other: Stated) {
+  @main = @main else other.main
+  @backup = @backup else other.backup
+}
+
+// For each of the backup's dated ticks, the line of the main's next date, if that agrees with it
+// and comes with no break.
+fn confirming_lines(ticks: [Tick], gap: GapSeconds) -> List<LineNumber?> {
+  claim result.size == ticks.size
+
+  // `ahead` has the line of the main's next date, and the `days` that it gives.
+  var lines = List<LineNumber?>.filled(ticks.size, none), ahead: (LineNumber, Int)? = none
+  for index, tick in reverse ticks {
+    if ticks.get(index + 1) is some(next) and not are_near(tick.second, next.second, gap) {
+      ahead = none
+    }
+
+    own = dating_by(tick) else continue
+    if tick.receiver is :main {
+      ahead = (tick.line, own.days)
+    } else if ahead is some((line, days)) and days == own.days {
+      lines[index] = line
+    }
   }
 
-  elapsed
+  lines
 }
 
-fn implied_start(tick: Tick, elapsed: Int) -> Start? {
-  Start {
-    seconds: (try tick.date).day_number() * day + tick.second - elapsed,
-    source: :line(tick.line),
-  }
-}
-
-fn Stretch.take_date(edit self, tick: Tick, elapsed: Int) {
-  edit stated = @stated[Int(tick.receiver)]
-  if stated is none { stated = implied_start(tick, elapsed) }
-}
-
-fn Stretch.is_contradicted_by(self, tick: Tick, elapsed: Int) -> Bool {
-  @stated[Int(tick.receiver)] is some(stated)
-    and implied_start(tick, elapsed) is some(implied)
-    and implied.seconds != stated.seconds
+fn one_break(from: Tick, to: Tick) -> Interval {
+  length = length_of_break(from.second, to.second)
+  Elapsed { seconds: length, longest_break: length }.between(from, to)
 }
 
 // The time from one tick to another by way of the losses between them, if there are any.
 fn through(losses: [Stamp], from: Tick, to: Tick, gap: GapSeconds) -> Interval? {
   first = losses.partition_point(loss => loss.reading < from.reading)
-  var interval: Interval? = none, second = from.second
+  var elapsed: Elapsed? = none, second = from.second
   for loss in losses[first..] {
     if loss.reading > to.reading { break }
-    interval = (interval else Interval { seconds: 0, longest: none }).plus(second, loss.second, gap)
+    elapsed = (elapsed else Elapsed {}).plus(second, loss.second, gap)
     second = loss.second
   }
 
-  (try interval).plus(second, to.second, gap)
+  (try elapsed).plus(second, to.second, gap).between(from, to)
 }
 
-fn Interval.plus(self, from: SecondOfDay, to: SecondOfDay, gap: GapSeconds) -> Interval {
+data Elapsed { seconds: Int = 0, longest_break: Int? = none }
+
+fn Elapsed.plus(self, from: SecondOfDay, to: SecondOfDay, gap: GapSeconds) -> Elapsed {
   step = seconds_between(from, to)
-  if is_within_gap(step, gap) { return Interval { ..self, seconds: @seconds + step } }
+  if is_within_gap(step, gap) { return Elapsed { ..self, seconds: @seconds + step } }
   length = length_of_break(from, to)
-  Interval { seconds: @seconds + length, longest: max(@longest else length, length) }
+  Elapsed { seconds: @seconds + length, longest_break: max(@longest_break else length, length) }
 }
 
-// The time from the end of each stretch to the start of the next.
-pub fn intervals_after(
-  ticks: [Tick],
-  stretches: [Stretch],
-  losses: [Stamp],
-  gap: GapSeconds,
-) -> List<Interval> {
-  List.filled_by(stretches.size - 1, index => {
-    (from, to) = (ticks[stretches[index].to - 1], ticks[stretches[index + 1].from])
-    length = length_of_break(from.second, to.second)
-    through(losses, from, to, gap) else Interval { seconds: length, longest: length }
-  })
+// This much time leads from one tick's time of day to the other's, so the division is exact.
+fn Elapsed.between(self, from: Tick, to: Tick) -> Interval {
+  missed_days = (from.seconds() + @seconds - to.seconds()) / day
+  Interval { missed_days, longest_break: @longest_break }
 }

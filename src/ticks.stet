@@ -4,16 +4,23 @@ import ./fields { SecondOfDay }
 import ./recording { Reading }
 import ./sentence { Content, LineNumber }
 import ./station { GapSeconds, Receiver }
-import ./time_of_day { are_near }
+import ./time_of_day { are_near, day, seconds_between }
 
-// A reading whose time can be trusted. `reading` is its index.
+// A reading whose time can be trusted, with its index. `midnights` is how many have passed since
+// the first tick, taking each step the shorter way round the clock. So across a break it can be out
+// by any number of days.
 pub data Tick {
   reading: Size,
   line: LineNumber,
   receiver: Receiver,
+  is_fix: Bool,
   second: SecondOfDay,
   date: Date?,
+  midnights: Int = 0,
 }
+
+// Its time of day, counted on past each of those midnights.
+pub fn Tick.seconds(self) -> Int { @midnights * day + @second }
 
 // The fixes, and the ZDA sentences that a fix vouches for.
 pub fn trusted_ticks(readings: [Reading], gap: GapSeconds) -> List<Tick> {
@@ -21,7 +28,8 @@ pub fn trusted_ticks(readings: [Reading], gap: GapSeconds) -> List<Tick> {
     tick.reading < readings.size
       and readings[tick.reading].content is not :no_fix(_)
       and if readings[tick.reading].content is :fix(second, date, _) {
-        tick.second == second
+        tick.is_fix
+          and tick.second == second
           and tick.date == date
           and readings[tick.reading].receiver == tick.receiver
       }
@@ -36,18 +44,37 @@ pub fn trusted_ticks(readings: [Reading], gap: GapSeconds) -> List<Tick> {
   is_vouched_for = vouched_dates(readings, gap)
   var ticks = List<Tick>()
   for index, reading in readings {
-    receiver = reading.receiver else continue
-    line = reading.line
+    (receiver, line) = (reading.receiver else continue, reading.line)
     match reading.content {
-      :fix(second, date, _) => ticks.push(Tick { reading: index, line, receiver, second, date })
+      :fix(second, date, _) =>
+        add(edit ticks, Tick { reading: index, line, receiver, is_fix: true, second, date })
       :date(second, date) => if is_vouched_for[index] {
-        ticks.push(Tick { reading: index, line, receiver, second, date })
+        add(edit ticks, Tick { reading: index, line, receiver, is_fix: false, second, date })
       }
       :no_fix(_) | :heading(_) | :depth(_) | :unused => {}
     }
   }
 
   ticks
+}
+
+// The main's ticks, with their midnights counted as if there were no backup.
+pub fn main_ticks(all: [Tick]) -> List<Tick> {
+  var ticks = List<Tick>()
+  for tick in all {
+    if tick.receiver is :main { add(edit ticks, tick) }
+  }
+
+  ticks
+}
+
+fn add(edit ticks: List<Tick>, tick: Tick) {
+  var midnights = 0
+  if ticks.last() is some(last) {
+    midnights = (last.seconds() + seconds_between(last.second, tick.second)).floor_div(day)
+  }
+
+  ticks.push(Tick { ..tick, midnights })
 }
 
 // A receiver with no fix may not know the date either, and may send its ZDA before it says so. A
