@@ -1,11 +1,13 @@
 // Checks the backup receiver's clock against the main's. A plotter that's set to local time would
 // otherwise give a second copy of the callout, an hour from the first.
-import ./calendar
+import ./brackets
 import ./fields { SecondOfDay }
 import ./recording { Reading }
 import ./sentence { LineNumber }
 import ./station { GapSeconds }
-import ./time_of_day { are_near, seconds_between }
+import ./stretches
+import ./ticks { main_ticks, trusted_ticks }
+import ./time_of_day { day, seconds_between }
 
 // A fix can be this many seconds out from the main's, since its line may be written late.
 const tolerance = 60
@@ -38,28 +40,21 @@ pub fn failed_lines(readings: [Reading], gap: GapSeconds) -> Set<LineNumber> {
 
 // Judges each backup fix that's between two of the main's, if those are at most a gap apart.
 fn check(readings: [Reading], gap: GapSeconds) -> List<Verdict> {
-  follows_break = calendar.breaks_in_main(readings, gap)
-  var verdicts = List.filled(readings.size, Verdict.unchecked), last: (Size, SecondOfDay)? = none
-  for index, reading in readings {
-    if follows_break[index] { last = none }
-    (some(:main), :fix(after, _, _)) = (reading.receiver, reading.content) else continue
-    if last is some((from, before)) and are_near(before, after, gap) {
-      for between in from + 1..index {
-        other = readings[between]
-        if other.receiver == :backup and other.content is :fix(second, _, _) {
-          verdicts[between] = judge(second, before, after)
-        }
+  ticks = main_ticks(trusted_ticks(readings, gap))
+  var verdicts = List.filled(readings.size, Verdict.unchecked)
+  for stretch in stretches.chain(ticks, [], gap).stretches {
+    brackets.each_between(stretch.fix_marks(ticks), gap, (index, before, after) => {
+      if readings[index].receiver == :backup and readings[index].content is :fix(second, _, _) {
+        verdicts[index] = judge(second, before.seconds, after.seconds)
       }
-    }
-
-    last = (index, after)
+    })
   }
 
   verdicts
 }
 
 // If one of the main's lines was written late, `after` can be the earlier of the two.
-fn judge(second: SecondOfDay, before: SecondOfDay, after: SecondOfDay) -> Verdict {
-  (offset, step) = (seconds_between(before, second), seconds_between(before, after))
+fn judge(second: SecondOfDay, before: Int, after: Int) -> Verdict {
+  (offset, step) = (seconds_between(before.floor_mod(day), second), after - before)
   if min(step, 0) - tolerance <= offset <= max(step, 0) + tolerance { :passed } else { :failed }
 }

@@ -24,7 +24,8 @@ fn dispute(
     :line(line) = backup.source else continue
     for tick in ticks[stretch.from..stretch.to] {
       near = by_main[tick.reading] else continue
-      if tick.is_fix and (backup.time_of(tick) - near).abs() > day / 2 { lines.push(line) }
+      by_backup = backup.since_1970(tick.seconds())
+      if tick.is_fix and (by_backup - near).abs() > day / 2 { lines.push(line) }
     }
   }
 
@@ -48,6 +49,8 @@ fn times_by_main(
   ticks = main_ticks(all_ticks)
   Chain { stretches, intervals } = take chain(ticks, losses, gap)
   var datings = stretches.map(stretch => stretch.stated.main)
+
+  // `date_fixes` will refuse a --date that's wrong, so here it only fills in.
   if datings is [none, ..] and first_date is some(date) {
     datings[0] = as_given(date, ticks[stretches[0].from])
   }
@@ -56,12 +59,9 @@ fn times_by_main(
   var times = List<Int?>.filled(readings.size, none)
   for index, stretch in stretches {
     dating = datings[index] else continue
-    fixes = ticks[stretch.from..stretch.to].filter(tick => tick.is_fix)
-    for later in 1..fixes.size {
-      (before, after) = (fixes[later - 1], fixes[later])
-      if not is_within_gap(after.seconds() - before.seconds(), gap) { continue }
-      for between in before.reading + 1..after.reading { times[between] = dating.time_of(before) }
-    }
+    brackets.each_between(stretch.fix_marks(ticks), gap, (between, before, _) => {
+      times[between] = dating.since_1970(before.seconds)
+    })
   }
 
   times

@@ -3,13 +3,14 @@
 part backup_dates, proofs/calendar
 
 import time { Date }
+import ./brackets
 import ./lost_fixes { Stamp }
 import ./recording { Reading }
 import ./sentence { LineNumber }
 import ./station { GapSeconds }
 import ./stretches { Chain, Dating, Interval, Stated, Stretch, chain }
 import ./ticks { Tick, main_ticks, trusted_ticks }
-import ./time_of_day { day, is_within_gap }
+import ./time_of_day { day }
 import ./timing { DateError, Timing, are_timed, is_timed, moment_at }
 
 // Undated fixes that lead up to a date by breaks of at most this long are taken to be from the same
@@ -51,20 +52,12 @@ pub fn date_fixes(readings: [Reading], gap: GapSeconds, first_date: Date?) -> Da
       invariant is_done(readings, ticks, timings, stretches[..index])
       invariant has_times(readings, ticks, timings, stretch.from, stretch.from + count)
 
-      at = moment_at(dating.time_of(tick))
+      at = moment_at(dating.since_1970(tick.seconds()))
       timings[tick.reading] = Timing { at, date_source: dating.source }
     }
   }
 
   Dated { timings, disputed_date }
-}
-
-// Marks the readings at which the main's own time or date jumps, whatever the backup says.
-pub fn breaks_in_main(readings: [Reading], gap: GapSeconds) -> List<Bool> {
-  ticks = main_ticks(trusted_ticks(readings, gap))
-  var marks = List.filled(readings.size, false)
-  for stretch in chain(ticks, [], gap).stretches { marks[ticks[stretch.from].reading] = true }
-  marks
 }
 
 // `date` is that of the stretch's first tick.

@@ -1,5 +1,6 @@
 // Finds the lines that a reading with no time could borrow one from. placing.stet chooses among
 // them.
+import ./brackets { Mark }
 import ./recording { Reading }
 import ./station { GapSeconds }
 import ./timing { Timing }
@@ -15,7 +16,7 @@ pub data Neighbours {
 pub fn Neighbours.new(readings: [Reading], timings: [Timing?], gap: GapSeconds) -> Neighbours {
   Neighbours {
     latest: latest_times(timings, gap),
-    by_main: times_by_main(readings, timings, gap),
+    by_main: main_times(readings, timings, gap),
     on_own_clock: own_clock_times(readings, timings, gap),
     next_fix: next_fixes(readings, timings, gap),
   }
@@ -43,17 +44,15 @@ fn latest_times(timings: [Timing?], gap: GapSeconds) -> List<Size?> {
   found
 }
 
-fn times_by_main(readings: [Reading], timings: [Timing?], gap: GapSeconds) -> List<Size?> {
-  var found = List<Size?>.filled(readings.size, none), last: Size? = none
+fn main_times(readings: [Reading], timings: [Timing?], gap: GapSeconds) -> List<Size?> {
+  var marks = List<Mark>()
   for index, reading in readings {
     (some(:main), some(now)) = (reading.receiver, timings[index]) else continue
-    if last is some(from) and now.is_near(timings[from], gap) {
-      for between in from + 1..index { found[between] = from }
-    }
-
-    last = index
+    marks.push(Mark { reading: index, seconds: now.at.seconds() })
   }
 
+  var found = List<Size?>.filled(readings.size, none)
+  brackets.each_between(marks, gap, (index, before, _) => { found[index] = before.reading })
   found
 }
 

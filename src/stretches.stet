@@ -3,6 +3,7 @@
 // show how long has passed.
 part proofs/stretches
 
+import ./brackets { Mark }
 import ./fields { SecondOfDay }
 import ./lost_fixes { Stamp }
 import ./sentence { LineNumber }
@@ -28,8 +29,8 @@ pub data Interval { missed_days: Int, longest_break: Int? }
 // `intervals[index]` leads from `stretches[index]` to the next.
 pub data Chain { stretches: List<Stretch>, intervals: List<Interval> }
 
-// The tick's time, in seconds since 1970.
-pub fn Dating.time_of(self, tick: Tick) -> Int { @days * day + tick.seconds() }
+// Turns a tick's `seconds` into seconds since 1970.
+pub fn Dating.since_1970(self, seconds: Int) -> Int { @days * day + seconds }
 
 // The same date, for the stretch at the end of this interval.
 pub fn Dating.after(self, interval: Interval) -> Dating {
@@ -39,6 +40,13 @@ pub fn Dating.after(self, interval: Interval) -> Dating {
 // The same date, for the stretch at the start of this interval.
 pub fn Dating.before(self, interval: Interval) -> Dating {
   Dating { ..self, days: @days - interval.missed_days }
+}
+
+// The stretch's fixes, with their times as its ticks count them.
+pub fn Stretch.fix_marks(self, ticks: [Tick]) -> List<Mark> {
+  ticks[@from..@to].filter_map(tick => {
+    if tick.is_fix { Mark { reading: tick.reading, seconds: tick.seconds() } } else { none }
+  })
 }
 
 // Returns the stretches that have a fix. `losses` has those that count toward the day.
