@@ -1,6 +1,6 @@
 // One entry of the timeline or a summary: what happened, and the lines of the log that show it.
 import ./sentence { LineNumber }
-import ./track { Gap, Millimetres, Point }
+import ./track { Gap, Millimetres, Point, has_leg }
 
 // Lines from `first` to `last`, including both.
 pub data Span { first: LineNumber, last: LineNumber }
@@ -14,7 +14,14 @@ pub data Trip { duration: Duration, distance: Millimetres, gaps: Int, is_whole: 
 // All of one trip's visits to an area.
 pub data Visits { area: Text, count: Int, duration: Duration, last_at: Moment }
 
-// In a stop or a halt, `from_gap` and `into_gap` say that the record breaks off at that end of it.
+// Whether the record breaks off at each end of a stop or a halt, which may then have been longer.
+pub data OpenEnds { from_gap: Bool, into_gap: Bool }
+
+// `first` and `last` are the indexes of its end points.
+pub fn OpenEnds.new(points: [Point], first: Size, last: Size) -> OpenEnds {
+  OpenEnds { from_gap: not has_leg(points, first), into_gap: not has_leg(points, last + 1) }
+}
+
 pub type Event =
   | record_starts
   | on_backup(main_has_no_fix: Bool)
@@ -25,13 +32,13 @@ pub type Event =
   | entered(Crossing)
   | returned(Crossing)
   | trip(Trip)
-  | stopped(duration: Duration, from_gap: Bool, into_gap: Bool)
+  | stopped(duration: Duration, OpenEnds)
   | gap(Gap, until: Point)
   | record_ends
   // The rest are only in a summary.
   | no_launch
   | in_area(Visits)
-  | halted(until: Moment, gaps: Int, from_gap: Bool, into_gap: Bool)
+  | halted(until: Moment, gaps: Int, OpenEnds)
   | no_return
 
 // `point` gives the entry its time and place.

@@ -20,9 +20,9 @@ pub spec fn is_supported(
     :on_main | :on_backup(_) => is_switch(entry, points, snapshots)
     :launched(_) | :returned(_) | :trip(_) => is_of_trip(entry, points, at_home(points, station))
     :entered(_) | :left(_) => any area in station.areas { crosses(entry, points, area) }
-    :stopped(_, _, _) | :under_way => any stop: Stop { is_of_stop(entry, points, station, stop) }
+    :stopped(_, _) | :under_way => any stop: Stop { is_of_stop(entry, points, station, stop) }
     :gap(_, _) => any index in 1..points.size { marks_gap(entry, points, index) }
-    :no_launch | :in_area(_) | :halted(_, _, _, _) | :no_return => false
+    :no_launch | :in_area(_) | :halted(_, _, _) | :no_return => false
   }
 }
 
@@ -164,10 +164,10 @@ pub spec fn is_of_stop(entry: Entry, points: [Point], station: Station, stop: St
   (first, last) = (points[stop.first], points[stop.last])
   is_seen_after = stop.last + 1 < points.size and points[stop.last + 1].leg is :sailed(_)
   match entry.event {
-    :stopped(duration, from_gap, into_gap) => is_at(entry, points, stop.first)
+    :stopped(duration, ends) => is_at(entry, points, stop.first)
       and duration == last.at - first.at
-      and from_gap == (first.leg is not :sailed(_))
-      and into_gap == not is_seen_after
+      and ends.from_gap == (first.leg is not :sailed(_))
+      and ends.into_gap == not is_seen_after
       and entry.cites_run(points[stop.first..stop.last + 1])
     :under_way => stops.shows_way(points, stop.last + 1, station)
       and is_at(entry, points, stop.last + 1)

@@ -1,7 +1,7 @@
 // Puts the timeline or the summary into words, and lists the lines of the log that weren't used.
 import printf
 import time
-import ./entry { Crossing, Entry, Span, Trip, Visits }
+import ./entry { Crossing, Entry, OpenEnds, Span, Trip, Visits }
 import ./geo { Position }
 import ./recording { Recording }
 import ./sentence { LineNumber }
@@ -144,7 +144,7 @@ fn describe(entry: Entry, station: Station) -> Text {
     :left(crossing) => describe_crossing("Left", crossing, point)
     :entered(crossing) => describe_crossing("Entered", crossing, point)
     :returned(crossing) => describe_crossing("Returned to", crossing, point)
-    :stopped(duration, from_gap, into_gap) => {
+    :stopped(duration, OpenEnds { from_gap, into_gap }) => {
       verb = if from_gap { "Already stopped" } else { "Stopped" }
       at_least = if from_gap or into_gap { "at least " } else { "" }
       "{verb} for {at_least}{length(duration)}, {whereabouts(point, station)}."
@@ -153,7 +153,7 @@ fn describe(entry: Entry, station: Station) -> Text {
       (visits, last) = (count.with_noun("visit", "visits"), clock_beside(last_at, point.at))
       "In {area} for {length(duration)}, in {visits}, last at {last}."
     }
-    :halted(until, gaps, from_gap, into_gap) => {
+    :halted(until, gaps, OpenEnds { from_gap, into_gap }) => {
       verb = if from_gap { "Already halted" } else { "Halted" }
       end = "{if into_gap { "at least " } else { "" }}{clock_beside(until, point.at)}"
       with_gaps = if gaps == 0 { "" } else { ", with {gaps.with_noun("gap", "gaps")}" }

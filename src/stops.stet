@@ -3,8 +3,9 @@
 import ./changes
 import ./evidence
 import ./geo
+import ./places
 import ./station { Station }
-import ./track { Point }
+import ./track { Point, has_leg }
 
 // With no speed from the receiver, it's measured over this long each way, to even out the scatter.
 const speed_window = 3s
@@ -91,7 +92,7 @@ pub fn find(points: [Point], station: Station) -> List<Stop> {
   })
 
   is_lying = settle_between_gaps(points, is_slow)
-  is_home = changes.settle(points, points.map(point => station.is_home(point.fix.position)))
+  is_home = changes.settle(points, places.list_at_home(points, station))
   var stops = List<Stop>(), next = 0
   while next < points.size {
     // The prover takes a minute to find these by itself.
@@ -178,8 +179,6 @@ fn knots_at(points: [Point], index: Size) -> F64? {
   metres = points[from].fix.position.metres_to(points[to].fix.position)
   speed(metres, points[to].at - points[from].at)
 }
-
-fn has_leg(points: [Point], index: Int) -> Bool { points.get(index)?.leg is some(:sailed(_)) }
 
 // In knots.
 fn speed(metres: F64, elapsed: Duration) -> F64 {

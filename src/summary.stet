@@ -1,7 +1,7 @@
 // Sums up each trip in a block of its own.
 part summary_evidence
 
-import ./entry { Entry, Event, Trip }
+import ./entry { Entry, Event, OpenEnds, Trip }
 import ./evidence { is_at, marks_trip }
 import ./halts { Halt }
 import ./station { Station }
@@ -140,12 +140,7 @@ fn halt_entry(points: [Point], halt: Halt) -> Entry {
   claim marks_halt(result, points, halt)
 
   run = points[halt.first..halt.last + 1]
-  event = Event.halted(
-    until: points[halt.last].at,
-    gaps: run[1..].count(point => point.leg is :gap(_)),
-    from_gap: run[0].leg is not :sailed(_),
-    into_gap: points.get(halt.last + 1)?.leg is not some(:sailed(_)),
-  )
-
+  gaps = run[1..].count(point => point.leg is :gap(_))
+  event = Event.halted(points[halt.last].at, gaps, OpenEnds(points, halt.first, halt.last))
   Entry.spanning(run[0], event, run)
 }

@@ -5,7 +5,7 @@ part of summary
 // The entry is for a halt that lasts all through this stop.
 pub spec fn takes_in(entry: Entry, points: [Point], stop: Stop) -> Bool {
   stop.first < stop.last < points.size
-    and entry.event is :halted(until, _, _, _)
+    and entry.event is :halted(until, _, _)
     and entry.point.at <= points[stop.first].at
     and points[stop.last].at <= until
 }
@@ -55,7 +55,7 @@ pub spec fn belongs(
 ) -> Bool {
   match entry.event {
     :in_area(_) => any area in station.areas { visits.times_area(entry, area, points, trip) }
-    :halted(_, _, _, _) => any halt in trip_halts { marks_halt(entry, points, halt) }
+    :halted(_, _, _) => any halt in trip_halts { marks_halt(entry, points, halt) }
     else => is_end(entry, points, trip)
   }
 }
@@ -74,7 +74,7 @@ pub spec fn is_end(entry: Entry, points: [Point], trip: Extent) -> Bool {
 pub spec fn marks_halt(entry: Entry, points: [Point], halt: Halt) -> Bool {
   halt.first <= halt.last < points.size
     and is_at(entry, points, halt.first)
-    and entry.event is :halted(until, _, _, _)
+    and entry.event is :halted(until, _, _)
     and until == points[halt.last].at
     and entry.cites_run(points[halt.first..halt.last + 1])
 }

@@ -1,11 +1,12 @@
 // Drafts the timeline from the track.
 import ./changes
-import ./entry { Crossing, Entry, Event, Trip }
+import ./entry { Crossing, Entry, Event, OpenEnds, Trip }
 import ./evidence {
   at_home, crosses, has_crossings, has_gaps, has_launches, has_trips, inside, is_of_stop,
   is_of_trip, is_supported, is_switch, is_trip, marks_edge, marks_gap, marks_trip, names,
 }
 import ./moments { Snapshot }
+import ./places
 import ./sentence { LineNumber }
 import ./station { Station }
 import ./stops { Stop }
@@ -50,17 +51,17 @@ pub fn draft(voyage: Voyage, station: Station) -> List<Entry> {
 
 // The order in which things that share a second are best read.
 pub table rank(event: Event) -> Int {
-  :record_starts or :no_launch             => 0
-  :on_backup(_) or :on_main                => 1
-  :under_way                               => 2
-  :launched(_)                             => 3
-  :left(_)                                 => 4
-  :entered(_) or :in_area(_)               => 5
-  :returned(_) or :no_return               => 6
-  :stopped(_, _, _) or :halted(_, _, _, _) => 7
-  :trip(_)                                 => 8
-  :gap(_, _)                               => 9
-  :record_ends                             => 10
+  :record_starts or :no_launch       => 0
+  :on_backup(_) or :on_main          => 1
+  :under_way                         => 2
+  :launched(_)                       => 3
+  :left(_)                           => 4
+  :entered(_) or :in_area(_)         => 5
+  :returned(_) or :no_return         => 6
+  :stopped(_, _) or :halted(_, _, _) => 7
+  :trip(_)                           => 8
+  :gap(_, _)                         => 9
+  :record_ends                       => 10
 }
 
 // A gap is entered at the last position before it.
@@ -147,7 +148,7 @@ fn area_crossings(points: [Point], station: Station) -> List<Entry> {
     }
 
     if area.home { continue }
-    is_inside = points.map(point => area.contains(point.fix.position))
+    is_inside = places.list_inside(points, area)
     edges = changes.find(points, is_inside)
     for count, index in edges {
       invariant every other in station.areas[..done] {
@@ -175,7 +176,7 @@ fn launches(points: [Point], station: Station) -> List<Entry> {
   claim has_launches(result, points, at_home(points, station))
   claim every entry in result { is_of_trip(entry, points, at_home(points, station)) }
 
-  is_home = points.map(point => station.is_home(point.fix.position))
+  is_home = places.list_at_home(points, station)
   var entries = List<Entry>()
   edges = changes.find(points, is_home)
   for count, index in edges {
@@ -242,8 +243,7 @@ fn stops_away(points: [Point], station: Station) -> List<Entry> {
   var entries = List<Entry>()
   for stop in stops.find(points, station) {
     (first, last) = (points[stop.first], points[stop.last])
-    into_gap = points.get(stop.last + 1)?.leg is not some(:sailed(_))
-    event = Event.stopped(last.at - first.at, first.leg is not :sailed(_), into_gap)
+    event = Event.stopped(last.at - first.at, OpenEnds(points, stop.first, stop.last))
     entries.push(Entry.spanning(first, event, points[stop.first..stop.last + 1]))
     if stop.moves_off {
       entries.push(Entry(points[stop.last + 1], :under_way, last.fix.line))

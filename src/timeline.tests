@@ -18,7 +18,7 @@ fn outline(lines: [Text]) -> List<Text> {
       :entered(edge) => "entered {edge.summary()}"
       :returned(edge) => "returned {edge.summary()}"
       :trip(trip) => "trip {trip.duration} {(trip.distance + 500) / 1000}m gaps={trip.gaps} whole={trip.is_whole}"
-      :stopped(duration, from_gap, into_gap) => "stopped {duration} {from_gap} {into_gap}"
+      :stopped(duration, ends) => "stopped {duration} {ends.from_gap} {ends.into_gap}"
       :gap(why, _) => "gap {why.name}"
       :record_ends => "ends"
       else => panic("a summary's entry is in the timeline")

@@ -185,6 +185,9 @@ pub fn reach(knots: F64, elapsed: Duration) -> F64 {
   scatter_metres + knots * geo.metres_per_mile * elapsed.float_seconds() / 3600.0
 }
 
+// Whether there's a position at this index, and the boat was seen to sail to it.
+pub fn has_leg(points: [Point], index: Int) -> Bool { points.get(index)?.leg is some(:sailed(_)) }
+
 pub fn points(rows: [Row]) -> List<Point> {
   claim identical(result[..], located(rows))
 

@@ -1,6 +1,7 @@
 // Finds where each trip begins and ends in the track.
 import ./changes { settled }
 import ./evidence { at_home, follows_long_gap, is_trip, leg_end }
+import ./places
 import ./station { Station }
 import ./track { Point }
 
@@ -23,7 +24,7 @@ pub fn find(points: [Point], station: Station) -> List<Extent> {
       or any trip in result { trip.first <= index and leg_end(points, index) <= trip.last }
   }
 
-  is_home = points.map(point => station.is_home(point.fix.position))
+  is_home = places.list_at_home(points, station)
   is_back = changes.settle(points, is_home)
   var trips = List<Extent>(), next = 0
   while next < points.size {

@@ -2,6 +2,7 @@
 import ./changes
 import ./entry { Entry, Visits }
 import ./evidence
+import ./places
 import ./station { Area, Station }
 import ./totals { is_gap, steps_of, time_of }
 import ./track { Point }
@@ -44,7 +45,7 @@ pub fn presences(points: [Point], station: Station) -> List<Presence> {
 
   station.areas.filter(area => not area.home).map(area => Presence {
     area,
-    is_inside: changes.settle(points, points.map(point => area.contains(point.fix.position))),
+    is_inside: changes.settle(points, places.list_inside(points, area)),
   })
 }
 
