@@ -96,7 +96,7 @@ fn write_up(log: [Line], blank: [Int] = []) -> Text {
   voyage = voyage.assemble(recording)
   var table = List<u8>()
   track_table.write(voyage, recording.station, bytes => table.extend(bytes))
-  table.utf8_lossy() + report.write(recording, voyage, recording.station)
+  table.utf8_lossy() + report.write(recording, voyage)
 }
 
 fn expect_set_aside(log: [Line], failed: [Int]) {
@@ -160,7 +160,7 @@ test "the lines that fail are listed last" {
     rmc("GP", "120001"),
   ])
 
-  expect report.write(recording, voyage.assemble(recording), recording.station).ends_with("""
+  expect report.write(recording, voyage.assemble(recording)).ends_with("""
     Not used
       The backup receiver's dates: they disagree with the main's [line 3]
       1 line: the backup's clock disagrees with the main's [line 2]

@@ -11,8 +11,8 @@ import ./station { Station }
 import ./summary { TripName }
 import ./thinning { SlotSeconds }
 import ./timing { DateError }
-import ./track { Point }
 import ./track_table
+import ./trips { TripEnds }
 import ./voyage { Voyage }
 
 // Reads a lifeboat's NMEA 0183 log, saves its track as CSV, and prints a draft timeline.
@@ -71,13 +71,7 @@ fn read_log(path: Path, station: Station) -> Recording {
   recording
 }
 
-fn save_track(
-  path: Path,
-  voyage: Voyage,
-  station: Station,
-  trip: (Point, Point)?,
-  slot: SlotSeconds?,
-) {
+fn save_track(path: Path, voyage: Voyage, station: Station, trip: TripEnds?, slot: SlotSeconds?) {
   io.save_or_print(path, add => track_table.write(voyage, station, add, trip, slot))
 }
 
@@ -107,11 +101,9 @@ fn run(log: Path, station_file: Path, track: Path, date: Date?, view: View, slot
   }
 }
 
-// Returns the text to print, and the first and last positions of the trip if one was asked for.
-fn write_up(recording: Recording, voyage: Voyage, view: View) -> (Text, (Point, Point)?) {
-  if view is :timeline {
-    return (report.write(recording, voyage, recording.station), none)
-  }
+// Returns the text to print, and the ends of the trip if one was asked for.
+fn write_up(recording: Recording, voyage: Voyage, view: View) -> (Text, TripEnds?) {
+  if view is :timeline { return (report.write(recording, voyage), none) }
 
   blocks = summary.draft(voyage, recording.station)
   :one_trip(name) = view else return (report.write_summary(recording, voyage, blocks), none)
@@ -121,7 +113,7 @@ fn write_up(recording: Recording, voyage: Voyage, view: View) -> (Text, (Point, 
   }
 
   text = report.write_summary(recording, voyage, blocks, only: index)
-  (text, (blocks[index].first, blocks[index].last))
+  (text, blocks[index].ends)
 }
 
 fn explain(error: DateError, recording: Recording) -> Text {

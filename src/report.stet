@@ -20,8 +20,9 @@ const max_lines_named = 10
 // Lines that are printed together, after a blank one.
 type Section = List<Text>
 
-pub fn write(recording: Recording, voyage: Voyage, station: Station) -> Text {
-  page("Draft timeline", days(timeline.draft(voyage, station), station), recording, voyage)
+pub fn write(recording: Recording, voyage: Voyage) -> Text {
+  entries = timeline.draft(voyage, recording.station)
+  page("Draft timeline", days(entries, recording.station), recording, voyage)
 }
 
 // `only` is the index of the one block to print.

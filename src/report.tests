@@ -5,8 +5,8 @@ import ./timeline_model
 import ./track_model
 
 fn report_of(lines: [Text]) -> Text {
-  (recording, station) = (recording_of(lines), test_station())
-  write(recording, voyage.assemble(recording), station)
+  recording = recording_of(lines)
+  write(recording, voyage.assemble(recording))
 }
 
 test length {
@@ -91,7 +91,7 @@ test "many bad lines are counted, and the first ten named" {
 test "the timeline agrees with the model, entry for entry" (plan: Plan) {
   (log, station, gap) = (plan.log(), plan.settings.station(), plan.settings.gap.seconds)
   recording = recording_for(station, log.lines)
-  report = write(recording, voyage.assemble(recording), station)
+  report = write(recording, voyage.assemble(recording))
   seconds = track_model.plot(track_model.group(log.truths, gap).0, gap)
   expect report.cut_text("\nNot used\n").0.lines()[2..].map(line => "{line}")
     == timeline_model.printed(seconds, plan.settings)
@@ -105,5 +105,5 @@ test "the summary agrees with the model, line for line" (plan: Plan) {
   (blocks, not_used) = report.cut_text("\nNot used\n")
   seconds = track_model.plot(track_model.group(log.truths, gap).0, gap)
   expect blocks.lines()[2..].map(line => "{line}") == summary_model.printed(seconds, plan.settings)
-  expect not_used == write(recording, voyage, station).cut_text("\nNot used\n").1
+  expect not_used == write(recording, voyage).cut_text("\nNot used\n").1
 }

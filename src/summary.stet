@@ -9,11 +9,11 @@ import ./stops { Stop }
 import ./timeline
 import ./totals { Totals }
 import ./track { Point, located }
-import ./trips { Extent }
+import ./trips { Extent, TripEnds }
 import ./visits { Presence }
 import ./voyage { Voyage }
 
-pub data Block { first: Point, last: Point, entries: List<Entry>, totals: Totals }
+pub data Block { ends: TripEnds, entries: List<Entry>, totals: Totals }
 
 // It's kept as text, so that a number too large for an Int is just one more that's too high.
 pub type TripName = Text
@@ -82,7 +82,7 @@ fn block_for(
     }
   }
 
-  var entries = ends(points, trip, station)
+  var entries = end_entries(points, trip, station)
   entries.append(visits.during(presences, points, trip))
   prove every stop: Stop { entries.count(entry => takes_in(entry, points, stop)) == 0 }
   entries.append(halt_entries(points, trip_halts))
@@ -92,12 +92,12 @@ fn block_for(
   }
 
   entries.sort_by(entry => (entry.point.at, timeline.rank(entry.event)))
-  (first, last) = (points[trip.first], points[trip.last])
-  Block { first, last, entries, totals: totals.of_trip(points, trip, trip_halts) }
+  ends = TripEnds { first: points[trip.first], last: points[trip.last] }
+  Block { ends, entries, totals: totals.of_trip(points, trip, trip_halts) }
 }
 
 // How the trip began and ended, and the timeline's entry for it.
-fn ends(points: [Point], trip: Extent, station: Station) -> List<Entry> {
+fn end_entries(points: [Point], trip: Extent, station: Station) -> List<Entry> {
   proved require track.adds_up(points)
   claim every entry in result { is_end(entry, points, trip) }
   claim any entry in result { entry.event is :trip(_) }

@@ -7,6 +7,7 @@ import ./station { Station }
 import ./thinning { SlotSeconds, differs_only_in_leg }
 import ./timing { DateSource }
 import ./track { Leg, Millimetres, Point, Row }
+import ./trips { TripEnds }
 import ./voyage { Voyage }
 
 table Column {
@@ -30,13 +31,13 @@ table Column {
   date_from
 }
 
-// If `trip` gives a first and a last position, the table has only the rows from one to the other.
+// If there's a `trip`, the table has only the rows from one of its ends to the other.
 // If there's a `slot`, those rows are then thinned.
 pub fn write<E>(
   voyage: Voyage,
   station: Station,
   add: fn([u8]) fails E,
-  trip: (Point, Point)? = none,
+  trip: TripEnds? = none,
   slot: SlotSeconds? = none,
 ) {
   // No text from the log reaches a cell, so it can't plant a formula in a spreadsheet.
@@ -44,15 +45,15 @@ pub fn write<E>(
   for column in Column.all { writer.write_cell(column.name) }
   add(writer.take_text())
   kept = slot.map(seconds => thinned(voyage, trip, seconds))
-  for index, row in voyage.rows {
+  (from, to) = range_within(trip, voyage.snapshots, snapshot => snapshot.at)
+  for index in from..to {
     snapshot = voyage.snapshots[index]
-    if not is_within(trip, snapshot.at) { continue }
-    var shown = row
+    var shown = voyage.rows[index]
     if kept is some(points) {
       shown = :located(point_at(points, snapshot.at) else continue)
     }
 
-    if trip is some((first, _)) { shown = measured_from(first, shown) }
+    if trip is some(ends) { shown = measured_from(ends.first, shown) }
     for column in Column.all {
       writer.write_cell(cell(column, snapshot, shown, station) else "")
     }
@@ -61,12 +62,20 @@ pub fn write<E>(
   }
 }
 
-fn is_within(trip: (Point, Point)?, at: Moment) -> Bool {
-  (first, last) = trip else return true
-  first.at <= at <= last.at
+// The range of the items that are in the trip, or of all of them if there's none. They're in order
+// of time.
+inline fn range_within<T>(trip: TripEnds?, items: [T], time_of: fn(T) -> Moment) -> (Size, Size) {
+  ends = trip else return (0, items.size)
+  from = items.partition_point(item => time_of(item) < ends.first.at)
+  (from, items.partition_point(item => time_of(item) <= ends.last.at))
 }
 
-fn thinned(voyage: Voyage, trip: (Point, Point)?, slot: SlotSeconds) -> List<Point> {
+spec fn is_within(trip: TripEnds?, at: Moment) -> Bool {
+  ends = trip else return true
+  ends.first.at <= at <= ends.last.at
+}
+
+fn thinned(voyage: Voyage, trip: TripEnds?, slot: SlotSeconds) -> List<Point> {
   spec fixes = track.located(voyage.rows)
 
   // Every position is one of the full table's, and the last of those is kept, with its total.
@@ -95,9 +104,7 @@ fn thinned(voyage: Voyage, trip: (Point, Point)?, slot: SlotSeconds) -> List<Poi
   }
 
   points = track.points(voyage.rows)
-  (first, last) = trip else return thinning.thin(points, slot)
-  from = points.partition_point(point => point.at < first.at)
-  to = points.partition_point(point => point.at <= last.at)
+  (from, to) = range_within(trip, points, point => point.at)
   thinning.thin(points[from..to], slot)
 }
 

@@ -67,7 +67,7 @@ fn expected_rows(seconds: [Second]) -> List<Text> {
 fn written_rows(
   voyage: Voyage,
   station: Station,
-  trip: (Point, Point)? = none,
+  trip: TripEnds? = none,
   slot: SlotSeconds? = none,
 ) -> List<Text> {
   var written = List<u8>()
@@ -97,7 +97,7 @@ test "each trip's table agrees with the model" (plan: Plan) {
 
   for index, block in blocks {
     expected = of_trip(seconds, trips[index].run[0], trips[index].at)
-    expect written_rows(voyage, station, trip: (block.first, block.last)) == expected_rows(expected)
+    expect written_rows(voyage, station, trip: block.ends) == expected_rows(expected)
   }
 }
 
@@ -120,7 +120,7 @@ test "each thinned table agrees with the model" (plan: Plan, slot: Slot) {
   trips = timeline_model.entries(seconds, plan.settings).filter(line => line.kind is :trip)
   for index, block in summary.draft(voyage, station) {
     expected = of_trip(seconds, trips[index].run[0], trips[index].at)
-    expect written_rows(voyage, station, (block.first, block.last), slot.seconds)
+    expect written_rows(voyage, station, block.ends, slot.seconds)
       == expected_rows(track_model.thin(expected, slot.seconds))
   }
 }

@@ -12,6 +12,9 @@ pub const between_callouts = 6h
 // record has them.
 pub data Extent { first: Size, last: Size, has_launch: Bool, has_return: Bool }
 
+// A trip's first and last positions.
+pub data TripEnds { first: Point, last: Point }
+
 pub fn find(points: [Point], station: Station) -> List<Extent> {
   proved require track.in_order(points)
   claim every trip in result { is_trip(trip, points, at_home(points, station)) }

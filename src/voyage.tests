@@ -146,7 +146,7 @@ test "in a jumbled log, no position is invented and no distance crosses a real g
   }
 
   track_table.write(voyage, station, _ => {})
-  expect report.write(recording, voyage, station).contains("Last position")
+  expect report.write(recording, voyage).contains("Last position")
   expect report.write_summary(recording, voyage, summary.draft(voyage, station)).count("\nTrip ")
     == timeline.draft(voyage, station).count(entry => entry.event is :trip(_))
 }
@@ -155,7 +155,7 @@ fn write_up(lines: [Text]) -> Int {
   (recording, station) = (recording_of(lines), test_station())
   voyage = assemble(recording) catch _ { return 0 }
   track_table.write(voyage, station, _ => {})
-  report.write(recording, voyage, station).size
+  report.write(recording, voyage).size
 }
 
 table Odd  | text: Str {
