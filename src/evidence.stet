@@ -1,5 +1,6 @@
 // What the track has to show for each kind of timeline entry, and just which lines the entry cites.
-// These are only terms for the claims in timeline.stet, and none of them runs.
+// These are terms for claims, and none of them runs. timeline.stet uses most of them, and the
+// claims about places, stops, trips, visits and the summary share those that they need.
 import ./changes { is_edge, is_settled, lasts, settled }
 import ./entry { Crossing, Entry, Trip }
 import ./moments { Snapshot }
@@ -15,8 +16,8 @@ pub spec fn is_supported(
   station: Station,
 ) -> Bool {
   match entry.event {
-    :record_starts => is_at(entry, points, 0) and entry.cites_itself()
-    :record_ends => is_at(entry, points, points.size - 1) and entry.cites_itself()
+    :record_starts => stands_on(entry, points, 0) and entry.cites_itself()
+    :record_ends => stands_on(entry, points, points.size - 1) and entry.cites_itself()
     :on_main | :on_backup(_) => is_switch(entry, points, snapshots)
     :launched(_) | :returned(_) | :trip(_) => is_of_trip(entry, points, at_home(points, station))
     :entered(_) | :left(_) => any area in station.areas { crosses(entry, points, area) }
@@ -26,7 +27,7 @@ pub spec fn is_supported(
   }
 }
 
-pub spec fn is_at(entry: Entry, points: [Point], index: Int) -> Bool {
+pub spec fn stands_on(entry: Entry, points: [Point], index: Int) -> Bool {
   0 <= index < points.size and identical(entry.point, points[index])
 }
 
@@ -40,7 +41,7 @@ pub spec fn inside(points: [Point], area: Area) -> [Bool] {
 
 // The entry is for the gap before `points[index]`, and cites from one side of it to the other.
 pub spec fn marks_gap(entry: Entry, points: [Point], index: Int) -> Bool {
-  is_at(entry, points, index - 1)
+  stands_on(entry, points, index - 1)
     and index < points.size
     and entry.event is :gap(why, until)
     and identical(until, points[index])
@@ -52,7 +53,7 @@ pub spec fn marks_gap(entry: Entry, points: [Point], index: Int) -> Bool {
 // two, it says when that began.
 pub spec fn marks_edge(entry: Entry, points: [Point], states: [Bool], index: Int) -> Bool {
   is_edge(points, states, index)
-    and is_at(entry, points, index)
+    and stands_on(entry, points, index)
     and entry.cites_with(points[index - 1].fix.line)
     and match entry.event {
       :returned(crossing) | :entered(crossing) =>
@@ -116,7 +117,7 @@ pub spec fn is_trip(extent: Extent, points: [Point], is_home: [Bool]) -> Bool {
 pub spec fn marks_trip(entry: Entry, points: [Point], extent: Extent) -> Bool {
   (from, to) = (extent.first, extent.last)
   from <= to
-    and is_at(entry, points, to)
+    and stands_on(entry, points, to)
     and entry.event is :trip(trip)
     and sums_up(trip, points[from..to + 1], follows_long_gap(points, from))
     and (extent.has_return or not trip.is_whole)
@@ -164,13 +165,13 @@ pub spec fn is_of_stop(entry: Entry, points: [Point], station: Station, stop: St
   (first, last) = (points[stop.first], points[stop.last])
   is_seen_after = stop.last + 1 < points.size and points[stop.last + 1].leg is :sailed(_)
   match entry.event {
-    :stopped(duration, ends) => is_at(entry, points, stop.first)
+    :stopped(duration, ends) => stands_on(entry, points, stop.first)
       and duration == last.at - first.at
       and ends.from_gap == (first.leg is not :sailed(_))
       and ends.into_gap == not is_seen_after
       and entry.cites_run(points[stop.first..stop.last + 1])
     :under_way => stops.shows_way(points, stop.last + 1, station)
-      and is_at(entry, points, stop.last + 1)
+      and stands_on(entry, points, stop.last + 1)
       and entry.cites_with(last.fix.line)
     else => false
   }
@@ -183,7 +184,7 @@ pub spec fn is_switch(entry: Entry, points: [Point], snapshots: [Snapshot]) -> B
 }
 
 pub spec fn marks_switch(entry: Entry, points: [Point], snapshots: [Snapshot], index: Int) -> Bool {
-  is_at(entry, points, index) and has_switched(points, index) and match entry.event {
+  stands_on(entry, points, index) and has_switched(points, index) and match entry.event {
     :on_main => entry.point.receiver is :main and entry.cites_itself()
     :on_backup(true) => entry.point.receiver is :backup and any snapshot in snapshots {
       is_recent(snapshot, points, index)

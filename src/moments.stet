@@ -6,7 +6,7 @@ import ./recording { Reading }
 import ./sentence { Fix, Heading, LineNumber }
 import ./station { GapSeconds, Receiver }
 import ./time_of_day { day }
-import ./timing { DateSource, Timing, are_timed, is_at, is_dated_by_main }
+import ./timing { DateSource, Timing, are_timed, gives_time, is_dated_by_main }
 
 // What a receiver said in one second.
 pub type Word = silent | fix(Fix) | no_fix(LineNumber)
@@ -44,7 +44,7 @@ pub spec fn was_heard(word: Word, readings: [Reading], receiver: Receiver, at: M
     reading.receiver == receiver
       and reading.content is :fix(_, _, said)
       and identical(fix, said)
-      and is_at(reading, at)
+      and gives_time(reading, at)
   }
 }
 
@@ -55,7 +55,7 @@ pub spec fn Snapshot.is_from(self, readings: [Reading]) -> Bool {
 // The receiver says that it had no fix at this time of day.
 pub spec fn disowns(readings: [Reading], receiver: Receiver, at: Moment) -> Bool {
   any reading in readings {
-    reading.receiver == receiver and reading.content is :no_fix(_) and is_at(reading, at)
+    reading.receiver == receiver and reading.content is :no_fix(_) and gives_time(reading, at)
   }
 }
 
@@ -79,7 +79,7 @@ pub fn group(readings: [Reading], take timings: List<Timing?>, gap: GapSeconds) 
     every reading in readings {
       if reading.content is :fix(_, _, _) and reading.receiver is some(receiver) {
         any snapshot in result.snapshots {
-          is_at(reading, snapshot.at) and snapshot.credits(readings, receiver)
+          gives_time(reading, snapshot.at) and snapshot.credits(readings, receiver)
         }
       }
     }
@@ -89,7 +89,7 @@ pub fn group(readings: [Reading], take timings: List<Timing?>, gap: GapSeconds) 
   claim if succeeds {
     every reading in readings {
       every snapshot in result.snapshots {
-        if is_dated_by_main(reading) and is_at(reading, snapshot.at) {
+        if is_dated_by_main(reading) and gives_time(reading, snapshot.at) {
           snapshot.date_source is :line(_)
         }
       }

@@ -40,7 +40,7 @@ pub fn field(body: [u8], index: Size) -> [u8] {
 
 // The modes that measure a position. The others are estimated, manual, simulated and not valid.
 // Receivers from before NMEA 2.3 give no mode.
-pub spec fn is_measured(mode: [u8]) -> Bool {
+pub spec fn is_measuring_mode(mode: [u8]) -> Bool {
   mode.size == 0 or (mode.size == 1 and mode[0] is 'A' | 'D' | 'F' | 'P' | 'R')
 }
 
@@ -50,9 +50,11 @@ pub spec fn says_valid(body: [u8]) -> Bool {
   if address.size != 5 { return false }
   kind = address[2..]
   if kind == "RMC".bytes {
-    field(body, 2) == "A".bytes and is_measured(field(body, 12)) and field(body, 13) != "U".bytes
+    field(body, 2) == "A".bytes
+      and is_measuring_mode(field(body, 12))
+      and field(body, 13) != "U".bytes
   } else if kind == "GLL".bytes {
-    field(body, 6) == "A".bytes and is_measured(field(body, 7))
+    field(body, 6) == "A".bytes and is_measuring_mode(field(body, 7))
   } else {
     kind == "GGA".bytes and field(body, 6).size == 1 and '1' <= field(body, 6)[0] <= '5'
   }

@@ -12,10 +12,10 @@ type Positive = F64 where 0.0 < it <= F64.max_value(), "must be more than 0"
 pub type GapSeconds = Int where 1 <= it <= 3600
 pub type StopSeconds = Int where it >= 1
 
-type Point = (Latitude, Longitude)
-type Corners = List<Point> where it.size >= 3, "needs at least three corners"
+type Coordinates = (Latitude, Longitude)
+type Corners = List<Coordinates> where it.size >= 3, "needs at least three corners"
 
-pub data Circle is Json { centre: Point, radius_metres: Positive }
+pub data Circle is Json { centre: Coordinates, radius_metres: Positive }
 
 pub data Area is Json { name: Name, home: Bool = false, circle: Circle?, polygon: Corners? }
   where (circle is none) != (polygon is none), "needs either a circle or a polygon"
@@ -62,7 +62,9 @@ fn Station.receiver_named(self, wanted: [u8]) -> Receiver? {
   if @backup.any(name => name.bytes == wanted) { :backup } else { none }
 }
 
-fn position_of(point: Point) -> Position { Position { latitude: point.0, longitude: point.1 } }
+fn position_of(point: Coordinates) -> Position {
+  Position { latitude: point.0, longitude: point.1 }
+}
 
 pub fn Area.contains(self, position: Position) -> Bool {
   if @circle is some(circle) {

@@ -2,7 +2,7 @@
 part summary_evidence
 
 import ./entry { Entry, Event, OpenEnds, Trip }
-import ./evidence { is_at, marks_trip }
+import ./evidence { stands_on, marks_trip }
 import ./halts { Halt }
 import ./station { Station }
 import ./stops { Stop }

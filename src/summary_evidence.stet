@@ -62,10 +62,10 @@ pub spec fn belongs(
 
 pub spec fn is_end(entry: Entry, points: [Point], trip: Extent) -> Bool {
   match entry.event {
-    :launched(_) => trip.has_launch and is_at(entry, points, trip.first)
-    :no_launch => not trip.has_launch and is_at(entry, points, trip.first)
-    :returned(_) => trip.has_return and is_at(entry, points, trip.last)
-    :no_return => not trip.has_return and is_at(entry, points, trip.last)
+    :launched(_) => trip.has_launch and stands_on(entry, points, trip.first)
+    :no_launch => not trip.has_launch and stands_on(entry, points, trip.first)
+    :returned(_) => trip.has_return and stands_on(entry, points, trip.last)
+    :no_return => not trip.has_return and stands_on(entry, points, trip.last)
     :trip(_) => marks_trip(entry, points, trip)
     else => false
   }
@@ -73,7 +73,7 @@ pub spec fn is_end(entry: Entry, points: [Point], trip: Extent) -> Bool {
 
 pub spec fn marks_halt(entry: Entry, points: [Point], halt: Halt) -> Bool {
   halt.first <= halt.last < points.size
-    and is_at(entry, points, halt.first)
+    and stands_on(entry, points, halt.first)
     and entry.event is :halted(until, _, _)
     and until == points[halt.last].at
     and entry.cites_run(points[halt.first..halt.last + 1])

@@ -4,7 +4,7 @@ import ./track { Point }
 pub type SlotSeconds = Int where 1 <= it <= 3600
 
 // Like `track.adds_up`, for a piece of the track that may begin anywhere.
-pub spec fn runs_on(points: [Point]) -> Bool {
+pub spec fn legs_add_up(points: [Point]) -> Bool {
   every index in 1..points.size {
     points[index].leg is not :start
       and points[index].total == points[index - 1].total + points[index].sailed()
@@ -32,7 +32,7 @@ pub spec fn shows_every_gap(kept: [Point], points: [Point]) -> Bool {
 // Returns the positions that are kept. Each leg but the first is all that was sailed since the kept
 // position before.
 pub fn thin(points: [Point], slot: SlotSeconds) -> List<Point> {
-  proved require track.in_order(points) and runs_on(points)
+  proved require track.in_order(points) and legs_add_up(points)
 
   // Nothing is averaged or filled in, and nothing is kept twice.
   claim every kept in result {
@@ -47,7 +47,7 @@ pub fn thin(points: [Point], slot: SlotSeconds) -> List<Point> {
     result.last() is some(kept) and differs_only_in_leg(kept, last)
   }
 
-  claim runs_on(result)
+  claim legs_add_up(result)
 
   claim shows_every_gap(result, points)
 

@@ -14,7 +14,7 @@ pub type DateError = no_fix | no_date | not_as_given(LineNumber) | out_of_range
 
 // `at` is the time of day that this fix or loss of fix gives. If the main receiver gave a date with
 // its fix, `at` is on that date.
-pub spec fn is_at(reading: Reading, at: Moment) -> Bool {
+pub spec fn gives_time(reading: Reading, at: Moment) -> Bool {
   match reading.content {
     :fix(second, date, _) => at.seconds().floor_mod(86_400) == second
       and if reading.receiver == :main and date is some(stated) {
@@ -36,7 +36,7 @@ pub spec fn is_dated_by_main(reading: Reading) -> Bool {
 pub spec fn is_timed(reading: Reading, timing: Timing?) -> Bool {
   if reading.receiver is none or reading.content is not :fix(_, _, _) | :no_fix(_) { return true }
   given = timing else return reading.content is :no_fix(_)
-  is_at(reading, given.at) and (given.date_source is :line(_) or not is_dated_by_main(reading))
+  gives_time(reading, given.at) and (given.date_source is :line(_) or not is_dated_by_main(reading))
 }
 
 pub spec fn are_timed(readings: [Reading], timings: [Timing?]) -> Bool {

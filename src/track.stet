@@ -105,7 +105,7 @@ pub spec fn adds_up(points: [Point]) -> Bool {
 
 // A leg is as long as the line between its two positions, to the nearest millimetre. It's a jump
 // instead just when that line is longer than 100 m plus what 100 knots would cover.
-pub spec fn is_measured(row: Row, last: Point?) -> Bool {
+pub spec fn has_true_length(row: Row, last: Point?) -> Bool {
   opaque
   :located(point) = row else return true
   before = last else return true
@@ -124,7 +124,7 @@ pub fn plot(snapshots: [Snapshot], choices: [Choice], gap: GapSeconds) -> List<R
   claim result.size == snapshots.size
   claim every index, row in result { shows(row, snapshots[index], choices[index]) }
   claim every index, row in result { is_honest(row, last_seen(result[..index]), gap) }
-  claim every index, row in result { is_measured(row, last_seen(result[..index]).0) }
+  claim every index, row in result { has_true_length(row, last_seen(result[..index]).0) }
   claim adds_up(located(result))
   claim if moments.in_order(snapshots) { in_order(located(result)) }
 
@@ -163,7 +163,7 @@ fn next_point(
   fix: Fix,
   gap: GapSeconds,
 ) -> Point {
-  claim is_measured(:located(result), last)
+  claim has_true_length(:located(result), last)
 
   Snapshot { at, date_source, .. } = snapshot
   before = last else return Point { at, date_source, receiver, fix, leg: :start, total: 0 }

@@ -92,7 +92,7 @@ fn thinned(voyage: Voyage, trip: TripEnds?, slot: SlotSeconds) -> List<Point> {
     }
   }
 
-  claim track.in_order(result) and thinning.runs_on(result)
+  claim track.in_order(result) and thinning.legs_add_up(result)
 
   // Each of the full table's gaps is still marked, between the same two positions.
   claim every index in 1..fixes.size {

@@ -6,7 +6,7 @@ import ./moments { Grouped, Snapshot }
 import ./receivers
 import ./recording { Reading, Recording, attests }
 import ./sentence { LineNumber }
-import ./timing { DateError, is_at, is_dated_by_main }
+import ./timing { DateError, gives_time, is_dated_by_main }
 import ./track { Point, Row }
 
 // `wrong_clock` has the lines of the backup's fixes that were set aside for their times.
@@ -33,7 +33,7 @@ pub spec fn is_borne_out(point: Point, recording: Recording) -> Bool {
       reading.receiver == point.receiver
         and reading.content is :fix(_, _, fix)
         and identical(fix, point.fix)
-        and is_at(reading, point.at)
+        and gives_time(reading, point.at)
     }
 }
 
@@ -45,7 +45,7 @@ pub spec fn Voyage.heeds(self, reading: Reading, recording: Recording) -> Bool {
   receiver = reading.receiver else return false
   if receiver is :backup and @wrong_clock.has(reading.line) { return true }
   any index, snapshot in @snapshots {
-    is_at(reading, snapshot.at)
+    gives_time(reading, snapshot.at)
       and index < @rows.size
       and ((@rows[index] is :located(point)
           and point.at == snapshot.at
@@ -73,7 +73,7 @@ pub fn assemble(recording: Recording, first_date: Date? = none) -> Voyage {
   claim if succeeds {
     every reading in recording.readings {
       every snapshot in result.snapshots {
-        if is_dated_by_main(reading) and is_at(reading, snapshot.at) {
+        if is_dated_by_main(reading) and gives_time(reading, snapshot.at) {
           snapshot.date_source is :line(_)
         }
       }
@@ -99,7 +99,7 @@ pub fn assemble(recording: Recording, first_date: Date? = none) -> Voyage {
   claim if succeeds {
     every index, row in result.rows {
       track.is_honest(row, track.last_seen(result.rows[..index]), recording.station.gap_seconds)
-        and track.is_measured(row, track.last_seen(result.rows[..index]).0)
+        and track.has_true_length(row, track.last_seen(result.rows[..index]).0)
     }
   }
 
