@@ -6,8 +6,17 @@ import ./recording { Reading }
 import ./station { GapSeconds, Receiver }
 import ./time_of_day { are_near, day, seconds_between }
 
+// What a line's time is worth. A repeat gives the same second as its receiver's last time.
+pub type Trust = doubted | believed | repeat
+
 // The time on a fix or a loss of fix. `reading` is its index.
-pub data Stamp { reading: Size, receiver: Receiver, second: SecondOfDay, is_fix: Bool }
+pub data Stamp {
+  reading: Size,
+  receiver: Receiver,
+  second: SecondOfDay,
+  is_fix: Bool,
+  trust: Trust,
+}
 
 // The index of a loss whose time is believed, and that of the line that gives it its day.
 pub data Anchored { loss: Size, anchor: Size }
@@ -15,19 +24,10 @@ pub data Anchored { loss: Size, anchor: Size }
 // Each anchor is a fix, or a loss that's listed before it here.
 pub data Believed { losses: List<Anchored>, repeats: List<Anchored> }
 
-// What a reading's time is worth. A repeat gives the same second as its receiver's last time.
-type Trust = doubted | believed | repeat
-
 pub fn believed(readings: [Reading], gap: GapSeconds) -> Believed {
-  var trust = trust_in_fixes(readings)
-  losses = anchor_losses(readings, edit trust, gap)
-  Believed { losses, repeats: anchor_repeats(readings, trust, gap) }
-}
-
-fn stamp_of(readings: [Reading], index: Size) -> Stamp? {
-  Reading { receiver, content, .. } = readings[index]
-  :fix(second, _, _) | :no_fix(some(second)) = content else return none
-  Stamp { reading: index, receiver: try receiver, second, is_fix: content is :fix(_, _, _) }
+  var stamps = stamps_of(readings)
+  losses = anchor_losses(edit stamps, gap)
+  Believed { losses, repeats: anchor_repeats(stamps, gap) }
 }
 
 // What a receiver's next time is checked against: its own last one, and the first and the latest of
@@ -73,39 +73,36 @@ fn Heard.hear_repeat(edit self, repeat: Stamp, gap: GapSeconds) -> Stamp? {
 }
 
 // Only the fixes are believed at first.
-fn trust_in_fixes(readings: [Reading]) -> List<Trust> {
-  var trust = List.filled(readings.size, Trust.doubted), last: [SecondOfDay?; 2] = [none; 2]
-  for index in 0..readings.size {
-    stamp = stamp_of(readings, index) else continue
-    if stamp.is_fix {
-      trust[index] = :believed
-    } else if last[Int(stamp.receiver)] == stamp.second {
-      trust[index] = :repeat
-    }
-
-    last[Int(stamp.receiver)] = stamp.second
+fn stamps_of(readings: [Reading]) -> List<Stamp> {
+  var stamps = List<Stamp>(), last: [SecondOfDay?; 2] = [none; 2]
+  for index, reading in readings {
+    receiver = reading.receiver else continue
+    :fix(second, _, _) | :no_fix(some(second)) = reading.content else continue
+    is_fix = reading.content is :fix(_, _, _)
+    is_same = last[Int(receiver)] == second
+    trust: Trust = if is_fix { :believed } else if is_same { :repeat } else { :doubted }
+    stamps.push(Stamp { reading: index, receiver, second, is_fix, trust })
+    last[Int(receiver)] = second
   }
 
-  trust
+  stamps
 }
 
 // Reading the log forward finds the losses that run on from a fix, and reading it backward then
 // finds those that lead up to one. Repeats are passed over.
-fn anchor_losses(readings: [Reading], edit trust: List<Trust>, gap: GapSeconds) -> List<Anchored> {
+fn anchor_losses(edit stamps: List<Stamp>, gap: GapSeconds) -> List<Anchored> {
   var found = List<Anchored>()
   for is_forward in [true, false] {
     var heard = [Heard {}; 2]
-    for count in 0..readings.size {
-      index = if is_forward { count } else { readings.size - 1 - count }
-      if trust[index] is :repeat { continue }
-      stamp = stamp_of(readings, index) else continue
-      if trust[index] is :doubted
-          and heard[Int(stamp.receiver)].anchor(stamp, gap) is some(anchor) {
-        found.push(Anchored { loss: index, anchor: anchor.reading })
-        trust[index] = :believed
+    for count in 0..stamps.size {
+      edit stamp = stamps[if is_forward { count } else { stamps.size - 1 - count }]
+      if stamp.trust is :repeat { continue }
+      if stamp.trust is :doubted and heard[Int(stamp.receiver)].anchor(stamp, gap) is some(anchor) {
+        found.push(Anchored { loss: stamp.reading, anchor: anchor.reading })
+        stamp.trust = :believed
       }
 
-      hear(edit heard, stamp, is_believed: trust[index] is :believed, gap)
+      hear(edit heard, stamp, gap)
     }
   }
 
@@ -113,14 +110,13 @@ fn anchor_losses(readings: [Reading], edit trust: List<Trust>, gap: GapSeconds) 
 }
 
 // A repeat is believed just when the line that it repeats is, so this follows `anchor_losses`.
-fn anchor_repeats(readings: [Reading], trust: [Trust], gap: GapSeconds) -> List<Anchored> {
+fn anchor_repeats(stamps: [Stamp], gap: GapSeconds) -> List<Anchored> {
   var found = List<Anchored>(), heard = [Heard {}; 2]
-  for index in 0..readings.size {
-    stamp = stamp_of(readings, index) else continue
-    if trust[index] is not :repeat {
-      hear(edit heard, stamp, is_believed: trust[index] is :believed, gap)
+  for stamp in stamps {
+    if stamp.trust is not :repeat {
+      hear(edit heard, stamp, gap)
     } else if heard[Int(stamp.receiver)].hear_repeat(stamp, gap) is some(anchor) {
-      found.push(Anchored { loss: index, anchor: anchor.reading })
+      found.push(Anchored { loss: stamp.reading, anchor: anchor.reading })
     }
   }
 
@@ -129,8 +125,8 @@ fn anchor_repeats(readings: [Reading], trust: [Trust], gap: GapSeconds) -> List<
 
 // Once a receiver has strayed, it isn't believed again until there's a time to check it against,
 // since it may be on another day.
-fn hear(edit heard: [Heard; 2], stamp: Stamp, is_believed: Bool, gap: GapSeconds) {
-  who = Int(stamp.receiver)
+fn hear(edit heard: [Heard; 2], stamp: Stamp, gap: GapSeconds) {
+  (who, is_believed) = (Int(stamp.receiver), stamp.trust is :believed)
   heard[who] = Heard { own: if is_believed { stamp } else { none } }
   if is_believed { heard[1 - who].hear_other(stamp, gap) }
 }
@@ -138,15 +134,14 @@ fn hear(edit heard: [Heard; 2], stamp: Stamp, is_believed: Bool, gap: GapSeconds
 // The losses whose times help to work out the day. That's those that are believed, except between
 // two of the other receiver's fixes that are at most a gap apart.
 pub fn counted(readings: [Reading], gap: GapSeconds) -> List<Stamp> {
-  var trust = trust_in_fixes(readings)
-  _ = anchor_losses(readings, edit trust, gap)
+  var stamps = stamps_of(readings)
+  _ = anchor_losses(edit stamps, gap)
 
   // `now` counts on past midnight. `last_fixes` has it for each receiver's last fix, along with how
   // many losses came before that.
   var losses = List<Stamp?>(), now = 0, last_fixes: [(Int, Size)?; 2] = [none; 2]
-  for index in 0..readings.size {
-    if trust[index] is not :believed { continue }
-    stamp = stamp_of(readings, index) else panic("a line that's believed has a time")
+  for stamp in stamps {
+    if stamp.trust is not :believed { continue }
     now += seconds_between(now.floor_mod(day), stamp.second)
     if not stamp.is_fix {
       losses.push(stamp)
