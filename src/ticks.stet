@@ -83,24 +83,23 @@ fn add(edit ticks: List<Tick>, tick: Tick) {
 fn vouched_dates(readings: [Reading], gap: GapSeconds) -> List<Bool> {
   claim result.size == readings.size
 
-  var marks = List.filled(readings.size, false), next: [Content; 2] = [:unused; 2]
-  for index, reading in reverse readings {
-    who = Int(reading.receiver else continue)
-    if reading.content is :date(second, _) {
-      marks[index] = next[who] is :fix(then, _, _) and are_near(second, then, gap)
-    } else {
-      next[who] = reading.content
-    }
-  }
-
-  var last: [Content; 2] = [:unused; 2]
+  // `waiting` has each receiver's ZDAs that its next fix could still vouch for.
+  var marks = List.filled(readings.size, false), last: [Content; 2] = [:unused; 2]
+  var waiting = [List<(Size, SecondOfDay)>(), List<(Size, SecondOfDay)>()]
   for index, reading in readings {
     who = Int(reading.receiver else continue)
     match (last[who], reading.content) {
-      (:fix(then, _, _), :date(second, _)) => if then == second { marks[index] = true }
-      (:no_fix(_), :date(_, _)) => marks[index] = false
-      (_, :date(_, _)) => {}
-      else => last[who] = reading.content
+      (:fix(then, _, _), :date(second, _)) if then == second => marks[index] = true
+      (:no_fix(_), :date(_, _)) => {}
+      (_, :date(second, _)) => waiting[who].push((index, second))
+      (_, next) => {
+        for (zda, second) in waiting[who] {
+          marks[zda] = next is :fix(then, _, _) and are_near(second, then, gap)
+        }
+
+        waiting[who].clear()
+        last[who] = next
+      }
     }
   }
 
