@@ -82,6 +82,7 @@ fn cut(ticks: [Tick], losses: [Stamp], gap: GapSeconds) -> List<Stretch> {
   var stretches = List<Stretch>(), current = Stretch { from: 0, to: 0 }
   for index, tick in ticks {
     invariant current.to == index and current.is_sound(ticks)
+    invariant current.stated.main is not some(dating) or dating.source is :line(_)
 
     stated = stated_by(tick, confirmed_by[index])
     if index > 0 and is_break(ticks[index - 1], tick, losses, gap) {
@@ -93,6 +94,9 @@ fn cut(ticks: [Tick], losses: [Stamp], gap: GapSeconds) -> List<Stretch> {
       while current.to > current.from
           and ticks[current.to - 1].date is none
           and ticks[current.to - 1].second == tick.second {
+        invariant current.to <= index and current.is_sound(ticks)
+        invariant every at in current.to..index { ticks[at].date is none }
+
         current.to -= 1
       }
 
