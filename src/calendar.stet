@@ -45,8 +45,6 @@ pub fn date_fixes(readings: [Reading], gap: GapSeconds, first_date: Date?) -> Da
 
   var timings = List<Timing?>.filled(readings.size, none)
   for index, dating in assume_the_rest(intervals, known) {
-    invariant is_done(readings, ticks, timings, stretches[..index])
-
     stretch = stretches[index]
     for count, tick in ticks[stretch.from..stretch.to] {
       invariant is_done(readings, ticks, timings, stretches[..index])

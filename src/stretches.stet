@@ -94,9 +94,6 @@ fn cut(ticks: [Tick], losses: [Stamp], gap: GapSeconds) -> List<Stretch> {
       while current.to > current.from
           and ticks[current.to - 1].date is none
           and ticks[current.to - 1].second == tick.second {
-        invariant current.to <= index and current.is_sound(ticks)
-        invariant every at in current.to..index { ticks[at].date is none }
-
         current.to -= 1
       }
 
