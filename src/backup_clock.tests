@@ -1,13 +1,11 @@
 // Draws logs in which the backup's clock is wrong, and compares all that's written with what the
 // same log gives once the lines that should fail are blank.
 import ./drawn_log { moment_of }
-import ./helpers { Said, gga, line_from, nmea, recording_of, rmc }
+import ./helpers { Said, Sound, gga, line_from, nmea, recording_of, rmc }
 import ./report
 import ./station { Receiver }
 import ./track_table
 import ./voyage
-
-type Sound = Said where it is :dated_fix | :bare_fix | :lost | :nothing
 
 table Wait | seconds: Int {
   one      | 1

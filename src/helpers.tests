@@ -55,6 +55,9 @@ pub fn no_fix(talker: Str, time: Str) -> Text {
 // What a receiver writes in one second. A test that draws only some of these narrows the type.
 pub type Said = dated_fix | bare_fix | lost | untimed_loss | corrupt | nothing
 
+// Any line that it writes is undamaged, and has its time.
+pub type Sound = Said where it is :dated_fix | :bare_fix | :lost | :nothing
+
 // The line that a receiver writes when its clock reads `at`. It's blank for `nothing`.
 pub fn line_from(
   receiver: Receiver,

@@ -1,11 +1,9 @@
 // Draws logs that go on for days, with few dates and long spells of no fix.
 import time
 import ./drawn_log { moment_of }
-import ./helpers { Said, line_from, recording_for, station_file_with }
+import ./helpers { Said, Sound, line_from, recording_for, station_file_with }
 import ./moments
 import ./calendar
-
-type Sound = Said where it is :dated_fix | :bare_fix | :lost | :nothing
 
 table Hours | count: Int {
   one       | 1

@@ -55,6 +55,17 @@ test "--date can't overrule the log" with scenarios {
   })
 }
 
+test "--date is refused if a ZDA is just before midnight and the first fix is after"
+    with scenarios {
+  log = log_file([nmea("GPZDA,235959,07,01,2027,00,00"), gga("GP", "000000")])
+  with_files(log, station_file, () => {
+    expect run_command("{arguments} --date 2027-01-08")
+      == refused(1, "--date disagrees with the date on line 1 of the log")
+    expect run_command(arguments).exit_code == 0
+    expect saved_cells(["time_utc"]) == ["2027-01-08T00:00:00Z"]
+  })
+}
+
 test "a log with no position gives no record" with scenarios {
   with_files(
     log_file([each("", rmc("GP", "120000")), no_fix("GP", "120000")]),
