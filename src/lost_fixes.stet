@@ -1,6 +1,7 @@
 // Decides what the time on a "no fix" line is worth. A receiver with no fix may be counting from
 // when it was switched on, so its time is believed only where it runs on from a fix, or leads up to
 // one. Its time may also stick, so a repeat of its last time says nothing about any other line.
+// placing.stet then puts each loss in its second.
 import ./fields { SecondOfDay }
 import ./recording { Reading }
 import ./station { GapSeconds, Receiver }

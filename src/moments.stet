@@ -98,8 +98,7 @@ pub fn group(readings: [Reading], take timings: List<Timing?>, gap: GapSeconds) 
 
   borrowed_timings = placing.place(readings, edit timings, gap)
 
-  // The lines with their own times go in first, so that one with a borrowed time can't displace
-  // them.
+  // The lines with their own times go in first, so that no borrowed time can displace one.
   var moments = Map<Moment, Snapshot>(), untimed = List<LineNumber>()
   for index, reading in readings {
     invariant every at, snapshot in moments { snapshot.at == at and snapshot.is_from(readings) }

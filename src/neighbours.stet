@@ -1,5 +1,4 @@
-// Finds the lines that a reading with no time could borrow one from. placing.stet chooses among
-// them.
+// Finds the lines that a reading could borrow a time from. placing.stet chooses among them.
 import ./brackets { Mark }
 import ./recording { Reading }
 import ./station { GapSeconds }

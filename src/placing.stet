@@ -1,5 +1,4 @@
-// Decides which second each loss of fix, heading and depth goes in, once the fixes have their
-// times.
+// Decides which second each loss of fix, heading and depth goes in, once the fixes are timed.
 //
 // A loss whose time is believed goes in the second that it names (`count_from_anchors`). Any other
 // loss borrows a time from a line near it (`borrow_for_loss`), and then keeps clear of its own

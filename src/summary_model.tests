@@ -1,4 +1,4 @@
-// A slow, plain version of the printed summary, written from the rules in NOTES.md. It works from
+// A slow, plain version of the printed summary, written from README.md and NOTES.md. It works from
 // the model's timeline, and calls none of the program's code.
 import ./drawn_log { Settings }
 import ./timeline_model { Kind, Line, beside, in_words, place, span }

@@ -1,4 +1,9 @@
-// Everything that's worked out from a log, ready to be written up.
+// Everything that's worked out from a log, ready to be written up. `assemble` takes these steps:
+//
+// 1. backup_clock.stet sets aside the backup's fixes if its clock is wrong.
+// 2. calendar.stet dates the fixes, by way of ticks.stet and stretches.stet.
+// 3. moments.stet groups the readings by second. placing.stet times those that aren't fixes.
+// 4. receivers.stet chooses each second's position, and track.stet joins those up.
 import time { Date }
 import ./backup_clock
 import ./calendar { Dated }
